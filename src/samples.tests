@@ -1,4 +1,5 @@
 // Samples that several modules' tests share. Their numbers are round, for answers worked by hand.
+import ./line { Rope }
 import ./ship { Ship }
 
 pub const small_ship = Ship {
@@ -12,3 +13,6 @@ pub const small_ship = Ship {
   front_area_m2: 400.0,
   sway_added_mass: 1.0,
 }
+
+// Takes 100 kN for each 1% of stretch, and breaks at 1,000 kN.
+pub const plain_rope = Rope { stretch_pct_to_kn: [(0.0, 0.0), (10.0, 1000.0)] }

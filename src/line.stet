@@ -1,0 +1,110 @@
+// A mooring line: a rope from a winch, through a fairlead on the ship, to a bollard on the quay.
+import json { Json }
+import vectors { Vec2, vec2 }
+import ./curve { Curve }
+import ./numbers { NonNegative }
+import ./ship { Motions, Pose, load_at }
+
+// A kind of rope. Its curve gives kilonewtons by percent of stretch, and ends where it breaks.
+pub data Rope { stretch_pct_to_kn: Curve }
+  where every i in 1..stretch_pct_to_kn.size {
+    stretch_pct_to_kn[i].1 > stretch_pct_to_kn[i - 1].1
+  }, "a rope's load must rise as it stretches"
+
+pub Rope is Json
+
+pub fn Rope.breaking_kn(self) -> F64 { curve.end(@stretch_pct_to_kn).1 }
+
+// The path that a line takes.
+pub data Lead {
+  fairlead: Vec2<F64>,   // in the ship's axes
+  bollard: Vec2<F64>,    // in the berth's axes
+  rise_m: F64 = 0.0,     // from the bollard up to the fairlead
+  on_deck_m: F64 = 0.0,  // from the fairlead to the winch, which stretches too
+}
+
+// From the fairlead to the bollard as seen from above, in the ship's axes.
+fn Lead.span(self, pose: Pose) -> Vec2<F64> { pose.seen_from_ship(@bollard) - @fairlead }
+
+fn Lead.outboard_m(self, span: Vec2<F64>) -> F64 {
+  (span.length_squared() + @rise_m * @rise_m).sqrt()
+}
+
+pub type Line {
+  pub readonly name: Text,
+  pub readonly lead: Lead,
+  pub readonly is_broken: Bool = false,
+  pub readonly peak_kn: F64 = 0.0,
+  rope: Rope,
+  unstretched_m: F64,
+}
+  // A broken rope stays broken.
+  claim every method {
+    if old @is_broken { @is_broken }
+  }
+
+pub table RiggingError | message: Str {
+  no_span              | "its fairlead and its bollard are in the same place"
+  too_tight            | "its pretension would break its rope"
+}
+
+// The winch hauls in to the pretension while the ship is on her marks, and is then braked.
+pub fn Line.new(name: Str, rope: Rope, lead: Lead, pretension_kn: NonNegative) -> Line {
+  outboard_m = lead.outboard_m(lead.span(Pose.on_marks()))
+  if outboard_m < 0.001 { fail RiggingError.no_span }
+  if pretension_kn >= rope.breaking_kn() { fail RiggingError.too_tight }
+
+  stretch_pct = curve.deformation_at(rope.stretch_pct_to_kn, pretension_kn)
+    else panic("a curve reaches every load below its last")
+  Line {
+    name,
+    lead,
+    rope,
+    unstretched_m: (outboard_m + lead.on_deck_m) / (1.0 + stretch_pct / 100.0),
+  }
+}
+
+// Stretches the line to where the ship lies, which may break it, and returns its load on her.
+pub fn Line.pull(edit self, pose: Pose) -> Motions {
+  // Ropes only pull: no part of the force points away from the bollard.
+  claim not opposes(result.surge, @lead.span(pose).x)
+  claim not opposes(result.sway, @lead.span(pose).y)
+
+  // A rope breaks just when it's stretched past its curve. Slack or broken, it does nothing.
+  claim @is_broken == (old @is_broken or @stretch_pct(pose) > curve.end(@rope.stretch_pct_to_kn).0)
+  claim if @is_broken or @stretch_pct(pose) <= 0.0 { result == Motions {} }
+
+  if @is_broken { return Motions {} }
+  stretch_pct = @stretch_pct(pose)
+  if stretch_pct <= 0.0 { return Motions {} }
+  if stretch_pct > curve.end(@rope.stretch_pct_to_kn).0 {
+    @is_broken = true
+    @peak_kn = @rope.breaking_kn()
+    return Motions {}
+  }
+
+  tension_kn = curve.force_at(@rope.stretch_pct_to_kn, stretch_pct)
+  @peak_kn = max(@peak_kn, tension_kn)
+
+  // The upright part of the tension is taken by her buoyancy, so a steep line holds her less.
+  span = @lead.span(pose)
+  outboard_m = @lead.outboard_m(span)
+  if outboard_m > 0.0 {
+    load_at(@lead.fairlead, span * (tension_kn / outboard_m))
+  } else {
+    Motions {}
+  }
+}
+
+spec fn opposes(a: F64, b: F64) -> Bool { (a > 0.0 and b < 0.0) or (a < 0.0 and b > 0.0) }
+
+fn Line.stretch_pct(self, pose: Pose) -> F64 {
+  100.0 * ((@lead.outboard_m(@lead.span(pose)) + @lead.on_deck_m) / @unstretched_m - 1.0)
+}
+
+// The highest tension so far, as a percentage of the breaking load.
+pub fn Line.peak_pct(self) -> F64 { 100.0 * @peak_kn / @rope.breaking_kn() }
+
+pub fn Line.max_kn_per_m(self) -> F64 {
+  curve.steepest_slope(@rope.stretch_pct_to_kn) * 100.0 / @unstretched_m
+}
