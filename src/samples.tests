@@ -1,4 +1,5 @@
 // Samples that several modules' tests share. Their numbers are round, for answers worked by hand.
+import ./fender { FenderType }
 import ./line { Rope }
 import ./ship { Ship }
 
@@ -16,3 +17,5 @@ pub const small_ship = Ship {
 
 // Takes 100 kN for each 1% of stretch, and breaks at 1,000 kN.
 pub const plain_rope = Rope { stretch_pct_to_kn: [(0.0, 0.0), (10.0, 1000.0)] }
+
+pub const plain_fender = FenderType { compression_m_to_kn: [(0.0, 0.0), (1.0, 1000.0)] }
