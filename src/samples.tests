@@ -1,5 +1,6 @@
 // Samples that several modules' tests share. Their numbers are round, for answers worked by hand.
 import ./fender { FenderType }
+import ./gangway { GangwayPlan }
 import ./line { Rope }
 import ./ship { Ship }
 
@@ -19,3 +20,10 @@ pub const small_ship = Ship {
 pub const plain_rope = Rope { stretch_pct_to_kn: [(0.0, 0.0), (10.0, 1000.0)] }
 
 pub const plain_fender = FenderType { compression_m_to_kn: [(0.0, 0.0), (1.0, 1000.0)] }
+
+pub const midship_gangway = GangwayPlan {
+  x_m: 0.0,
+  closes_along_m: 1.0,
+  closes_across_m: 0.5,
+  falls_at_m: 1.5,
+}
