@@ -27,3 +27,6 @@ pub const midship_gangway = GangwayPlan {
   closes_across_m: 0.5,
   falls_at_m: 1.5,
 }
+
+// The same ship and gear as a berth file. Her breast lines are 20 m long, and no line is tight.
+pub const small_file: Str = embed "../examples/small.json"

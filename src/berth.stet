@@ -1,0 +1,110 @@
+// The berth file, which has all that the staff know of the ship, the quay and the layouts.
+import json { Json }
+import ./fender { Fender, FenderType }
+import ./gangway { Gangway, GangwayPlan }
+import ./layout { BadLine, Bollard, Fairlead, Gear, Layout, LinePlan, Overfull }
+import ./line { Rope }
+import ./numbers { Coordinate }
+import ./ship { Ship }
+import ./wind { Knots, Orientation }
+
+type Seeds = List<Int> where it.size > 0, "needs at least one seed"
+type Minutes = Int where 1 <= it <= 1440, "must be from 1 to 1,440"
+type GustFactor = F64 where 1.0 <= it <= 10.0, "must be from 1 to 10"
+type DirectionCount = Int where 1 <= it <= 360, "must be from 1 to 360"
+
+// How thoroughly each wind is tried, and which winds a search for limits covers.
+pub data Testing {
+  seeds: Seeds = [1, 2, 3, 4, 5],
+  minutes: Minutes = 10,
+  gust_factor: GustFactor = 1.4,
+  directions: DirectionCount = 12,
+  top_speed_kt: Knots = 80,
+}
+
+data FenderPlan { x_m: Coordinate, kind: Text }
+FenderPlan is Json { kind as "type" }
+
+data BerthFile {
+  ship: Ship,
+  orientation: Orientation,
+  ropes: Map<Text, Rope>,
+  fender_types: Map<Text, FenderType>,
+  fenders: Map<Text, FenderPlan>,
+  bollards: Map<Text, Bollard>,
+  fairleads: Map<Text, Fairlead>,
+  gangways: Map<Text, GangwayPlan>,
+  layouts: Map<Text, Map<Text, LinePlan>>,
+  testing: Testing = Testing {},
+}
+
+BerthFile is Json
+
+pub data Berth {
+  ship: Ship,
+  orientation: Orientation,
+  fenders: List<Fender>,
+  gangways: List<Gangway>,
+  layouts: List<Layout>,
+  testing: Testing,
+}
+
+// A mistake in what the user supplied.
+pub data Mistake { message: Text }
+
+pub fn parse(source: [u8]) -> Berth {
+  file = json.decode_strict<BerthFile>(source) catch e {
+    fail Mistake { message: if e.path.is_empty() { "{e}" } else { "{e.path}: {e.reason}" } }
+  }
+
+  file.check_positions()
+  if file.gangways.is_empty() { fail Mistake { message: "gangways: needs at least one" } }
+  if file.layouts.is_empty() { fail Mistake { message: "layouts: needs at least one" } }
+
+  Berth {
+    ship: file.ship,
+    orientation: file.orientation,
+    fenders: file.fenders.map((name, plan) => file.mount_fender(name, plan)),
+    gangways: file.gangways.map((name, plan) => Gangway.new(name, plan)),
+    layouts: file.layouts.map((name, plans) => file.rig_layout(name, plans)),
+    testing: file.testing,
+  }
+}
+
+// These catch positions that were measured from the stern, or from the quay's end.
+fn BerthFile.check_positions(self) {
+  for name, fairlead in @fairleads { @check_aboard("fairleads.{name}", fairlead.x_m) }
+  for name, plan in @gangways { @check_aboard("gangways.{name}", plan.x_m) }
+  if not @fenders.any((_, plan) => plan.x_m.abs() <= @ship.flat_side_m / 2.0) {
+    fail Mistake { message: "fenders: none is beside the ship's flat side" }
+  }
+}
+
+fn BerthFile.check_aboard(self, path: Str, x_m: F64) {
+  if x_m.abs() > @ship.length_m / 2.0 {
+    fail Mistake { message: "{path}: x_m is beyond the ship's end (measure it from amidships)" }
+  }
+}
+
+fn BerthFile.mount_fender(self, name: Str, plan: FenderPlan) -> Fender {
+  kind = @fender_types.get(plan.kind)
+    else fail Mistake { message: "fenders.{name}: there's no fender type named \"{plan.kind}\"" }
+  Fender.new(name, kind, plan.x_m)
+}
+
+fn BerthFile.rig_layout(self, name: Str, plans: Map<Text, LinePlan>) -> Layout {
+  if plans.is_empty() {
+    fail Mistake { message: "layouts.{name}: needs at least one line" }
+  }
+
+  gear = Gear { beam_m: @ship.beam_m, fairleads: @fairleads, bollards: @bollards, ropes: @ropes }
+  Layout.new(name, plans, gear) catch e {
+    message = match e {
+      BadLine(bad) => "layouts.{name}.{bad.line}: {bad.reason}"
+      Overfull(full) => "layouts.{name}: bollard \"{full.bollard}\" has "
+        + "{full.places.with_noun("place", "places")}, but gets {full.lines.with_noun("line", "lines")}"
+    }
+
+    fail Mistake { message }
+  }
+}

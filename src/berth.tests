@@ -1,0 +1,51 @@
+import tasks
+import ./samples { small_file, small_ship }
+
+// What's wrong with the sample file after this change.
+fn mistake_after(original: Str, changed: Str) -> Text {
+  _ = parse(small_file.replace(original, changed)) catch e { return e.message }
+  "nothing"
+}
+
+test "a berth file is read in order, with defaults for what it leaves out" {
+  berth = parse(small_file)
+  expect berth.ship == small_ship
+  expect berth.layouts.map(each => each.name) == ["sound", "worn"]
+  expect berth.fenders.map(each => each.x_m) == [-30.0, 30.0]
+  expect berth.testing.seeds == [1, 2] and berth.testing.gust_factor == 1.4
+}
+
+test "a bad value is refused with its path" {
+  expect mistake_after("10000", "0") == "ship.mass_t: must be from 0.001 to 10,000,000"
+  expect mistake_after("10000", `"NaN"`).starts_with("ship.mass_t: ")
+  expect mistake_after("sway_added_mass", "sway_mass").starts_with("ship.sway_mass: ")
+  expect mistake_after("[2, 200]", "[2, 200], [3, 100]")
+    == "ropes.worn: a rope's load must rise as it stretches"
+  expect mistake_after("[1, 2]", "[]") == "testing.seeds: needs at least one seed"
+}
+
+test "parts that don't fit together are refused" {
+  expect mistake_after(`"places": 2`, `"places": 1`)
+    == `layouts.sound: bollard "middle" has 1 place, but gets 2 lines`
+  expect mistake_after(`"rope": "worn"`, `"rope": "new"`)
+    == `layouts.worn.aft breast: there's no rope named "new"`
+  expect mistake_after(`"pretension_kn": 0`, `"pretension_kn": 200`)
+    == "layouts.worn.aft breast: its pretension would break its rope"
+  expect mistake_after(`"type": "plain"`, `"type": "cone"`)
+    == `fenders.F1: there's no fender type named "cone"`
+  expect mistake_after(`"bow": {"x_m": 40`, `"bow": {"x_m": 90`)
+    == "fairleads.bow: x_m is beyond the ship's end (measure it from amidships)"
+  expect mistake_after(`"flat_side_m": 80`, `"flat_side_m": 50`)
+    == "fenders: none is beside the ship's flat side"
+  expect mistake_after(`"layouts": {`, `"layouts": {"bare": {},`)
+    == "layouts.bare: needs at least one line"
+}
+
+test "a damaged file doesn't crash or hang the reader" (position: u16, new_byte: u8?) {
+  var source = copy small_file.bytes
+  index = Int(position) % source.size
+  if new_byte is some(byte) { source[index] = byte } else { source.truncate(index) }
+  tasks.isolated(limits: tasks.Limits { cpu: :total(1s) }, () => {
+    _ = parse(source) catch e { expect not e.message.is_empty() }
+  })
+}
