@@ -8,6 +8,9 @@ import ./numbers { Coordinate }
 import ./ship { Ship }
 import ./wind { Knots, Orientation }
 
+const swing_radians_per_step = 0.2
+const min_steps_per_second = 5.0
+
 type Seeds = List<Int> where it.size > 0, "needs at least one seed"
 type Minutes = Int where 1 <= it <= 1440, "must be from 1 to 1,440"
 type GustFactor = F64 where 1.0 <= it <= 10.0, "must be from 1 to 10"
@@ -61,7 +64,7 @@ pub fn parse(source: [u8]) -> Berth {
   if file.gangways.is_empty() { fail Mistake { message: "gangways: needs at least one" } }
   if file.layouts.is_empty() { fail Mistake { message: "layouts: needs at least one" } }
 
-  Berth {
+  berth = Berth {
     ship: file.ship,
     orientation: file.orientation,
     fenders: file.fenders.map((name, plan) => file.mount_fender(name, plan)),
@@ -69,6 +72,27 @@ pub fn parse(source: [u8]) -> Berth {
     layouts: file.layouts.map((name, plans) => file.rig_layout(name, plans)),
     testing: file.testing,
   }
+
+  if berth.layouts.first_where(each => berth.steps_per_second(each) is none) is some(stiff) {
+    fail Mistake {
+      message: "layouts.{stiff.name}: the lines or fenders are too stiff to simulate for a ship "
+        + "of this mass (check the units)",
+    }
+  }
+
+  berth
+}
+
+// Enough steps to follow the ship's fastest swing, with every line and fender at its stiffest.
+// This is none if that takes over 1,000, as it would for a ship that shook 30 times a second.
+pub fn Berth.steps_per_second(self, layout: Layout) -> Int? {
+  rate_squared = layout.ties.sum(
+    tie => tie.line.max_kn_per_m() * @ship.mobility(tie.line.lead.fairlead.length())
+  )
+    + @fenders.sum(
+      fender => fender.max_kn_per_m() * @ship.mobility(min(fender.x_m.abs(), @ship.length_m / 2.0))
+    )
+  max(rate_squared.sqrt() / swing_radians_per_step, min_steps_per_second).ceil().to_int(1, 1000)
 }
 
 // These catch positions that were measured from the stern, or from the quay's end.

@@ -49,3 +49,7 @@ test "a damaged file doesn't crash or hang the reader" (position: u16, new_byte:
     _ = parse(source) catch e { expect not e.message.is_empty() }
   })
 }
+
+test "a mooring that's too stiff to simulate is refused" {
+  expect mistake_after("[1, 1000]", "[0.00001, 1000000]").contains("too stiff to simulate")
+}

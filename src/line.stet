@@ -108,3 +108,9 @@ pub fn Line.peak_pct(self) -> F64 { 100.0 * @peak_kn / @rope.breaking_kn() }
 pub fn Line.max_kn_per_m(self) -> F64 {
   curve.steepest_slope(@rope.stretch_pct_to_kn) * 100.0 / @unstretched_m
 }
+
+// For a line that broke as the ship moved between these poses, how far into the move it broke.
+pub fn Line.share_of_move_survived(self, before: Pose, after: Pose) -> F64 {
+  start_pct = @stretch_pct(before)
+  (curve.end(@rope.stretch_pct_to_kn).0 - start_pct) / (@stretch_pct(after) - start_pct)
+}

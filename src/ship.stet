@@ -80,6 +80,12 @@ pub fn Ship.inertia(self) -> Motions {
   }
 }
 
+// The most that a kilonewton can accelerate the point where it acts, this far from her centre.
+pub fn Ship.mobility(self, arm_m: F64) -> F64 {
+  inertia = @inertia()
+  1.0 / min(inertia.surge, inertia.sway) + arm_m * arm_m / inertia.yaw
+}
+
 // Half the hull's width at this distance ahead of her centre, or none beyond her ends. The hull
 // curves in from the ends of the flat side, so that it meets a fender gradually.
 pub fn Ship.half_width_at(self, x: F64) -> F64? {

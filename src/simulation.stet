@@ -1,0 +1,156 @@
+// Steps a moored ship through one seed's gusts, and records what fails.
+import vectors { Vec2 }
+import ./berth { Berth }
+import ./fender { Fender }
+import ./gangway { Gangway }
+import ./layout { Layout }
+import ./line { Line }
+import ./ship { Body, Motions, Pose, Ship }
+import ./wind { Air, Wind }
+
+// Past this turn, one of her ends may be against the quay wall, which isn't modelled.
+const max_turn_deg = 10.0
+
+pub type Failure =
+  | gangway_closes(Text)
+  | gangway_falls(Text)
+  | line_parts(Text)
+  | fender_bottoms_out(Text)
+  | swings_out
+  | adrift
+
+pub data Event { seconds: F64, failure: Failure }
+
+pub type Run {
+  pub readonly seed: Int,
+  pub readonly lines: List<Line>,
+  pub readonly fenders: List<Fender>,
+  pub readonly gangways: List<Gangway>,
+  pub readonly events: List<Event> = [],
+  body: Body = Body {},
+  previous_pose: Pose = Pose.on_marks(),
+}
+  // A broken rope stays broken.
+  claim every method { stay_broken(old @lines, @lines) }
+
+spec fn stay_broken(before: [Line], after: [Line]) -> Bool {
+  after.size == before.size and every i, line in before {
+    if line.is_broken { after[i].is_broken }
+  }
+}
+
+pub fn simulate(berth: Berth, layout: Layout, weather: Wind, seed: Int) -> Run uses nothing {
+  steps =
+    berth.steps_per_second(layout) else panic("a berth that's too stiff is refused when it's read")
+  simulate_in_steps(berth, layout, weather, seed, steps)
+}
+
+fn simulate_in_steps(
+  berth: Berth,
+  layout: Layout,
+  weather: Wind,
+  seed: Int,
+  steps_per_second: Int,
+) -> Run {
+  var run = Run {
+    seed,
+    lines: layout.ties.map(tie => tie.line),
+    fenders: berth.fenders,
+    gangways: berth.gangways,
+  }
+
+  var air = Air.new(weather, berth.orientation, seed)
+  step_s = 1.0 / F64(steps_per_second)
+  for second in 0..wind.build_up_s + 60 * berth.testing.minutes {
+    at_start = air.velocity()
+    air.next_second()
+    at_end = air.velocity()
+    for step in 0..steps_per_second {
+      fraction = F64(step) * step_s
+      now = F64(second) + fraction
+      run.step(berth.ship, at_start.mix(at_end, fraction), now, step_s)
+      if run.ending() is some(failure) {
+        record(edit run.events, now, failure)
+        return run
+      }
+    }
+  }
+
+  run
+}
+
+fn Run.step(edit self, ship: Ship, air_velocity: Vec2<F64>, now: F64, step_s: F64) {
+  pose = @body.pose
+  lines_load = @stretch_lines(pose, now, step_s)
+  fenders_load = @press_fenders(ship, pose, now)
+  @move_gangways(ship, pose, now)
+
+  wind_load = wind.load_on(ship, pose.to_ship_axes(air_velocity))
+  @previous_pose = pose
+  @body.advance(ship, wind_load + lines_load + fenders_load, step_s)
+}
+
+fn Run.stretch_lines(edit self, pose: Pose, now: F64, step_s: F64) -> Motions {
+  var load = Motions {}
+  for edit line in @lines {
+    was_broken = line.is_broken
+    load += line.pull(pose)
+    if line.is_broken and not was_broken {
+      // Several lines may part in one step, and it matters which went first.
+      survived = line.share_of_move_survived(@previous_pose, pose)
+      record(edit @events, now - (1.0 - survived) * step_s, :line_parts(line.name))
+    }
+  }
+
+  load
+}
+
+fn Run.press_fenders(edit self, ship: Ship, pose: Pose, now: F64) -> Motions {
+  var load = Motions {}
+  for edit fender in @fenders {
+    had_bottomed_out = fender.has_bottomed_out()
+    load += fender.push(ship, pose)
+    if fender.has_bottomed_out() and not had_bottomed_out {
+      record(edit @events, now, :fender_bottoms_out(fender.name))
+    }
+  }
+
+  load
+}
+
+fn Run.move_gangways(edit self, ship: Ship, pose: Pose, now: F64) {
+  for edit gangway in @gangways {
+    was_closed = gangway.must_close()
+    had_fallen = gangway.has_fallen()
+    gangway.follow(ship, pose)
+    if gangway.must_close() and not was_closed {
+      record(edit @events, now, :gangway_closes(gangway.name))
+    }
+
+    if gangway.has_fallen() and not had_fallen {
+      record(edit @events, now, :gangway_falls(gangway.name))
+    }
+  }
+}
+
+// The failure that ends the run early, if there is one.
+fn Run.ending(self) -> Failure? {
+  if @lines.all(line => line.is_broken) { return :adrift }
+  if @body.pose.turn.abs() > max_turn_deg.to_radians() { :swings_out } else { none }
+}
+
+// Keeps the events in order of time.
+fn record(edit events: List<Event>, seconds: F64, take failure: Failure) {
+  events.insert(events.partition_point(event => event.seconds <= seconds), Event {
+    seconds,
+    failure,
+  })
+}
+
+pub fn Run.first_line_parted(self) -> Text? {
+  for event in @events {
+    if event.failure is :line_parts(name) { return name }
+  }
+
+  none
+}

@@ -1,0 +1,89 @@
+import ./samples { small_file }
+
+fn steady(from_deg: wind.Bearing, mean_kt: wind.Knots) -> Wind {
+  Wind { from_deg, mean_kt, gust_factor: 1.0 }
+}
+
+// The sample's quay is to the east. Its layout 0 is sound, and 1 has a worn line aft.
+fn run_of(file: Str, layout_index: Int, weather: Wind, seed: Int = 1) -> Run {
+  sample = berth.parse(file)
+  simulate(sample, sample.layouts[layout_index], weather, seed)
+}
+
+fn Run.failures(self) -> List<Failure> { @events.map(event => event.failure) }
+
+test "in a calm, nothing moves" {
+  run = run_of(small_file, 0, steady(90.0, 0))
+  expect run.events.is_empty() and run.body.pose == Pose.on_marks()
+}
+
+// On the beam, 30 knots is 291.8 kN. The two breast lines give 1,000 kN/m, and the fenders 2,000.
+test "a steady wind settles the ship where her lines or fenders balance it" {
+  off = run_of(small_file, 0, steady(90.0, 30))
+  expect off.events.is_empty() and off.body.pose.centre.y.is_near(0.2918, 0.003)
+  on = run_of(small_file, 0, steady(270.0, 30))
+  expect on.events.is_empty() and on.body.pose.centre.y.is_near(-0.1459, 0.002)
+  expect on.lines[0].peak_kn == 0.0
+}
+
+test "the worn line parts first, and the gangway follows" {
+  failures = run_of(small_file, 1, steady(90.0, 37)).failures()
+  expect failures[..3]
+    == [:line_parts("aft breast"), :gangway_closes("main"), :gangway_falls("main")]
+}
+
+test "a run ends when the last line goes, or she swings out" {
+  expect run_of(small_file, 0, steady(90.0, 120)).failures().last() == :adrift
+  expect run_of(small_file, 1, steady(90.0, 50)).failures().last() == :swings_out
+}
+
+test "a storm onto the quay bottoms out the fenders" {
+  expect run_of(small_file, 0, steady(270.0, 82)).failures()
+    == [:gangway_closes("main"), :fender_bottoms_out("F1"), :fender_bottoms_out("F2")]
+}
+
+test "of two lines that part in one step, the weaker is first, though it's listed last" {
+  run = run_of(small_file.replace("[2, 200]", "[9.9999, 999.99]"), 1, steady(90.0, 90))
+  partings = run.events.filter(event => event.failure is :line_parts(_))
+  expect partings[1].seconds - partings[0].seconds < 0.01
+  expect run.first_line_parted() == "aft breast"
+}
+
+test "very stiff fenders don't throw the ship off" {
+  run = run_of(small_file.replace("[1, 1000]", "[1, 5000000]"), 0, steady(270.0, 60))
+  expect run.events.is_empty() and run.gangways[0].peak_across_m < 0.001
+}
+
+test "much shorter steps give the same peak loads" {
+  sample = berth.parse(small_file)
+  gusty = Wind { from_deg: each(20.0, 90.0, 130.0), mean_kt: 35, gust_factor: 1.4 }
+  usual = simulate(sample, sample.layouts[0], gusty, 1)
+  fine = simulate_in_steps(sample, sample.layouts[0], gusty, 1, 100)
+  for i, line in usual.lines {
+    expect line.peak_pct().is_near(fine.lines[i].peak_pct(), 0.5)
+  }
+}
+
+test "in any wind, the events are just what broke, once each and in order" (
+  from_deg: u16,
+  mean_kt: wind.Knots,
+  seed: Int,
+  is_worn: Bool,
+) {
+  weather = Wind { from_deg: F64(from_deg % 360), mean_kt, gust_factor: 1.6 }
+  run = run_of(small_file, if is_worn { 1 } else { 0 }, weather, seed)
+  failures = run.failures()
+
+  expect run.events.map(event => event.seconds).is_sorted()
+  for failure in failures { expect failures.count(other => other == failure) == 1 }
+  for line in run.lines {
+    expect failures.has(:line_parts(line.name)) == line.is_broken
+  }
+
+  for fender in run.fenders {
+    expect failures.has(:fender_bottoms_out(fender.name)) == (fender.peak_pct() > 100.0)
+  }
+
+  expect failures.has(:gangway_closes("main")) == run.gangways[0].must_close()
+  expect failures.has(:gangway_falls("main")) == run.gangways[0].has_fallen()
+}
