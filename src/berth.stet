@@ -6,14 +6,14 @@ import ./layout { BadLine, Bollard, Fairlead, Gear, Layout, LinePlan, Overfull }
 import ./line { Rope }
 import ./numbers { Coordinate }
 import ./ship { Ship }
-import ./wind { Knots, Orientation }
+import ./wind { Bearing, Knots, Orientation, Wind }
 
 const swing_radians_per_step = 0.2
 const min_steps_per_second = 5.0
 
 type Seeds = List<Int> where it.size > 0, "needs at least one seed"
 type Minutes = Int where 1 <= it <= 1440, "must be from 1 to 1,440"
-type GustFactor = F64 where 1.0 <= it <= 10.0, "must be from 1 to 10"
+pub type GustFactor = F64 where 1.0 <= it <= 10.0, "must be from 1 to 10"
 type DirectionCount = Int where 1 <= it <= 360, "must be from 1 to 360"
 
 // How thoroughly each wind is tried, and which winds a search for limits covers.
@@ -50,6 +50,10 @@ pub data Berth {
   gangways: List<Gangway>,
   layouts: List<Layout>,
   testing: Testing,
+}
+
+pub fn Berth.wind_of(self, from_deg: Bearing, mean_kt: Knots) -> Wind {
+  Wind { from_deg, mean_kt, gust_factor: @testing.gust_factor }
 }
 
 // A mistake in what the user supplied.

@@ -2,23 +2,64 @@
 import cli
 import io
 import system
-import ./berth { Berth, Mistake }
+import ./berth { Berth, GustFactor, Mistake }
+import ./layout { Layout }
 import ./report
+import ./simulation
+import ./wind { Bearing, Knots, Wind }
 
 // Finds the winds in which a moored ship's gangways must close and her lines part.
-type Command =
-  | check(file: cli.File)  // check a berth file, and count the lines on each bollard
-
-Command is cli.Cli
-
-fn read_berth(file: cli.File) -> Berth {
-  source = io.read(file.path())
-  berth.parse(source) catch e { fail Mistake { message: "{file.text()}: {e.message}" } }
+data Options {
+  layout: Text?,             // use only this layout
+  seed: Int?,                // use only this seed for the gusts
+  gust_factor: GustFactor?,  // use this ratio of peak gust to mean wind
+  command: Command,
 }
 
-fn answer(command: Command) -> Text {
-  match command {
-    :check(file) => report.bollard_use(read_berth(file))
+Options is cli.Cli { layout as "--layout NAME", command as "COMMAND" }
+
+type Command =
+  | check(file: cli.File)         // check a berth file, and count the lines on each bollard
+  | run(file: cli.File, OneWind)  // show the loads and failures in one wind
+
+data OneWind {
+  from_deg: Bearing,  // where the wind comes from
+  mean_kt: Knots,     // its mean speed
+}
+
+OneWind is cli.Cli { from_deg as "--from DEGREES", mean_kt as "--wind KNOTS" }
+
+// Reads the file, and applies the options that override parts of it.
+fn Options.read_berth(self, file: cli.File) -> Berth {
+  source = io.read(file.path())
+  var site = berth.parse(source) catch e { fail Mistake { message: "{file.text()}: {e.message}" } }
+  if @seed is some(seed) { site.testing.seeds = [seed] }
+  if @gust_factor is some(factor) { site.testing.gust_factor = factor }
+  if @layout is some(name) {
+    site.layouts.retain(layout => layout.name == name)
+    if site.layouts.is_empty() {
+      fail Mistake { message: "{file.text()} has no layout named \"{name}\"" }
+    }
+  }
+
+  site
+}
+
+fn for_each_layout(site: Berth, section: fn(Layout) -> Text) -> Text {
+  site.layouts.map(section).join("\n")
+}
+
+fn run_one_wind(site: Berth, asked: OneWind) -> Text {
+  weather = site.wind_of(asked.from_deg, asked.mean_kt)
+  for_each_layout(site, layout => {
+    report.worst_run(layout, weather, simulation.simulate_each_seed(site, layout, weather))
+  })
+}
+
+fn answer(options: Options) -> Text {
+  match options.command {
+    :check(file) => report.bollard_use(options.read_berth(file))
+    :run(file, asked) => run_one_wind(options.read_berth(file), asked)
   }
 }
 
@@ -27,8 +68,8 @@ fn report_error(exit_code: u8, message: Str) -> u8 {
 }
 
 fn main() -> u8 {
-  command = cli.read<Command>("berth") catch e { return cli.report(e) }
-  output = answer(command) catch e {
+  options = cli.read<Options>("berth") catch e { return cli.report(e) }
+  output = answer(options) catch e {
     return match e {
       Mistake(mistake) => report_error(1, mistake.message)
       io.Error(error) => report_error(2, "{error}")

@@ -40,3 +40,55 @@ test "a missing file or command exits with 2" with scenarios {
     expect run_command("").exit_code == 2
   })
 }
+
+// The wind's force is 292 kN, and she overshoots a little as it builds up.
+test "run shows the loads in a wind that she rides out" with scenarios {
+  with_tool(() => {
+    expect run_command("run small.json --from 90 --wind 30 --gust-factor 1 --layout sound")
+      == printed("""
+        Layout sound, wind from 90° at 30 kt gusting 30
+        0 of 2 seeds had a failure. The worst was seed 1.
+
+        Gangway  Most along  Most across
+        main         0.00 m       0.30 m
+
+        Line         Peak load  Of breaking
+        fore breast     148 kN          15%
+        fore spring       0 kN           0%
+        aft spring        0 kN           0%
+        aft breast      148 kN          15%
+
+        Fender  Of full compression
+        F1                       0%
+        F2                       0%
+        """)
+  })
+}
+
+test "run lists the failures in order, and the same each time" with scenarios {
+  with_tool(() => {
+    command = "run small.json --from 90 --wind 30 --layout worn --seed 1"
+    output = run_command(command).stdout
+    expect output == run_command(command).stdout
+    expect output.starts_with("""
+      Layout worn, wind from 90° at 30 kt gusting 42
+      1 of 1 seed had a failure. The worst was seed 1.
+
+         Time  Failure
+      113.0 s  line "aft breast" parts
+      116.2 s  gangway "main" must close
+      127.4 s  gangway "main" falls
+      153.4 s  the ship swings out of her berth
+      """)
+  })
+}
+
+test "run refuses an unknown layout, or a wind that's out of range" with scenarios {
+  with_tool(() => {
+    expect run_command("run small.json --from 90 --wind 30 --layout new")
+      == refused(`small.json has no layout named "new"`)
+    expect run_command("run small.json --from 361 --wind 30").exit_code == 2
+    expect run_command("run small.json --from 90 --wind 201").exit_code == 2
+    expect run_command("run small.json --from 90 --wind 30 --gust-factor 0.9").exit_code == 2
+  })
+}

@@ -1,6 +1,10 @@
 // The text that the commands print.
+import printf
 import unicode
 import ./berth { Berth }
+import ./layout { Layout }
+import ./simulation { Failure, Run }
+import ./wind { Wind }
 
 // How many lines each layout puts on each bollard.
 pub fn bollard_use(berth: Berth) -> Text {
@@ -11,4 +15,77 @@ pub fn bollard_use(berth: Berth) -> Text {
   }
 
   "The file is in order. Lines on each bollard, by layout:\n\n" + unicode.format_table(rows, [])
+}
+
+// What happened in one wind. The runs come worst first, and only that one is shown in full.
+pub fn worst_run(layout: Layout, weather: Wind, runs: [Run]) -> Text {
+  worst = runs[0]
+  failed = runs.count(run => not run.events.is_empty())
+  heading =
+    "Layout {safe(layout.name)}, wind from {bearing(weather.from_deg)} at {speed(weather)}\n"
+      + "{failed} of {runs.size.with_noun("seed", "seeds")} had a failure. "
+      + "The worst was seed {worst.seed}.\n"
+
+  var sections: List<Text> = [heading]
+  if failed > 0 { sections.push(event_table(worst)) }
+  (sections + [gangway_table(worst), line_table(worst), fender_table(worst)]).join("\n")
+}
+
+fn event_table(run: Run) -> Text {
+  rows = run.events.map(event => cells(["{event.seconds.to_fixed(1)} s", describe(event.failure)]))
+  tabulate(["Time", "Failure"], rows, [:right])
+}
+
+fn gangway_table(run: Run) -> Text {
+  rows = run.gangways.map(gangway => cells([
+    gangway.name,
+    "{gangway.peak_along_m.to_fixed(2)} m",
+    "{gangway.peak_across_m.to_fixed(2)} m",
+  ]))
+  tabulate(["Gangway", "Most along", "Most across"], rows, [:left, :right, :right])
+}
+
+fn line_table(run: Run) -> Text {
+  rows = run.lines.map(line => cells([
+    line.name,
+    "{line.peak_kn.to_fixed(0)} kN",
+    if line.is_broken { "parted" } else { "{line.peak_pct().to_fixed(0)}%" },
+  ]))
+  tabulate(["Line", "Peak load", "Of breaking"], rows, [:left, :right, :right])
+}
+
+fn fender_table(run: Run) -> Text {
+  rows = run.fenders.map(fender => cells([fender.name, "{fender.peak_pct().to_fixed(0)}%"]))
+  tabulate(["Fender", "Of full compression"], rows, [:left, :right])
+}
+
+fn describe(failure: Failure) -> Text {
+  match failure {
+    :gangway_closes(name) => "gangway \"{name}\" must close"
+    :gangway_falls(name) => "gangway \"{name}\" falls"
+    :line_parts(name) => "line \"{name}\" parts"
+    :fender_bottoms_out(name) => "fender \"{name}\" bottoms out"
+    :swings_out => "the ship swings out of her berth"
+    :adrift => "the ship is adrift"
+  }
+}
+
+fn bearing(degrees: F64) -> Text { "{degrees.round_to(1)}°" }
+
+fn speed(weather: Wind) -> Text {
+  "{weather.mean_kt} kt gusting {weather.gust_kt().round_to(1)}"
+}
+
+// Tables do this for their own cells.
+fn safe(name: Str) -> Text { printf.replace_control_chars(name) }
+
+fn cells(take row: List<Text>) -> List<Text> { row }
+
+fn tabulate(
+  take headings: List<Text>,
+  take rows: List<List<Text>>,
+  alignments: [unicode.Align] = [],
+) -> Text {
+  rows.insert(0, headings)
+  unicode.format_table(rows, alignments)
 }

@@ -154,3 +154,15 @@ pub fn Run.first_line_parted(self) -> Text? {
 
   none
 }
+
+// Runs this wind with each of the berth's seeds, and returns the worst run first.
+pub fn simulate_each_seed(berth: Berth, layout: Layout, weather: Wind) -> List<Run> {
+  var runs = berth.testing.seeds.map(seed => simulate(berth, layout, weather, seed))
+  runs.sort_with((a, b) => a.severity() > b.severity())
+  runs
+}
+
+fn Run.severity(self) -> (Int, Int, F64) {
+  peak_pct = @lines.map(line => line.peak_pct()).max() else panic("a layout has a line")
+  (@lines.count(line => line.is_broken), @events.size, peak_pct)
+}

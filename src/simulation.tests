@@ -87,3 +87,11 @@ test "in any wind, the events are just what broke, once each and in order" (
   expect failures.has(:gangway_closes("main")) == run.gangways[0].must_close()
   expect failures.has(:gangway_falls("main")) == run.gangways[0].has_fallen()
 }
+
+test "every seed is run, and the worst comes first" {
+  sample = berth.parse(small_file.replace("[1, 2]", "[1, 2, 3, 4]"))
+  gusty = Wind { from_deg: 90.0, mean_kt: 24, gust_factor: 1.4 }
+  runs = simulate_each_seed(sample, sample.layouts[1], gusty)
+  expect runs.map(run => run.seed).sorted() == [1, 2, 3, 4]
+  expect runs[0].first_line_parted() == "aft breast" and runs[3].events.is_empty()
+}
