@@ -30,3 +30,6 @@ pub const midship_gangway = GangwayPlan {
 
 // The same ship and gear as a berth file. Her breast lines are 20 m long, and no line is tight.
 pub const small_file: Str = embed "../examples/small.json"
+
+// A real-sized ship, with the layouts standard, mixed and storm.
+pub const north_quay_file: Str = embed "../examples/north-quay.json"

@@ -1,0 +1,37 @@
+import ./samples { north_quay_file, small_file }
+
+fn steady_limit(file: Str, layout_index: Int, from_deg: wind.Bearing, top_kt: Knots) -> Limit {
+  sample = berth.parse(file)
+  search(sample, sample.layouts[layout_index], Wind { from_deg, mean_kt: top_kt, gust_factor: 1.0 })
+}
+
+// By hand, the gangway's 0.5 m takes 500 kN off the quay, which is 39.3 knots, and 1,000 kN onto
+// it, which is 55.5 knots. On her lines she overshoots by 1.5% as the wind builds, so 39 just
+// fails.
+test "in a steady wind, the limit is where statics puts it" {
+  expect steady_limit(small_file, 0, 90.0, 60) == :up_to(38)
+  expect steady_limit(small_file, 0, 270.0, 60) == :up_to(55)
+}
+
+test "the top speed is tried, and nothing is said of faster ones" {
+  expect steady_limit(small_file, 0, 90.0, 39) == :up_to(38)
+  expect steady_limit(small_file, 0, 90.0, 38) == :at_least(38)
+  expect steady_limit(small_file, 0, 90.0, 0) == :at_least(0)
+}
+
+test "lines that haul her out of the gangway's range leave no safe wind" {
+  hauled_in = small_file.replace(`"pretension_kn": 0`, `"pretension_kn": 900`)
+  expect steady_limit(hauled_in.replace("[2, 200]", "[10, 1000]"), 0, 90.0, 60) == :fails_in_calm
+}
+
+expect lowest([:at_least(60), :up_to(20), :up_to(30)]) == :up_to(20)
+expect lowest([:up_to(0), :fails_in_calm]) == :fails_in_calm
+
+test "a lucky speed above one that failed doesn't raise the limit" {
+  var sample = berth.parse(north_quay_file)
+  sample.testing.seeds = [3]
+  storm = sample.layouts[2]
+  expect has_failure(sample, storm, sample.wind_of(150.0, 33))
+  expect not has_failure(sample, storm, sample.wind_of(150.0, 35))
+  expect search(sample, storm, sample.wind_of(150.0, 35)) == :up_to(32)
+}
