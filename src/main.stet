@@ -6,6 +6,7 @@ import ./berth { Berth, GustFactor, Mistake }
 import ./layout { Layout }
 import ./report
 import ./simulation
+import ./survey
 import ./wind { Bearing, Knots, Wind }
 
 // Finds the winds in which a moored ship's gangways must close and her lines part.
@@ -21,6 +22,8 @@ Options is cli.Cli { layout as "--layout NAME", command as "COMMAND" }
 type Command =
   | check(file: cli.File)         // check a berth file, and count the lines on each bollard
   | run(file: cli.File, OneWind)  // show the loads and failures in one wind
+  // find each direction's wind limit, and the failures beyond it
+  | limits(file: cli.File, Directions)
 
 data OneWind {
   from_deg: Bearing,  // where the wind comes from
@@ -28,6 +31,12 @@ data OneWind {
 }
 
 OneWind is cli.Cli { from_deg as "--from DEGREES", mean_kt as "--wind KNOTS" }
+
+data Directions {
+  from_deg: Bearing?,  // try only the wind from this bearing
+}
+
+Directions is cli.Cli { from_deg as "--from DEGREES" }
 
 // Reads the file, and applies the options that override parts of it.
 fn Options.read_berth(self, file: cli.File) -> Berth {
@@ -56,10 +65,23 @@ fn run_one_wind(site: Berth, asked: OneWind) -> Text {
   })
 }
 
+fn find_limits(site: Berth, asked: Directions) -> Text {
+  for_each_layout(site, layout => {
+    findings: List<survey.Finding> = if asked.from_deg is some(from_deg) {
+      [survey.in_direction(site, layout, from_deg)]
+    } else {
+      survey.all_round(site, layout)
+    }
+
+    report.limits(site.testing, layout, findings)
+  })
+}
+
 fn answer(options: Options) -> Text {
   match options.command {
     :check(file) => report.bollard_use(options.read_berth(file))
     :run(file, asked) => run_one_wind(options.read_berth(file), asked)
+    :limits(file, asked) => find_limits(options.read_berth(file), asked)
   }
 }
 

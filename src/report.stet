@@ -1,9 +1,11 @@
 // The text that the commands print.
 import printf
 import unicode
-import ./berth { Berth }
+import ./berth { Berth, Testing }
 import ./layout { Layout }
+import ./limit { Limit }
 import ./simulation { Failure, Run }
+import ./survey { Finding }
 import ./wind { Wind }
 
 // How many lines each layout puts on each bollard.
@@ -57,6 +59,54 @@ fn line_table(run: Run) -> Text {
 fn fender_table(run: Run) -> Text {
   rows = run.fenders.map(fender => cells([fender.name, "{fender.peak_pct().to_fixed(0)}%"]))
   tabulate(["Fender", "Of full compression"], rows, [:left, :right])
+}
+
+// One layout's limits, and then the failures beyond each.
+pub fn limits(testing: Testing, layout: Layout, findings: [Finding]) -> Text {
+  rows = findings.map(finding => cells([
+    bearing(finding.from_deg),
+    limit_text(finding.limit),
+    if finding.onsets.first() is some(onset) { describe(onset.failure) } else { "none" },
+    if finding.first_parting() is some((name, knots)) {
+      "\"{name}\" at {knots} kt"
+    } else {
+      "none"
+    },
+  ]))
+
+  var sections: List<Text> = [
+    "Wind limits of layout {safe(layout.name)}\n{basis(testing)}",
+    tabulate(["From", "Limit", "First failure", "First line to part"], rows, [:right, :right]),
+  ]
+
+  if findings.any(finding => not finding.onsets.is_empty()) { sections.push(onset_table(findings)) }
+  sections.join("\n")
+}
+
+fn onset_table(findings: [Finding]) -> Text {
+  var rows = List<List<Text>>()
+  for finding in findings {
+    for i, onset in finding.onsets {
+      direction = if i == 0 { bearing(finding.from_deg) } else { "" }
+      rows.push([direction, "{onset.mean_kt} kt", "{onset.seed}", describe(onset.failure)])
+    }
+  }
+
+  tabulate(["From", "Wind", "Seed", "What fails as the wind rises"], rows, [:right, :right, :right])
+}
+
+// What a limit was tested against, since it says nothing of other winds.
+fn basis(testing: Testing) -> Text {
+  "Mean winds up to {testing.top_speed_kt} kt with a gust factor of {testing.gust_factor}, "
+    + "{testing.seeds.size.with_noun("seed", "seeds")}, {testing.minutes} min each.\n"
+}
+
+fn limit_text(found: Limit) -> Text {
+  match found {
+    :fails_in_calm => "no safe wind"
+    :up_to(knots) => "{knots} kt"
+    :at_least(knots) => "{knots}+ kt"
+  }
 }
 
 fn describe(failure: Failure) -> Text {

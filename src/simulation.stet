@@ -147,14 +147,6 @@ fn record(edit events: List<Event>, seconds: F64, take failure: Failure) {
   })
 }
 
-pub fn Run.first_line_parted(self) -> Text? {
-  for event in @events {
-    if event.failure is :line_parts(name) { return name }
-  }
-
-  none
-}
-
 // Runs this wind with each of the berth's seeds, and returns the worst run first.
 pub fn simulate_each_seed(berth: Berth, layout: Layout, weather: Wind) -> List<Run> {
   var runs = berth.testing.seeds.map(seed => simulate(berth, layout, weather, seed))

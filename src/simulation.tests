@@ -12,6 +12,14 @@ fn run_of(file: Str, layout_index: Int, weather: Wind, seed: Int = 1) -> Run {
 
 fn Run.failures(self) -> List<Failure> { @events.map(event => event.failure) }
 
+fn Run.first_line_parted(self) -> Text? {
+  for event in @events {
+    if event.failure is :line_parts(name) { return name }
+  }
+
+  none
+}
+
 test "in a calm, nothing moves" {
   run = run_of(small_file, 0, steady(90.0, 0))
   expect run.events.is_empty() and run.body.pose == Pose.on_marks()

@@ -1,0 +1,72 @@
+// A layout's wind limit in each direction, and what fails as the wind rises past it.
+import parallel
+import ./berth { Berth }
+import ./layout { Layout }
+import ./limit { Limit }
+import ./simulation { Failure }
+import ./wind { Bearing, Knots }
+
+// The lowest speed that brings a failure, and a seed with which to see it again.
+pub data Onset { mean_kt: Knots, seed: Int, failure: Failure }
+
+pub data Finding { from_deg: Bearing, limit: Limit, onsets: List<Onset> }
+
+// The directions are evenly spaced, clockwise from north.
+pub fn all_round(berth: Berth, layout: Layout) -> List<Finding> {
+  count = berth.testing.directions
+  parallel.filled_by(count, i => in_direction(berth, layout, 360.0 * F64(i) / F64(count)))
+}
+
+pub fn in_direction(berth: Berth, layout: Layout, from_deg: Bearing) -> Finding {
+  claim every knots in 0..=result.limit.knots() {
+    limit.rides_out(
+      berth,
+      layout,
+      berth.wind_of(result.from_deg, berth.testing.top_speed_kt),
+      knots,
+    )
+  }
+
+  // The report can't contradict itself by listing a failure within the limit.
+  claim every onset in result.onsets { onset.mean_kt > result.limit.knots() }
+
+  found = limit.search(berth, layout, berth.wind_of(from_deg, berth.testing.top_speed_kt))
+  Finding { from_deg, limit: found, onsets: onsets_above(berth, layout, from_deg, found.knots()) }
+}
+
+// Raises the wind until the ship leaves her berth. The failures that are new at one speed are in
+// the order that they happened in, starting with the worst seed's.
+fn onsets_above(berth: Berth, layout: Layout, from_deg: Bearing, limit_kt: Int) -> List<Onset> {
+  claim every onset in result { onset.mean_kt > limit_kt }
+
+  var onsets = List<Onset>(), seen = Set<Failure>()
+  for mean_kt in limit_kt + 1..=berth.testing.top_speed_kt {
+    for run in simulation.simulate_each_seed(berth, layout, berth.wind_of(from_deg, mean_kt)) {
+      for event in run.events {
+        if seen.add(event.failure) {
+          onsets.push(Onset { mean_kt, seed: run.seed, failure: event.failure })
+        }
+      }
+    }
+
+    if seen.has(:adrift) or seen.has(:swings_out) { break }
+  }
+
+  onsets
+}
+
+// The line that parts in the lowest wind, and that wind's speed.
+pub fn Finding.first_parting(self) -> (Text, Knots)? {
+  for onset in @onsets {
+    if onset.failure is :line_parts(name) { return (name, onset.mean_kt) }
+  }
+
+  none
+}
+
+pub fn lowest_limit(findings: [Finding]) -> Limit {
+  require findings.size > 0
+  claim every finding in findings { result.knots() <= finding.limit.knots() }
+
+  limit.lowest(findings.map(finding => finding.limit))
+}
