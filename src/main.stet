@@ -3,6 +3,7 @@ import cli
 import io
 import system
 import ./berth { Berth, GustFactor, Mistake }
+import ./comparison
 import ./layout { Layout }
 import ./report
 import ./simulation
@@ -24,6 +25,7 @@ type Command =
   | run(file: cli.File, OneWind)  // show the loads and failures in one wind
   // find each direction's wind limit, and the failures beyond it
   | limits(file: cli.File, Directions)
+  | compare(file: cli.File)  // set the layouts' limits side by side
 
 data OneWind {
   from_deg: Bearing,  // where the wind comes from
@@ -77,11 +79,16 @@ fn find_limits(site: Berth, asked: Directions) -> Text {
   })
 }
 
+fn compare_layouts(site: Berth) -> Text {
+  report.side_by_side(site.testing, comparison.survey_each_layout(site))
+}
+
 fn answer(options: Options) -> Text {
   match options.command {
     :check(file) => report.bollard_use(options.read_berth(file))
     :run(file, asked) => run_one_wind(options.read_berth(file), asked)
     :limits(file, asked) => find_limits(options.read_berth(file), asked)
+    :compare(file) => compare_layouts(options.read_berth(file))
   }
 }
 

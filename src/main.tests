@@ -135,3 +135,21 @@ test "a direction in which nothing fails has an open-ended limit" with scenarios
       .ends_with("  0°  10+ kt  none           none\n")
   })
 }
+
+test "compare sets the layouts side by side" with scenarios {
+  with_tool(() => {
+    expect run_command("compare small.json") == printed("""
+      Wind limits by layout, and in brackets the wind that first parts a line
+      Mean winds up to 60 kt with a gust factor of 1.4, 2 seeds, 2 min each.
+
+       From  sound       worn
+         0°  41 kt       41 kt
+        90°  25 kt (51)  22 kt (23)
+       180°  40 kt       40 kt (42)
+       270°  31 kt       31 kt
+      Worst  25 kt (51)  22 kt (23)
+
+      Highest limit in its worst direction: sound
+      """)
+  })
+}

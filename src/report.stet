@@ -2,6 +2,7 @@
 import printf
 import unicode
 import ./berth { Berth, Testing }
+import ./comparison { Candidate }
 import ./layout { Layout }
 import ./limit { Limit }
 import ./simulation { Failure, Run }
@@ -93,6 +94,32 @@ fn onset_table(findings: [Finding]) -> Text {
   }
 
   tabulate(["From", "Wind", "Seed", "What fails as the wind rises"], rows, [:right, :right, :right])
+}
+
+// A column for each layout, and a row for each direction.
+pub fn side_by_side(testing: Testing, candidates: [Candidate]) -> Text {
+  var rows = List<List<Text>>()
+  for i, direction in candidates[0].findings {
+    row = candidates.map(candidate => {
+      finding = candidate.findings[i]
+      limit_and_parting(finding.limit, finding.first_parting_kt())
+    })
+
+    rows.push([bearing(direction.from_deg)] + row)
+  }
+
+  worst =
+    candidates.map(candidate => limit_and_parting(candidate.limit(), candidate.first_parting_kt()))
+  rows.push(["Worst"] + worst)
+
+  grid = tabulate(["From"] + candidates.map(candidate => candidate.name), rows, [:right])
+  best = safe(comparison.best_names(candidates).join(" or "))
+  "Wind limits by layout, and in brackets the wind that first parts a line\n"
+    + "{basis(testing)}\n{grid}\nHighest limit in its worst direction: {best}\n"
+}
+
+fn limit_and_parting(found: Limit, parting_kt: Int?) -> Text {
+  if parting_kt is some(knots) { "{limit_text(found)} ({knots})" } else { limit_text(found) }
 }
 
 // What a limit was tested against, since it says nothing of other winds.

@@ -64,6 +64,11 @@ pub fn Finding.first_parting(self) -> (Text, Knots)? {
   none
 }
 
+pub fn Finding.first_parting_kt(self) -> Int? {
+  (_, knots) = try @first_parting()
+  knots
+}
+
 pub fn lowest_limit(findings: [Finding]) -> Limit {
   require findings.size > 0
   claim every finding in findings { result.knots() <= finding.limit.knots() }
