@@ -4,8 +4,10 @@ import io
 import system
 import ./berth { Berth, GustFactor, Mistake }
 import ./comparison
+import ./forecast
 import ./layout { Layout }
 import ./report
+import ./schedule
 import ./simulation
 import ./survey
 import ./wind { Bearing, Knots, Wind }
@@ -26,6 +28,8 @@ type Command =
   // find each direction's wind limit, and the failures beyond it
   | limits(file: cli.File, Directions)
   | compare(file: cli.File)  // set the layouts' limits side by side
+  // say when the gangways must close, given a CSV of winds
+  | forecast(file: cli.File, winds: cli.File)
 
 data OneWind {
   from_deg: Bearing,  // where the wind comes from
@@ -40,10 +44,14 @@ data Directions {
 
 Directions is cli.Cli { from_deg as "--from DEGREES" }
 
+fn in_file(file: cli.File, mistake: Mistake) -> Mistake {
+  Mistake { message: "{file.text()}: {mistake.message}" }
+}
+
 // Reads the file, and applies the options that override parts of it.
 fn Options.read_berth(self, file: cli.File) -> Berth {
   source = io.read(file.path())
-  var site = berth.parse(source) catch e { fail Mistake { message: "{file.text()}: {e.message}" } }
+  var site = berth.parse(source) catch e { fail in_file(file, e) }
   if @seed is some(seed) { site.testing.seeds = [seed] }
   if @gust_factor is some(factor) { site.testing.gust_factor = factor }
   if @layout is some(name) {
@@ -83,12 +91,21 @@ fn compare_layouts(site: Berth) -> Text {
   report.side_by_side(site.testing, comparison.survey_each_layout(site))
 }
 
+fn follow_forecast(site: Berth, file: cli.File) -> Text {
+  text = io.read_text(file.path())
+  entries = forecast.parse(text, site.testing.gust_factor) catch e { fail in_file(file, e) }
+  for_each_layout(site, layout => {
+    report.gangway_times(layout, entries, schedule.verdicts(site, layout, entries))
+  })
+}
+
 fn answer(options: Options) -> Text {
   match options.command {
     :check(file) => report.bollard_use(options.read_berth(file))
     :run(file, asked) => run_one_wind(options.read_berth(file), asked)
     :limits(file, asked) => find_limits(options.read_berth(file), asked)
     :compare(file) => compare_layouts(options.read_berth(file))
+    :forecast(file, winds) => follow_forecast(options.read_berth(file), winds)
   }
 }
 

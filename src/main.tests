@@ -153,3 +153,40 @@ test "compare sets the layouts side by side" with scenarios {
       """)
   })
 }
+
+const passing_gale = """
+  time,from_deg,wind_kt,gust_kt
+  2027-01-09T08:00:00Z,90,10,14
+  2027-01-09T09:00:00Z,90,20,
+  2027-01-09T10:00:00Z,90,30,42
+  2027-01-09T11:00:00Z,90,10,14
+  """
+
+test "forecast says when to close and reopen the gangways" with scenarios {
+  with_tool(() => {
+    write_file("gale.csv", passing_gale)
+    result = run_command("forecast small.json gale.csv --layout worn")
+    expect result == printed("""
+      Forecast for layout worn
+      Close the gangways at 2027-01-09T09:00:00Z.
+      They may reopen at 2027-01-09T11:00:00Z, if nothing is damaged.
+
+      Time                  From  Wind              Gangways
+      2027-01-09T08:00:00Z   90°  10 kt gusting 14  open
+      2027-01-09T09:00:00Z   90°  20 kt gusting 28  CLOSED ahead of the next row's wind
+      2027-01-09T10:00:00Z   90°  30 kt gusting 42  CLOSED: line "aft breast" parts, then the ship swings out of her berth
+      2027-01-09T11:00:00Z   90°  10 kt gusting 14  open
+      """)
+  })
+}
+
+test "forecast leaves them open in a breeze, and names a bad file" with scenarios {
+  with_tool(() => {
+    write_file("breeze.csv", passing_gale.replace("30,42", "5,7"))
+    expect run_command("forecast small.json breeze.csv").stdout.count("may stay open") == 2
+
+    write_file("bad.csv", passing_gale.replace("30,42", "42,30"))
+    expect run_command("forecast small.json bad.csv")
+      == refused(`bad.csv: the row for "2027-01-09T10:00:00Z": gust_kt is below wind_kt`)
+  })
+}

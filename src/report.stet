@@ -3,8 +3,10 @@ import printf
 import unicode
 import ./berth { Berth, Testing }
 import ./comparison { Candidate }
+import ./forecast { Entry }
 import ./layout { Layout }
 import ./limit { Limit }
+import ./schedule { Verdict }
 import ./simulation { Failure, Run }
 import ./survey { Finding }
 import ./wind { Wind }
@@ -120,6 +122,56 @@ pub fn side_by_side(testing: Testing, candidates: [Candidate]) -> Text {
 
 fn limit_and_parting(found: Limit, parting_kt: Int?) -> Text {
   if parting_kt is some(knots) { "{limit_text(found)} ({knots})" } else { limit_text(found) }
+}
+
+// When to close and reopen the gangways, and then the verdict on each entry.
+pub fn gangway_times(layout: Layout, entries: [Entry], verdicts: [Verdict]) -> Text {
+  var orders = "", rows = List<List<Text>>(), was_open = true
+  for i, entry in entries {
+    is_open = verdicts[i] is :open
+    if was_open and not is_open { orders += "Close the gangways at {entry.time}.\n" }
+    if is_open and not was_open {
+      orders += "They may reopen at {entry.time}, if nothing is damaged.\n"
+    }
+
+    was_open = is_open
+
+    rows.push([
+      entry.time,
+      bearing(entry.weather.from_deg),
+      speed(entry.weather),
+      verdict_text(verdicts[i]),
+    ])
+  }
+
+  if orders.is_empty() {
+    orders = "The gangways may stay open throughout the forecast.\n"
+  }
+
+  grid = tabulate(["Time", "From", "Wind", "Gangways"], rows, [:left, :right])
+  "Forecast for layout {safe(layout.name)}\n{orders}\n{grid}"
+}
+
+fn verdict_text(verdict: Verdict) -> Text {
+  match verdict {
+    :open => "open"
+    :fails_now(failures) => "CLOSED: {highlights(failures).join(", then ")}"
+    :fails_by_next => "CLOSED ahead of the next row's wind"
+    :fails_while_turning => "CLOSED while the wind turns through a worse direction"
+  }
+}
+
+// The first failure, the first line to part, and the loss of the ship if it comes to that.
+fn highlights(failures: [Failure]) -> List<Text> {
+  first_parting = failures.find_where(failure => failure is :line_parts(_))
+  var shown = List<Text>()
+  for i, failure in failures {
+    if i == 0 or first_parting == i or failure is :swings_out | :adrift {
+      shown.push(describe(failure))
+    }
+  }
+
+  shown
 }
 
 // What a limit was tested against, since it says nothing of other winds.

@@ -1,0 +1,67 @@
+// When the gangways may be open during a forecast.
+import parallel
+import ./berth { Berth }
+import ./forecast { Entry }
+import ./layout { Layout }
+import ./limit { rides_out }
+import ./simulation { Failure }
+import ./wind { Wind }
+
+// The verdict from one entry's time until the next. Every case but the first closes the gangways.
+pub type Verdict =
+  | open
+  | fails_now(List<Failure>)
+  | fails_by_next  // Nobody knows how soon the next entry's wind will arrive.
+  | fails_while_turning
+
+pub fn verdicts(berth: Berth, layout: Layout, entries: [Entry]) -> List<Verdict> {
+  claim result.size == entries.size
+
+  // The gangways are never open in a wind that fails, or in the time that leads up to it.
+  claim every i, verdict in result {
+    if verdict is :open {
+      is_safe(berth, layout, entries[i].weather)
+        and if i + 1 < entries.size { is_safe(berth, layout, entries[i + 1].weather) }
+    }
+  }
+
+  failed = parallel.map(entries, entry => lowest_failing(berth, layout, entry.weather))
+  parallel.filled_by(entries.size, i => {
+    now = entries[i].weather
+    if failed[i] is some(lowest) {
+      return Verdict.fails_now(failures_in(berth, layout, now, lowest))
+    }
+
+    if i + 1 == entries.size { return :open }
+    if failed[i + 1] is not none { return :fails_by_next }
+
+    turning = forecast.winds_between(now, entries[i + 1].weather)
+    if turning.any(each => lowest_failing(berth, layout, each) is not none) {
+      :fails_while_turning
+    } else {
+      :open
+    }
+  })
+}
+
+spec fn is_safe(berth: Berth, layout: Layout, weather: Wind) -> Bool {
+  every knots in 0..=weather.mean_kt { rides_out(berth, layout, weather, knots) }
+}
+
+// Lower speeds count too, so that a lucky run can't open the gangways above their limit.
+fn lowest_failing(berth: Berth, layout: Layout, weather: Wind) -> Wind? {
+  claim (result is none) == is_safe(berth, layout, weather)
+
+  found = limit.search(berth, layout, weather)
+  if found is :at_least(_) { none } else { Wind { ..weather, mean_kt: found.knots() + 1 } }
+}
+
+// The worst seed's failures in the forecast wind, or if she rode that out, in the lower one.
+fn failures_in(berth: Berth, layout: Layout, weather: Wind, lowest_failed: Wind) -> List<Failure> {
+  for each in [weather, lowest_failed] {
+    runs = simulation.simulate_each_seed(berth, layout, each)
+    if not runs[0].events.is_empty() { return runs[0].events.map(event => event.failure) }
+  }
+
+  panic("a wind that failed once fails again")
+}

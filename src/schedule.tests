@@ -1,0 +1,36 @@
+import ./samples { north_quay_file, small_file }
+import ./wind { Bearing, Knots }
+
+// The worn layout's limits are 41, 22, 40 and 31 knots, from north, east, south and west.
+fn worn_verdicts(winds: [(Bearing, Knots)]) -> List<Verdict> {
+  sample = berth.parse(small_file)
+  entries =
+    winds.map(((from_deg, knots)) => Entry { time: "", weather: sample.wind_of(from_deg, knots) })
+  verdicts(sample, sample.layouts[1], entries)
+}
+
+test "gangways close ahead of a wind that fails, and reopen after it" {
+  failures: List<Failure> = [
+    :line_parts("aft breast"),
+    :gangway_closes("main"),
+    :gangway_falls("main"),
+  ]
+  expect worn_verdicts([(90.0, 10), (90.0, 22), (90.0, 23), (90.0, 22), (90.0, 0)])
+    == [:open, :fails_by_next, :fails_now(failures), :open, :open]
+}
+
+test "a single calm row between two gales doesn't open them" {
+  expect worn_verdicts([(90.0, 40), (90.0, 0), (90.0, 40)])[1] == :fails_by_next
+}
+
+test "a wind that turns through a worse direction closes them" {
+  expect worn_verdicts([(5.0, 28), (175.0, 28)]) == [:fails_while_turning, :open]
+  expect worn_verdicts([(355.0, 28), (185.0, 28)]) == [:open, :open]
+}
+
+test "a lucky speed above the limit doesn't open them" {
+  var sample = berth.parse(north_quay_file)
+  sample.testing.seeds = [3]
+  lucky = Entry { time: "", weather: sample.wind_of(150.0, 35) }
+  expect verdicts(sample, sample.layouts[2], [lucky])[0] is :fails_now([:gangway_closes(_), ..])
+}
