@@ -33,6 +33,21 @@ pub type Run {
   // A broken rope stays broken.
   claim every method { stay_broken(old @lines, @lines) }
 
+  // Nothing fails without an event. The limits rely on this, since they look only at the events.
+  claim every method {
+    if (old self).hides_nothing() { @hides_nothing() }
+  }
+
+spec fn Run.hides_nothing(self) -> Bool {
+  if @events.is_empty() { are_intact(@lines, @fenders, @gangways) }
+}
+
+spec fn are_intact(lines: [Line], fenders: [Fender], gangways: [Gangway]) -> Bool {
+  every line in lines { not line.is_broken }
+    and every fender in fenders { not fender.has_bottomed_out() }
+    and every gangway in gangways { not gangway.must_close() }
+}
+
 spec fn stay_broken(before: [Line], after: [Line]) -> Bool {
   after.size == before.size and every i, line in before {
     if line.is_broken { after[i].is_broken }
@@ -40,6 +55,10 @@ spec fn stay_broken(before: [Line], after: [Line]) -> Bool {
 }
 
 pub fn simulate(berth: Berth, layout: Layout, weather: Wind, seed: Int) -> Run uses nothing {
+  claim if are_intact(layout.ties.map(tie => tie.line), berth.fenders, berth.gangways) {
+    result.hides_nothing()
+  }
+
   steps =
     berth.steps_per_second(layout) else panic("a berth that's too stiff is refused when it's read")
   simulate_in_steps(berth, layout, weather, seed, steps)
