@@ -101,17 +101,24 @@ fn Ship.water_drag(self) -> Motions {
   Motions { surge: per_metre * surge_drag * @beam_m, sway, yaw: sway * @length_m.powi(3) / 32.0 }
 }
 
-pub data Body { pose: Pose = Pose.on_marks(), velocity: Motions = Motions {} }
+pub data Body {
+  pose: Pose = Pose.on_marks(),
+  velocity: Motions = Motions {},
+  last_step_s: F64 = 0.0,
+}
 
-// One step of semi-implicit Euler, which doesn't feed energy into a swing. A moored ship turns so
+// One leapfrog step, which doesn't feed energy into a swing. The velocity is the one at the middle
+// of a step, so the first step accelerates her for only half its length. A moored ship turns so
 // slowly that the coupling between her three motions is left out.
 pub fn Body.advance(edit self, ship: Ship, load: Motions, seconds: F64) {
   inertia = ship.inertia()
   drag = ship.water_drag()
+  kick_s = (@last_step_s + seconds) / 2.0
+  @last_step_s = seconds
   @velocity = Motions {
-    surge: ship.next_speed(@velocity.surge, load.surge, drag.surge, inertia.surge, seconds),
-    sway: ship.next_speed(@velocity.sway, load.sway, drag.sway, inertia.sway, seconds),
-    yaw: ship.next_speed(@velocity.yaw, load.yaw, drag.yaw, inertia.yaw, seconds),
+    surge: ship.next_speed(@velocity.surge, load.surge, drag.surge, inertia.surge, kick_s),
+    sway: ship.next_speed(@velocity.sway, load.sway, drag.sway, inertia.sway, kick_s),
+    yaw: ship.next_speed(@velocity.yaw, load.yaw, drag.yaw, inertia.yaw, kick_s),
   }
 
   moved = @velocity * seconds

@@ -8,10 +8,11 @@ fn after_pushing(load: Motions, steps: Int, seconds: F64) -> Body {
 }
 
 test "a load accelerates the ship and the water that moves with her" {
-  velocity = after_pushing(Motions { surge: 110.0, sway: 200.0, yaw: 1250.0 }, 1, 0.001).velocity
-  expect velocity.surge.is_near(1e-5, 1e-9)
-  expect velocity.sway.is_near(1e-5, 1e-9)
-  expect velocity.yaw.is_near(1e-7, 1e-11)
+  // From rest, she covers half her acceleration times the time squared.
+  pose = after_pushing(Motions { surge: 110.0, sway: 200.0, yaw: 1250.0 }, 2, 0.0005).pose
+  expect pose.centre.x.is_near(5e-9, 5e-13)
+  expect pose.centre.y.is_near(5e-9, 5e-13)
+  expect pose.turn.is_near(5e-11, 5e-15)
 }
 
 test "a drifting ship reaches the speed at which the water balances the load" {

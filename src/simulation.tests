@@ -1,4 +1,5 @@
-import ./samples { small_file }
+import ./model
+import ./samples { north_quay_file, small_file }
 
 fn steady(from_deg: wind.Bearing, mean_kt: wind.Knots) -> Wind {
   Wind { from_deg, mean_kt, gust_factor: 1.0 }
@@ -102,4 +103,41 @@ test "every seed is run, and the worst comes first" {
   runs = simulate_each_seed(sample, sample.layouts[1], gusty)
   expect runs.map(run => run.seed).sorted() == [1, 2, 3, 4]
   expect runs[0].first_line_parted() == "aft breast" and runs[3].events.is_empty()
+}
+
+// Gives the simulation and the plain model the same gusts, on the real-sized ship.
+fn run_and_model(
+  layout_index: Int,
+  from_deg: wind.Bearing,
+  mean_kt: wind.Knots,
+) -> (Run, model.Outcome) {
+  var sample = berth.parse(north_quay_file)
+  sample.testing.minutes = 3
+  layout = sample.layouts[layout_index]
+  weather = sample.wind_of(from_deg, mean_kt)
+
+  var air = Air.new(weather, sample.orientation, 1), velocities = List<(F64, F64)>()
+  for _ in 0..=300 {
+    velocities.push((air.velocity().x, air.velocity().y))
+    air.next_second()
+  }
+
+  (simulate(sample, layout, weather, 1), model.outcome(north_quay_file, layout.name, velocities))
+}
+
+test "each line's peak load is within 2% of the plain model's" {
+  (run, expected) = run_and_model(each(0..3), each(30.0, 90.0, 170.0, 250.0), 22)
+  for line in run.lines {
+    peak_kn = expected.peak_kn.get(line.name) else panic("the model has every line")
+    expect line.peak_kn.is_near(peak_kn, 0.02 * peak_kn)
+  }
+}
+
+test "the same line parts first as in the plain model, at the same time" {
+  (run, expected) = run_and_model(each(0..3), each(60.0, 90.0, 120.0), 48)
+  (name, seconds) = expected.first_parting else panic("this wind parts a line")
+  expect run.first_line_parted() == name
+  expect run.events.any(
+    event => event.failure == :line_parts(name) and event.seconds.is_near(seconds, 0.5)
+  )
 }
