@@ -23,6 +23,20 @@ examples=$(dirname "$0")/../examples
 expect_exit 0 "$PROGRAM" check "$examples/north-quay.json"
 expect_text out 'The file is in order'
 
+expect_exit 0 "$PROGRAM" limits "$examples/north-quay.json" --layout standard --from 90
+expect_text out '"aft breast 1" at 31 kt'
+
+expect_exit 0 "$PROGRAM" forecast "$examples/north-quay.json" "$examples/forecast.csv" --layout storm
+expect_text out 'Close the gangways at 2027-01-09T12:00:00+01:00.'
+
+# The work is spread over the cores, which mustn't change the answer.
+expect_exit 0 "$PROGRAM" limits "$examples/small.json"
+"$PROGRAM" limits "$examples/small.json" | diff out -
+
+sed 's/"places": 2/"places": 1/' "$examples/north-quay.json" > overfull.json
+expect_exit 1 "$PROGRAM" compare overfull.json
+expect_text err 'has 1 place, but gets 2 lines'
+
 expect_exit 2 "$PROGRAM" check missing
 expect_text err 'no such file or folder'
 

@@ -1,0 +1,29 @@
+#!/bin/sh
+# Runs the built program on the real-sized ship, at the far end of each range.
+set -eu
+
+quay=$(dirname "$0")/../examples/north-quay.json
+
+with_testing() {
+  sed "s/\"orientation\"/\"testing\": $1, &/" "$quay" > quay.json
+}
+
+with_testing '{"directions": 360, "top_speed_kt": 200, "seeds": [1], "minutes": 1}'
+"$PROGRAM" compare quay.json --layout standard > out
+[ "$(grep -c '°' out)" = 360 ]
+
+# A whole day of moderate gusts mustn't build up a swing that isn't there.
+with_testing '{"minutes": 1440}'
+"$PROGRAM" run quay.json --from 90 --wind 12 > out
+[ "$(grep -c '^0 of 5 seeds' out)" = 3 ]
+
+"$PROGRAM" run "$quay" --from 90 --wind 200 --gust-factor 10 > out
+[ "$(grep -c '^5 of 5 seeds' out)" = 3 ]
+
+# Ten days, hour by hour.
+awk 'BEGIN {
+  print "time,from_deg,wind_kt,gust_kt"
+  for (h = 0; h < 240; h++) printf "2027-01-%02dT%02d:00:00Z,%d,%d,\n", 1 + h / 24, h % 24, h * 7 % 360, h % 40
+}' > long.csv
+"$PROGRAM" forecast "$quay" long.csv --layout standard --seed 1 > out
+[ "$(grep -c '^2027' out)" = 240 ]
