@@ -1,5 +1,14 @@
 # Notes
 
+## Open questions
+- Should a limit keep a safety margin? The spec gives none, so a line fails only when it parts.
+  Mooring guides usually allow about half the breaking load. For now, staff can end a rope's curve
+  there.
+- Should one failure close every gangway? It does here, even if it's a fender's or another gangway's.
+- Does "a tested speed that failed" reach across commands? Here a limit answers for its own
+  direction, seeds, gust factor and length of run. Another seed, or a gustier forecast, can fail
+  below it.
+
 ## Rules that must always hold
 1. Ropes only pull. A slack rope does nothing.
 2. Fenders only push. A fender that the hull has left does nothing.
@@ -8,3 +17,27 @@
 5. A stated wind limit never lies above a tested speed that failed.
 6. Gangways are never called open in a wind in which something failed.
 7. The same files and seeds give the same answer, and every layout meets the same gusts.
+
+## Other rules
+- A file with an overfull bollard in any layout is refused whole. So is one with no gangway, no
+  layout, an empty layout, no fender beside the flat side, or a fairlead or door beyond the ship's
+  ends.
+- A mooring that would need over 1,000 steps a second is refused, and not simulated badly.
+- Mean winds are whole knots, up to 200. A run lasts up to a day, there are up to 360 directions,
+  and the berth's gust factor is from 1 to 10.
+- Pretensions are set, and gangways' movements are measured, with the ship amidships at x = 0 and
+  just touching the fenders.
+- Each run begins with two more minutes in which the wind rises from calm. Failures count then too,
+  and times are from the start of those minutes.
+- A run ends early when every line has parted, or the ship has turned 10°. A sequence of failures
+  ends at the first speed at which that happens.
+- A fender that bottoms out goes on pushing.
+- The worst seed is the one with the most lines parted, then the most failures, then the most
+  heavily loaded line. Where seeds disagree on what fails first, the worst one's order is given.
+- A limit of "80+ kt" means that nothing failed up to the top speed. "no safe wind" means that
+  something failed in a calm.
+- If layouts tie in their worst direction, the sum of their limits decides.
+- A forecast's mean wind is rounded up, and its gust is raised by as much.
+- Gangways close at the last row before one that fails, and reopen at the first row after it that
+  is itself followed by a safe one, or is the last.
+- A wind that turns between rows is tried at least every 15° along the shorter way.
