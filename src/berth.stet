@@ -130,7 +130,8 @@ fn BerthFile.rig_layout(self, name: Str, plans: Map<Text, LinePlan>) -> Layout {
     message = match e {
       BadLine(bad) => "layouts.{name}.{bad.line}: {bad.reason}"
       Overfull(full) => "layouts.{name}: bollard \"{full.bollard}\" has "
-        + "{full.places.with_noun("place", "places")}, but gets {full.lines.with_noun("line", "lines")}"
+        + "{full.places.with_noun("place", "places")}, "
+        + "but gets {full.lines.with_noun("line", "lines")}"
     }
 
     fail Mistake { message }
