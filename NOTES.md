@@ -40,4 +40,5 @@
 - A forecast's mean wind is rounded up, and its gust is raised by as much.
 - Gangways close at the last row before one that fails, and reopen at the first row after it that
   is itself followed by a safe one, or is the last.
-- A wind that turns between rows is tried at least every 15° along the shorter way.
+- A wind that turns between rows is tried at least every 15° along the shorter way, or along
+  both ways if the bearings are opposite. Its mean and its gusts change evenly as it turns.

@@ -7,6 +7,9 @@ import ./wind { Bearing, Wind, max_knots }
 // A wind that turns between two rows is tried at least this often along the way.
 const turn_step_deg = 15.0
 
+// Rounding can put opposite bearings, such as 179.9 and 359.9, a hair more than 180 apart.
+const half_turn_deg = 180.0 + 1e-9
+
 type Speed = F64 where 0.0 <= it <= F64(max_knots), "must be from 0 to 200 knots"
 
 data Row { time: Text, from_deg: Bearing, wind_kt: Speed, gust_kt: Speed? }
@@ -73,9 +76,10 @@ pub fn winds_between(start: Wind, end: Wind) -> List<Wind> {
   clockwise_deg = (end.from_deg - start.from_deg).floor_mod(360.0)
   var winds = List<Wind>()
   for turn_deg in [clockwise_deg, clockwise_deg - 360.0] {
-    if turn_deg.abs() > 180.0 { continue }
+    if turn_deg.abs() > half_turn_deg { continue }
 
-    steps = (turn_deg.abs() / turn_step_deg).ceil().to_int() else panic("bearings are finite")
+    steps =
+      (min(turn_deg.abs(), 180.0) / turn_step_deg).ceil().to_int() else panic("bearings are finite")
     for step in 1..steps {
       share = F64(step) / F64(steps)
       winds.push(

@@ -28,6 +28,11 @@ test "a wind that turns through a worse direction closes them" {
   expect worn_verdicts([(355.0, 28), (185.0, 28)]) == [:open, :open]
 }
 
+test "a wind that swings right round closes them, if either way is worse" {
+  expect worn_verdicts([(179.9, 28), (359.9, 28)]) == [:fails_while_turning, :open]
+  expect worn_verdicts([(359.9, 28), (179.9, 28)]) == [:fails_while_turning, :open]
+}
+
 test "a lucky speed above the limit doesn't open them" {
   var sample = berth.parse(north_quay_file)
   sample.testing.seeds = [3]
