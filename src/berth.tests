@@ -53,3 +53,8 @@ test "a damaged file doesn't crash or hang the reader" (position: u16, new_byte:
 test "a mooring that's too stiff to simulate is refused" {
   expect mistake_after("[1, 1000]", "[0.00001, 1000000]").contains("too stiff to simulate")
 }
+
+test "a pretension that only rounding takes past the breaking load is refused" {
+  expect mistake_after(`"pretension_kn": 0`, `"pretension_kn": 199.99999999999997`)
+    == "layouts.worn.aft breast: its pretension would break its rope"
+}

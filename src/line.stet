@@ -50,18 +50,27 @@ pub table RiggingError | message: Str {
 
 // The winch hauls in to the pretension while the ship is on her marks, and is then braked.
 pub fn Line.new(name: Str, rope: Rope, lead: Lead, pretension_kn: NonNegative) -> Line {
+  // A line that's just been rigged is whole, and won't part until the ship moves.
+  claim if succeeds {
+    not result.is_broken and not result.is_overstretched(Pose.on_marks())
+  }
+
   outboard_m = lead.outboard_m(lead.span(Pose.on_marks()))
   if outboard_m < 0.001 { fail RiggingError.no_span }
   if pretension_kn >= rope.breaking_kn() { fail RiggingError.too_tight }
 
   stretch_pct = curve.deformation_at(rope.stretch_pct_to_kn, pretension_kn)
     else panic("a curve reaches every load below its last")
-  Line {
+  rigged = Line {
     name,
     lead,
     rope,
     unstretched_m: (outboard_m + lead.on_deck_m) / (1.0 + stretch_pct / 100.0),
   }
+
+  // Rounding can take a pretension that's just under the breaking load past it.
+  if rigged.is_overstretched(Pose.on_marks()) { fail RiggingError.too_tight }
+  rigged
 }
 
 // Stretches the line to where the ship lies, which may break it, and returns its load on her.
@@ -100,6 +109,10 @@ spec fn opposes(a: F64, b: F64) -> Bool { (a > 0.0 and b < 0.0) or (a < 0.0 and 
 
 fn Line.stretch_pct(self, pose: Pose) -> F64 {
   100.0 * ((@lead.outboard_m(@lead.span(pose)) + @lead.on_deck_m) / @unstretched_m - 1.0)
+}
+
+pub fn Line.is_overstretched(self, pose: Pose) -> Bool {
+  @stretch_pct(pose) > curve.end(@rope.stretch_pct_to_kn).0
 }
 
 // The highest tension so far, as a percentage of the breaking load.
