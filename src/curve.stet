@@ -15,6 +15,7 @@ pub type Curve = List<Point>
 pub fn force_at(curve: Curve, deformation: F64) -> F64 {
   claim 0.0 <= result <= 1e8
   claim if deformation <= 0.0 { result == 0.0 }
+  claim if resists(curve, deformation) { result >= 1e-20 }
 
   if deformation <= 0.0 { return 0.0 }
   for i in 1..curve.size {
@@ -24,7 +25,16 @@ pub fn force_at(curve: Curve, deformation: F64) -> F64 {
   end(curve).1
 }
 
+// The deformation and the curve's forces aren't so tiny that rounding could lose the force.
+pub spec fn resists(curve: Curve, deformation: F64) -> Bool {
+  deformation >= 1e-9 and every i in 1..curve.size { curve[i].1 >= 0.001 }
+}
+
 fn between(low: Point, high: Point, deformation: F64) -> F64 {
+  proved require high.0 - low.0 >= 1e-6 and low.0 < deformation <= high.0
+  claim 0.0 <= result <= 1e8
+  claim if high.1 >= 0.001 and (low.1 >= 0.001 or deformation - low.0 >= 1e-9) { result >= 1e-20 }
+
   ((high.0 - deformation) * low.1 + (deformation - low.0) * high.1) / (high.0 - low.0)
 }
 

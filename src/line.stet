@@ -43,6 +43,13 @@ pub type Line {
     if old @is_broken { @is_broken }
   }
 
+  // Once a line is rigged, it isn't moved, lengthened or swapped for another.
+  claim every method { @is_same_rig(old self) }
+
+pub spec fn Line.is_same_rig(self, other: Line) -> Bool {
+  identical(self, Line { ..other, is_broken: @is_broken, peak_kn: @peak_kn })
+}
+
 pub table RiggingError | message: Str {
   no_span              | "its fairlead and its bollard are in the same place"
   too_tight            | "its pretension would break its rope"
@@ -79,6 +86,15 @@ pub fn Line.pull(edit self, pose: Pose) -> Motions {
   claim not opposes(result.surge, @lead.span(pose).x)
   claim not opposes(result.sway, @lead.span(pose).y)
 
+  // The force acts at the fairlead, and gives no other turning moment.
+  claim result == Motions {}
+    or identical(result.yaw, @lead.fairlead.x * result.sway - @lead.fairlead.y * result.surge)
+
+  // A taut rope pulls straight toward its bollard, with the tension that its curve gives.
+  claim identical(result, (old self).load(pose))
+  claim if @is_taut(pose) and @lead.span(pose).x.abs() >= 0.001 { result.surge.abs() > 0.0 }
+  claim if @is_taut(pose) and @lead.span(pose).y.abs() >= 0.001 { result.sway.abs() > 0.0 }
+
   // A rope breaks just when it's stretched past its curve. Slack or broken, it does nothing.
   claim @is_broken == (old @is_broken or @stretch_pct(pose) > curve.end(@rope.stretch_pct_to_kn).0)
   claim if @is_broken or @stretch_pct(pose) <= 0.0 { result == Motions {} }
@@ -103,6 +119,24 @@ pub fn Line.pull(edit self, pose: Pose) -> Motions {
   } else {
     Motions {}
   }
+}
+
+// The load that a line should put on a ship that lies here.
+pub spec fn Line.load(self, pose: Pose) -> Motions {
+  span = @lead.span(pose)
+  outboard_m = @lead.outboard_m(span)
+  is_idle = @is_broken or @is_overstretched(pose) or @stretch_pct(pose) <= 0.0
+  if is_idle or not outboard_m > 0.0 { return Motions {} }
+
+  kn_per_m = curve.force_at(@rope.stretch_pct_to_kn, @stretch_pct(pose)) / outboard_m
+  load_at(@lead.fairlead, vec2(span.x * kn_per_m, span.y * kn_per_m))
+}
+
+// The line is whole and measurably stretched, and its length is a real one.
+spec fn Line.is_taut(self, pose: Pose) -> Bool {
+  not @is_broken
+    and curve.resists(@rope.stretch_pct_to_kn, @stretch_pct(pose))
+    and 0.001 <= @lead.outboard_m(@lead.span(pose)) <= 1e9
 }
 
 spec fn opposes(a: F64, b: F64) -> Bool { (a > 0.0 and b < 0.0) or (a < 0.0 and b > 0.0) }

@@ -41,6 +41,9 @@ pub Motions is vector
 
 // The load of a force at a point, both in the ship's axes.
 pub fn load_at(point: Vec2<F64>, force: Vec2<F64>) -> Motions {
+  claim identical(result.surge, force.x) and identical(result.sway, force.y)
+  claim identical(result.yaw, point.x * force.y - point.y * force.x)
+
   Motions { surge: force.x, sway: force.y, yaw: point.cross(force) }
 }
 
