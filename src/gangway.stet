@@ -20,24 +20,61 @@ pub type Gangway {
   pub readonly name: Text,
   pub readonly peak_along_m: F64 = 0.0,
   pub readonly peak_across_m: F64 = 0.0,
-  plan: GangwayPlan,
+  pub readonly plan: GangwayPlan,
 }
+  claim every method { @name == old @name and identical(@plan, old @plan) }
 
 pub fn Gangway.new(name: Str, plan: GangwayPlan) -> Gangway { Gangway { name, plan } }
 
+// With the ship here, the door is no further from its place than these distances.
+pub spec fn GangwayPlan.door_is_within(
+  self,
+  ship: Ship,
+  pose: Pose,
+  along_m: F64,
+  across_m: F64,
+) -> Bool {
+  shift = pose.shift_of(vec2(@x_m, -ship.beam_m / 2.0))
+  -along_m <= shift.x <= along_m and -across_m <= shift.y <= across_m
+}
+
+pub spec fn GangwayPlan.allows(self, ship: Ship, pose: Pose) -> Bool {
+  @door_is_within(ship, pose, @closes_along_m, @closes_across_m)
+}
+
 pub fn Gangway.follow(edit self, ship: Ship, pose: Pose) {
+  // It closes or falls just when its door goes too far, and coming back undoes nothing.
+  claim @must_close() == ((old self).must_close() or not @plan.allows(ship, pose))
+  claim @has_fallen()
+    == ((old self).has_fallen()
+      or not @plan.door_is_within(ship, pose, @plan.falls_at_m, @plan.falls_at_m))
+
+  // Its peaks are the least distances that cover the old ones and the door.
+  claim every along_m: F64 {
+    every across_m: F64 {
+      @stayed_within(along_m, across_m)
+        == ((old self).stayed_within(along_m, across_m)
+          and @plan.door_is_within(ship, pose, along_m, across_m))
+    }
+  }
+
   shift = pose.shift_of(vec2(@plan.x_m, -ship.beam_m / 2.0))
   @peak_along_m = max(@peak_along_m, shift.x.abs())
   @peak_across_m = max(@peak_across_m, shift.y.abs())
 }
 
+// This is false if a peak isn't a number, so a run whose arithmetic broke down can't pass as safe.
+fn Gangway.stayed_within(self, along_m: F64, across_m: F64) -> Bool {
+  @peak_along_m <= along_m and @peak_across_m <= across_m
+}
+
 pub fn Gangway.must_close(self) -> Bool {
-  @peak_along_m > @plan.closes_along_m or @peak_across_m > @plan.closes_across_m
+  not @stayed_within(@plan.closes_along_m, @plan.closes_across_m)
 }
 
 pub fn Gangway.has_fallen(self) -> Bool {
   // No gangway falls while it's still open.
   claim if result { @must_close() }
 
-  @peak_along_m > @plan.falls_at_m or @peak_across_m > @plan.falls_at_m
+  not @stayed_within(@plan.falls_at_m, @plan.falls_at_m)
 }

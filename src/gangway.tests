@@ -21,3 +21,7 @@ test "a turn closes a gangway near the bow before one amidships" {
   expect after_moving(0.0, turned) == (false, false)
   expect after_moving(30.0, turned) == (true, false)
 }
+
+test "a position that isn't a number closes a gangway" {
+  expect after_moving(0.0, Pose.new(vec2(0.0, F64.nan()), 0.0)) == (true, true)
+}
