@@ -2,7 +2,7 @@
 import json { Json }
 import vectors { vec2 }
 import ./line { Lead, Line, Rope }
-import ./numbers { Coordinate, NonNegative }
+import ./numbers { Coordinate, NonNegative, Positive }
 
 pub type Places = Int where it >= 0, "can't be negative"
 
@@ -25,7 +25,7 @@ pub LinePlan is Json
 
 // All that a layout can use, by name.
 pub data Gear {
-  beam_m: F64,
+  beam_m: Positive,
   fairleads: Map<Text, Fairlead>,
   bollards: Map<Text, Bollard>,
   ropes: Map<Text, Rope>,
@@ -38,20 +38,55 @@ pub type Layout {
   pub readonly name: Text,
   pub readonly ties: List<Tie>,
   pub readonly bollards: Map<Text, Bollard>,
+  pub readonly beam_m: Positive,  // of the ship that it was rigged for
 }
   // No bollard receives more lines than it has places for.
   claim every name, bollard in @bollards {
     @ties.count(tie => tie.bollard == name) <= bollard.places
   }
-  claim every tie in @ties { @bollards.has(tie.bollard) }
+
+  // Each line ends at the bollard that it's counted on.
+  claim every tie in @ties { tie.ends_at_its_bollard(@bollards, @beam_m) }
+  claim every tie in @ties { not tie.line.is_broken }
+
+spec fn Tie.ends_at_its_bollard(self, bollards: Map<Text, Bollard>, beam_m: F64) -> Bool {
+  bollards.get(@bollard) is some(bollard)
+    and @line.lead.bollard.x == bollard.x_m
+    and @line.lead.bollard.y == -beam_m / 2.0 - bollard.setback_m
+}
+
+// It's the line that was asked for: that rope, from that fairlead to that bollard.
+spec fn Tie.follows(self, name: Text, plan: LinePlan, gear: Gear) -> Bool {
+  @line.name == name
+    and @bollard == plan.bollard
+    and gear.ropes.get(plan.rope) is some(rope)
+    and identical(@line.rope, rope)
+    and gear.fairleads.get(plan.fairlead) is some(fairlead)
+    and @line.lead.fairlead.x == fairlead.x_m
+    and @line.lead.fairlead.y == -gear.beam_m / 2.0 + fairlead.inboard_m
+    and @line.lead.rise_m == fairlead.height_m
+    and @line.lead.on_deck_m == fairlead.on_deck_m
+}
+
+// The places are the quay's own, and no line is dropped or moved to make the others fit.
+pub spec fn Layout.follows(self, plans: Map<Text, LinePlan>, gear: Gear) -> Bool {
+  identical(@bollards, gear.bollards)
+    and @beam_m == gear.beam_m
+    and @ties.size == plans.size
+    and every i, entry in plans.entry_list() { @ties[i].follows(entry.key, entry.value, gear) }
+}
 
 pub data BadLine { line: Text, reason: Text }
 pub data Overfull { bollard: Text, lines: Int, places: Places }
 
 pub fn Layout.new(name: Str, plans: Map<Text, LinePlan>, gear: Gear) -> Layout {
-  // The places are the quay's own, and no line is dropped to make the others fit.
-  claim if succeeds {
-    identical(result.bollards, gear.bollards) and result.ties.size == plans.size
+  claim if succeeds { result.name == name and result.follows(plans, gear) }
+
+  // Only a layout that really overfills a bollard is refused for that.
+  claim if fails Overfull(_) {
+    any bollard_name, bollard in gear.bollards {
+      plans.entry_list().count(entry => entry.value.bollard == bollard_name) > bollard.places
+    }
   }
 
   ties = plans.map((line_name, plan) => gear.make_fast(line_name, plan))
@@ -62,12 +97,14 @@ pub fn Layout.new(name: Str, plans: Map<Text, LinePlan>, gear: Gear) -> Layout {
     }
   }
 
-  Layout { name, ties, bollards: gear.bollards }
+  Layout { name, ties, bollards: gear.bollards, beam_m: gear.beam_m }
 }
 
 fn Gear.make_fast(self, name: Str, plan: LinePlan) -> Tie {
   claim if succeeds {
-    result.bollard == plan.bollard and @bollards.has(plan.bollard)
+    result.follows(name, plan, self)
+      and result.ends_at_its_bollard(@bollards, @beam_m)
+      and not result.line.is_broken
   }
 
   fairlead = @fairleads.get(plan.fairlead) else fail unknown(name, "fairlead", plan.fairlead)

@@ -35,7 +35,7 @@ pub type Line {
   pub readonly lead: Lead,
   pub readonly is_broken: Bool = false,
   pub readonly peak_kn: F64 = 0.0,
-  rope: Rope,
+  pub readonly rope: Rope,
   unstretched_m: F64,
 }
   // A broken rope stays broken.
@@ -57,6 +57,10 @@ pub table RiggingError | message: Str {
 
 // The winch hauls in to the pretension while the ship is on her marks, and is then braked.
 pub fn Line.new(name: Str, rope: Rope, lead: Lead, pretension_kn: NonNegative) -> Line {
+  claim if succeeds {
+    result.name == name and identical(result.rope, rope) and identical(result.lead, lead)
+  }
+
   // A line that's just been rigged is whole, and won't part until the ship moves.
   claim if succeeds {
     not result.is_broken and not result.is_overstretched(Pose.on_marks())
