@@ -43,14 +43,18 @@ data BerthFile {
 
 BerthFile is Json
 
-pub data Berth {
-  ship: Ship,
-  orientation: Orientation,
-  fenders: List<Fender>,
-  gangways: List<Gangway>,
-  layouts: List<Layout>,
-  testing: Testing,
+pub type Berth {
+  pub readonly ship: Ship,
+  pub readonly orientation: Orientation,
+  pub readonly fenders: List<Fender>,
+  pub readonly gangways: List<Gangway>,
+  pub layouts: List<Layout>,
+  pub testing: Testing,
 }
+  // Every run starts from these, and only a change from intact is recorded as a failure.
+  claim every fender in @fenders { not fender.has_bottomed_out() }
+  claim every gangway in @gangways { not gangway.must_close() }
+  claim @gangways.size > 0
 
 pub fn Berth.wind_of(self, from_deg: Bearing, mean_kt: Knots) -> Wind {
   Wind { from_deg, mean_kt, gust_factor: @testing.gust_factor }
@@ -65,18 +69,7 @@ pub fn parse(source: [u8]) -> Berth {
   }
 
   file.check_positions()
-  if file.gangways.is_empty() { fail Mistake { message: "gangways: needs at least one" } }
-  if file.layouts.is_empty() { fail Mistake { message: "layouts: needs at least one" } }
-
-  berth = Berth {
-    ship: file.ship,
-    orientation: file.orientation,
-    fenders: file.fenders.map((name, plan) => file.mount_fender(name, plan)),
-    gangways: file.gangways.map((name, plan) => Gangway.new(name, plan)),
-    layouts: file.layouts.map((name, plans) => file.rig_layout(name, plans)),
-    testing: file.testing,
-  }
-
+  berth = file.assemble()
   if berth.layouts.first_where(each => berth.steps_per_second(each) is none) is some(stiff) {
     fail Mistake {
       message: "layouts.{stiff.name}: the lines or fenders are too stiff to simulate for a ship "
@@ -85,6 +78,53 @@ pub fn parse(source: [u8]) -> Berth {
   }
 
   berth
+}
+
+fn BerthFile.assemble(self) -> Berth {
+  // Nothing in the file is left out or changed.
+  claim if succeeds {
+    identical(result.ship, @ship)
+      and identical(result.orientation, @orientation)
+      and identical(result.testing, @testing)
+  }
+
+  claim if succeeds {
+    result.gangways.size == @gangways.size and every i, entry in @gangways.entry_list() {
+      result.gangways[i].name == entry.key and identical(result.gangways[i].plan, entry.value)
+    }
+  }
+
+  claim if succeeds {
+    result.fenders.size == @fenders.size and every i, entry in @fenders.entry_list() {
+      result.fenders[i].name == entry.key
+        and result.fenders[i].x_m == entry.value.x_m
+        and @fender_types.get(entry.value.kind) is some(kind)
+        and identical(result.fenders[i].kind, kind)
+    }
+  }
+
+  claim if succeeds {
+    result.layouts.size == @layouts.size and every i, entry in @layouts.entry_list() {
+      result.layouts[i].name == entry.key and result.layouts[i].follows(entry.value, Gear {
+        beam_m: @ship.beam_m,
+        fairleads: @fairleads,
+        bollards: @bollards,
+        ropes: @ropes,
+      })
+    }
+  }
+
+  if @gangways.is_empty() { fail Mistake { message: "gangways: needs at least one" } }
+  if @layouts.is_empty() { fail Mistake { message: "layouts: needs at least one" } }
+
+  Berth {
+    ship: @ship,
+    orientation: @orientation,
+    fenders: @fenders.map((name, plan) => @mount_fender(name, plan)),
+    gangways: @gangways.map((name, plan) => Gangway.new(name, plan)),
+    layouts: @layouts.map((name, plans) => @rig_layout(name, plans)),
+    testing: @testing,
+  }
 }
 
 // Enough steps to follow the ship's fastest swing, with every line and fender at its stiffest.

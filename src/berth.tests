@@ -58,3 +58,16 @@ test "a pretension that only rounding takes past the breaking load is refused" {
   expect mistake_after(`"pretension_kn": 0`, `"pretension_kn": 199.99999999999997`)
     == "layouts.worn.aft breast: its pretension would break its rope"
 }
+
+test "a name that's used twice is refused, so that neither is dropped" {
+  expect mistake_after(`"fore spring"`, `"fore breast"`)
+    == "layouts.sound.fore breast: appears twice"
+  expect mistake_after(`"middle": {`, `"aft": {`) == "bollards.aft: appears twice"
+}
+
+test "a berth needs a gangway, with its door on the ship" {
+  gangway = `"main": {"x_m": 0, "closes_along_m": 1, "closes_across_m": 0.5, "falls_at_m": 1.5}`
+  expect mistake_after(gangway, "") == "gangways: needs at least one"
+  expect mistake_after(`"main": {"x_m": 0`, `"main": {"x_m": -51`)
+    == "gangways.main: x_m is beyond the ship's end (measure it from amidships)"
+}

@@ -11,7 +11,7 @@ pub FenderType is Json
 pub type Fender {
   pub readonly name: Text,
   pub readonly x_m: F64,
-  kind: FenderType,
+  pub readonly kind: FenderType,
   peak_compression_m: F64 = 0.0,
 }
   claim @peak_compression_m >= 0.0

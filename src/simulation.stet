@@ -55,9 +55,7 @@ spec fn stay_broken(before: [Line], after: [Line]) -> Bool {
 }
 
 pub fn simulate(berth: Berth, layout: Layout, weather: Wind, seed: Int) -> Run uses nothing {
-  claim if are_intact(layout.ties.map(tie => tie.line), berth.fenders, berth.gangways) {
-    result.hides_nothing()
-  }
+  claim result.hides_nothing()
 
   steps =
     berth.steps_per_second(layout) else panic("a berth that's too stiff is refused when it's read")
