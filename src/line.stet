@@ -24,7 +24,7 @@ pub data Lead {
 }
 
 // From the fairlead to the bollard as seen from above, in the ship's axes.
-fn Lead.span(self, pose: Pose) -> Vec2<F64> { pose.seen_from_ship(@bollard) - @fairlead }
+pub fn Lead.span(self, pose: Pose) -> Vec2<F64> { pose.seen_from_ship(@bollard) - @fairlead }
 
 fn Lead.outboard_m(self, span: Vec2<F64>) -> F64 {
   (span.length_squared() + @rise_m * @rise_m).sqrt()

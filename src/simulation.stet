@@ -97,6 +97,20 @@ fn simulate_in_steps(
 }
 
 fn Run.step(edit self, ship: Ship, air_velocity: Vec2<F64>, now: F64, step_s: F64) {
+  // She's moved once, by the wind, every line and every fender, and by nothing else.
+  claim Body.advance.calls.size == 1
+  claim before Body.advance(body, moved, load, seconds) {
+    identical(body, old @body)
+      and identical(moved, ship)
+      and identical(seconds, step_s)
+      and identical(
+        load,
+        wind.load_on(ship, body.pose.to_ship_axes(air_velocity))
+          + total_pull(old @lines, body.pose)
+          + total_push(old @fenders, ship, body.pose),
+      )
+  }
+
   pose = @body.pose
   lines_load = @stretch_lines(pose, now, step_s)
   fenders_load = @press_fenders(ship, pose, now)
@@ -107,9 +121,27 @@ fn Run.step(edit self, ship: Ship, air_velocity: Vec2<F64>, now: F64, step_s: F6
   @body.advance(ship, wind_load + lines_load + fenders_load, step_s)
 }
 
+spec fn total_pull(lines: [Line], pose: Pose) -> Motions {
+  last = lines.last() else return Motions {}
+  total_pull(lines[..lines.size - 1], pose) + last.load(pose)
+}
+
+spec fn total_push(fenders: [Fender], ship: Ship, pose: Pose) -> Motions {
+  last = fenders.last() else return Motions {}
+  total_push(fenders[..fenders.size - 1], ship, pose) + last.load(ship, pose)
+}
+
 fn Run.stretch_lines(edit self, pose: Pose, now: F64, step_s: F64) -> Motions {
+  claim identical(result, total_pull(old @lines, pose))
+
+  // Broken lines never hold her, and lines that lead toward the quay never push her off it.
+  claim if every line in @lines { line.is_broken } { result == Motions {} }
+  claim if every line in @lines { line.lead.span(pose).y < 0.0 } { not result.sway > 0.0 }
+
   var load = Motions {}
-  for edit line in @lines {
+  for i, edit line in @lines {
+    invariant identical(load, total_pull((old @lines)[..i], pose))
+
     was_broken = line.is_broken
     load += line.pull(pose)
     if line.is_broken and not was_broken {
@@ -123,8 +155,15 @@ fn Run.stretch_lines(edit self, pose: Pose, now: F64, step_s: F64) -> Motions {
 }
 
 fn Run.press_fenders(edit self, ship: Ship, pose: Pose, now: F64) -> Motions {
+  claim identical(result, total_push(old @fenders, ship, pose))
+
+  // Together, the fenders never draw her in or hold her fore and aft.
+  claim result.sway >= 0.0 and result.surge == 0.0
+
   var load = Motions {}
-  for edit fender in @fenders {
+  for i, edit fender in @fenders {
+    invariant identical(load, total_push((old @fenders)[..i], ship, pose))
+
     had_bottomed_out = fender.has_bottomed_out()
     load += fender.push(ship, pose)
     if fender.has_bottomed_out() and not had_bottomed_out {
