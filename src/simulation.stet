@@ -27,6 +27,7 @@ pub type Run {
   pub readonly fenders: List<Fender>,
   pub readonly gangways: List<Gangway>,
   pub readonly events: List<Event> = [],
+  pub readonly track: ProofOnly<List<Pose>> = proof_only([]),  // where she lay as each step began
   body: Body = Body {},
   previous_pose: Pose = Pose.on_marks(),
 }
@@ -37,6 +38,9 @@ pub type Run {
   claim every method {
     if (old self).hides_nothing() { @hides_nothing() }
   }
+
+  // Its lines, fenders and gangways stay the ones that it started with.
+  claim every method { @has_same_gear(old self) }
 
 spec fn Run.hides_nothing(self) -> Bool {
   if @events.is_empty() { are_intact(@lines, @fenders, @gangways) }
@@ -54,8 +58,63 @@ spec fn stay_broken(before: [Line], after: [Line]) -> Bool {
   }
 }
 
+spec fn Run.has_same_gear(self, other: Run) -> Bool {
+  @lines.size == other.lines.size
+    and @fenders.size == other.fenders.size
+    and @gangways.size == other.gangways.size
+    and every i, line in @lines { line.is_same_rig(other.lines[i]) }
+    and every i, fender in @fenders { fender.is_same_mount(other.fenders[i]) }
+    and every i, gangway in @gangways { identical(gangway.plan, other.gangways[i].plan) }
+}
+
+// With the ship here, no line is stretched past its curve, no fender is pressed past its own, and
+// each door is in its gangway's range.
+spec fn is_secure(berth: Berth, layout: Layout, pose: Pose) -> Bool {
+  opaque
+  every tie in layout.ties { not tie.line.is_overstretched(pose) }
+    and every fender in berth.fenders { not fender.is_crushed(berth.ship, pose) }
+    and every gangway in berth.gangways { gangway.plan.allows(berth.ship, pose) }
+}
+
+// The same, of the run's own copies of the gear.
+spec fn Run.is_secure(self, ship: Ship, pose: Pose) -> Bool {
+  every line in @lines { not line.is_overstretched(pose) }
+    and every fender in @fenders { not fender.is_crushed(ship, pose) }
+    and every gangway in @gangways { gangway.plan.allows(ship, pose) }
+}
+
+proof fn gear_is_judged_alike(run: Run, start: Run, berth: Berth, layout: Layout, pose: Pose) {
+  require run.has_same_gear(start), identical(start.lines, layout.ties.map(tie => tie.line))
+  require identical(start.fenders, berth.fenders), identical(start.gangways, berth.gangways)
+  claim run.is_secure(berth.ship, pose) == is_secure(berth, layout, pose)
+
+  prove every i, line in run.lines {
+    line.is_overstretched(pose) == layout.ties[i].line.is_overstretched(pose)
+  }
+
+  prove every i, fender in run.fenders {
+    fender.is_crushed(berth.ship, pose) == berth.fenders[i].is_crushed(berth.ship, pose)
+  }
+}
+
+// A run with no failure lasted two minutes of build-up and all of its own, and she was secure at
+// every step. A run with a failure had a cause for one.
+spec fn Run.is_judged_rightly(self, berth: Berth, layout: Layout, steps_per_second: Int) -> Bool {
+  was_secure = every pose in @track { is_secure(berth, layout, pose) }
+  has_swung_out = @body.pose.turn.abs() > (10.0).to_radians()
+  if @events.is_empty() {
+    was_secure
+      and not has_swung_out
+      and @track.size == steps_per_second * 60 * (2 + berth.testing.minutes)
+  } else {
+    not was_secure or has_swung_out or layout.ties.is_empty()
+  }
+}
+
 pub fn simulate(berth: Berth, layout: Layout, weather: Wind, seed: Int) -> Run uses nothing {
   claim result.hides_nothing()
+  claim berth.steps_per_second(layout) is some(steps)
+    and result.is_judged_rightly(berth, layout, steps)
 
   steps =
     berth.steps_per_second(layout) else panic("a berth that's too stiff is refused when it's read")
@@ -69,6 +128,11 @@ fn simulate_in_steps(
   seed: Int,
   steps_per_second: Int,
 ) -> Run {
+  require steps_per_second > 0
+  claim result.hides_nothing()
+  claim result.is_judged_rightly(berth, layout, steps_per_second)
+  claim before Run.step(_, _, _, _, seconds) { seconds == 1.0 / F64(steps_per_second) }
+
   var run = Run {
     seed,
     lines: layout.ties.map(tie => tie.line),
@@ -76,17 +140,33 @@ fn simulate_in_steps(
     gangways: berth.gangways,
   }
 
+  spec start = run
   var air = Air.new(weather, berth.orientation, seed)
   step_s = 1.0 / F64(steps_per_second)
   for second in 0..wind.build_up_s + 60 * berth.testing.minutes {
+    invariant run.has_same_gear(start) and run.hides_nothing()
+    invariant run.events.is_empty() == every pose in run.track { is_secure(berth, layout, pose) }
+    invariant run.track.size == 0 or not run.body.pose.turn.abs() > (10.0).to_radians()
+    invariant run.track.size == steps_per_second * second
+
     at_start = air.velocity()
     air.next_second()
     at_end = air.velocity()
     for step in 0..steps_per_second {
+      invariant run.has_same_gear(start) and run.hides_nothing()
+      invariant run.events.is_empty() == every pose in run.track { is_secure(berth, layout, pose) }
+      invariant run.track.size == 0 or not run.body.pose.turn.abs() > (10.0).to_radians()
+      invariant run.track.size == steps_per_second * second + step
+
       fraction = F64(step) * step_s
       now = F64(second) + fraction
+      prove run.is_secure(berth.ship, run.body.pose) == is_secure(berth, layout, run.body.pose) by {
+        gear_is_judged_alike(run, start, berth, layout, run.body.pose)
+      }
+
       run.step(berth.ship, at_start.mix(at_end, fraction), now, step_s)
       if run.ending() is some(failure) {
+        prove if run.events.is_empty() and run.lines.size > 0 { not run.lines[0].is_broken }
         record(edit run.events, now, failure)
         return run
       }
@@ -111,7 +191,14 @@ fn Run.step(edit self, ship: Ship, air_velocity: Vec2<F64>, now: F64, step_s: F6
       )
   }
 
+  // The first failure is recorded at the first step at which she isn't secure.
+  claim identical(@track, old @track + [old @body.pose])
+  claim if (old self).hides_nothing() {
+    @events.is_empty() == ((old @events).is_empty() and (old self).is_secure(ship, old @body.pose))
+  }
+
   pose = @body.pose
+  @track = proof_only(@track + [pose])
   lines_load = @stretch_lines(pose, now, step_s)
   fenders_load = @press_fenders(ship, pose, now)
   @move_gangways(ship, pose, now)
@@ -133,6 +220,10 @@ spec fn total_push(fenders: [Fender], ship: Ship, pose: Pose) -> Motions {
 
 fn Run.stretch_lines(edit self, pose: Pose, now: F64, step_s: F64) -> Motions {
   claim identical(result, total_pull(old @lines, pose))
+  claim if (old self).hides_nothing() {
+    @events.is_empty()
+      == ((old @events).is_empty() and every line in old @lines { not line.is_overstretched(pose) })
+  }
 
   // Broken lines never hold her, and lines that lead toward the quay never push her off it.
   claim if every line in @lines { line.is_broken } { result == Motions {} }
@@ -156,6 +247,11 @@ fn Run.stretch_lines(edit self, pose: Pose, now: F64, step_s: F64) -> Motions {
 
 fn Run.press_fenders(edit self, ship: Ship, pose: Pose, now: F64) -> Motions {
   claim identical(result, total_push(old @fenders, ship, pose))
+  claim if (old self).hides_nothing() {
+    @events.is_empty()
+      == ((old @events).is_empty()
+        and every fender in old @fenders { not fender.is_crushed(ship, pose) })
+  }
 
   // Together, the fenders never draw her in or hold her fore and aft.
   claim result.sway >= 0.0 and result.surge == 0.0
@@ -175,6 +271,12 @@ fn Run.press_fenders(edit self, ship: Ship, pose: Pose, now: F64) -> Motions {
 }
 
 fn Run.move_gangways(edit self, ship: Ship, pose: Pose, now: F64) {
+  claim if (old self).hides_nothing() {
+    @events.is_empty()
+      == ((old @events).is_empty()
+        and every gangway in old @gangways { gangway.plan.allows(ship, pose) })
+  }
+
   for edit gangway in @gangways {
     was_closed = gangway.must_close()
     had_fallen = gangway.has_fallen()
