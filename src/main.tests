@@ -154,6 +154,26 @@ test "compare sets the layouts side by side" with scenarios {
   })
 }
 
+test "a layout gets the same answer alone as beside another" with scenarios {
+  with_tool(() => {
+    command = each("limits small.json --from 60", "run small.json --from 120 --wind 35")
+    alone = ["sound", "worn"].map(name => run_command("{command} --layout {name}").stdout)
+    expect run_command(command) == CommandResult { stdout: alone.join("\n") }
+  })
+}
+
+test "two layouts that are alike meet the same gusts, and tie" with scenarios {
+  with_tool(() => {
+    write_file("twins.json", small_file.replace(`"rope": "worn"`, `"rope": "plain"`))
+    expect run_command("compare twins.json").stdout.ends_with("""
+      Worst  25 kt (51)  25 kt (51)
+
+      Highest limit in its worst direction: sound or worn
+
+      """)
+  })
+}
+
 const passing_gale = """
   time,from_deg,wind_kt,gust_kt
   2027-01-09T08:00:00Z,90,10,14

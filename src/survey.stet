@@ -13,19 +13,26 @@ pub data Finding { from_deg: Bearing, limit: Limit, onsets: List<Onset> }
 
 // The directions are evenly spaced, clockwise from north.
 pub fn all_round(berth: Berth, layout: Layout) -> List<Finding> {
+  claim result.size == berth.testing.directions
+  claim every i, finding in result {
+    finding.from_deg == 360.0 * F64(i) / F64(result.size)
+      and is_safe_up_to(berth, layout, finding.from_deg, finding.limit)
+  }
+
   count = berth.testing.directions
   parallel.filled_by(count, i => in_direction(berth, layout, 360.0 * F64(i) / F64(count)))
 }
 
-pub fn in_direction(berth: Berth, layout: Layout, from_deg: Bearing) -> Finding {
-  claim every knots in 0..=result.limit.knots() {
-    limit.rides_out(
-      berth,
-      layout,
-      berth.wind_of(result.from_deg, berth.testing.top_speed_kt),
-      knots,
-    )
+// From this direction, no seed has a failure at the limit or at any whole knot below it.
+pub spec fn is_safe_up_to(berth: Berth, layout: Layout, from_deg: Bearing, stated: Limit) -> Bool {
+  every knots in 0..=stated.knots() {
+    limit.rides_out(berth, layout, berth.wind_of(from_deg, berth.testing.top_speed_kt), knots)
   }
+}
+
+pub fn in_direction(berth: Berth, layout: Layout, from_deg: Bearing) -> Finding {
+  claim identical(result.from_deg, from_deg)
+  claim is_safe_up_to(berth, layout, result.from_deg, result.limit)
 
   // The report can't contradict itself by listing a failure within the limit.
   claim every onset in result.onsets { onset.mean_kt > result.limit.knots() }
@@ -72,6 +79,7 @@ pub fn Finding.first_parting_kt(self) -> Int? {
 pub fn lowest_limit(findings: [Finding]) -> Limit {
   require findings.size > 0
   claim every finding in findings { result.knots() <= finding.limit.knots() }
+  claim any finding in findings { result == finding.limit }
 
   limit.lowest(findings.map(finding => finding.limit))
 }
