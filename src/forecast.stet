@@ -43,6 +43,14 @@ fn check_times(rows: [Row]) {
 }
 
 fn Row.weather(self, usual_gust_factor: GustFactor) -> Wind {
+  // The wind that's tried is never gentler than the row's.
+  claim if succeeds {
+    result.from_deg == @from_deg and F64(result.mean_kt) >= @wind_kt
+  }
+
+  claim if succeeds and @gust_kt is some(gust_kt) { result.gust_kt() >= gust_kt - 1e-9 }
+  claim if succeeds and @gust_kt is none { result.gust_factor == usual_gust_factor }
+
   gust_kt = @gust_kt else return Wind {
     from_deg: @from_deg,
     mean_kt: rounded_up(@wind_kt),
@@ -60,6 +68,11 @@ fn Row.mistake(self, reason: Str) -> Mistake {
 // The gusts stay as far above the mean after it's rounded up. Gusts out of a calm get a mean of a
 // knot, since no gust factor could describe them.
 fn gusting(from_deg: Bearing, wind_kt: F64, gust_kt: F64) -> Wind {
+  claim result.from_deg == from_deg
+  claim if 0.0 <= wind_kt <= gust_kt <= 200.0 {
+    F64(result.mean_kt) >= wind_kt and result.gust_kt() >= gust_kt - 1e-9
+  }
+
   if gust_kt == 0.0 { return Wind { from_deg, mean_kt: 0, gust_factor: 1.0 } }
 
   mean_kt = max(rounded_up(wind_kt), 1)
@@ -67,6 +80,8 @@ fn gusting(from_deg: Bearing, wind_kt: F64, gust_kt: F64) -> Wind {
 }
 
 fn rounded_up(knots: F64) -> Int {
+  claim 0 <= result <= max_knots and F64(result) >= knots
+
   knots.ceil().to_int(0, max_knots) else panic("speeds are checked as they're read")
 }
 

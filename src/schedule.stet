@@ -25,6 +25,11 @@ pub fn verdicts(berth: Berth, layout: Layout, entries: [Entry]) -> List<Verdict>
     }
   }
 
+  // Nor while the wind turns through one that fails. At any other time they're open.
+  claim every i, verdict in result {
+    (verdict is :open) == is_safe_until_next(berth, layout, entries, i)
+  }
+
   failed = parallel.map(entries, entry => lowest_failing(berth, layout, entry.weather))
   parallel.filled_by(entries.size, i => {
     now = entries[i].weather
@@ -42,6 +47,16 @@ pub fn verdicts(berth: Berth, layout: Layout, entries: [Entry]) -> List<Verdict>
       :open
     }
   })
+}
+
+spec fn is_safe_until_next(berth: Berth, layout: Layout, entries: [Entry], i: Int) -> Bool {
+  now = entries.get(i) else return false
+  next = entries.get(i + 1) else return is_safe(berth, layout, now.weather)
+  is_safe(berth, layout, now.weather)
+    and is_safe(berth, layout, next.weather)
+    and every turning in forecast.winds_between(now.weather, next.weather) {
+      is_safe(berth, layout, turning)
+    }
 }
 
 spec fn is_safe(berth: Berth, layout: Layout, weather: Wind) -> Bool {
