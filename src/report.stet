@@ -6,7 +6,7 @@ import ./comparison { Candidate }
 import ./forecast { Entry }
 import ./layout { Layout }
 import ./limit { Limit }
-import ./schedule { Verdict }
+import ./schedule { Order, Verdict }
 import ./simulation { Failure, Run }
 import ./survey { Finding }
 import ./wind { Wind }
@@ -126,16 +126,10 @@ fn limit_and_parting(found: Limit, parting_kt: Int?) -> Text {
 
 // When to close and reopen the gangways, and then the verdict on each entry.
 pub fn gangway_times(layout: Layout, entries: [Entry], verdicts: [Verdict]) -> Text {
-  var orders = "", rows = List<List<Text>>(), was_open = true
-  for i, entry in entries {
-    is_open = verdicts[i] is :open
-    if was_open and not is_open { orders += "Close the gangways at {entry.time}.\n" }
-    if is_open and not was_open {
-      orders += "They may reopen at {entry.time}, if nothing is damaged.\n"
-    }
-
-    was_open = is_open
-
+  var orders = "", rows = List<List<Text>>()
+  for i, order in schedule.orders(verdicts) {
+    entry = entries[i]
+    if order is some(given) { orders += order_text(given, entry.time) }
     rows.push([
       entry.time,
       bearing(entry.weather.from_deg),
@@ -150,6 +144,13 @@ pub fn gangway_times(layout: Layout, entries: [Entry], verdicts: [Verdict]) -> T
 
   grid = tabulate(["Time", "From", "Wind", "Gangways"], rows, [:left, :right])
   "Forecast for layout {safe(layout.name)}\n{orders}\n{grid}"
+}
+
+fn order_text(order: Order, time: Str) -> Text {
+  match order {
+    :close => "Close the gangways at {time}.\n"
+    :reopen => "They may reopen at {time}, if nothing is damaged.\n"
+  }
 }
 
 fn verdict_text(verdict: Verdict) -> Text {

@@ -1,4 +1,5 @@
 // Staff act on the printed words, so these tests read the answers back out of the text.
+import ./samples { small_file }
 import ./survey { Onset }
 
 // With so few speeds, layouts often tie. -1 is no safe wind, and 2 is the top speed.
@@ -69,4 +70,55 @@ test "compare prints each limit, each layout's worst, and just the best layouts"
   }
 
   expect rows[9] == "Highest limit in its worst direction: {unbeaten.join(" or ")}"
+}
+
+const some_verdicts: List<Verdict> = [
+  :open,
+  :fails_now([:adrift]),
+  :fails_by_next,
+  :fails_while_turning,
+]
+
+test "staff who follow the printed orders have the gangways open in just the open rows" {
+  sample = berth.parse(small_file)
+  verdicts = List.filled_by(each(1..=5), _ => some_verdicts[each(0..4)])
+  entries =
+    List.filled_by(verdicts.size, i => Entry { time: "T{i}", weather: sample.wind_of(0.0, 0) })
+  (heading, some(grid)) = gangway_times(sample.layouts[0], entries, verdicts).cut_text("\n\n")
+    else panic("a blank line comes before the table")
+
+  var sentences = heading.lines()[1..].map(row => "{row}"), is_open = true
+  if verdicts.all(verdict => verdict is :open) {
+    expect sentences.pop() == "The gangways may stay open throughout the forecast."
+  }
+
+  for i, verdict in verdicts {
+    next_order = if is_open {
+      "Close the gangways at T{i}."
+    } else {
+      "They may reopen at T{i}, if nothing is damaged."
+    }
+
+    if sentences.first() == next_order {
+      sentences.remove(0)
+      is_open = not is_open
+    }
+
+    expect is_open == (verdict is :open)
+    expect columns_of(grid.lines()[i + 1])[3].starts_with(if is_open { "open" } else { "CLOSED" })
+  }
+
+  expect sentences.is_empty()
+}
+
+test "a closed row names the first failure, the first line to part, and the loss of the ship" {
+  failures: List<Failure> = [
+    :gangway_closes("a"),
+    :gangway_falls("a"),
+    :line_parts("b"),
+    :line_parts("c"),
+    :adrift,
+  ]
+  expect verdict_text(:fails_now(failures))
+    == `CLOSED: gangway "a" must close, then line "b" parts, then the ship is adrift`
 }

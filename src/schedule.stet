@@ -80,3 +80,33 @@ fn failures_in(berth: Berth, layout: Layout, weather: Wind, lowest_failed: Wind)
 
   panic("a wind that failed once fails again")
 }
+
+pub type Order = close | reopen
+
+// What staff must do at each entry's time, if anything.
+pub fn orders(judged: [Verdict]) -> List<Order?> {
+  claim result.size == judged.size
+
+  // Staff who follow these have the gangways open at just the times that were judged open.
+  claim every i, verdict in judged { are_open_after(result, i + 1) == (verdict is :open) }
+
+  // No order repeats the one before it, and the first is to close.
+  claim every i, order in result {
+    if order is some(given) { are_open_after(result, i) == (given is :close) }
+  }
+
+  List.filled_by(judged.size, i => {
+    was_open = i == 0 or judged[i - 1] is :open
+    match (was_open, judged[i] is :open) {
+      (true, false) => Order.close
+      (false, true) => Order.reopen
+      else => none
+    }
+  })
+}
+
+// Whether the gangways are open once the first `count` of these are carried out. They start open.
+pub spec fn are_open_after(given: [Order?], count: Int) -> Bool {
+  if count <= 0 or count > given.size { return true }
+  if given[count - 1] is some(order) { order is :reopen } else { are_open_after(given, count - 1) }
+}

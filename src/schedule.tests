@@ -39,3 +39,26 @@ test "a lucky speed above the limit doesn't open them" {
   lucky = Entry { time: "", weather: sample.wind_of(150.0, 35) }
   expect verdicts(sample, sample.layouts[2], [lucky])[0] is :fails_now([:gangway_closes(_), ..])
 }
+
+type Compass = Int where 0 <= it < 360
+type Breeze = Int where 15 <= it <= 35  // These straddle the limits from the east and the west.
+
+// This finds the winds along the turn for itself, and runs them without the search for limits.
+test "no wind fails while the gangways are open" (first: Compass, steps: Int, knots: Breeze) {
+  sample = berth.parse(small_file)
+  turn_steps = steps % 12
+  bearings = List.filled_by(
+    turn_steps.abs() + 1,
+    i => F64((first + 15 * i * turn_steps.sign()).floor_mod(360)),
+  )
+  has_failure = bearings.any(from_deg => {
+    List.filled_by(knots + 1, mean_kt => sample.wind_of(from_deg, mean_kt)).any(weather => {
+      sample.testing.seeds.any(
+        seed => not simulation.simulate(sample, sample.layouts[1], weather, seed).events.is_empty()
+      )
+    })
+  })
+
+  verdict = worn_verdicts([(bearings[0], knots), (bearings[bearings.size - 1], knots)])[0]
+  expect (verdict is :open) == not has_failure
+}
