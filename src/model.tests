@@ -1,98 +1,215 @@
 // A plain second model of a moored ship, for the simulation to be compared with. It reads the berth
-// file for itself, works in the quay's axes with tiny steps, and assumes that the ship turns
-// little.
+// file and makes the gusts for itself, and takes tiny steps. It works on a map, with x to the east,
+// y to the north and turns clockwise, so it has none of the simulation's mirrored axes.
 import json { Node }
+import random
+import vectors { Vec2, vec2 }
 
-pub data Outcome { peak_kn: Map<Text, F64> = Map(), first_parting: (Text, F64)? = none }
+const ticks_per_second = 100
 
-// `air` is the wind's velocity along and off the quay at each second. This stops when a line parts.
-pub fn outcome(file: Str, layout_name: Str, air: [(F64, F64)]) -> Outcome {
+pub data Weather { from_deg: F64, mean_kt: F64, gust_factor: F64, seed: Int, seconds: Int }
+
+pub data Outcome {
+  peak_kn: Map<Text, F64> = Map(),
+  peak_fender_pct: Map<Text, F64> = Map(),
+  peak_door_m: Map<Text, Vec2<F64>> = Map(),  // along and across the quay
+  failures: Map<Text, F64> = Map(),           // when each first happened, in that order
+}
+
+fn Outcome.note(edit self, failure: Str, tick: Int) {
+  _ = @failures.get_or_insert(failure, F64(tick) / F64(ticks_per_second))
+}
+
+fn toward(bearing_deg: F64) -> Vec2<F64> {
+  vec2(bearing_deg.to_radians().sin(), bearing_deg.to_radians().cos())
+}
+
+// Where the ship is on the map, and how fast she moves ahead, to starboard and clockwise.
+data Hull {
+  centre: Vec2<F64> = vec2(0.0, 0.0),
+  bow: Vec2<F64>,
+  starboard: Vec2<F64>,
+  heading_deg: F64,
+  u: F64 = 0.0,
+  v: F64 = 0.0,
+  r: F64 = 0.0,
+}
+
+fn Hull.heading(heading_deg: F64) -> Hull {
+  Hull { heading_deg, bow: toward(heading_deg), starboard: toward(heading_deg + 90.0) }
+}
+
+// The place on the map that's this far ahead of her centre, and this far to starboard.
+fn Hull.place(self, aboard: Vec2<F64>) -> Vec2<F64> {
+  @centre + @bow * aboard.x + @starboard * aboard.y
+}
+
+pub fn outcome(file: Str, layout_name: Str, weather: Weather) -> Outcome {
   doc = json.parse(file)
-  hull = doc.at("ship")
-  length = hull.at("length_m").float()
-  beam = hull.at("beam_m").float()
-  mass = hull.at("mass_t").float()
-  water = 0.5 * 1.025 * hull.at("draft_m").float()
-  front_area = hull.at("front_area_m2").float()
-  side_area = hull.at("side_area_m2").float()
-  side_centre = hull.at("side_area_centre_m").float()
-  cables = read_cables(doc.root(), layout_name)
+  ship = doc.at("ship")
+  length = ship.at("length_m").float()
+  beam = ship.at("beam_m").float()
+  flat = ship.at("flat_side_m").float()
+  mass = ship.at("mass_t").float()
+  surge_mass = mass * (1.0 + float_or(ship, "surge_added_mass", 0.1))
+  sway_mass = mass * (1.0 + float_or(ship, "sway_added_mass", 0.8))
+  damping_s = float_or(ship, "damping_time_s", 100.0)
+  water = 0.5 * 1.025 * ship.at("draft_m").float()
+  front_area = ship.at("front_area_m2").float() * float_or(ship, "front_wind_coefficient", 0.8)
+  side_area = ship.at("side_area_m2").float() * float_or(ship, "side_wind_coefficient", 1.0)
+  side_centre = float_or(ship, "side_area_centre_m", 0.0)
+
+  quay_side = if doc.at("orientation").at("quay_side").text() == "starboard" { 1.0 } else { -1.0 }
+  marks = Hull.heading(doc.at("orientation").at("heading_deg").float())
+  air = gusts(weather, quay_side)
+  var cables = read_cables(doc.root(), layout_name, marks, quay_side)
   buffers = doc.at("fenders").entries().map(member => {
     kind = doc.at("fender_types").at(member.value.at("type").text())
-    (member.value.at("x_m").float(), kind.at("compression_m_to_kn").decode<Points>())
+    face = marks.place(vec2(member.value.at("x_m").float(), quay_side * beam / 2.0))
+    ("{member.name}", face, kind.at("compression_m_to_kn").decode<Points>())
   })
 
-  var found = Outcome {}, x = 0.0, y = 0.0, turn = 0.0, u = 0.0, v = 0.0, r = 0.0
-  for tick in 0..(air.size - 1) * 100 {
-    (before, after) = (air[tick / 100], air[tick / 100 + 1])
-    wind_x = before.0 + (after.0 - before.0) * F64(tick % 100) / 100.0
-    wind_y = before.1 + (after.1 - before.1) * F64(tick % 100) / 100.0
-    angle = wind_y.atan2(wind_x) - turn
-    pressure = 0.5 * 1.225 * (wind_x * wind_x + wind_y * wind_y) / 1000.0
-    ahead = pressure * 0.8 * front_area * angle.cos()
+  doors = doc.at("gangways").entries().map(member => ("{member.name}", member.value.decode<Door>()))
+
+  var found = Outcome {}, hull = copy marks
+  for tick in 0..weather.seconds * ticks_per_second {
+    (before, after) = (air[tick / ticks_per_second], air[tick / ticks_per_second + 1])
+    wind = before + (after - before) * (F64(tick % ticks_per_second) / F64(ticks_per_second))
+    angle = wind.dot(hull.starboard).atan2(wind.dot(hull.bow))
+    pressure = 0.5 * 1.225 * wind.dot(wind) / 1000.0
     abeam = pressure * side_area * angle.sin()
-    (sin, cos) = (turn.sin(), turn.cos())
-    var force_x = ahead * cos - abeam * sin, force_y = ahead * sin + abeam * cos
+    var force = hull.bow * (pressure * front_area * angle.cos()) + hull.starboard * abeam
     var moment = abeam * (side_centre - 0.2 * length * angle.cos())
 
-    for cable in cables {
-      arm_x = cable.fairlead.0 * cos - cable.fairlead.1 * sin
-      arm_y = cable.fairlead.0 * sin + cable.fairlead.1 * cos
-      (dx, dy) = (cable.bollard.0 - x - arm_x, cable.bollard.1 - y - arm_y)
-      reach = dx.hypot(dy).hypot(cable.height)
-      tension = look_up(cable.points, 100.0 * (reach + cable.on_deck - cable.cut) / cable.cut)
-        else return Outcome { ..found, first_parting: (cable.name, F64(tick) / 100.0) }
-
+    for edit cable in cables {
+      if cable.has_parted { continue }
+      fairlead = hull.place(cable.fairlead)
+      reach = (cable.bollard - fairlead).length().hypot(cable.height)
       edit peak = found.peak_kn.get_or_insert(cable.name, 0.0)
+      tension = look_up(
+        cable.points,
+        100.0 * (reach + cable.on_deck - cable.cut) / cable.cut,
+      ) else {
+        peak = cable.points[cable.points.size - 1].1
+        cable.has_parted = true
+        found.note("{cable.name} parts", tick)
+        continue
+      }
+
       peak = max(peak, tension)
-      force_x += tension * dx / reach
-      force_y += tension * dy / reach
-      moment += tension * (arm_x * dy - arm_y * dx) / reach
+      pull = (cable.bollard - fairlead) * (tension / reach)
+      force += pull
+      moment += pull.cross(fairlead - hull.centre)
     }
 
-    for (position, points) in buffers {
-      reaction = look_up(points, -(y + (position - x) * turn)) else panic("a fender bottomed out")
-      force_x -= reaction * turn
-      force_y += reaction
-      moment += reaction * (position - x)
+    for (name, face, points) in buffers {
+      ahead = (face - hull.centre).dot(hull.bow)
+      round_the_end = max(ahead.abs() - flat / 2.0, 0.0) / (length / 2.0 - flat / 2.0)
+      pressed = beam / 2.0 * (1.0 - round_the_end * round_the_end)
+        - quay_side * (face - hull.centre).dot(hull.starboard)
+      (full_m, full_kn) = points[points.size - 1]
+      edit peak = found.peak_fender_pct.get_or_insert(name, 0.0)
+      peak = max(peak, 100.0 * pressed / full_m)
+      if pressed > full_m { found.note("{name} bottoms out", tick) }
+
+      reaction = look_up(points, pressed) else (full_kn + (pressed - full_m) * stiffest(points))
+      force -= hull.starboard * (quay_side * reaction)
+      moment -= quay_side * reaction * ahead
     }
 
-    u += 0.01 * ((force_x - 0.1 * water * beam * u * u.abs()) / (1.1 * mass) - u / 100.0)
-    v += 0.01 * ((force_y - water * length * v * v.abs()) / (1.8 * mass) - v / 100.0)
+    for (name, door) in doors {
+      aboard = vec2(door.x_m, quay_side * beam / 2.0)
+      shift = hull.place(aboard) - marks.place(aboard)
+      moved = vec2(shift.dot(marks.bow), shift.dot(marks.starboard)).abs()
+      edit peak = found.peak_door_m.get_or_insert(name, moved)
+      peak = peak.max(moved)
+      if moved.x > door.closes_along_m or moved.y > door.closes_across_m {
+        found.note("{name} closes", tick)
+      }
+
+      if max(moved.x, moved.y) > door.falls_at_m { found.note("{name} falls", tick) }
+    }
+
+    if cables.all(cable => cable.has_parted) {
+      found.note("adrift", tick)
+      break
+    }
+
+    if (hull.heading_deg - marks.heading_deg).abs() > 10.0 {
+      found.note("swings out", tick)
+      break
+    }
+
+    dt = 1.0 / F64(ticks_per_second)
+    Hull { u, v, r, .. } = hull
     moment -= water * length.powi(4) / 32.0 * r * r.abs()
-    r += 0.01 * (moment / (1.8 * mass * length * length / 16.0) - r / 100.0)
-    x += 0.01 * u
-    y += 0.01 * v
-    turn += 0.01 * r
+    ahead = force.dot(hull.bow) - 0.1 * water * beam * u * u.abs()
+    sideways = force.dot(hull.starboard) - water * length * v * v.abs()
+    hull.u += dt * (ahead / surge_mass - u / damping_s)
+    hull.v += dt * (sideways / sway_mass - v / damping_s)
+    hull.r += dt * (moment / (sway_mass * length * length / 16.0) - r / damping_s)
+    hull = Hull {
+      ..Hull.heading(hull.heading_deg + (dt * hull.r).to_degrees()),
+      centre: hull.place(vec2(hull.u, hull.v) * dt),
+      u: hull.u,
+      v: hull.v,
+      r: hull.r,
+    }
   }
 
   found
 }
 
+// The wind's velocity at each second. A berth's mirror image gets the mirror image of its gusts.
+fn gusts(weather: Weather, quay_side: F64) -> List<Vec2<F64>> {
+  mean = weather.mean_kt * 0.514444
+  deviation = mean * (weather.gust_factor - 1.0) / 2.5
+  var rng = random.new(weather.seed), along = 0.0, across = 0.0, air = List<Vec2<F64>>()
+  for second in 0..=weather.seconds {
+    risen = min(F64(second) / 120.0, 1.0)
+    full = toward(weather.from_deg + 180.0) * (mean + deviation * along)
+      + toward(weather.from_deg + 90.0) * (0.75 * deviation * across * quay_side)
+    air.push(full * (3.0 * risen.powi(2) - 2.0 * risen.powi(3)))
+
+    fresh = (1.0 - (-2.0 / 15.0).exp()).sqrt()
+    along = along * (-1.0 / 15.0).exp() + fresh * rng.normal()
+    across = across * (-1.0 / 15.0).exp() + fresh * rng.normal()
+  }
+
+  air
+}
+
 type Points = List<(F64, F64)>
+
+data Door { x_m: F64, closes_along_m: F64, closes_across_m: F64, falls_at_m: F64 }
+Door is json.Json
 
 data Cable {
   name: Text,
-  fairlead: (F64, F64),
-  bollard: (F64, F64),
+  fairlead: Vec2<F64>,  // ahead and to starboard
+  bollard: Vec2<F64>,   // on the map
   height: F64,
   on_deck: F64,
   cut: F64,
   points: Points,
+  has_parted: Bool = false,
 }
 
-fn read_cables(root: Node, layout_name: Str) -> List<Cable> {
-  side = -root.at("ship").at("beam_m").float() / 2.0
+fn read_cables(root: Node, layout_name: Str, marks: Hull, quay_side: F64) -> List<Cable> {
+  half_beam = root.at("ship").at("beam_m").float() / 2.0
   root.at("layouts").at(layout_name).entries().map(member => {
     plan = member.value
     aboard = root.at("fairleads").at(plan.at("fairlead").text())
     ashore = root.at("bollards").at(plan.at("bollard").text())
     points = root.at("ropes").at(plan.at("rope").text()).at("stretch_pct_to_kn").decode<Points>()
-    fairlead = (aboard.at("x_m").float(), side + aboard.at("inboard_m").float())
-    bollard = (ashore.at("x_m").float(), side - ashore.at("setback_m").float())
+    fairlead =
+      vec2(aboard.at("x_m").float(), quay_side * (half_beam - float_or(aboard, "inboard_m", 0.0)))
+    bollard = marks.place(
+      vec2(ashore.at("x_m").float(), quay_side * (half_beam + ashore.at("setback_m").float()))
+    )
     height = aboard.at("height_m").float()
-    on_deck = aboard.at("on_deck_m").float()
-    taut = (bollard.0 - fairlead.0).hypot(bollard.1 - fairlead.1).hypot(height) + on_deck
+    on_deck = float_or(aboard, "on_deck_m", 0.0)
+    taut = (bollard - marks.place(fairlead)).length().hypot(height) + on_deck
     stretch = look_up(points.map(point => (point.1, point.0)), plan.at("pretension_kn").float())
       else panic("the pretension is on the curve")
     Cable {
@@ -105,6 +222,18 @@ fn read_cables(root: Node, layout_name: Str) -> List<Cable> {
       points,
     }
   })
+}
+
+fn float_or(object: Node, name: Str, usual: F64) -> F64 {
+  if object.get(name) is some(value) { value.float() } else { usual }
+}
+
+fn stiffest(points: Points) -> F64 {
+  slopes = List.filled_by(
+    points.size - 1,
+    i => (points[i + 1].1 - points[i].1) / (points[i + 1].0 - points[i].0),
+  )
+  slopes.map(slope => slope.abs()).max() else panic("a curve has two points")
 }
 
 // This is none past the last point.

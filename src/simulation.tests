@@ -105,28 +105,43 @@ test "every seed is run, and the worst comes first" {
   expect runs[0].first_line_parted() == "aft breast" and runs[3].events.is_empty()
 }
 
-// Gives the simulation and the plain model the same gusts, on the real-sized ship.
+// Runs the simulation and the plain model for three minutes after the build-up.
 fn run_and_model(
+  file: Str,
   layout_index: Int,
   from_deg: wind.Bearing,
   mean_kt: wind.Knots,
 ) -> (Run, model.Outcome) {
-  var sample = berth.parse(north_quay_file)
+  var sample = berth.parse(file)
   sample.testing.minutes = 3
   layout = sample.layouts[layout_index]
-  weather = sample.wind_of(from_deg, mean_kt)
-
-  var air = Air.new(weather, sample.orientation, 1), velocities = List<(F64, F64)>()
-  for _ in 0..=300 {
-    velocities.push((air.velocity().x, air.velocity().y))
-    air.next_second()
+  weather = model.Weather {
+    from_deg,
+    mean_kt: F64(mean_kt),
+    gust_factor: 1.4,
+    seed: 1,
+    seconds: 300,
   }
 
-  (simulate(sample, layout, weather, 1), model.outcome(north_quay_file, layout.name, velocities))
+  (
+    simulate(sample, layout, sample.wind_of(from_deg, mean_kt), 1),
+    model.outcome(file, layout.name, weather),
+  )
+}
+
+fn in_model_words(failure: Failure) -> Text {
+  match failure {
+    :gangway_closes(name) => "{name} closes"
+    :gangway_falls(name) => "{name} falls"
+    :line_parts(name) => "{name} parts"
+    :fender_bottoms_out(name) => "{name} bottoms out"
+    :swings_out => "swings out"
+    :adrift => "adrift"
+  }
 }
 
 test "each line's peak load is within 2% of the plain model's" {
-  (run, expected) = run_and_model(each(0..3), each(30.0, 90.0, 170.0, 250.0), 22)
+  (run, expected) = run_and_model(north_quay_file, each(0..3), each(30.0, 90.0, 170.0, 250.0), 22)
   for line in run.lines {
     peak_kn = expected.peak_kn.get(line.name) else panic("the model has every line")
     expect line.peak_kn.is_near(peak_kn, 0.02 * peak_kn)
@@ -134,10 +149,12 @@ test "each line's peak load is within 2% of the plain model's" {
 }
 
 test "the same line parts first as in the plain model, at the same time" {
-  (run, expected) = run_and_model(each(0..3), each(60.0, 90.0, 120.0), 48)
-  (name, seconds) = expected.first_parting else panic("this wind parts a line")
-  expect run.first_line_parted() == name
+  (run, expected) = run_and_model(north_quay_file, each(0..3), each(60.0, 90.0, 120.0), 48)
+  name = run.first_line_parted() else panic("this wind parts a line")
+  first = expected.failures.entry_list().first_where(entry => entry.key.ends_with(" parts"))
+    else panic("it does in the model too")
+  expect first.key == "{name} parts"
   expect run.events.any(
-    event => event.failure == :line_parts(name) and event.seconds.is_near(seconds, 0.5)
+    event => event.failure == :line_parts(name) and event.seconds.is_near(first.value, 0.5)
   )
 }
