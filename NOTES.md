@@ -32,6 +32,7 @@
 - A run ends early when every line has parted, or the ship has turned 10°. A sequence of failures
   ends at the first speed at which that happens.
 - A fender that bottoms out goes on pushing.
+- Failures less than a step apart, which is up to 0.2 s, may be listed in either order.
 - The worst seed is the one with the most lines parted, then the most failures, then the most
   heavily loaded line. Where seeds disagree on what fails first, the worst one's order is given.
 - A limit of "80+ kt" means that nothing failed up to the top speed. "no safe wind" means that

@@ -1,6 +1,6 @@
 // These tests run the real main on a simulated machine.
 import server/scenarios { CommandResult, run_command, write_file }
-import ./samples { small_file }
+import ./samples { small_file, turned }
 
 fn with_tool(scene: fn()) {
   scenarios.run(main, autostart: false, files: [("small.json", small_file)], scene)
@@ -151,6 +151,20 @@ test "compare sets the layouts side by side" with scenarios {
 
       Highest limit in its worst direction: sound
       """)
+  })
+}
+
+// With her bow to the south and the quay to port, the quay is still to the east.
+test "a berth's mirror image has its limits, with north and south swapped" with scenarios {
+  with_tool(() => {
+    write_file("port.json", turned(small_file, 180, "port"))
+    expect run_command("compare port.json").stdout.lines()[4..9] == [
+      "   0°  40 kt       40 kt (42)",
+      "  90°  25 kt (51)  22 kt (23)",
+      " 180°  41 kt       41 kt",
+      " 270°  31 kt       31 kt",
+      "Worst  25 kt (51)  22 kt (23)",
+    ]
   })
 }
 

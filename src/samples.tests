@@ -33,3 +33,10 @@ pub const small_file: Str = embed "../examples/small.json"
 
 // A real-sized ship, with the layouts standard, mixed and storm.
 pub const north_quay_file: Str = embed "../examples/north-quay.json"
+
+// The same berth, with the bow on this heading and the quay on this side.
+pub fn turned(file: Str, heading_deg: Int, quay_side: Str) -> Text {
+  original = `"heading_deg": 0, "quay_side": "starboard"`
+  if not file.contains(original) { panic("the samples lie north, with the quay to starboard") }
+  file.replace(original, "\"heading_deg\": {heading_deg}, \"quay_side\": \"{quay_side}\"")
+}

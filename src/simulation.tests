@@ -1,5 +1,5 @@
 import ./model
-import ./samples { north_quay_file, small_file }
+import ./samples { north_quay_file, small_file, turned }
 
 fn steady(from_deg: wind.Bearing, mean_kt: wind.Knots) -> Wind {
   Wind { from_deg, mean_kt, gust_factor: 1.0 }
@@ -111,6 +111,7 @@ fn run_and_model(
   layout_index: Int,
   from_deg: wind.Bearing,
   mean_kt: wind.Knots,
+  steps_per_second: Int? = none,
 ) -> (Run, model.Outcome) {
   var sample = berth.parse(file)
   sample.testing.minutes = 3
@@ -123,10 +124,14 @@ fn run_and_model(
     seconds: 300,
   }
 
-  (
-    simulate(sample, layout, sample.wind_of(from_deg, mean_kt), 1),
-    model.outcome(file, layout.name, weather),
-  )
+  gusty = sample.wind_of(from_deg, mean_kt)
+  run = if steps_per_second is some(steps) {
+    simulate_in_steps(sample, layout, gusty, 1, steps)
+  } else {
+    simulate(sample, layout, gusty, 1)
+  }
+
+  (run, model.outcome(file, layout.name, weather))
 }
 
 fn in_model_words(failure: Failure) -> Text {
@@ -157,4 +162,76 @@ test "the same line parts first as in the plain model, at the same time" {
   expect run.events.any(
     event => event.failure == :line_parts(name) and event.seconds.is_near(first.value, 0.5)
   )
+}
+
+// The small ship with every option set, and a fender where her bow begins to curve in.
+fn odd_file() -> Text {
+  options = `"sway_added_mass": 0.6, "surge_added_mass": 0.3, "damping_time_s": 40, `
+    + `"side_wind_coefficient": 1.2, "front_wind_coefficient": 0.6, "side_area_centre_m": 4`
+  small_file
+    .replace(`"sway_added_mass": 1`, options)
+    .replace(`"F2": {"x_m": 30`, `"F2": {"x_m": 41`)
+}
+
+// Tries three berths, two of them with the quay to port, in winds off, along and onto the quay.
+fn each_run_and_model(steps_per_second: Int?) -> (Run, model.Outcome) {
+  file = each(
+    turned(north_quay_file, 215, "port"),
+    turned(small_file, 300, "starboard"),
+    turned(odd_file(), 70, "port"),
+  )
+  run_and_model(
+    file,
+    each(0, 1),
+    each(35.0, 125.0, 195.0, 320.0),
+    each(30, 55, 90),
+    steps_per_second,
+  )
+}
+
+// Only failures that the model puts within `swap_s` of each other may be the other way round.
+fn expect_same_failures(run: Run, expected: model.Outcome, within_s: F64, swap_s: F64) {
+  expect run.failures().map(in_model_words).sorted() == expected.failures.keys().sorted()
+
+  var latest_s = 0.0
+  for event in run.events {
+    seconds = expected.failures.get(in_model_words(event.failure)) else panic("it's in both")
+    expect event.seconds.is_near(seconds, within_s)
+    expect seconds >= latest_s - swap_s
+    latest_s = max(latest_s, seconds)
+  }
+}
+
+// The error that's allowed is this share of each peak, and of a little more for peaks near zero.
+fn expect_same_peaks(run: Run, expected: model.Outcome, share: F64) {
+  // As she swings out, a line may be just coming taut, and the two models stop up to a step apart.
+  floor_kn = if run.failures().has(:swings_out) { 250.0 } else { 50.0 }
+  for line in run.lines {
+    peak_kn = expected.peak_kn.get(line.name) else panic("the model has every line")
+    expect line.peak_kn.is_near(peak_kn, share * (peak_kn + floor_kn))
+  }
+
+  for fender in run.fenders {
+    peak_pct = expected.peak_fender_pct.get(fender.name) else panic("the model has every fender")
+    expect fender.peak_pct().is_near(peak_pct, share * (peak_pct + 5.0))
+  }
+
+  for gangway in run.gangways {
+    peak_m = expected.peak_door_m.get(gangway.name) else panic("the model has every gangway")
+    expect gangway.peak_along_m.is_near(peak_m.x, share * (peak_m.x + 0.1))
+    expect gangway.peak_across_m.is_near(peak_m.y, share * (peak_m.y + 0.1))
+  }
+}
+
+// A step is up to 0.2 s, and a gangway or a fender is only seen to fail as one begins.
+test "the whole sequence of failures is the plain model's, with the quay on either side" {
+  (run, expected) = each_run_and_model(none)
+  expect_same_failures(run, expected, within_s: 1.0, swap_s: 0.2)
+  expect_same_peaks(run, expected, 0.04)
+}
+
+test "with steps as short as the plain model's, the two agree closely" {
+  (run, expected) = each_run_and_model(100)
+  expect_same_failures(run, expected, within_s: 0.1, swap_s: 0.011)
+  expect_same_peaks(run, expected, 0.005)
 }
