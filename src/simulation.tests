@@ -105,6 +105,22 @@ test "every seed is run, and the worst comes first" {
   expect runs[0].first_line_parted() == "aft breast" and runs[3].events.is_empty()
 }
 
+test "seeds are ranked by lines parted, then failures, then the most heavily loaded line" {
+  var sample = berth.parse(north_quay_file)
+  sample.testing.seeds = List.filled_by(12, i => i)
+  sample.testing.minutes = 2
+  weather = sample.wind_of(each(20.0, 90.0, 190.0, 260.0), each(20, 30, 40, 50))
+  runs = simulate_each_seed(sample, sample.layouts[each(0, 1)], weather)
+  ranks = runs.map(
+    run => (
+      run.failures().count(failure => failure is :line_parts(_)),
+      run.failures().size,
+      run.lines.map(line => line.peak_pct()).sorted()[run.lines.size - 1],
+    )
+  )
+  expect ranks.reversed().is_sorted()
+}
+
 // Runs the simulation and the plain model for three minutes after the build-up.
 fn run_and_model(
   file: Str,

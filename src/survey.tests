@@ -1,4 +1,4 @@
-import ./samples { small_file }
+import ./samples { north_quay_file, small_file }
 
 test "each onset is the lowest speed at which any seed has that failure" {
   sample = berth.parse(small_file)
@@ -15,6 +15,27 @@ test "each onset is the lowest speed at which any seed has that failure" {
   }
 
   expect Map.of(finding.onsets, onset => (onset.failure, Int(onset.mean_kt))) == lowest
+}
+
+test "a sequence goes on to the top speed, or to the first at which she leaves her berth" {
+  var sample = berth.parse(north_quay_file)
+  sample.testing = berth.Testing { seeds: [1, 2], minutes: 1, top_speed_kt: each(30..45) }
+  mixed = sample.layouts[1]
+  from_deg = each(90.0, 150.0)
+
+  var lowest = Map<Failure, Int>()
+  for mean_kt in 0..=sample.testing.top_speed_kt {
+    for seed in sample.testing.seeds {
+      run = simulation.simulate(sample, mixed, sample.wind_of(from_deg, mean_kt), seed)
+      for event in run.events { _ = lowest.get_or_insert(event.failure, mean_kt) }
+    }
+
+    if lowest.has(:adrift) or lowest.has(:swings_out) { break }
+  }
+
+  onsets = in_direction(sample, mixed, from_deg).onsets
+  expect Map.of(onsets, onset => (onset.failure, Int(onset.mean_kt))) == lowest
+  expect onsets.map(onset => onset.mean_kt).is_sorted()
 }
 
 test "an onset's seed shows its failure again" {
