@@ -1,5 +1,5 @@
 import tasks
-import ./samples { small_file, small_ship }
+import ./samples { north_quay_file, small_file, small_ship }
 
 // What's wrong with the sample file after this change.
 fn mistake_after(original: Str, changed: Str) -> Text {
@@ -13,6 +13,16 @@ test "a berth file is read in order, with defaults for what it leaves out" {
   expect berth.layouts.map(each => each.name) == ["sound", "worn"]
   expect berth.fenders.map(each => each.x_m) == [-30.0, 30.0]
   expect berth.testing.seeds == [1, 2] and berth.testing.gust_factor == 1.4
+}
+
+test "a file that doesn't say how to test gets the defaults that README.md gives" {
+  expect parse(north_quay_file).testing == Testing {
+    seeds: [1, 2, 3, 4, 5],
+    minutes: 10,
+    gust_factor: 1.4,
+    directions: 12,
+    top_speed_kt: 80,
+  }
 }
 
 test "a bad value is refused with its path" {

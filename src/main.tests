@@ -224,3 +224,20 @@ test "forecast leaves them open in a breeze, and names a bad file" with scenario
       == refused(`bad.csv: the row for "2027-01-09T10:00:00Z": gust_kt is below wind_kt`)
   })
 }
+
+test "--seed and --gust-factor do just what they would in the file" with scenarios {
+  with_tool(() => {
+    write_file("gale.csv", passing_gale)
+    write_file("set.json", small_file.replace(`"seeds": [1, 2]`, `"seeds": [7], "gust_factor": 2`))
+    (name, rest) = each(
+      ("run", "--from 90 --wind 20"),
+      ("limits", "--from 90"),
+      ("compare", ""),
+      ("forecast", "gale.csv"),
+    )
+    in_file = run_command("{name} set.json {rest}")
+    expect in_file.exit_code == 0
+    expect in_file == run_command("{name} small.json {rest} --seed 7 --gust-factor 2")
+    if name == "forecast" { expect in_file.stdout.contains("20 kt gusting 40") }
+  })
+}

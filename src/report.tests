@@ -122,3 +122,31 @@ test "a closed row names the first failure, the first line to part, and the loss
   expect verdict_text(:fails_now(failures))
     == `CLOSED: gangway "a" must close, then line "b" parts, then the ship is adrift`
 }
+
+test "run prints the worst run's own peaks, and which lines parted" {
+  sample = berth.parse(small_file)
+  worn = sample.layouts[1]
+  weather = sample.wind_of(180.0, 55)
+  runs = simulation.simulate_each_seed(sample, worn, weather)
+  rows = worst_run(worn, weather, runs).lines().map(row => columns_of(row))
+
+  gangway = runs[0].gangways[0]
+  expect rows.has([
+    "main",
+    "{gangway.peak_along_m.to_fixed(2)} m",
+    "{gangway.peak_across_m.to_fixed(2)} m",
+  ])
+  expect rows.has(["aft breast", "200 kN", "parted"])
+  for fender in runs[0].fenders {
+    expect fender.peak_pct() > 5.0 and rows.has([fender.name, "{fender.peak_pct().to_fixed(0)}%"])
+  }
+}
+
+test "limits prints each failure with its own speed and seed" {
+  onsets: List<Onset> = [
+    Onset { mean_kt: 21, seed: 7, failure: :fender_bottoms_out("F1") },
+    Onset { mean_kt: 30, seed: 4, failure: :adrift },
+  ]
+  expect onset_table([Finding { from_deg: 270.0, limit: :up_to(20), onsets }]).lines()[1..]
+    == [`270°  21 kt     7  fender "F1" bottoms out`, "      30 kt     4  the ship is adrift"]
+}
