@@ -8,6 +8,8 @@
 - Does "a tested speed that failed" reach across commands? Here a limit answers for its own
   direction, seeds, gust factor and length of run. Another seed, or a gustier forecast, can fail
   below it.
+- When a wind both turns and drops between two rows, may it turn first? Here the two happen evenly
+  together, so the stronger row's speed isn't tried from the bearings along the way.
 
 ## Rules that must always hold
 1. Ropes only pull. A slack rope does nothing.
@@ -22,6 +24,7 @@
 - A file with an overfull bollard in any layout is refused whole. So is one with no gangway, no
   layout, an empty layout, no fender beside the flat side, or a fairlead or door beyond the ship's
   ends.
+- So is a file that uses a name twice, or has a pretension that would break its rope.
 - A mooring that would need over 1,000 steps a second is refused, and not simulated badly.
 - Mean winds are whole knots, up to 200. A run lasts up to a day, there are up to 360 directions,
   and the berth's gust factor is from 1 to 10.

@@ -79,21 +79,56 @@ height of her side. There are no waves, current, tide, heel or fender friction. 
 slip, and bollards never give way.
 
 ## What's proved
-- No part of a rope's force points away from its bollard. A slack or broken rope gives no force.
+Each proof is about the calls that return. None says that the program can't crash.
+
+**Ropes and fenders**
+- A taut rope pulls straight toward its bollard, with the tension that's read from its curve. It
+  turns the ship only as that force at its fairlead would. A slack or broken rope does nothing.
 - A rope breaks just when it's stretched past its curve's end, and no step of a run mends it.
-- A fender only pushes the hull off, and gives no force unless the hull is against it.
-- No layout has more lines on a bollard than it has places, and no line is dropped to make it fit.
+- A fender only pushes the hull off, at its own face, with at least the force that's read from its
+  curve. It does nothing unless the hull is against it.
+- Neither gives a force of zero when it's taut or pressed. This leaves out sizes that rounding could
+  lose, such as a curve with a force under a newton, or a span under a millimetre.
+- Each step moves the ship under the sum of the wind's load, every line's and every fender's.
+
+These claims use the program's own geometry and its own reading of a curve, which are mostly only
+tested. So is the motion that a load causes.
+
+**Berths and runs**
+- No layout has more lines on a bollard than it has places, and each line ends at the position of
+  the bollard that it's counted on. A layout is called overfull only if it is.
+- A berth has every line, fender and gangway that was decoded from its file, and they start intact.
+- A gangway's peaks follow its door, and a fender's peak follows the hull. They close, fall and
+  bottom out just when those go too far. A gangway never falls while it counts as open.
+- A run that records no failure lasts the build-up and all of its minutes. At the start of every
+  step, each door is in range, no line is overstretched and no fender is past full compression.
+- A run records a failure only if one of those didn't hold, or she turned past 10°. Which failures
+  it lists, and in what order, is only tested.
+
+**Limits and forecasts**
 - At a limit and at every whole knot below it, no seed's run records a failure, with that direction
-  and gust factor. One knot more does, unless the limit is the top speed. A layout's worst limit is
-  no higher than any of its directions'.
-- A run that starts with everything intact and records no failure ends with no line broken, no
-  fender bottomed out and no gangway closed. A gangway never falls while it counts as open.
-- A forecast's row is judged open only if no run records a failure in its wind or the next row's, at
-  that speed or at any whole knot below.
+  and gust factor. One knot more does, unless the limit is the top speed.
+- A layout's worst limit is the lowest of its directions', so it holds in each one that was tried.
+  `compare` always names a best layout, and no other has a higher worst limit.
+- A forecast's row is judged open just when no run records a failure in its wind, the next row's, or
+  the winds chosen for the turn between them, at that speed or at any whole knot below. Choosing
+  those winds is only tested.
+- Rounding never makes a row's mean wind or gust gentler, beyond a billionth of a knot.
+- Following the orders to close and reopen leaves the gangways open in just the rows judged open.
+
+The proofs stop at these answers. Printing them is only tested.
 
 ## What's only tested
-- The physics: geometry, the sizes of forces, turning moments, gusts and motion. They are compared
-  with sums worked by hand, with shorter steps, and with a second, plain model.
-- The order of failures, the choice of the best layout, and the check of a wind that turns.
-- Reading the files, accepting every layout that fits, and printing the answers.
-- That the same files and seeds give the same answer.
+- The physics: geometry, reading a curve, the wind's load, gusts and motion. They are compared with
+  sums worked by hand, with shorter steps, and with a second, plain model. That model follows whole
+  sequences of failures on three berths, with the quay on either side. In the winds that are tried,
+  the two list the same failures within a second, and their larger peaks agree to about 4%.
+- The order of failures, the choice of the worst seed, the wind that first parts a line, and how a
+  tie between layouts is broken.
+- That a turning wind is tried at least every 15°, on generated bearings and speeds.
+- Decoding the files, applying the options, and printing the answers. The tests read `compare`'s
+  table and the forecast's sentences back from the text, for generated limits and for every list of
+  up to five verdicts.
+- That the same files and seeds give the same answer, and every layout meets the same gusts.
+
+The ranges of the numbers in the files and options are checked as they're read.
