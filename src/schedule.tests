@@ -45,6 +45,7 @@ type Breeze = Int where 15 <= it <= 35  // These straddle the limits from the ea
 
 // This finds the winds along the turn for itself, and runs them without the search for limits.
 test "no wind fails while the gangways are open" (first: Compass, steps: Int, knots: Breeze) {
+  set_time_limit(120s)
   sample = berth.parse(small_file)
   turn_steps = steps % 12
   bearings = List.filled_by(
