@@ -26,6 +26,16 @@ test "in a calm, nothing moves" {
   expect run.events.is_empty() and run.body.pose == Pose.on_marks()
 }
 
+// The breast lines haul with 900 kN, less 1,045 kN/m as she comes in, and the fenders give 2,000.
+test "tight lines don't close a gangway that's in range where she rests" {
+  hauled_in = small_file
+    .replace(`"pretension_kn": 0`, `"pretension_kn": 450`)
+    .replace(`"rope": "worn"`, `"rope": "plain"`)
+  run = run_of(hauled_in, 0, steady(90.0, 0))
+  expect run.failures() == []
+  expect run.gangways[0].peak_across_m.is_near(0.295, 0.005)
+}
+
 // On the beam, 30 knots is 291.8 kN. The two breast lines give 1,000 kN/m, and the fenders 2,000.
 test "a steady wind settles the ship where her lines or fenders balance it" {
   off = run_of(small_file, 0, steady(90.0, 30))
