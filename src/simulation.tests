@@ -1,3 +1,4 @@
+import vectors { vec2 }
 import ./model
 import ./samples { north_quay_file, small_file, turned }
 
@@ -34,6 +35,46 @@ test "tight lines don't close a gangway that's in range where she rests" {
   run = run_of(hauled_in, 0, steady(90.0, 0))
   expect run.failures() == []
   expect run.gangways[0].peak_across_m.is_near(0.295, 0.005)
+}
+
+type Pretension = Int where 0 <= it <= 400  // These can't part a line of the first layouts.
+type Firmness = Int where 0 <= it <= 12
+
+// The file's first layout with these pretensions, on fenders of from 100 to 409,600 kN/m.
+fn remoored(file: Str, pretensions: [Pretension; 12], firmness: Firmness) -> Text {
+  var edited = ""
+  for i, row in file.lines() {
+    if row.cut_text(`"pretension_kn": `) is (start, some(rest)) {
+      kn = if row.contains(`"worn"`) { 0 } else { pretensions[i % 12] }
+      edited += "{start}\"pretension_kn\": {kn}{rest.trim_chars(ascii_set("0123456789"))}"
+    } else if row.cut_text(`"compression_m_to_kn": `) is (start, some(rest)) {
+      ending = rest.cut_text("]]").1 else panic("a curve is on one row")
+      edited += "{start}\"compression_m_to_kn\": [[0, 0], [1, {100 << firmness}]]{ending}"
+    } else {
+      edited += row
+    }
+  }
+
+  edited
+}
+
+// Any jolt that the start of a run gave her would be blamed on the wind.
+test "however she's moored, she lies still in a calm" (
+  is_large: Bool,
+  pretensions: [Pretension; 12],
+  firmness: Firmness,
+) {
+  file = if is_large { north_quay_file } else { small_file }
+  var sample = berth.parse(remoored(file, pretensions, firmness))
+  sample.testing.minutes = 2
+  run = simulate(sample, sample.layouts[0], steady(0.0, 0), 1)
+
+  expect run.events.all(event => event.seconds == 0.0)
+  for gangway in run.gangways {
+    at_end = run.body.pose.shift_of(vec2(gangway.plan.x_m, -sample.ship.beam_m / 2.0))
+    expect gangway.peak_along_m.is_near(at_end.x.abs(), 0.001)
+    expect gangway.peak_across_m.is_near(at_end.y.abs(), 0.001)
+  }
 }
 
 // On the beam, 30 knots is 291.8 kN. The two breast lines give 1,000 kN/m, and the fenders 2,000.
