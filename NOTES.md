@@ -29,7 +29,7 @@
 - Mean winds are whole knots, up to 200. A run lasts up to a day, there are up to 360 directions,
   and the berth's gust factor is from 1 to 10.
 - Pretensions are set, and gangways' movements are measured, with the ship amidships at x = 0 and
-  just touching the fenders.
+  just touching the fenders. A run starts with her at rest where the lines then haul her.
 - Each run begins with two more minutes in which the wind rises from calm. Failures count then too,
   and times are from the start of those minutes.
 - A run ends early when every line has parted, or the ship has turned 10°. A sequence of failures

@@ -36,8 +36,8 @@ the file. The third example prints:
 
     From   Wind  Seed  What fails as the wind rises
      30°  24 kt     1  gangway "forward" must close
-          27 kt     1  gangway "aft" must close
-          35 kt     1  gangway "forward" falls
+          28 kt     1  gangway "aft" must close
+          34 kt     1  gangway "forward" falls
           35 kt     1  gangway "aft" falls
           39 kt     1  line "fore breast 1" parts
           39 kt     1  line "fore breast 2" parts

@@ -31,7 +31,7 @@ test "a lucky speed above one that failed doesn't raise the limit" {
   var sample = berth.parse(north_quay_file)
   sample.testing.seeds = [3]
   storm = sample.layouts[2]
-  expect has_failure(sample, storm, sample.wind_of(150.0, 33))
-  expect not has_failure(sample, storm, sample.wind_of(150.0, 35))
-  expect search(sample, storm, sample.wind_of(150.0, 35)) == :up_to(32)
+  expect has_failure(sample, storm, sample.wind_of(120.0, 28))
+  expect not has_failure(sample, storm, sample.wind_of(120.0, 30))
+  expect search(sample, storm, sample.wind_of(120.0, 30)) == :up_to(27)
 }

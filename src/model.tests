@@ -7,6 +7,11 @@ import vectors { Vec2, vec2 }
 
 const ticks_per_second = 100
 
+// Before a run she's left in a calm, in water so thick that she creeps to her place.
+const settling_ticks = 20_000
+const settling_tick_s = 0.1
+const settling_damping_s = 3.0
+
 pub data Weather { from_deg: F64, mean_kt: F64, gust_factor: F64, seed: Int, seconds: Int }
 
 pub data Outcome {
@@ -17,8 +22,10 @@ pub data Outcome {
 }
 
 fn Outcome.note(edit self, failure: Str, tick: Int) {
-  _ = @failures.get_or_insert(failure, F64(tick) / F64(ticks_per_second))
+  _ = @failures.get_or_insert(failure, seconds_at(tick))
 }
+
+fn seconds_at(tick: Int) -> F64 { F64(tick) / F64(ticks_per_second) }
 
 fn toward(bearing_deg: F64) -> Vec2<F64> {
   vec2(bearing_deg.to_radians().sin(), bearing_deg.to_radians().cos())
@@ -44,7 +51,8 @@ fn Hull.place(self, aboard: Vec2<F64>) -> Vec2<F64> {
   @centre + @bow * aboard.x + @starboard * aboard.y
 }
 
-pub fn outcome(file: Str, layout_name: Str, weather: Weather) -> Outcome {
+// The peaks stop at `peaks_until_s` if it's given, while the failures go on.
+pub fn outcome(file: Str, layout_name: Str, weather: Weather, peaks_until_s: F64?) -> Outcome {
   doc = json.parse(file)
   ship = doc.at("ship")
   length = ship.at("length_m").float()
@@ -53,7 +61,7 @@ pub fn outcome(file: Str, layout_name: Str, weather: Weather) -> Outcome {
   mass = ship.at("mass_t").float()
   surge_mass = mass * (1.0 + float_or(ship, "surge_added_mass", 0.1))
   sway_mass = mass * (1.0 + float_or(ship, "sway_added_mass", 0.8))
-  damping_s = float_or(ship, "damping_time_s", 100.0)
+  usual_damping_s = float_or(ship, "damping_time_s", 100.0)
   water = 0.5 * 1.025 * ship.at("draft_m").float()
   front_area = ship.at("front_area_m2").float() * float_or(ship, "front_wind_coefficient", 0.8)
   side_area = ship.at("side_area_m2").float() * float_or(ship, "side_wind_coefficient", 1.0)
@@ -71,10 +79,11 @@ pub fn outcome(file: Str, layout_name: Str, weather: Weather) -> Outcome {
 
   doors = doc.at("gangways").entries().map(member => ("{member.name}", member.value.decode<Door>()))
 
-  var found = Outcome {}, hull = copy marks
-  for tick in 0..weather.seconds * ticks_per_second {
-    (before, after) = (air[tick / ticks_per_second], air[tick / ticks_per_second + 1])
-    wind = before + (after - before) * (F64(tick % ticks_per_second) / F64(ticks_per_second))
+  var found = Outcome {}, cut_off: Outcome? = none, hull = copy marks
+  for tick in -settling_ticks..weather.seconds * ticks_per_second {
+    if tick == 0 { found = Outcome {} }
+
+    wind = if tick < 0 { vec2(0.0, 0.0) } else { wind_at(air, tick) }
     angle = wind.dot(hull.starboard).atan2(wind.dot(hull.bow))
     pressure = 0.5 * 1.225 * wind.dot(wind) / 1000.0
     abeam = pressure * side_area * angle.sin()
@@ -130,6 +139,10 @@ pub fn outcome(file: Str, layout_name: Str, weather: Weather) -> Outcome {
       if max(moved.x, moved.y) > door.falls_at_m { found.note("{name} falls", tick) }
     }
 
+    if cut_off is none and peaks_until_s is some(until_s) and seconds_at(tick) >= until_s {
+      cut_off = found
+    }
+
     if cables.all(cable => cable.has_parted) {
       found.note("adrift", tick)
       break
@@ -140,7 +153,8 @@ pub fn outcome(file: Str, layout_name: Str, weather: Weather) -> Outcome {
       break
     }
 
-    dt = 1.0 / F64(ticks_per_second)
+    dt = if tick < 0 { settling_tick_s } else { 1.0 / F64(ticks_per_second) }
+    damping_s = if tick < 0 { settling_damping_s } else { usual_damping_s }
     Hull { u, v, r, .. } = hull
     moment -= water * length.powi(4) / 32.0 * r * r.abs()
     ahead = force.dot(hull.bow) - 0.1 * water * beam * u * u.abs()
@@ -157,7 +171,12 @@ pub fn outcome(file: Str, layout_name: Str, weather: Weather) -> Outcome {
     }
   }
 
-  found
+  Outcome { ..(cut_off else found), failures: found.failures }
+}
+
+fn wind_at(air: [Vec2<F64>], tick: Int) -> Vec2<F64> {
+  (before, after) = (air[tick / ticks_per_second], air[tick / ticks_per_second + 1])
+  before + (after - before) * (F64(tick % ticks_per_second) / F64(ticks_per_second))
 }
 
 // The wind's velocity at each second. A berth's mirror image gets the mirror image of its gusts.

@@ -36,7 +36,8 @@ test "a wind that swings right round closes them, if either way is worse" {
 test "a lucky speed above the limit doesn't open them" {
   var sample = berth.parse(north_quay_file)
   sample.testing.seeds = [3]
-  lucky = Entry { time: "", weather: sample.wind_of(150.0, 35) }
+  lucky = Entry { time: "", weather: sample.wind_of(120.0, 30) }
+  expect simulation.simulate(sample, sample.layouts[2], lucky.weather, 3).events.is_empty()
   expect verdicts(sample, sample.layouts[2], [lucky])[0] is :fails_now([:gangway_closes(_), ..])
 }
 

@@ -5,6 +5,7 @@ import ./fender { Fender }
 import ./gangway { Gangway }
 import ./layout { Layout }
 import ./line { Line }
+import ./settling
 import ./ship { Body, Motions, Pose, Ship }
 import ./wind { Air, Wind }
 
@@ -28,8 +29,8 @@ pub type Run {
   pub readonly gangways: List<Gangway>,
   pub readonly events: List<Event> = [],
   pub readonly track: ProofOnly<List<Pose>> = proof_only([]),  // where she lay as each step began
-  body: Body = Body {},
-  previous_pose: Pose = Pose.on_marks(),
+  body: Body,
+  previous_pose: Pose,
 }
   // A broken rope stays broken.
   claim every method { stay_broken(old @lines, @lines) }
@@ -133,11 +134,14 @@ fn simulate_in_steps(
   claim result.is_judged_rightly(berth, layout, steps_per_second)
   claim before Run.step(_, _, _, _, seconds) { seconds == 1.0 / F64(steps_per_second) }
 
+  at_rest = settling.resting_pose(berth, layout, steps_per_second)
   var run = Run {
     seed,
     lines: layout.ties.map(tie => tie.line),
     fenders: berth.fenders,
     gangways: berth.gangways,
+    body: Body { pose: at_rest },
+    previous_pose: at_rest,
   }
 
   spec start = run

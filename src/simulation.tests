@@ -37,6 +37,16 @@ test "tight lines don't close a gangway that's in range where she rests" {
   expect run.gangways[0].peak_across_m.is_near(0.295, 0.005)
 }
 
+test "a line that the others would part as she settles is seen to part in the run" {
+  fore = `"bow", "bollard": "middle", "rope": "plain", "pretension_kn": `
+  aft = `"stern", "bollard": "middle", "rope": `
+  tug_of_war = small_file
+    .replace("{fore}0", "{fore}900")
+    .replace(aft + `"plain", "pretension_kn": 0`, aft + `"worn", "pretension_kn": 150`)
+  first = run_of(tug_of_war, 0, steady(90.0, 0)).events[0]
+  expect first.failure == :line_parts("aft spring") and 0.0 <= first.seconds < 2.0
+}
+
 type Pretension = Int where 0 <= it <= 400  // These can't part a line of the first layouts.
 type Firmness = Int where 0 <= it <= 12
 
@@ -198,7 +208,9 @@ fn run_and_model(
     simulate(sample, layout, gusty, 1)
   }
 
-  (run, model.outcome(file, layout.name, weather))
+  // She's moving fast as she swings out, so peaks that stopped a step apart couldn't be compared.
+  swung_out_s = run.events.first_where(event => event.failure is :swings_out)?.seconds
+  (run, model.outcome(file, layout.name, weather, swung_out_s))
 }
 
 fn in_model_words(failure: Failure) -> Text {
@@ -271,11 +283,9 @@ fn expect_same_failures(run: Run, expected: model.Outcome, within_s: F64, swap_s
 
 // The error that's allowed is this share of each peak, and of a little more for peaks near zero.
 fn expect_same_peaks(run: Run, expected: model.Outcome, share: F64) {
-  // As she swings out, a line may be just coming taut, and the two models stop up to a step apart.
-  floor_kn = if run.failures().has(:swings_out) { 250.0 } else { 50.0 }
   for line in run.lines {
     peak_kn = expected.peak_kn.get(line.name) else panic("the model has every line")
-    expect line.peak_kn.is_near(peak_kn, share * (peak_kn + floor_kn))
+    expect line.peak_kn.is_near(peak_kn, share * (peak_kn + 50.0))
   }
 
   for fender in run.fenders {
