@@ -38,6 +38,19 @@ test "a sequence goes on to the top speed, or to the first at which she leaves h
   expect onsets.map(onset => onset.mean_kt).is_sorted()
 }
 
+// With no breast line aft, a breeze swings her out, and only a storm parts a line before it does.
+test "the first line to part is found even if she swings out in a lower wind" {
+  file = small_file
+    .replace("[10, 1000]", "[30, 600]")
+    .replace(`"bollard": "aft"`, `"bollard": "middle"`)
+    .replace(`"places": 2`, `"places": 3`)
+  var sample = berth.parse(file)
+  sample.testing.top_speed_kt = 80
+  storm = simulation.simulate(sample, sample.layouts[0], sample.wind_of(30.0, 80), 2)
+  expect storm.lines.any(line => line.is_broken)
+  expect in_direction(sample, sample.layouts[0], 30.0).first_parting() is some(("fore breast", _))
+}
+
 test "an onset's seed shows its failure again" {
   sample = berth.parse(small_file)
   worn = sample.layouts[1]
