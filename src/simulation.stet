@@ -20,6 +20,11 @@ pub type Failure =
   | swings_out
   | adrift
 
+pub fn Failure.is_parting(self) -> Bool { self is :line_parts(_) }
+
+// The ship has left her berth.
+pub fn Failure.is_loss(self) -> Bool { self is :swings_out | :adrift }
+
 pub data Event { seconds: F64, failure: Failure }
 
 pub type Run {
@@ -311,6 +316,10 @@ fn record(edit events: List<Event>, seconds: F64, take failure: Failure) {
 
 // Runs this wind with each of the berth's seeds, and returns the worst run first.
 pub fn simulate_each_seed(berth: Berth, layout: Layout, weather: Wind) -> List<Run> {
+  claim every seed in berth.testing.seeds {
+    any run in result { identical(run, simulate(berth, layout, weather, seed)) }
+  }
+
   var runs = berth.testing.seeds.map(seed => simulate(berth, layout, weather, seed))
   runs.sort_with((a, b) => a.severity() > b.severity())
   runs

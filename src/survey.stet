@@ -3,8 +3,8 @@ import parallel
 import ./berth { Berth }
 import ./layout { Layout }
 import ./limit { Limit }
-import ./simulation { Failure }
-import ./wind { Bearing, Knots }
+import ./simulation { Failure, simulate }
+import ./wind { Bearing, Knots, Wind }
 
 // The lowest speed that brings a failure, and a seed with which to see it again.
 pub data Onset { mean_kt: Knots, seed: Int, failure: Failure }
@@ -30,12 +30,46 @@ pub spec fn is_safe_up_to(berth: Berth, layout: Layout, from_deg: Bearing, state
   }
 }
 
+// If a line parts or she leaves her berth at this speed, with this wind's direction and gust
+// factor, these onsets say that it happens at that speed or a lower one.
+pub spec fn warn_of(
+  onsets: [Onset],
+  berth: Berth,
+  layout: Layout,
+  weather: Wind,
+  mean_kt: Knots,
+) -> Bool {
+  every seed in berth.testing.seeds {
+    every event in simulate(berth, layout, Wind { ..weather, mean_kt }, seed).events {
+      warn_of_one(onsets, event.failure, mean_kt)
+    }
+  }
+}
+
+spec fn warn_of_one(onsets: [Onset], failure: Failure, mean_kt: Int) -> Bool {
+  (not failure.is_parting()
+      or any onset in onsets { onset.failure.is_parting() and onset.mean_kt <= mean_kt })
+    and (not failure.is_loss()
+      or any onset in onsets { onset.failure.is_loss() and onset.mean_kt <= mean_kt })
+}
+
 pub fn in_direction(berth: Berth, layout: Layout, from_deg: Bearing) -> Finding {
   claim identical(result.from_deg, from_deg)
   claim is_safe_up_to(berth, layout, result.from_deg, result.limit)
 
   // The report can't contradict itself by listing a failure within the limit.
   claim every onset in result.onsets { onset.mean_kt > result.limit.knots() }
+
+  // No line parts, and she never leaves her berth, in a lower wind than the report gives for it.
+  claim every knots in 0..=berth.testing.top_speed_kt {
+    warn_of(
+      result.onsets,
+      berth,
+      layout,
+      berth.wind_of(from_deg, berth.testing.top_speed_kt),
+      knots,
+    )
+  }
 
   found = limit.search(berth, layout, berth.wind_of(from_deg, berth.testing.top_speed_kt))
   Finding { from_deg, limit: found, onsets: onsets_above(berth, layout, from_deg, found.knots()) }
@@ -44,7 +78,11 @@ pub fn in_direction(berth: Berth, layout: Layout, from_deg: Bearing) -> Finding 
 // Raises the wind until the ship leaves her berth. The failures that are new at one speed are in
 // the order that they happened in, starting with the worst seed's.
 fn onsets_above(berth: Berth, layout: Layout, from_deg: Bearing, limit_kt: Int) -> List<Onset> {
+  proved require limit_kt >= -1
   claim every onset in result { onset.mean_kt > limit_kt }
+  claim every knots in limit_kt + 1..=berth.testing.top_speed_kt {
+    warn_of(result, berth, layout, berth.wind_of(from_deg, berth.testing.top_speed_kt), knots)
+  }
 
   var onsets = List<Onset>(), seen = Set<Failure>()
   for mean_kt in limit_kt + 1..=berth.testing.top_speed_kt {
