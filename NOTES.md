@@ -33,7 +33,7 @@
 - Each run begins with two more minutes in which the wind rises from calm. Failures count then too,
   and times are from the start of those minutes.
 - A run ends early when every line has parted, or the ship has turned 10°. A sequence of failures
-  ends at the first speed at which that happens.
+  ends at the first speed by which that has happened and a line has parted.
 - A fender that bottoms out goes on pushing.
 - Failures less than a step apart, which is up to 0.2 s, may be listed in either order.
 - The worst seed is the one with the most lines parted, then the most failures, then the most

@@ -3,7 +3,7 @@ import parallel
 import ./berth { Berth }
 import ./layout { Layout }
 import ./limit { Limit }
-import ./simulation { Failure, simulate }
+import ./simulation { Failure, Run, simulate }
 import ./wind { Bearing, Knots, Wind }
 
 // The lowest speed that brings a failure, and a seed with which to see it again.
@@ -75,8 +75,8 @@ pub fn in_direction(berth: Berth, layout: Layout, from_deg: Bearing) -> Finding 
   Finding { from_deg, limit: found, onsets: onsets_above(berth, layout, from_deg, found.knots()) }
 }
 
-// Raises the wind until the ship leaves her berth. The failures that are new at one speed are in
-// the order that they happened in, starting with the worst seed's.
+// Raises the wind until a line has parted and the ship has left her berth. The failures that are
+// new at one speed are in the order that they happened in, starting with the worst seed's.
 fn onsets_above(berth: Berth, layout: Layout, from_deg: Bearing, limit_kt: Int) -> List<Onset> {
   proved require limit_kt >= -1
   claim every onset in result { onset.mean_kt > limit_kt }
@@ -84,20 +84,43 @@ fn onsets_above(berth: Berth, layout: Layout, from_deg: Bearing, limit_kt: Int) 
     warn_of(result, berth, layout, berth.wind_of(from_deg, berth.testing.top_speed_kt), knots)
   }
 
-  var onsets = List<Onset>(), seen = Set<Failure>()
-  for mean_kt in limit_kt + 1..=berth.testing.top_speed_kt {
-    for run in simulation.simulate_each_seed(berth, layout, berth.wind_of(from_deg, mean_kt)) {
-      for event in run.events {
-        if seen.add(event.failure) {
-          onsets.push(Onset { mean_kt, seed: run.seed, failure: event.failure })
-        }
-      }
+  var onsets = List<Onset>()
+  for mean_kt in limit_kt + 1..berth.testing.top_speed_kt + 1 {
+    invariant every onset in onsets { limit_kt < onset.mean_kt < mean_kt }
+    invariant every knots in limit_kt + 1..mean_kt {
+      warn_of(onsets, berth, layout, berth.wind_of(from_deg, berth.testing.top_speed_kt), knots)
     }
 
-    if seen.has(:adrift) or seen.has(:swings_out) { break }
+    if onsets.any(onset => onset.failure.is_parting())
+        and onsets.any(onset => onset.failure.is_loss()) {
+      break
+    }
+
+    runs = simulation.simulate_each_seed(berth, layout, berth.wind_of(from_deg, mean_kt))
+    add_new_failures(edit onsets, runs, mean_kt)
   }
 
   onsets
+}
+
+fn add_new_failures(edit onsets: List<Onset>, runs: [Run], mean_kt: Knots) {
+  claim onsets.size >= (old onsets).size and every i, onset in onsets {
+    if i < (old onsets).size { onset == (old onsets)[i] } else { onset.mean_kt == mean_kt }
+  }
+
+  claim every run in runs {
+    every event in run.events {
+      any onset in onsets { onset.failure == event.failure }
+    }
+  }
+
+  for run in runs {
+    for event in run.events {
+      if not onsets.any(onset => onset.failure == event.failure) {
+        onsets.push(Onset { mean_kt, seed: run.seed, failure: event.failure })
+      }
+    }
+  }
 }
 
 // The line that parts in the lowest wind, and that wind's speed.

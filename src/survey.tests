@@ -17,7 +17,7 @@ test "each onset is the lowest speed at which any seed has that failure" {
   expect Map.of(finding.onsets, onset => (onset.failure, Int(onset.mean_kt))) == lowest
 }
 
-test "a sequence goes on to the top speed, or to the first at which she leaves her berth" {
+test "a sequence goes on to the top speed, or until a line has parted and she has left" {
   var sample = berth.parse(north_quay_file)
   sample.testing = berth.Testing { seeds: [1, 2], minutes: 1, top_speed_kt: each(30..45) }
   mixed = sample.layouts[1]
@@ -30,7 +30,8 @@ test "a sequence goes on to the top speed, or to the first at which she leaves h
       for event in run.events { _ = lowest.get_or_insert(event.failure, mean_kt) }
     }
 
-    if lowest.has(:adrift) or lowest.has(:swings_out) { break }
+    has_left = lowest.has(:adrift) or lowest.has(:swings_out)
+    if has_left and lowest.any((failure, _) => failure is :line_parts(_)) { break }
   }
 
   onsets = in_direction(sample, mixed, from_deg).onsets
