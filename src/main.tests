@@ -1,6 +1,6 @@
 // These tests run the real main on a simulated machine.
 import server/scenarios { CommandResult, run_command, write_file }
-import ./samples { small_file, turned }
+import ./samples { north_quay_file, small_file, turned }
 
 fn with_tool(scene: fn()) {
   scenarios.run(main, autostart: false, files: [("small.json", small_file)], scene)
@@ -211,6 +211,20 @@ test "forecast says when to close and reopen the gangways" with scenarios {
       2027-01-09T10:00:00Z   90°  30 kt gusting 42  CLOSED: line "aft breast" parts, then the ship swings out of her berth
       2027-01-09T11:00:00Z   90°  10 kt gusting 14  open
       """)
+  })
+}
+
+// With the file's seeds, lines part at 56 knots from the south, and by luck they hold at 57.
+test "forecast names the line that parts, even if it holds at the row's own speed" with scenarios {
+  with_tool(() => {
+    write_file("quay.json", north_quay_file)
+    write_file("storm.csv", "time,from_deg,wind_kt,gust_kt\n2027-01-09T08:00:00Z,180,57,")
+    lucky = run_command("run quay.json --layout standard --from 180 --wind 57")
+    expect lucky.exit_code == 0 and not lucky.stdout.contains("parted")
+    expect run_command("forecast quay.json storm.csv --layout standard").stdout.ends_with(
+      `CLOSED: gangway "aft" must close, then line "aft breast 1" parts, `
+        + "then the ship swings out of her berth\n"
+    )
   })
 }
 
