@@ -4,7 +4,7 @@ import ./berth { Berth }
 import ./forecast { Entry }
 import ./layout { Layout }
 import ./limit { rides_out }
-import ./simulation { Failure }
+import ./simulation { Failure, simulate }
 import ./wind { Wind }
 
 // The verdict from one entry's time until the next. Every case but the first closes the gangways.
@@ -30,6 +30,9 @@ pub fn verdicts(berth: Berth, layout: Layout, entries: [Entry]) -> List<Verdict>
     (verdict is :open) == is_safe_until_next(berth, layout, entries, i)
   }
 
+  // If a line parts or she leaves her berth in a row's wind, or in a lower one, that row says so.
+  claim every i, verdict in result { verdict.warns_of(berth, layout, entries[i].weather) }
+
   failed = parallel.map(entries, entry => lowest_failing(berth, layout, entry.weather))
   parallel.filled_by(entries.size, i => {
     now = entries[i].weather
@@ -47,6 +50,18 @@ pub fn verdicts(berth: Berth, layout: Layout, entries: [Entry]) -> List<Verdict>
       :open
     }
   })
+}
+
+spec fn Verdict.warns_of(self, berth: Berth, layout: Layout, weather: Wind) -> Bool {
+  every mean_kt in 0..=weather.mean_kt {
+    every seed in berth.testing.seeds {
+      every event in simulate(berth, layout, Wind { ..weather, mean_kt }, seed).events {
+        self is :fails_now(named)
+          and (not event.failure.is_parting() or any each in named { each.is_parting() })
+          and (not event.failure.is_loss() or any each in named { each.is_loss() })
+      }
+    }
+  }
 }
 
 spec fn is_safe_until_next(berth: Berth, layout: Layout, entries: [Entry], i: Int) -> Bool {
