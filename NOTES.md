@@ -44,5 +44,7 @@
 - A forecast's mean wind is rounded up, and its gust is raised by as much.
 - Gangways close at the last row before one that fails, and reopen at the first row after it that
   is itself followed by a safe one, or is the last.
+- A closed row names what fails as the wind rises from calm to the row's, with any seed: the first
+  failure, the first line to part, and the loss of the ship.
 - A wind that turns between rows is tried at least every 15° along the shorter way, or along
   both ways if the bearings are opposite. Its mean and its gusts change evenly as it turns.

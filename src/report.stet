@@ -164,12 +164,11 @@ fn verdict_text(verdict: Verdict) -> Text {
 
 // The first failure, the first line to part, and the loss of the ship if it comes to that.
 fn highlights(failures: [Failure]) -> List<Text> {
-  first_parting = failures.find_where(failure => failure is :line_parts(_))
+  first_parting = failures.find_where(failure => failure.is_parting())
+  first_loss = failures.find_where(failure => failure.is_loss())
   var shown = List<Text>()
   for i, failure in failures {
-    if i == 0 or first_parting == i or failure is :swings_out | :adrift {
-      shown.push(describe(failure))
-    }
+    if i == 0 or first_parting == i or first_loss == i { shown.push(describe(failure)) }
   }
 
   shown

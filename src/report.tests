@@ -118,6 +118,7 @@ test "a closed row names the first failure, the first line to part, and the loss
     :line_parts("b"),
     :line_parts("c"),
     :adrift,
+    :swings_out,
   ]
   expect verdict_text(:fails_now(failures))
     == `CLOSED: gangway "a" must close, then line "b" parts, then the ship is adrift`

@@ -5,6 +5,7 @@ import ./forecast { Entry }
 import ./layout { Layout }
 import ./limit { rides_out }
 import ./simulation { Failure, simulate }
+import ./survey
 import ./wind { Wind }
 
 // The verdict from one entry's time until the next. Every case but the first closes the gangways.
@@ -33,21 +34,17 @@ pub fn verdicts(berth: Berth, layout: Layout, entries: [Entry]) -> List<Verdict>
   // If a line parts or she leaves her berth in a row's wind, or in a lower one, that row says so.
   claim every i, verdict in result { verdict.warns_of(berth, layout, entries[i].weather) }
 
-  failed = parallel.map(entries, entry => lowest_failing(berth, layout, entry.weather))
+  failed = parallel.map(entries, entry => failures_in(berth, layout, entry.weather))
   parallel.filled_by(entries.size, i => {
-    now = entries[i].weather
-    if failed[i] is some(lowest) {
-      return Verdict.fails_now(failures_in(berth, layout, now, lowest))
-    }
-
+    if failed[i] is some(failures) { return Verdict.fails_now(failures) }
     if i + 1 == entries.size { return :open }
     if failed[i + 1] is not none { return :fails_by_next }
 
-    turning = forecast.winds_between(now, entries[i + 1].weather)
-    if turning.any(each => lowest_failing(berth, layout, each) is not none) {
-      :fails_while_turning
-    } else {
+    turning = forecast.winds_between(entries[i].weather, entries[i + 1].weather)
+    if turning.all(each => limit.search(berth, layout, each) is :at_least(_)) {
       :open
+    } else {
+      :fails_while_turning
     }
   })
 }
@@ -78,22 +75,14 @@ spec fn is_safe(berth: Berth, layout: Layout, weather: Wind) -> Bool {
   every knots in 0..=weather.mean_kt { rides_out(berth, layout, weather, knots) }
 }
 
-// Lower speeds count too, so that a lucky run can't open the gangways above their limit.
-fn lowest_failing(berth: Berth, layout: Layout, weather: Wind) -> Wind? {
+// What fails as the wind rises to this one, if anything. Lower speeds count too, so that a lucky
+// run can't open the gangways above their limit, or hide a line that parts.
+fn failures_in(berth: Berth, layout: Layout, weather: Wind) -> List<Failure>? {
   claim (result is none) == is_safe(berth, layout, weather)
+  claim if result is some(failures) { Verdict.fails_now(failures).warns_of(berth, layout, weather) }
 
-  found = limit.search(berth, layout, weather)
-  if found is :at_least(_) { none } else { Wind { ..weather, mean_kt: found.knots() + 1 } }
-}
-
-// The worst seed's failures in the forecast wind, or if she rode that out, in the lower one.
-fn failures_in(berth: Berth, layout: Layout, weather: Wind, lowest_failed: Wind) -> List<Failure> {
-  for each in [weather, lowest_failed] {
-    runs = simulation.simulate_each_seed(berth, layout, each)
-    if not runs[0].events.is_empty() { return runs[0].events.map(event => event.failure) }
-  }
-
-  panic("a wind that failed once fails again")
+  finding = survey.as_wind_rises(berth, layout, weather)
+  if finding.limit is :at_least(_) { none } else { finding.onsets.map(onset => onset.failure) }
 }
 
 pub type Order = close | reopen

@@ -30,6 +30,31 @@ pub spec fn is_safe_up_to(berth: Berth, layout: Layout, from_deg: Bearing, state
   }
 }
 
+pub fn in_direction(berth: Berth, layout: Layout, from_deg: Bearing) -> Finding {
+  claim identical(result.from_deg, from_deg)
+  claim is_safe_up_to(berth, layout, result.from_deg, result.limit)
+
+  as_wind_rises(berth, layout, berth.wind_of(from_deg, berth.testing.top_speed_kt))
+}
+
+// Raises the wind from calm to the strongest, with that wind's direction and gust factor.
+pub fn as_wind_rises(berth: Berth, layout: Layout, strongest: Wind) -> Finding {
+  claim identical(result.from_deg, strongest.from_deg)
+  claim result.limit == limit.search(berth, layout, strongest)
+
+  // The report can't contradict itself by listing a failure within the limit.
+  claim every onset in result.onsets { onset.mean_kt > result.limit.knots() }
+
+  // No line parts, and she never leaves her berth, in a lower wind than the report gives for it.
+  claim every knots in 0..=strongest.mean_kt {
+    warn_of(result.onsets, berth, layout, strongest, knots)
+  }
+
+  found = limit.search(berth, layout, strongest)
+  onsets = onsets_above(berth, layout, strongest, found.knots())
+  Finding { from_deg: strongest.from_deg, limit: found, onsets }
+}
+
 // If a line parts or she leaves her berth at this speed, with this wind's direction and gust
 // factor, these onsets say that it happens at that speed or a lower one.
 pub spec fn warn_of(
@@ -53,50 +78,26 @@ spec fn warn_of_one(onsets: [Onset], failure: Failure, mean_kt: Int) -> Bool {
       or any onset in onsets { onset.failure.is_loss() and onset.mean_kt <= mean_kt })
 }
 
-pub fn in_direction(berth: Berth, layout: Layout, from_deg: Bearing) -> Finding {
-  claim identical(result.from_deg, from_deg)
-  claim is_safe_up_to(berth, layout, result.from_deg, result.limit)
-
-  // The report can't contradict itself by listing a failure within the limit.
-  claim every onset in result.onsets { onset.mean_kt > result.limit.knots() }
-
-  // No line parts, and she never leaves her berth, in a lower wind than the report gives for it.
-  claim every knots in 0..=berth.testing.top_speed_kt {
-    warn_of(
-      result.onsets,
-      berth,
-      layout,
-      berth.wind_of(from_deg, berth.testing.top_speed_kt),
-      knots,
-    )
-  }
-
-  found = limit.search(berth, layout, berth.wind_of(from_deg, berth.testing.top_speed_kt))
-  Finding { from_deg, limit: found, onsets: onsets_above(berth, layout, from_deg, found.knots()) }
-}
-
 // Raises the wind until a line has parted and the ship has left her berth. The failures that are
 // new at one speed are in the order that they happened in, starting with the worst seed's.
-fn onsets_above(berth: Berth, layout: Layout, from_deg: Bearing, limit_kt: Int) -> List<Onset> {
+fn onsets_above(berth: Berth, layout: Layout, strongest: Wind, limit_kt: Int) -> List<Onset> {
   proved require limit_kt >= -1
   claim every onset in result { onset.mean_kt > limit_kt }
-  claim every knots in limit_kt + 1..=berth.testing.top_speed_kt {
-    warn_of(result, berth, layout, berth.wind_of(from_deg, berth.testing.top_speed_kt), knots)
+  claim every knots in limit_kt + 1..=strongest.mean_kt {
+    warn_of(result, berth, layout, strongest, knots)
   }
 
   var onsets = List<Onset>()
-  for mean_kt in limit_kt + 1..berth.testing.top_speed_kt + 1 {
+  for mean_kt in limit_kt + 1..strongest.mean_kt + 1 {
     invariant every onset in onsets { limit_kt < onset.mean_kt < mean_kt }
     invariant every knots in limit_kt + 1..mean_kt {
-      warn_of(onsets, berth, layout, berth.wind_of(from_deg, berth.testing.top_speed_kt), knots)
+      warn_of(onsets, berth, layout, strongest, knots)
     }
 
-    if onsets.any(onset => onset.failure.is_parting())
-        and onsets.any(onset => onset.failure.is_loss()) {
-      break
-    }
+    has_parted = onsets.any(onset => onset.failure.is_parting())
+    if has_parted and onsets.any(onset => onset.failure.is_loss()) { break }
 
-    runs = simulation.simulate_each_seed(berth, layout, berth.wind_of(from_deg, mean_kt))
+    runs = simulation.simulate_each_seed(berth, layout, Wind { ..strongest, mean_kt })
     add_new_failures(edit onsets, runs, mean_kt)
   }
 
