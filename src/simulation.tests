@@ -166,6 +166,15 @@ test "every seed is run, and the worst comes first" {
   expect runs[0].first_line_parted() == "aft breast" and runs[3].events.is_empty()
 }
 
+test "a seed that loses the ship is worse than one that parts more lines" {
+  sample = berth.parse(north_quay_file)
+  runs = simulate_each_seed(sample, sample.layouts[0], sample.wind_of(105.0, 34))
+  expect runs[0].failures().has(:swings_out)
+  expect runs.any(run => {
+    run.lines.count(line => line.is_broken) > runs[0].lines.count(line => line.is_broken)
+  })
+}
+
 test "seeds are ranked by lines parted, then failures, then the most heavily loaded line" {
   var sample = berth.parse(north_quay_file)
   sample.testing.seeds = List.filled_by(12, i => i)
