@@ -320,10 +320,17 @@ pub fn simulate_each_seed(berth: Berth, layout: Layout, weather: Wind) -> List<R
     any run in result { identical(run, simulate(berth, layout, weather, seed)) }
   }
 
+  // If any seed loses the ship, so does the one that's shown as the worst.
+  claim every run in result {
+    if run.has_left_berth() { result[0].has_left_berth() }
+  }
+
   var runs = berth.testing.seeds.map(seed => simulate(berth, layout, weather, seed))
   runs.sort_with((a, b) => a.severity() > b.severity())
   runs
 }
+
+fn Run.has_left_berth(self) -> Bool { @events.any(event => event.failure.is_loss()) }
 
 fn Run.severity(self) -> (Int, Int, F64) {
   peak_pct = @lines.map(line => line.peak_pct()).max() else panic("a layout has a line")
