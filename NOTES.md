@@ -36,8 +36,9 @@
   ends at the first speed by which that has happened and a line has parted.
 - A fender that bottoms out goes on pushing.
 - Failures less than a step apart, which is up to 0.2 s, may be listed in either order.
-- The worst seed is the one with the most lines parted, then the most failures, then the most
-  heavily loaded line. Where seeds disagree on what fails first, the worst one's order is given.
+- The worst seed is one that loses the ship, then the one with the most lines parted, the most
+  failures, and the most heavily loaded line. Where seeds disagree on what fails first, the worst
+  one's order is given.
 - A limit of "80+ kt" means that nothing failed up to the top speed. "no safe wind" means that
   something failed in a calm.
 - If layouts tie in their worst direction, the sum of their limits decides.

@@ -327,6 +327,9 @@ pub fn simulate_each_seed(berth: Berth, layout: Layout, weather: Wind) -> List<R
 
   var runs = berth.testing.seeds.map(seed => simulate(berth, layout, weather, seed))
   runs.sort_with((a, b) => a.severity() > b.severity())
+
+  // Losing the ship outranks all else, since it ends a run before more lines can part.
+  runs.sort_by(run => not run.has_left_berth())
   runs
 }
 

@@ -175,7 +175,7 @@ test "a seed that loses the ship is worse than one that parts more lines" {
   })
 }
 
-test "seeds are ranked by lines parted, then failures, then the most heavily loaded line" {
+test "seeds are ranked by loss of the ship, lines parted, failures, then the heaviest load" {
   var sample = berth.parse(north_quay_file)
   sample.testing.seeds = List.filled_by(12, i => i)
   sample.testing.minutes = 2
@@ -183,6 +183,7 @@ test "seeds are ranked by lines parted, then failures, then the most heavily loa
   runs = simulate_each_seed(sample, sample.layouts[each(0, 1)], weather)
   ranks = runs.map(
     run => (
+      run.failures().has(:swings_out) or run.failures().has(:adrift),
       run.failures().count(failure => failure is :line_parts(_)),
       run.failures().size,
       run.lines.map(line => line.peak_pct()).sorted()[run.lines.size - 1],
