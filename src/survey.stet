@@ -17,6 +17,7 @@ pub fn all_round(berth: Berth, layout: Layout) -> List<Finding> {
   claim every i, finding in result {
     finding.from_deg == 360.0 * F64(i) / F64(result.size)
       and is_safe_up_to(berth, layout, finding.from_deg, finding.limit)
+      and fails_just_above(berth, layout, finding.from_deg, finding.limit)
   }
 
   count = berth.testing.directions
@@ -30,9 +31,20 @@ pub spec fn is_safe_up_to(berth: Berth, layout: Layout, from_deg: Bearing, state
   }
 }
 
+// From this direction, a seed has a failure at one knot more, unless that's past the top speed.
+spec fn fails_just_above(berth: Berth, layout: Layout, from_deg: Bearing, stated: Limit) -> Bool {
+  strongest = berth.wind_of(from_deg, berth.testing.top_speed_kt)
+  match stated {
+    :at_least(knots) => knots == strongest.mean_kt
+    else => stated.knots() < strongest.mean_kt
+      and not limit.rides_out(berth, layout, strongest, stated.knots() + 1)
+  }
+}
+
 pub fn in_direction(berth: Berth, layout: Layout, from_deg: Bearing) -> Finding {
   claim identical(result.from_deg, from_deg)
   claim is_safe_up_to(berth, layout, result.from_deg, result.limit)
+  claim fails_just_above(berth, layout, result.from_deg, result.limit)
 
   as_wind_rises(berth, layout, berth.wind_of(from_deg, berth.testing.top_speed_kt))
 }
