@@ -5,11 +5,23 @@
   Mooring guides usually allow about half the breaking load. For now, staff can end a rope's curve
   there.
 - Should one failure close every gangway? It does here, even if it's a fender's or another gangway's.
-- Does "a tested speed that failed" reach across commands? Here a limit answers for its own
-  direction, seeds, gust factor and length of run. Another seed, or a gustier forecast, can fail
-  below it.
+- Does "a tested speed that failed" reach across winds and commands? Here an answer holds for its
+  own direction, seeds, gust factor and length of run, and slack lines make the motion irregular.
+  On the example quay, standard's limit from 90° is 20 kt with 5 seeds and 19 kt with 30. From 150°,
+  mixed fails at 25 kt gusting 40, yet is open at 27 kt gusting 42. Trying every gentler pair of
+  mean and gust would close that gap, at many times the work. A margin would hide it.
 - When a wind both turns and drops between two rows, may it turn first? Here the two happen evenly
-  together, so the stronger row's speed isn't tried from the bearings along the way.
+  together. So standard stays open from 34 kt at 180° to 18 kt at 150°, though its limit at 150° is
+  25 kt. Trying the stronger speed from every bearing of the turn would be safer, and close more.
+- Is every 15° of a turn enough? Standard stays open from 31 kt at 14° to 23 kt at 28°, though the
+  wind halfway, 27 kt at 21°, fails. Trying the stronger speed throughout would catch this too.
+- Must every run reach the gust that's asked for? Here only an average ten minutes does. At 20 kt
+  gusting 28, the usual five seeds peak at 27 to 31 kt, but two minutes of seed 1 only reach 25.
+- Should the hull striking the quay be a failure? The file doesn't say where the wall is, so she
+  only meets the fenders. If those are bunched amidships, an end of her flat side can move further
+  than they compress, and nothing fails.
+- Are pretensions and gangways set before she settles against the fenders, or after? Here it's
+  before, so on soft fenders tight lines use up much of a gangway's range, and slacken as they do.
 
 ## Rules that must always hold
 1. Ropes only pull. A slack rope does nothing.

@@ -48,7 +48,7 @@ the file. The third example prints:
           39 kt     1  the ship swings out of her berth
 
 The exit code is 0 for any answer, 1 for a mistake in a file or a layout's name, 2 for a bad option
-or a file that can't be read, and 3 if output was lost.
+or a file that can't be read, 3 if output was lost, and 141 if its pipe was closed.
 
 ## The berth file
 It's JSON: start from a copy of examples/small.json or examples/north-quay.json, whose numbers are
@@ -75,8 +75,11 @@ in examples/forecast.csv. An empty `gust_kt` takes the berth's gust factor.
 ## The model
 The ship slides and turns as a rigid body, slowed by the water. Gusts vary the wind's speed and
 direction, and strike the whole ship at once. Wind speeds are used as given, so supply them for the
-height of her side. There are no waves, current, tide, heel or fender friction. Winch brakes never
-slip, and bollards never give way.
+height of her side. The peak gust is that of an average ten minutes, so a short run or a single
+seed may never reach it.
+
+There are no waves, current, tide, heel or fender friction. There's no quay wall, so the hull meets
+only the fenders. Winch brakes never slip, and bollards never give way.
 
 ## What's proved
 Each proof is about the calls that return. None says that the program can't crash.
@@ -92,7 +95,7 @@ Each proof is about the calls that return. None says that the program can't cras
 - Each step moves the ship under the sum of the wind's load, every line's and every fender's.
 
 These claims use the program's own geometry and its own reading of a curve, which are mostly only
-tested. So is the motion that a load causes.
+tested. So are the motion that a load causes, and the length that a pretension gives a line.
 
 **Berths and runs**
 - No layout has more lines on a bollard than it has places, and each line ends at the position of
@@ -104,16 +107,21 @@ tested. So is the motion that a load causes.
   step, each door is in range, no line is overstretched and no fender is past full compression.
 - A run records a failure only if one of those didn't hold, or she turned past 10°. Which failures
   it lists, and in what order, is only tested.
+- If any seed's run records the loss of the ship, so does the one that's ranked worst.
 
 **Limits and forecasts**
 - At a limit and at every whole knot below it, no seed's run records a failure, with that direction
   and gust factor. One knot more does, unless the limit is the top speed.
+- If any seed's run records a parted line at some speed up to the top, the sequence of failures has
+  one at that speed or a lower one. The same goes for the loss of the ship.
 - A layout's worst limit is the lowest of its directions', so it holds in each one that was tried.
   `compare` always names a best layout, and no other has a higher worst limit.
 - A forecast's row is judged open just when no run records a failure in its wind, the next row's, or
   the winds chosen for the turn between them, at that speed or at any whole knot below. Choosing
   those winds is only tested.
-- Rounding never makes a row's mean wind or gust gentler, beyond a billionth of a knot.
+- A row's verdict has a parted line if a run records one at the row's speed or any whole knot below.
+  The same goes for the loss of the ship.
+- Rounding never lowers the mean wind or the gust that a row asks for, beyond a billionth of a knot.
 - Following the orders to close and reopen leaves the gangways open in just the rows judged open.
 
 The proofs stop at these answers. Printing them is only tested.
@@ -123,8 +131,9 @@ The proofs stop at these answers. Printing them is only tested.
   sums worked by hand, with shorter steps, and with a second, plain model. That model follows whole
   sequences of failures on three berths, with the quay on either side. In the winds that are tried,
   the two list the same failures within a second, and their larger peaks agree to about 4%.
-- The order of failures, the choice of the worst seed, the wind that first parts a line, and how a
-  tie between layouts is broken.
+- That a run starts with her at rest, so that she lies still in a calm, on generated moorings.
+- The order of failures, which line is named as the first to part, the rest of the seeds' ranking,
+  and how a tie between layouts is broken.
 - That a turning wind is tried at least every 15°, on generated bearings and speeds.
 - Decoding the files, applying the options, and printing the answers. The tests read `compare`'s
   table and the forecast's sentences back from the text, for generated limits and for every list of
