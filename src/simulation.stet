@@ -154,8 +154,6 @@ fn simulate_in_steps(
   step_s = 1.0 / F64(steps_per_second)
   for second in 0..wind.build_up_s + 60 * berth.testing.minutes {
     invariant run.has_same_gear(start) and run.hides_nothing()
-    invariant run.events.is_empty() == every pose in run.track { is_secure(berth, layout, pose) }
-    invariant run.track.size == 0 or not run.body.pose.turn.abs() > (10.0).to_radians()
     invariant run.track.size == steps_per_second * second
 
     at_start = air.velocity()

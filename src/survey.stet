@@ -102,6 +102,8 @@ fn onsets_above(berth: Berth, layout: Layout, strongest: Wind, limit_kt: Int) ->
   var onsets = List<Onset>()
   for mean_kt in limit_kt + 1..strongest.mean_kt + 1 {
     invariant every onset in onsets { limit_kt < onset.mean_kt < mean_kt }
+
+    // Once both a parting and a loss are listed, this holds of every higher speed too.
     invariant every knots in limit_kt + 1..mean_kt {
       warn_of(onsets, berth, layout, strongest, knots)
     }
