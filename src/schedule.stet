@@ -54,8 +54,9 @@ spec fn Verdict.warns_of(self, berth: Berth, layout: Layout, weather: Wind) -> B
     every seed in berth.testing.seeds {
       every event in simulate(berth, layout, Wind { ..weather, mean_kt }, seed).events {
         self is :fails_now(named)
-          and (not event.failure.is_parting() or any each in named { each.is_parting() })
-          and (not event.failure.is_loss() or any each in named { each.is_loss() })
+          and (event.failure is not :line_parts(_) or any each in named { each is :line_parts(_) })
+          and (event.failure is not :swings_out | :adrift
+            or any each in named { each is :swings_out | :adrift })
       }
     }
   }

@@ -320,7 +320,9 @@ pub fn simulate_each_seed(berth: Berth, layout: Layout, weather: Wind) -> List<R
 
   // If any seed loses the ship, so does the one that's shown as the worst.
   claim every run in result {
-    if run.has_left_berth() { result[0].has_left_berth() }
+    if any event in run.events { event.failure is :swings_out | :adrift } {
+      any event in result[0].events { event.failure is :swings_out | :adrift }
+    }
   }
 
   var runs = berth.testing.seeds.map(seed => simulate(berth, layout, weather, seed))

@@ -69,7 +69,7 @@ pub fn as_wind_rises(berth: Berth, layout: Layout, strongest: Wind) -> Finding {
 
 // If a line parts or she leaves her berth at this speed, with this wind's direction and gust
 // factor, these onsets say that it happens at that speed or a lower one.
-pub spec fn warn_of(
+spec fn warn_of(
   onsets: [Onset],
   berth: Berth,
   layout: Layout,
@@ -84,10 +84,11 @@ pub spec fn warn_of(
 }
 
 spec fn warn_of_one(onsets: [Onset], failure: Failure, mean_kt: Int) -> Bool {
-  (not failure.is_parting()
-      or any onset in onsets { onset.failure.is_parting() and onset.mean_kt <= mean_kt })
-    and (not failure.is_loss()
-      or any onset in onsets { onset.failure.is_loss() and onset.mean_kt <= mean_kt })
+  (failure is not :line_parts(_)
+      or any onset in onsets { onset.failure is :line_parts(_) and onset.mean_kt <= mean_kt })
+    and (failure is not :swings_out | :adrift or any onset in onsets {
+      onset.failure is :swings_out | :adrift and onset.mean_kt <= mean_kt
+    })
 }
 
 // Raises the wind until a line has parted and the ship has left her berth. The failures that are
