@@ -228,6 +228,52 @@ test "forecast names the line that parts, even if it holds at the row's own spee
   })
 }
 
+// Makes a forecast of hourly rows, each written as "from_deg,wind_kt,gust_kt".
+fn run_forecast(file: Str, layout: Str, winds: [Str]) -> CommandResult {
+  var rows = "time,from_deg,wind_kt,gust_kt\n"
+  for i, cells in winds { rows += "2027-01-09T{(8 + i).zero_pad(2)}:00:00Z,{cells}\n" }
+  write_file("berth.json", file)
+  write_file("winds.csv", rows)
+  run_command("forecast berth.json winds.csv --layout {layout}")
+}
+
+test "forecast closes them if the wind may turn before it drops, or rise before it turns"
+    with scenarios {
+  with_tool(() => {
+    result = run_forecast(small_file, "sound", ["90,18,25", "180,34,47", "180,34,47", "90,18,25"])
+    expect result == printed("""
+      Forecast for layout sound
+      Close the gangways at 2027-01-09T08:00:00Z.
+      They may reopen at 2027-01-09T09:00:00Z, if nothing is damaged.
+      Close the gangways at 2027-01-09T10:00:00Z.
+      They may reopen at 2027-01-09T11:00:00Z, if nothing is damaged.
+
+      Time                  From  Wind              Gangways
+      2027-01-09T08:00:00Z   90°  18 kt gusting 25  CLOSED while the wind turns through a worse direction
+      2027-01-09T09:00:00Z  180°  34 kt gusting 47  open
+      2027-01-09T10:00:00Z  180°  34 kt gusting 47  CLOSED while the wind turns through a worse direction
+      2027-01-09T11:00:00Z   90°  18 kt gusting 25  open
+      """)
+  })
+}
+
+test "forecast tries a turn of under 15° too" with scenarios {
+  with_tool(() => {
+    result = run_forecast(small_file, "sound", ["46,28,39", "60,24,33", "180,23,32", "90,18,25"])
+    expect result == printed("""
+      Forecast for layout sound
+      Close the gangways at 2027-01-09T08:00:00Z.
+      They may reopen at 2027-01-09T09:00:00Z, if nothing is damaged.
+
+      Time                  From  Wind              Gangways
+      2027-01-09T08:00:00Z   46°  28 kt gusting 39  CLOSED while the wind turns through a worse direction
+      2027-01-09T09:00:00Z   60°  24 kt gusting 33  open
+      2027-01-09T10:00:00Z  180°  23 kt gusting 32  open
+      2027-01-09T11:00:00Z   90°  18 kt gusting 25  open
+      """)
+  })
+}
+
 test "forecast leaves them open in a breeze, and names a bad file" with scenarios {
   with_tool(() => {
     write_file("breeze.csv", passing_gale.replace("30,42", "5,7"))

@@ -33,6 +33,14 @@ test "a wind that swings right round closes them, if either way is worse" {
   expect worn_verdicts([(359.9, 28), (179.9, 28)]) == [:fails_while_turning, :open]
 }
 
+test "a wind that turns before it drops closes them on the real-sized ship" {
+  sample = berth.parse(north_quay_file)
+  winds = each([(180.0, 34), (150.0, 18)], [(14.0, 31), (28.0, 23)])
+  entries =
+    winds.map(((from_deg, knots)) => Entry { time: "", weather: sample.wind_of(from_deg, knots) })
+  expect verdicts(sample, sample.layouts[0], entries) == [:fails_while_turning, :open]
+}
+
 test "a lucky speed above the limit doesn't open them" {
   var sample = berth.parse(north_quay_file)
   sample.testing.seeds = [3]
