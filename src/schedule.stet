@@ -31,6 +31,13 @@ pub fn verdicts(berth: Berth, layout: Layout, entries: [Entry]) -> List<Verdict>
     (verdict is :open) == is_safe_until_next(berth, layout, entries, i)
   }
 
+  // The wind may turn before its speed changes, or after. Neither fails while they're open.
+  claim every i, verdict in result {
+    if verdict is :open and i + 1 < entries.size {
+      is_safe_through(berth, layout, entries[i].weather, entries[i + 1].weather)
+    }
+  }
+
   // If a line parts or she leaves her berth in a row's wind, or in a lower one, that row says so.
   claim every i, verdict in result { verdict.warns_of(berth, layout, entries[i].weather) }
 
@@ -70,6 +77,15 @@ spec fn is_safe_until_next(berth: Berth, layout: Layout, entries: [Entry], i: In
     and every turning in forecast.winds_between(now.weather, next.weather) {
       is_safe(berth, layout, turning)
     }
+}
+
+// Each row's own mean and gust are safe from every other bearing of the turn between them.
+spec fn is_safe_through(berth: Berth, layout: Layout, start: Wind, end: Wind) -> Bool {
+  between = forecast.winds_between(start, end).map(turning => turning.from_deg)
+  every from_deg in [start.from_deg, end.from_deg] + between {
+    (from_deg == start.from_deg or is_safe(berth, layout, Wind { ..start, from_deg }))
+      and (from_deg == end.from_deg or is_safe(berth, layout, Wind { ..end, from_deg }))
+  }
 }
 
 spec fn is_safe(berth: Berth, layout: Layout, weather: Wind) -> Bool {

@@ -50,25 +50,36 @@ test "a lucky speed above the limit doesn't open them" {
 }
 
 type Compass = Int where 0 <= it < 360
+type Turn = Int where -180 < it < 180
 type Breeze = Int where 15 <= it <= 35  // These straddle the limits from the east and the west.
+type GustTenths = Int where 12 <= it <= 16
 
 // This finds the winds along the turn for itself, and runs them without the search for limits.
-test "no wind fails while the gangways are open" (first: Compass, steps: Int, knots: Breeze) {
+test "the gangways are open just if neither row's wind fails from any bearing of the turn" (
+  first: Compass,
+  turn_deg: Turn,
+  speeds: [(Breeze, GustTenths); 2],
+) {
   set_time_limit(120s)
   sample = berth.parse(small_file)
-  turn_steps = steps % 12
-  bearings = List.filled_by(
-    turn_steps.abs() + 1,
-    i => F64((first + 15 * i * turn_steps.sign()).floor_mod(360)),
-  )
-  has_failure = bearings.any(from_deg => {
-    List.filled_by(knots + 1, mean_kt => sample.wind_of(from_deg, mean_kt)).any(weather => {
-      sample.testing.seeds.any(
-        seed => not simulation.simulate(sample, sample.layouts[1], weather, seed).events.is_empty()
-      )
-    })
+  worn = sample.layouts[1]
+  steps = max(turn_deg.abs().ceil_div(15), 1)
+  bearings =
+    List.filled_by(steps + 1, i => (F64(first) + F64(turn_deg * i) / F64(steps)).floor_mod(360.0))
+  rows = List.filled_by(2, i => Wind {
+    from_deg: bearings[i * steps],
+    mean_kt: speeds[i].0,
+    gust_factor: F64(speeds[i].1) / 10.0,
   })
 
-  verdict = worn_verdicts([(bearings[0], knots), (bearings[bearings.size - 1], knots)])[0]
+  has_failure = rows.any(row => bearings.any(from_deg => {
+    List.filled_by(row.mean_kt + 1, mean_kt => Wind { ..row, from_deg, mean_kt }).any(weather => {
+      sample.testing.seeds.any(
+        seed => not simulation.simulate(sample, worn, weather, seed).events.is_empty()
+      )
+    })
+  }))
+
+  verdict = verdicts(sample, worn, rows.map(weather => Entry { time: "", weather }))[0]
   expect (verdict is :open) == not has_failure
 }
