@@ -10,11 +10,7 @@
   On the example quay, standard's limit from 90° is 20 kt with 5 seeds and 19 kt with 30. From 150°,
   mixed fails at 25 kt gusting 40, yet is open at 27 kt gusting 42. Trying every gentler pair of
   mean and gust would close that gap, at many times the work. A margin would hide it.
-- When a wind both turns and drops between two rows, may it turn first? Here the two happen evenly
-  together. So standard stays open from 34 kt at 180° to 18 kt at 150°, though its limit at 150° is
-  25 kt. Trying the stronger speed from every bearing of the turn would be safer, and close more.
-- Is every 15° of a turn enough? Standard stays open from 31 kt at 14° to 23 kt at 28°, though the
-  wind halfway, 27 kt at 21°, fails. Trying the stronger speed throughout would catch this too.
+- Is every 15° of a turn enough?
 - Must every run reach the gust that's asked for? Here only an average ten minutes does. At 20 kt
   gusting 28, the usual five seeds peak at 27 to 31 kt, but two minutes of seed 1 only reach 25.
 - Should the hull striking the quay be a failure? The file doesn't say where the wall is, so she
@@ -31,6 +27,8 @@
 5. A stated wind limit never lies above a tested speed that failed.
 6. Gangways are never called open in a wind in which something failed.
 7. The same files and seeds give the same answer, and every layout meets the same gusts.
+8. The gangways are never open between two rows if either row's wind fails from any bearing tried in
+   the turn.
 
 ## Other rules
 - A file with an overfull bollard in any layout is refused whole. So is one with no gangway, no
@@ -60,4 +58,5 @@
 - A closed row names what fails as the wind rises from calm to the row's, with any seed: the first
   failure, the first line to part, and the loss of the ship.
 - A wind that turns between rows is tried at least every 15° along the shorter way, or along
-  both ways if the bearings are opposite. Its mean and its gusts change evenly as it turns.
+  both ways if the bearings are opposite. Each row's own mean and gust are tried from those bearings
+  and from the other row's, with every lower speed.

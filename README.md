@@ -117,8 +117,8 @@ tested. So are the motion that a load causes, and the length that a pretension g
 - A layout's worst limit is the lowest of its directions', so it holds in each one that was tried.
   `compare` always names a best layout, and no other has a higher worst limit.
 - A forecast's row is judged open just when no run records a failure in its wind, the next row's, or
-  the winds chosen for the turn between them, at that speed or at any whole knot below. Choosing
-  those winds is only tested.
+  either's from any bearing of the turn between them, at that speed or at any whole knot below.
+  Choosing the bearings between the two rows' own is only tested.
 - A row's verdict has a parted line if a run records one at the row's speed or any whole knot below.
   The same goes for the loss of the ship.
 - Rounding never lowers the mean wind or the gust that a row asks for, beyond a billionth of a knot.
@@ -134,7 +134,7 @@ The proofs stop at these answers. Printing them is only tested.
 - That a run starts with her at rest, so that she lies still in a calm, on generated moorings.
 - The order of failures, which line is named as the first to part, the rest of the seeds' ranking,
   and how a tie between layouts is broken.
-- That a turning wind is tried at least every 15°, on generated bearings and speeds.
+- That a turning wind is tried at least every 15°, on generated bearings.
 - Decoding the files, applying the options, and printing the answers. The tests read `compare`'s
   table and the forecast's sentences back from the text, for generated limits and for every list of
   up to five verdicts.

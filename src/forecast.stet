@@ -85,11 +85,21 @@ fn rounded_up(knots: F64) -> Int {
   knots.ceil().to_int(0, max_knots) else panic("speeds are checked as they're read")
 }
 
-// The winds that are passed through in turning from one to the other by the shorter way, or by
-// either way if they're opposite.
+// The winds that may blow between two rows, besides their own. Nobody knows whether the wind will
+// turn before its speed changes or after, so each row's may come from any bearing of the turn.
 pub fn winds_between(start: Wind, end: Wind) -> List<Wind> {
-  clockwise_deg = (end.from_deg - start.from_deg).floor_mod(360.0)
-  var winds = List<Wind>()
+  if start.from_deg == end.from_deg { return [] }
+
+  between = bearings_between(start.from_deg, end.from_deg)
+  (between + [end.from_deg]).map(from_deg => Wind { ..start, from_deg })
+    + ([start.from_deg] + between).map(from_deg => Wind { ..end, from_deg })
+}
+
+// The bearings that are passed through in turning from one to the other by the shorter way, or by
+// either way if they're opposite.
+pub fn bearings_between(start_deg: Bearing, end_deg: Bearing) -> List<Bearing> {
+  clockwise_deg = (end_deg - start_deg).floor_mod(360.0)
+  var bearings = List<Bearing>()
   for turn_deg in [clockwise_deg, clockwise_deg - 360.0] {
     if turn_deg.abs() > half_turn_deg { continue }
 
@@ -97,17 +107,9 @@ pub fn winds_between(start: Wind, end: Wind) -> List<Wind> {
       (min(turn_deg.abs(), 180.0) / turn_step_deg).ceil().to_int() else panic("bearings are finite")
     for step in 1..steps {
       share = F64(step) / F64(steps)
-      winds.push(
-        gusting(
-          (start.from_deg + turn_deg * share).floor_mod(360.0),
-          mix(F64(start.mean_kt), F64(end.mean_kt), share),
-          mix(start.gust_kt(), end.gust_kt(), share),
-        )
-      )
+      bearings.push((start_deg + turn_deg * share).floor_mod(360.0))
     }
   }
 
-  winds
+  bearings
 }
-
-fn mix(start: F64, end: F64, share: F64) -> F64 { start + (end - start) * share }

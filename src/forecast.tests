@@ -32,27 +32,25 @@ test "a forecast that makes no sense is refused" {
   expect mistake_in("{noon},361,5,").contains("from_deg")
 }
 
-fn bearings_between(start: Int, end: Int) -> List<F64> {
-  winds_between(wind_in("{start},20,"), wind_in("{end},20,")).map(each => each.from_deg.round())
-}
-
 test "a wind turns the shorter way, or both ways if neither is shorter" {
-  expect bearings_between(0, each(0, 15, 345, 360)).is_empty()
-  expect bearings_between(340, 25) == [355.0, 10.0]
-  expect bearings_between(25, 340) == [10.0, 355.0]
-  expect bearings_between(0, 180).has(each(90.0, 270.0))
+  expect bearings_between(0.0, each(0.0, 15.0, 345.0, 360.0)).is_empty()
+  expect bearings_between(340.0, 25.0) == [355.0, 10.0]
+  expect bearings_between(25.0, 340.0) == [10.0, 355.0]
+  expect bearings_between(0.0, 180.0).has(each(90.0, 270.0))
 }
 
-test "a wind's speed changes evenly as it turns" {
-  expect winds_between(wind_in("0,10,20"), wind_in("30,20,40")) == [wind_in("15,15,30")]
+test "each row's own mean and gust are tried from every other bearing of a turn" {
+  expect winds_between(wind_in("0,10,20"), wind_in("30,20,30"))
+    == ["15,10,20", "30,10,20", "0,20,30", "15,20,30"].map(cells => wind_in(cells))
+  expect winds_between(wind_in("0,10,20"), wind_in("1,20,30"))
+    == [wind_in("1,10,20"), wind_in("0,20,30")]
+  expect winds_between(wind_in("0,10,20"), wind_in("0,20,30")).is_empty()
 }
 
 // Some of these, such as 179.9 and 359.9, aren't quite 180 apart in floating point.
 test "any two opposite bearings are tried both ways" {
   for tenths in 0..3600 {
-    start = Wind { from_deg: F64(tenths) / 10.0, mean_kt: 20, gust_factor: 1.4 }
-    end = Wind { ..start, from_deg: F64((tenths + 1800) % 3600) / 10.0 }
-    expect winds_between(start, end).size == 22
+    expect bearings_between(F64(tenths) / 10.0, F64((tenths + 1800) % 3600) / 10.0).size == 22
   }
 }
 
@@ -60,34 +58,22 @@ type Tenths = Int where 0 <= it <= 3600
 
 fn degrees_apart(a: F64, b: F64) -> F64 { min((a - b).abs(), 360.0 - (a - b).abs()) }
 
-test "a turn leaves no gap of over 15°, and its wind is never gentler than an even change" (
+test "a turn keeps to the shorter way, and leaves no gap of over 15°" (
   start_tenths: Tenths,
   end_tenths: Tenths,
-  start_kt: wind.Knots,
-  end_kt: wind.Knots,
-  start_extra_kt: u8,
-  end_extra_kt: u8,
 ) {
-  start = gusting(F64(start_tenths) / 10.0, F64(start_kt), F64(start_kt + start_extra_kt))
-  end = gusting(F64(end_tenths) / 10.0, F64(end_kt), F64(end_kt + end_extra_kt))
-  turn_deg = degrees_apart(start.from_deg, end.from_deg)
-  winds = winds_between(start, end)
+  (start_deg, end_deg) = (F64(start_tenths) / 10.0, F64(end_tenths) / 10.0)
+  turn_deg = degrees_apart(start_deg, end_deg)
+  bearings = bearings_between(start_deg, end_deg)
 
-  for each in winds {
-    turned_deg = degrees_apart(start.from_deg, each.from_deg)
-    expect (turned_deg + degrees_apart(each.from_deg, end.from_deg)).is_near(turn_deg, 1e-6)
-
-    share = turned_deg / turn_deg
-    mean_kt = F64(start.mean_kt) * (1.0 - share) + F64(end.mean_kt) * share
-    gust_kt = start.gust_kt() * (1.0 - share) + end.gust_kt() * share
-    expect -1e-6 <= F64(each.mean_kt) - mean_kt <= 1.000001
-    expect -1e-6 <= each.gust_kt() - gust_kt <= 1.000001
+  for each in bearings {
+    expect (degrees_apart(start_deg, each) + degrees_apart(each, end_deg)).is_near(turn_deg, 1e-6)
   }
 
   for degrees in List.filled_by(360, whole => F64(whole)) {
-    by_way_of = degrees_apart(start.from_deg, degrees) + degrees_apart(degrees, end.from_deg)
+    by_way_of = degrees_apart(start_deg, degrees) + degrees_apart(degrees, end_deg)
     if by_way_of.is_near(turn_deg, 1e-6) {
-      expect (winds + [start, end]).any(each => degrees_apart(each.from_deg, degrees) <= 7.500001)
+      expect (bearings + [start_deg, end_deg]).any(each => degrees_apart(each, degrees) <= 7.500001)
     }
   }
 }

@@ -74,18 +74,19 @@ spec fn is_safe_until_next(berth: Berth, layout: Layout, entries: [Entry], i: In
   next = entries.get(i + 1) else return is_safe(berth, layout, now.weather)
   is_safe(berth, layout, now.weather)
     and is_safe(berth, layout, next.weather)
-    and every turning in forecast.winds_between(now.weather, next.weather) {
-      is_safe(berth, layout, turning)
-    }
+    and is_safe_through(berth, layout, now.weather, next.weather)
 }
 
 // Each row's own mean and gust are safe from every other bearing of the turn between them.
 spec fn is_safe_through(berth: Berth, layout: Layout, start: Wind, end: Wind) -> Bool {
-  between = forecast.winds_between(start, end).map(turning => turning.from_deg)
-  every from_deg in [start.from_deg, end.from_deg] + between {
-    (from_deg == start.from_deg or is_safe(berth, layout, Wind { ..start, from_deg }))
-      and (from_deg == end.from_deg or is_safe(berth, layout, Wind { ..end, from_deg }))
-  }
+  if start.from_deg == end.from_deg { return true }
+
+  is_safe(berth, layout, Wind { ..start, from_deg: end.from_deg })
+    and is_safe(berth, layout, Wind { ..end, from_deg: start.from_deg })
+    and every from_deg in forecast.bearings_between(start.from_deg, end.from_deg) {
+      is_safe(berth, layout, Wind { ..start, from_deg })
+        and is_safe(berth, layout, Wind { ..end, from_deg })
+    }
 }
 
 spec fn is_safe(berth: Berth, layout: Layout, weather: Wind) -> Bool {
