@@ -1,6 +1,6 @@
 // These tests run the real main on a simulated machine.
 import server/scenarios { CommandResult, run_command, write_file }
-import ./samples { north_quay_file, small_file, turned }
+import ./samples { north_quay_file, small_file, tightened, turned }
 
 fn with_tool(scene: fn()) {
   scenarios.run(main, autostart: false, files: [("small.json", small_file)], scene)
@@ -83,6 +83,56 @@ test "run lists the failures in order, and the same each time" with scenarios {
   })
 }
 
+test "run shows no movement in a calm, however far her lines haul her in" with scenarios {
+  with_tool(() => {
+    write_file("tight.json", tightened(800))
+    expect run_command("run tight.json --layout sound --from 90 --wind 0") == printed("""
+      Layout sound, wind from 90° at 0 kt gusting 0
+      0 of 2 seeds had a failure. The worst was seed 1.
+
+      Gangway  Most along  Most across
+      main         0.00 m       0.00 m
+
+      Line         Peak load  Of breaking
+      fore breast     523 kN          52%
+      fore spring     801 kN          80%
+      aft spring      801 kN          80%
+      aft breast      523 kN          52%
+
+      Fender  Of full compression
+      F1                      51%
+      F2                      51%
+      """)
+  })
+}
+
+test "fenders that her lines crush in a calm fail, though no door moves" with scenarios {
+  with_tool(() => {
+    write_file("crushed.json", tightened(800).replace("[1, 1000]", "[0.4, 400]"))
+    expect run_command("run crushed.json --layout sound --from 90 --wind 0") == printed("""
+      Layout sound, wind from 90° at 0 kt gusting 0
+      2 of 2 seeds had a failure. The worst was seed 1.
+
+       Time  Failure
+      0.0 s  fender "F1" bottoms out
+      0.0 s  fender "F2" bottoms out
+
+      Gangway  Most along  Most across
+      main         0.00 m       0.00 m
+
+      Line         Peak load  Of breaking
+      fore breast     523 kN          52%
+      fore spring     801 kN          80%
+      aft spring      801 kN          80%
+      aft breast      523 kN          52%
+
+      Fender  Of full compression
+      F1                     128%
+      F2                     128%
+      """)
+  })
+}
+
 test "run refuses an unknown layout, or a wind that's out of range" with scenarios {
   with_tool(() => {
     expect run_command("run small.json --from 90 --wind 30 --layout new")
@@ -109,6 +159,25 @@ test "limits gives the limit, and the failures beyond it" with scenarios {
             35 kt     1  gangway "main" must close
             35 kt     1  gangway "main" falls
             35 kt     1  the ship swings out of her berth
+      """)
+  })
+}
+
+test "limits measures a door from where tight lines leave it" with scenarios {
+  with_tool(() => {
+    write_file("tight.json", tightened(450))
+    expect run_command("limits tight.json --layout sound --gust-factor 1") == printed("""
+      Wind limits of layout sound
+      Mean winds up to 60 kt with a gust factor of 1, 2 seeds, 2 min each.
+
+      From   Limit  First failure              First line to part
+        0°  60+ kt  none                       none
+       90°   57 kt  gangway "main" must close  none
+      180°  60+ kt  none                       none
+      270°  60+ kt  none                       none
+
+      From   Wind  Seed  What fails as the wind rises
+       90°  58 kt     1  gangway "main" must close
       """)
   })
 }

@@ -31,6 +31,13 @@ pub const midship_gangway = GangwayPlan {
 // The same ship and gear as a berth file. Her breast lines are 20 m long, and no line is tight.
 pub const small_file: Str = embed "../examples/small.json"
 
+// That file, with this pretension on every line, and none of them worn.
+pub fn tightened(pretension_kn: Int) -> Text {
+  small_file
+    .replace(`"pretension_kn": 0`, "\"pretension_kn\": {pretension_kn}")
+    .replace(`"rope": "worn"`, `"rope": "plain"`)
+}
+
 // A real-sized ship, with the layouts standard, mixed and storm.
 pub const north_quay_file: Str = embed "../examples/north-quay.json"
 
