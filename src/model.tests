@@ -79,9 +79,13 @@ pub fn outcome(file: Str, layout_name: Str, weather: Weather, peaks_until_s: F64
 
   doors = doc.at("gangways").entries().map(member => ("{member.name}", member.value.decode<Door>()))
 
-  var found = Outcome {}, cut_off: Outcome? = none, hull = copy marks
+  var found = Outcome {}, cut_off: Outcome? = none, hull = copy marks, landed = copy marks
   for tick in -settling_ticks..weather.seconds * ticks_per_second {
-    if tick == 0 { found = Outcome {} }
+    // Staff land the gangways once she has settled.
+    if tick == 0 {
+      found = Outcome {}
+      landed = hull
+    }
 
     wind = if tick < 0 { vec2(0.0, 0.0) } else { wind_at(air, tick) }
     angle = wind.dot(hull.starboard).atan2(wind.dot(hull.bow))
@@ -128,7 +132,7 @@ pub fn outcome(file: Str, layout_name: Str, weather: Weather, peaks_until_s: F64
 
     for (name, door) in doors {
       aboard = vec2(door.x_m, quay_side * beam / 2.0)
-      shift = hull.place(aboard) - marks.place(aboard)
+      shift = hull.place(aboard) - landed.place(aboard)
       moved = vec2(shift.dot(marks.bow), shift.dot(marks.starboard)).abs()
       edit peak = found.peak_door_m.get_or_insert(name, moved)
       peak = peak.max(moved)

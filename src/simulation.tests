@@ -51,7 +51,7 @@ type Pretension = Int where 0 <= it <= 400  // These can't part a line of the fi
 type Firmness = Int where 0 <= it <= 12
 
 // The file's first layout with these pretensions, on fenders of from 100 to 409,600 kN/m.
-fn remoored(file: Str, pretensions: [Pretension; 12], firmness: Firmness) -> Text {
+fn remoored(file: Str, pretensions: [Int], firmness: Firmness) -> Text {
   var edited = ""
   for i, row in file.lines() {
     if row.cut_text(`"pretension_kn": `) is (start, some(rest)) {
@@ -75,7 +75,7 @@ test "however she's moored, she lies still in a calm" (
   firmness: Firmness,
 ) {
   file = if is_large { north_quay_file } else { small_file }
-  var sample = berth.parse(remoored(file, pretensions, firmness))
+  var sample = berth.parse(remoored(file, pretensions.map(kn => Int(kn)), firmness))
   sample.testing.minutes = 2
   run = simulate(sample, sample.layouts[0], steady(0.0, 0), 1)
 
@@ -84,6 +84,25 @@ test "however she's moored, she lies still in a calm" (
     at_end = run.body.pose.shift_of(vec2(gangway.plan.x_m, -sample.ship.beam_m / 2.0))
     expect gangway.peak_along_m.is_near(at_end.x.abs(), 0.001)
     expect gangway.peak_across_m.is_near(at_end.y.abs(), 0.001)
+  }
+}
+
+type HardPretension = Int where 0 <= it < 1000  // The weakest sound rope breaks at 1,000 kN.
+
+test "however tight her lines, no door moves in a calm unless one of them parts" (
+  is_large: Bool,
+  pretensions: [HardPretension; 12],
+  firmness: Firmness,
+) {
+  file = if is_large { north_quay_file } else { small_file }
+  var sample = berth.parse(remoored(file, pretensions.map(kn => Int(kn)), firmness))
+  sample.testing.minutes = 2
+  run = simulate(sample, sample.layouts[0], steady(0.0, 0), 1)
+  if run.first_line_parted() is not none { return }
+
+  expect run.failures().all(failure => failure is :fender_bottoms_out(_))
+  for gangway in run.gangways {
+    expect gangway.peak_along_m < 0.001 and gangway.peak_across_m < 0.001
   }
 }
 
