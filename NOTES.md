@@ -16,8 +16,8 @@
 - Should the hull striking the quay be a failure? The file doesn't say where the wall is, so she
   only meets the fenders. If those are bunched amidships, an end of her flat side can move further
   than they compress, and nothing fails.
-- Are pretensions and gangways set before she settles against the fenders, or after? Here it's
-  before, so on soft fenders tight lines use up much of a gangway's range, and slacken as they do.
+- Should a fender that tight lines crush in a calm close the gangways? It does here, by rule 6,
+  though she lies at rest and no door moves. So rule 9 covers only the doors' own movement.
 
 ## Rules that must always hold
 1. Ropes only pull. A slack rope does nothing.
@@ -29,6 +29,7 @@
 7. The same files and seeds give the same answer, and every layout meets the same gusts.
 8. The gangways are never open between two rows if either row's wind fails from any bearing tried in
    the turn.
+9. A ship that lies at rest in a calm never closes a gangway, however tight her lines.
 
 ## Other rules
 - A file with an overfull bollard in any layout is refused whole. So is one with no gangway, no
@@ -38,8 +39,8 @@
 - A mooring that would need over 1,000 steps a second is refused, and not simulated badly.
 - Mean winds are whole knots, up to 200. A run lasts up to a day, there are up to 360 directions,
   and the berth's gust factor is from 1 to 10.
-- Pretensions are set, and gangways' movements are measured, with the ship amidships at x = 0 and
-  just touching the fenders. A run starts with her at rest where the lines then haul her.
+- Pretensions are set with the ship amidships at x = 0 and just touching the fenders. A run starts
+  with her at rest where the lines then haul her, and each door is measured from there.
 - Each run begins with two more minutes in which the wind rises from calm. Failures count then too,
   and times are from the start of those minutes.
 - A run ends early when every line has parted, or the ship has turned 10°. A sequence of failures

@@ -65,7 +65,7 @@ aboard, is measured along the quay from the ship's middle, and is positive towar
 | `fenders` | `x_m`, `type` |
 | `bollards` | `x_m`, `setback_m` from the fenders' faces, `places` |
 | `fairleads` | `x_m`, `height_m` above the quay, `inboard_m` (0) from the flat side, `on_deck_m` (0) of rope back to the winch |
-| `gangways` | `x_m` of the door. It closes if the door moves more than `closes_along_m` along the quay or `closes_across_m` in or out, and falls past `falls_at_m` either way |
+| `gangways` | `x_m` of the door. It closes if the door moves more than `closes_along_m` along the quay or `closes_across_m` in or out, and falls past `falls_at_m` either way, from where the layout leaves it at rest in a calm |
 | `layouts` | For each layout, its lines: `fairlead`, `bollard`, `rope`, `pretension_kn` |
 | `testing`, optional | `seeds` (1 to 5), `minutes` (10) for each run, `gust_factor` (1.4) of peak gust to mean, `directions` (12), `top_speed_kt` (80) |
 
@@ -101,8 +101,9 @@ tested. So are the motion that a load causes, and the length that a pretension g
 - No layout has more lines on a bollard than it has places, and each line ends at the position of
   the bollard that it's counted on. A layout is called overfull only if it is.
 - A berth has every line, fender and gangway that was decoded from its file, and they start intact.
-- A gangway's peaks follow its door, and a fender's peak follows the hull. They close, fall and
-  bottom out just when those go too far. A gangway never falls while it counts as open.
+- A gangway's peaks follow its door from where she settled, and a fender's peak follows the hull.
+  They close, fall and bottom out just when those go too far. A gangway never falls while it counts
+  as open. Finding where she settles is only tested.
 - A run that records no failure lasts the build-up and all of its minutes. At the start of every
   step, each door is in range, no line is overstretched and no fender is past full compression.
 - A run records a failure only if one of those didn't hold, or she turned past 10°. Which failures
@@ -131,7 +132,8 @@ The proofs stop at these answers. Printing them is only tested.
   sums worked by hand, with shorter steps, and with a second, plain model. That model follows whole
   sequences of failures on three berths, with the quay on either side. In the winds that are tried,
   the two list the same failures within a second, and their larger peaks agree to about 4%.
-- That a run starts with her at rest, so that she lies still in a calm, on generated moorings.
+- That a run starts with her at rest, so that no door moves in a calm, on generated moorings with
+  lines up to their breaking load.
 - The order of failures, which line is named as the first to part, the rest of the seeds' ranking,
   and how a tie between layouts is broken.
 - That a turning wind is tried at least every 15°, on generated bearings.

@@ -4,7 +4,7 @@ import vectors { Vec2, vec2 }
 import ./numbers { Coordinate, Positive }
 import ./ship { Pose, Ship }
 
-// Where the door is, and how far it may move from there in either direction.
+// Where the door is, and how far it may move in either direction once the gangway is landed.
 pub data GangwayPlan {
   x_m: Coordinate,
   closes_along_m: Positive,
@@ -26,39 +26,43 @@ pub type Gangway {
 
 pub fn Gangway.new(name: Str, plan: GangwayPlan) -> Gangway { Gangway { name, plan } }
 
-// With the ship here, the door is no further from its place than these distances.
+// With the ship here, the door is no further than these distances from where it lay at rest.
 pub spec fn GangwayPlan.door_is_within(
   self,
   ship: Ship,
+  at_rest: Pose,
   pose: Pose,
   along_m: F64,
   across_m: F64,
 ) -> Bool {
-  shift = pose.shift_of(vec2(@x_m, -ship.beam_m / 2.0))
+  door = vec2(@x_m, -ship.beam_m / 2.0)
+  shift = pose.shift_of(door) - at_rest.shift_of(door)
   -along_m <= shift.x <= along_m and -across_m <= shift.y <= across_m
 }
 
-pub spec fn GangwayPlan.allows(self, ship: Ship, pose: Pose) -> Bool {
-  @door_is_within(ship, pose, @closes_along_m, @closes_across_m)
+pub spec fn GangwayPlan.allows(self, ship: Ship, at_rest: Pose, pose: Pose) -> Bool {
+  @door_is_within(ship, at_rest, pose, @closes_along_m, @closes_across_m)
 }
 
-pub fn Gangway.follow(edit self, ship: Ship, pose: Pose) {
+// Staff land the gangway with the ship at rest in a calm, so the door is measured from there.
+pub fn Gangway.follow(edit self, ship: Ship, at_rest: Pose, pose: Pose) {
   // It closes or falls just when its door goes too far, and coming back undoes nothing.
-  claim @must_close() == ((old self).must_close() or not @plan.allows(ship, pose))
+  claim @must_close() == ((old self).must_close() or not @plan.allows(ship, at_rest, pose))
   claim @has_fallen()
     == ((old self).has_fallen()
-      or not @plan.door_is_within(ship, pose, @plan.falls_at_m, @plan.falls_at_m))
+      or not @plan.door_is_within(ship, at_rest, pose, @plan.falls_at_m, @plan.falls_at_m))
 
   // Its peaks are the least distances that cover the old ones and the door.
   claim every along_m: F64 {
     every across_m: F64 {
       @stayed_within(along_m, across_m)
         == ((old self).stayed_within(along_m, across_m)
-          and @plan.door_is_within(ship, pose, along_m, across_m))
+          and @plan.door_is_within(ship, at_rest, pose, along_m, across_m))
     }
   }
 
-  shift = pose.shift_of(vec2(@plan.x_m, -ship.beam_m / 2.0))
+  door = vec2(@plan.x_m, -ship.beam_m / 2.0)
+  shift = pose.shift_of(door) - at_rest.shift_of(door)
   @peak_along_m = max(@peak_along_m, shift.x.abs())
   @peak_across_m = max(@peak_across_m, shift.y.abs())
 }

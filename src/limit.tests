@@ -1,4 +1,4 @@
-import ./samples { north_quay_file, small_file }
+import ./samples { north_quay_file, small_file, tightened }
 
 fn steady_limit(file: Str, layout_index: Int, from_deg: wind.Bearing, top_kt: Knots) -> Limit {
   sample = berth.parse(file)
@@ -19,9 +19,10 @@ test "the top speed is tried, and nothing is said of faster ones" {
   expect steady_limit(small_file, 0, 90.0, 0) == :at_least(0)
 }
 
-test "lines that haul her out of the gangway's range leave no safe wind" {
-  hauled_in = small_file.replace(`"pretension_kn": 0`, `"pretension_kn": 900`)
-  expect steady_limit(hauled_in.replace("[2, 200]", "[10, 1000]"), 0, 90.0, 60) == :fails_in_calm
+test "lines that haul her in leave no safe wind only if they crush the fenders" {
+  expect steady_limit(tightened(900), 0, 90.0, 10) == :at_least(10)
+  expect steady_limit(tightened(900).replace("[1, 1000]", "[0.4, 400]"), 0, 90.0, 10)
+    == :fails_in_calm
 }
 
 expect lowest([:at_least(60), :up_to(20), :up_to(30)]) == :up_to(20)

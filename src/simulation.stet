@@ -34,6 +34,7 @@ pub type Run {
   pub readonly gangways: List<Gangway>,
   pub readonly events: List<Event> = [],
   pub readonly track: ProofOnly<List<Pose>> = proof_only([]),  // where she lay as each step began
+  at_rest: Pose,  // where she lay as the gangways were landed
   body: Body,
   previous_pose: Pose,
 }
@@ -45,7 +46,7 @@ pub type Run {
     if (old self).hides_nothing() { @hides_nothing() }
   }
 
-  // Its lines, fenders and gangways stay the ones that it started with.
+  // Its lines, fenders and gangways stay the ones that it started with, landed where they were.
   claim every method { @has_same_gear(old self) }
 
 spec fn Run.hides_nothing(self) -> Bool {
@@ -65,7 +66,8 @@ spec fn stay_broken(before: [Line], after: [Line]) -> Bool {
 }
 
 spec fn Run.has_same_gear(self, other: Run) -> Bool {
-  @lines.size == other.lines.size
+  identical(@at_rest, other.at_rest)
+    and @lines.size == other.lines.size
     and @fenders.size == other.fenders.size
     and @gangways.size == other.gangways.size
     and every i, line in @lines { line.is_same_rig(other.lines[i]) }
@@ -74,25 +76,25 @@ spec fn Run.has_same_gear(self, other: Run) -> Bool {
 }
 
 // With the ship here, no line is stretched past its curve, no fender is pressed past its own, and
-// each door is in its gangway's range.
-spec fn is_secure(berth: Berth, layout: Layout, pose: Pose) -> Bool {
+// each door is in its gangway's range of where it lay at rest.
+spec fn is_secure(berth: Berth, layout: Layout, at_rest: Pose, pose: Pose) -> Bool {
   opaque
   every tie in layout.ties { not tie.line.is_overstretched(pose) }
     and every fender in berth.fenders { not fender.is_crushed(berth.ship, pose) }
-    and every gangway in berth.gangways { gangway.plan.allows(berth.ship, pose) }
+    and every gangway in berth.gangways { gangway.plan.allows(berth.ship, at_rest, pose) }
 }
 
 // The same, of the run's own copies of the gear.
 spec fn Run.is_secure(self, ship: Ship, pose: Pose) -> Bool {
   every line in @lines { not line.is_overstretched(pose) }
     and every fender in @fenders { not fender.is_crushed(ship, pose) }
-    and every gangway in @gangways { gangway.plan.allows(ship, pose) }
+    and every gangway in @gangways { gangway.plan.allows(ship, @at_rest, pose) }
 }
 
 proof fn gear_is_judged_alike(run: Run, start: Run, berth: Berth, layout: Layout, pose: Pose) {
   require run.has_same_gear(start), identical(start.lines, layout.ties.map(tie => tie.line))
   require identical(start.fenders, berth.fenders), identical(start.gangways, berth.gangways)
-  claim run.is_secure(berth.ship, pose) == is_secure(berth, layout, pose)
+  claim run.is_secure(berth.ship, pose) == is_secure(berth, layout, run.at_rest, pose)
 
   prove every i, line in run.lines {
     line.is_overstretched(pose) == layout.ties[i].line.is_overstretched(pose)
@@ -106,7 +108,8 @@ proof fn gear_is_judged_alike(run: Run, start: Run, berth: Berth, layout: Layout
 // A run with no failure lasted two minutes of build-up and all of its own, and she was secure at
 // every step. A run with a failure had a cause for one.
 spec fn Run.is_judged_rightly(self, berth: Berth, layout: Layout, steps_per_second: Int) -> Bool {
-  was_secure = every pose in @track { is_secure(berth, layout, pose) }
+  at_rest = settling.resting_pose(berth, layout, steps_per_second)
+  was_secure = every pose in @track { is_secure(berth, layout, at_rest, pose) }
   has_swung_out = @body.pose.turn.abs() > (10.0).to_radians()
   if @events.is_empty() {
     was_secure
@@ -145,6 +148,7 @@ fn simulate_in_steps(
     lines: layout.ties.map(tie => tie.line),
     fenders: berth.fenders,
     gangways: berth.gangways,
+    at_rest,
     body: Body { pose: at_rest },
     previous_pose: at_rest,
   }
@@ -161,13 +165,15 @@ fn simulate_in_steps(
     at_end = air.velocity()
     for step in 0..steps_per_second {
       invariant run.has_same_gear(start) and run.hides_nothing()
-      invariant run.events.is_empty() == every pose in run.track { is_secure(berth, layout, pose) }
+      invariant run.events.is_empty()
+        == every pose in run.track { is_secure(berth, layout, at_rest, pose) }
       invariant run.track.size == 0 or not run.body.pose.turn.abs() > (10.0).to_radians()
       invariant run.track.size == steps_per_second * second + step
 
       fraction = F64(step) * step_s
       now = F64(second) + fraction
-      prove run.is_secure(berth.ship, run.body.pose) == is_secure(berth, layout, run.body.pose) by {
+      prove run.is_secure(berth.ship, run.body.pose)
+          == is_secure(berth, layout, at_rest, run.body.pose) by {
         gear_is_judged_alike(run, start, berth, layout, run.body.pose)
       }
 
@@ -281,13 +287,13 @@ fn Run.move_gangways(edit self, ship: Ship, pose: Pose, now: F64) {
   claim if (old self).hides_nothing() {
     @events.is_empty()
       == ((old @events).is_empty()
-        and every gangway in old @gangways { gangway.plan.allows(ship, pose) })
+        and every gangway in old @gangways { gangway.plan.allows(ship, @at_rest, pose) })
   }
 
   for edit gangway in @gangways {
     was_closed = gangway.must_close()
     had_fallen = gangway.has_fallen()
-    gangway.follow(ship, pose)
+    gangway.follow(ship, @at_rest, pose)
     if gangway.must_close() and not was_closed {
       record(edit @events, now, :gangway_closes(gangway.name))
     }

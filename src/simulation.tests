@@ -1,6 +1,5 @@
-import vectors { vec2 }
 import ./model
-import ./samples { north_quay_file, small_file, turned }
+import ./samples { north_quay_file, small_file, tightened, turned }
 
 fn steady(from_deg: wind.Bearing, mean_kt: wind.Knots) -> Wind {
   Wind { from_deg, mean_kt, gust_factor: 1.0 }
@@ -28,13 +27,11 @@ test "in a calm, nothing moves" {
 }
 
 // The breast lines haul with 900 kN, less 1,045 kN/m as she comes in, and the fenders give 2,000.
-test "tight lines don't close a gangway that's in range where she rests" {
-  hauled_in = small_file
-    .replace(`"pretension_kn": 0`, `"pretension_kn": 450`)
-    .replace(`"rope": "worn"`, `"rope": "plain"`)
-  run = run_of(hauled_in, 0, steady(90.0, 0))
+test "tight lines haul her into the fenders, and the gangway is landed there" {
+  run = run_of(tightened(450), 0, steady(90.0, 0))
   expect run.failures() == []
-  expect run.gangways[0].peak_across_m.is_near(0.295, 0.005)
+  expect run.body.pose.centre.y.is_near(-0.295, 0.005)
+  expect run.gangways[0].peak_across_m < 0.001
 }
 
 test "a line that the others would part as she settles is seen to part in the run" {
@@ -81,9 +78,7 @@ test "however she's moored, she lies still in a calm" (
 
   expect run.events.all(event => event.seconds == 0.0)
   for gangway in run.gangways {
-    at_end = run.body.pose.shift_of(vec2(gangway.plan.x_m, -sample.ship.beam_m / 2.0))
-    expect gangway.peak_along_m.is_near(at_end.x.abs(), 0.001)
-    expect gangway.peak_across_m.is_near(at_end.y.abs(), 0.001)
+    expect gangway.peak_along_m < 0.001 and gangway.peak_across_m < 0.001
   }
 }
 
