@@ -44,6 +44,20 @@ test "a line that the others would part as she settles is seen to part in the ru
   expect first.failure == :line_parts("aft spring") and 0.0 <= first.seconds < 2.0
 }
 
+// The worn layout, with its fore spring and its worn line hauled in to these loads.
+fn calm_run_of_worn(spring_kn: Int, worn_kn: Int) -> Run {
+  spring = `"bow", "bollard": "middle", "rope": "plain", "pretension_kn": `
+  worn = `"worn", "pretension_kn": `
+  file =
+    small_file.replace("{spring}0", "{spring}{spring_kn}").replace("{worn}0", "{worn}{worn_kn}")
+  run_of(file, 1, steady(90.0, 0))
+}
+
+test "a line that only just holds as she settles doesn't leave her short of her place" {
+  run = calm_run_of_worn(984, 0)
+  expect run.failures() == [] and run.gangways[0].peak_along_m < 0.001
+}
+
 type Pretension = Int where 0 <= it <= 400  // These can't part a line of the first layouts.
 type Firmness = Int where 0 <= it <= 12
 
