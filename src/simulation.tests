@@ -44,18 +44,28 @@ test "a line that the others would part as she settles is seen to part in the ru
   expect first.failure == :line_parts("aft spring") and 0.0 <= first.seconds < 2.0
 }
 
-// The worn layout, with its fore spring and its worn line hauled in to these loads.
-fn calm_run_of_worn(spring_kn: Int, worn_kn: Int) -> Run {
+// The worn layout, with its two lines forward and its worn line hauled in to these loads.
+fn calm_run_of_worn(breast_kn: Int, spring_kn: Int, worn_kn: Int) -> Run {
+  breast = `"bow", "bollard": "fore", "rope": "plain", "pretension_kn": `
   spring = `"bow", "bollard": "middle", "rope": "plain", "pretension_kn": `
   worn = `"worn", "pretension_kn": `
-  file =
-    small_file.replace("{spring}0", "{spring}{spring_kn}").replace("{worn}0", "{worn}{worn_kn}")
+  file = small_file
+    .replace("{breast}0", "{breast}{breast_kn}")
+    .replace("{spring}0", "{spring}{spring_kn}")
+    .replace("{worn}0", "{worn}{worn_kn}")
   run_of(file, 1, steady(90.0, 0))
 }
 
 test "a line that only just holds as she settles doesn't leave her short of her place" {
-  run = calm_run_of_worn(984, 0)
+  run = calm_run_of_worn(0, 984, 0)
   expect run.failures() == [] and run.gangways[0].peak_along_m < 0.001
+}
+
+// These cross from moorings in which the worn line holds easily to ones in which it parts.
+test "in a calm, either a line parts or no door moves" {
+  run = calm_run_of_worn(100 * each(0..10), 100 * each(0..10), 60 * each(0..4))
+  door = run.gangways[0]
+  expect run.first_line_parted() is not none or max(door.peak_along_m, door.peak_across_m) < 0.001
 }
 
 type Pretension = Int where 0 <= it <= 400  // These can't part a line of the first layouts.
