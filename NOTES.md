@@ -41,6 +41,8 @@
   and the berth's gust factor is from 1 to 10.
 - Pretensions are set with the ship amidships at x = 0 and just touching the fenders. A run starts
   with her at rest where the lines then haul her, and each door is measured from there.
+- If her lines part one of their own as she settles, there's no safe wind. The run starts just
+  before that, and the doors are measured from there.
 - Each run begins with two more minutes in which the wind rises from calm. Failures count then too,
   and times are from the start of those minutes.
 - A run ends early when every line has parted, or the ship has turned 10°. A sequence of failures
