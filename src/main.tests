@@ -343,6 +343,38 @@ test "forecast tries a turn of under 15° too" with scenarios {
   })
 }
 
+// By luck, mixed's lines hold in every run up to 27 knots gusting 42.
+test "forecast doesn't reopen them in a stronger wind than one that parts a line" with scenarios {
+  with_tool(() => {
+    result = run_forecast(north_quay_file, "mixed", ["150,25,40", "150,27,42", "150,27,36"])
+    expect result == printed("""
+      Forecast for layout mixed
+      Close the gangways at 2027-01-09T08:00:00Z.
+      They may reopen at 2027-01-09T10:00:00Z, if nothing is damaged.
+
+      Time                  From  Wind              Gangways
+      2027-01-09T08:00:00Z  150°  25 kt gusting 40  CLOSED: line "aft breast 1" parts
+      2027-01-09T09:00:00Z  150°  27 kt gusting 42  CLOSED since a gentler wind from this bearing fails
+      2027-01-09T10:00:00Z  150°  27 kt gusting 36  open
+      """)
+  })
+}
+
+test "forecast counts a gentler wind that fails in a later row" with scenarios {
+  with_tool(() => {
+    result = run_forecast(north_quay_file, "mixed", ["150,20,28", "150,27,42", "150,25,40"])
+    expect result == printed("""
+      Forecast for layout mixed
+      Close the gangways at 2027-01-09T08:00:00Z.
+
+      Time                  From  Wind              Gangways
+      2027-01-09T08:00:00Z  150°  20 kt gusting 28  CLOSED ahead of the next row's wind
+      2027-01-09T09:00:00Z  150°  27 kt gusting 42  CLOSED since a gentler wind from this bearing fails
+      2027-01-09T10:00:00Z  150°  25 kt gusting 40  CLOSED: line "aft breast 1" parts
+      """)
+  })
+}
+
 test "forecast leaves them open in a breeze, and names a bad file" with scenarios {
   with_tool(() => {
     write_file("breeze.csv", passing_gale.replace("30,42", "5,7"))
