@@ -38,6 +38,15 @@ pub fn verdicts(berth: Berth, layout: Layout, entries: [Entry]) -> List<Verdict>
     }
   }
 
+  // No row is open by luck, when any row has failed in a gentler wind from its bearing.
+  claim every i, verdict in result {
+    if verdict is :open {
+      every other in entries {
+        is_safe_below(berth, layout, other.weather, entries[i].weather)
+      }
+    }
+  }
+
   // If a line parts or she leaves her berth in a row's wind, or in a lower one, that row says so.
   claim every i, verdict in result { verdict.warns_of(berth, layout, entries[i].weather) }
 
@@ -87,6 +96,18 @@ spec fn is_safe_through(berth: Berth, layout: Layout, start: Wind, end: Wind) ->
       is_safe(berth, layout, Wind { ..start, from_deg })
         and is_safe(berth, layout, Wind { ..end, from_deg })
     }
+}
+
+// Nothing fails at any of the tried wind's speeds that's gentler than this one, from its bearing.
+spec fn is_safe_below(berth: Berth, layout: Layout, tried: Wind, weather: Wind) -> Bool {
+  apart_deg = (tried.from_deg - weather.from_deg).abs()
+  every knots in 0..=min(tried.mean_kt, weather.mean_kt) {
+    if (apart_deg == 0.0 or apart_deg == 360.0)
+        and F64(knots) * (tried.gust_factor - 1.0)
+          <= F64(weather.mean_kt) * (weather.gust_factor - 1.0) {
+      rides_out(berth, layout, tried, knots)
+    }
+  }
 }
 
 spec fn is_safe(berth: Berth, layout: Layout, weather: Wind) -> Bool {
