@@ -5,11 +5,10 @@
   Mooring guides usually allow about half the breaking load. For now, staff can end a rope's curve
   there.
 - Should one failure close every gangway? It does here, even if it's a fender's or another gangway's.
-- Does "a tested speed that failed" reach across winds and commands? Here an answer holds for its
-  own direction, seeds, gust factor and length of run, and slack lines make the motion irregular.
-  On the example quay, standard's limit from 90° is 20 kt with 5 seeds and 19 kt with 30. From 150°,
-  mixed fails at 25 kt gusting 40, yet is open at 27 kt gusting 42. Trying every gentler pair of
-  mean and gust would close that gap, at many times the work. A margin would hide it.
+- Does "a tested speed that failed" reach across commands, seeds and lengths of run?
+- Does a failure that's found in a turn rule out stronger winds, as a row's does? It does here, or
+  rule 10 wouldn't hold. With mixed, 25 kt gusting 40 from 165° and then 27 gusting 42 from 150°
+  closes the second row, since the first row's wind parts a line from 150°.
 - Is every 15° of a turn enough?
 - Must every run reach the gust that's asked for? Here only an average ten minutes does. At 20 kt
   gusting 28, the usual five seeds peak at 27 to 31 kt, but two minutes of seed 1 only reach 25.
@@ -30,6 +29,7 @@
 8. The gangways are never open between two rows if either row's wind fails from any bearing tried in
    the turn.
 9. A ship that lies at rest in a calm never closes a gangway, however tight her lines.
+10. A forecast never calls a row open when it found that a gentler wind from that bearing fails.
 
 ## Other rules
 - A file with an overfull bollard in any layout is refused whole. So is one with no gangway, no
@@ -62,4 +62,10 @@
   failure, the first line to part, and the loss of the ship.
 - A wind that turns between rows is tried at least every 15° along the shorter way, or along
   both ways if the bearings are opposite. Each row's own mean and gust are tried from those bearings
-  and from the other row's, with every lower speed.
+  and from the other row's, with every lower speed. A turn isn't run if either row's own runs fail.
+- Within one forecast and layout, a row's or a turn's wind counts as failing if any run, for an
+  earlier or a later row or turn, failed in a gentler wind from the same bearing. "Gentler" means
+  that its mean is no higher and its gust is no further above its mean, after rounding up. Equal
+  winds count, and 0° and 360° are one bearing. A steadier wind stands on its own runs.
+- A closed row gives the first of these reasons that applies: its own failures, a gentler wind's,
+  the next row's wind, the turn.

@@ -70,7 +70,10 @@ aboard, is measured along the quay from the ship's middle, and is positive towar
 | `testing`, optional | `seeds` (1 to 5), `minutes` (10) for each run, `gust_factor` (1.4) of peak gust to mean, `directions` (12), `top_speed_kt` (80) |
 
 A forecast is CSV with the columns `time`, `from_deg`, `wind_kt` and `gust_kt`, in order of time, as
-in examples/forecast.csv. An empty `gust_kt` takes the berth's gust factor.
+in examples/forecast.csv. An empty `gust_kt` takes the berth's gust factor. Between two rows, each
+one's wind is tried from every bearing of the turn. A wind whose own runs hold still counts as
+failing if the forecast found that a *gentler* one from its bearing fails. That's one whose mean is
+no higher, and whose gust is no further above its mean.
 
 ## The model
 The ship slides and turns as a rigid body, slowed by the water. Gusts vary the wind's speed and
@@ -117,9 +120,13 @@ tested. So are the motion that a load causes, and the length that a pretension g
   one at that speed or a lower one. The same goes for the loss of the ship.
 - A layout's worst limit is the lowest of its directions', so it holds in each one that was tried.
   `compare` always names a best layout, and no other has a higher worst limit.
-- A forecast's row is judged open just when no run records a failure in its wind, the next row's, or
+- A forecast's row is never judged open if a run records a failure in its wind, the next row's, or
   either's from any bearing of the turn between them, at that speed or at any whole knot below.
   Choosing the bearings between the two rows' own is only tested.
+- Nor is it if any row, at any of its speeds, fails in a gentler wind from the same bearing.
+- It's judged open just when none of the winds that were run, for any row or turn, both fails and
+  is gentler than its wind, the next row's, or one that's chosen for the turn between them. That
+  rounding never makes two equal winds differ is only tested, and so is which reason a row gives.
 - A row's verdict has a parted line if a run records one at the row's speed or any whole knot below.
   The same goes for the loss of the ship.
 - Rounding never lowers the mean wind or the gust that a row asks for, beyond a billionth of a knot.

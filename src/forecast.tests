@@ -17,6 +17,21 @@ test "a row's wind is never made gentler than it's written" {
   expect wind_in("90,0,0").mean_kt == 0
 }
 
+// A gust factor can't hold most of these exactly.
+test "one row's wind is gentler than another's just when their written speeds say so" {
+  for mean_kt in 1..=60 {
+    for tenths in 0..=300 by 7 {
+      weather = wind_in("90,{mean_kt},{F64(10 * mean_kt + tenths) / 10.0}")
+      for other_kt in max(mean_kt - 1, 1)..=mean_kt + 2 {
+        for other_tenths in max(tenths - 1, 0)..=tenths + 1 {
+          other = wind_in("90,{other_kt},{F64(10 * other_kt + other_tenths) / 10.0}")
+          expect weather.is_gentler_than(other) == (mean_kt <= other_kt and tenths <= other_tenths)
+        }
+      }
+    }
+  }
+}
+
 test "times are compared across a change of the clocks" {
   expect mistake_in("2027-10-31T02:30:00+02:00,0,5,\n2027-10-31T02:00:00+01:00,0,5,") == "nothing"
 }
@@ -51,6 +66,17 @@ test "each row's own mean and gust are tried from every other bearing of a turn"
 test "any two opposite bearings are tried both ways" {
   for tenths in 0..3600 {
     expect bearings_between(F64(tenths) / 10.0, F64((tenths + 1800) % 3600) / 10.0).size == 22
+  }
+}
+
+test "a bearing in a turn is the same as a row's that's written for it, and no other's" {
+  for tenths in 0..3600 {
+    start = Wind { from_deg: F64(tenths) / 10.0, mean_kt: 20, gust_factor: 1.4 }
+    halfway = winds_between(start, Wind { ..start, from_deg: F64((tenths + 298) % 3600) / 10.0 })[0]
+    for offset in 148..=150 {
+      row = Wind { ..start, from_deg: F64((tenths + offset) % 3600) / 10.0 }
+      expect row.is_gentler_than(halfway) == (offset == 149)
+    }
   }
 }
 

@@ -157,6 +157,7 @@ fn verdict_text(verdict: Verdict) -> Text {
   match verdict {
     :open => "open"
     :fails_now(failures) => "CLOSED: {highlights(failures).join(", then ")}"
+    :fails_in_gentler => "CLOSED since a gentler wind from this bearing fails"
     :fails_by_next => "CLOSED ahead of the next row's wind"
     :fails_while_turning => "CLOSED while the wind turns through a worse direction"
   }

@@ -75,13 +75,14 @@ test "compare prints each limit, each layout's worst, and just the best layouts"
 const some_verdicts: List<Verdict> = [
   :open,
   :fails_now([:adrift]),
+  :fails_in_gentler,
   :fails_by_next,
   :fails_while_turning,
 ]
 
 test "staff who follow the printed orders have the gangways open in just the open rows" {
   sample = berth.parse(small_file)
-  verdicts = List.filled_by(each(1..=5), _ => some_verdicts[each(0..4)])
+  verdicts = List.filled_by(each(1..=5), _ => some_verdicts[each(0..5)])
   entries =
     List.filled_by(verdicts.size, i => Entry { time: "T{i}", weather: sample.wind_of(0.0, 0) })
   (heading, some(grid)) = gangway_times(sample.layouts[0], entries, verdicts).cut_text("\n\n")

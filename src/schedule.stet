@@ -3,7 +3,7 @@ import parallel
 import ./berth { Berth }
 import ./forecast { Entry }
 import ./layout { Layout }
-import ./limit { rides_out }
+import ./limit { Limit, rides_out }
 import ./simulation { Failure, simulate }
 import ./survey
 import ./wind { Wind }
@@ -12,7 +12,8 @@ import ./wind { Wind }
 pub type Verdict =
   | open
   | fails_now(List<Failure>)
-  | fails_by_next  // Nobody knows how soon the next entry's wind will arrive.
+  | fails_in_gentler  // Its own runs hold, but that may be luck.
+  | fails_by_next     // Nobody knows how soon the next entry's wind will arrive.
   | fails_while_turning
 
 pub fn verdicts(berth: Berth, layout: Layout, entries: [Entry]) -> List<Verdict> {
@@ -36,6 +37,8 @@ pub fn verdicts(berth: Berth, layout: Layout, entries: [Entry]) -> List<Verdict>
     if verdict is :open and i + 1 < entries.size {
       is_safe_through(berth, layout, entries[i].weather, entries[i + 1].weather)
     }
+  } by {
+    if result[i] is :open and i + 1 < entries.size { open_turn_is_safe(berth, layout, entries, i) }
   }
 
   // No row is open by luck, when any row has failed in a gentler wind from its bearing.
@@ -45,24 +48,122 @@ pub fn verdicts(berth: Berth, layout: Layout, entries: [Entry]) -> List<Verdict>
         is_safe_below(berth, layout, other.weather, entries[i].weather)
       }
     }
+  } by {
+    none_gentler_fails(berth, layout, entries, entries[i].weather)
   }
 
   // If a line parts or she leaves her berth in a row's wind, or in a lower one, that row says so.
   claim every i, verdict in result { verdict.warns_of(berth, layout, entries[i].weather) }
 
-  failed = parallel.map(entries, entry => failures_in(berth, layout, entry.weather))
+  trials = parallel.map(entries, entry => try_row(berth, layout, entry.weather))
+  failing = failing_winds(berth, layout, entries, trials)
+  prove every weather: Wind {
+    is_safe(berth, layout, weather) or fails_below(berth, layout, weather, weather)
+  } by {
+    own_failure_counts(berth, layout, weather)
+  }
+
   parallel.filled_by(entries.size, i => {
-    if failed[i] is some(failures) { return Verdict.fails_now(failures) }
+    if trials[i].first_to_fail is not none { return Verdict.fails_now(trials[i].failures) }
+    if is_ruled_out(entries[i].weather, failing) { return :fails_in_gentler }
     if i + 1 == entries.size { return :open }
-    if failed[i + 1] is not none { return :fails_by_next }
+    if is_ruled_out(entries[i + 1].weather, failing) { return :fails_by_next }
 
     turning = forecast.winds_between(entries[i].weather, entries[i + 1].weather)
-    if turning.all(each => limit.search(berth, layout, each) is :at_least(_)) {
-      :open
-    } else {
-      :fails_while_turning
-    }
+    if turning.any(each => is_ruled_out(each, failing)) { :fails_while_turning } else { :open }
   })
+}
+
+fn is_ruled_out(weather: Wind, failing: [Wind]) -> Bool {
+  failing.any(each => each.is_gentler_than(weather))
+}
+
+// Each wind of a row or a turn that fails, at the lowest speed at which it does.
+fn failing_winds(berth: Berth, layout: Layout, entries: [Entry], trials: [Trial]) -> List<Wind> {
+  proved require trials.size == entries.size
+  proved require every i, trial in trials {
+    stands_for(berth, layout, trial.first_to_fail, entries[i].weather)
+  }
+
+  claim every weather: Wind {
+    is_ruled_out(weather, result) == counts_as_failing(berth, layout, entries, weather)
+  }
+
+  // A turn to or from a row whose own runs fail isn't run, since the gangways are closed for it.
+  var turning = List<Wind>()
+  for i in 1..entries.size {
+    invariant every weather: Wind {
+      any_fails_below(berth, layout, turning, weather) == any j in 1..i {
+        turn_fails_below(berth, layout, entries[j - 1], entries[j], weather)
+      }
+    }
+
+    if trials[i - 1].first_to_fail is none and trials[i].first_to_fail is none {
+      turning += forecast.winds_between(entries[i - 1].weather, entries[i].weather)
+    }
+  }
+
+  in_rows = trials.filter_map(trial => trial.first_to_fail)
+  in_turns = failing_among(berth, layout, turning)
+  prove every weather: Wind {
+    is_ruled_out(weather, in_rows)
+      == any entry in entries { fails_below(berth, layout, entry.weather, weather) }
+  }
+
+  in_rows + in_turns
+}
+
+fn failing_among(berth: Berth, layout: Layout, winds: [Wind]) -> List<Wind> {
+  claim every weather: Wind {
+    is_ruled_out(weather, result) == any_fails_below(berth, layout, winds, weather)
+  }
+
+  parallel.map(winds, each => try_turning(berth, layout, each)).filter_map(each => each)
+}
+
+// What fails as the wind rises to a row's, and the lowest wind in which anything does.
+data Trial { first_to_fail: Wind?, failures: List<Failure> }
+
+// Lower speeds count too, so that a lucky run can't open the gangways above their limit, or hide a
+// line that parts.
+fn try_row(berth: Berth, layout: Layout, weather: Wind) -> Trial {
+  claim stands_for(berth, layout, result.first_to_fail, weather)
+  claim if result.first_to_fail is not none {
+    Verdict.fails_now(result.failures).warns_of(berth, layout, weather)
+  }
+
+  finding = survey.as_wind_rises(berth, layout, weather)
+  prove every other: Wind {
+    every mean_kt in finding.limit.knots() + 1..=weather.mean_kt {
+      if Wind { ..weather, mean_kt }.is_gentler_than(other) {
+        Wind { ..weather, mean_kt: finding.limit.knots() + 1 }.is_gentler_than(other)
+      }
+    }
+  }
+
+  Trial {
+    first_to_fail: just_past(finding.limit, weather),
+    failures: finding.onsets.map(onset => onset.failure),
+  }
+}
+
+fn try_turning(berth: Berth, layout: Layout, weather: Wind) -> Wind? {
+  claim stands_for(berth, layout, result, weather)
+
+  just_past(limit.search(berth, layout, weather), weather)
+}
+
+// This wind at the lowest speed that failed, if one did.
+fn just_past(found: Limit, weather: Wind) -> Wind? {
+  if found is :at_least(_) { none } else { Wind { ..weather, mean_kt: found.knots() + 1 } }
+}
+
+// The first speed to fail rules out just what all of the tried wind's failing speeds do.
+spec fn stands_for(berth: Berth, layout: Layout, first_to_fail: Wind?, tried: Wind) -> Bool {
+  (first_to_fail is none) == is_safe(berth, layout, tried) and every weather: Wind {
+    (first_to_fail is some(first) and first.is_gentler_than(weather))
+      == fails_below(berth, layout, tried, weather)
+  }
 }
 
 spec fn Verdict.warns_of(self, berth: Berth, layout: Layout, weather: Wind) -> Bool {
@@ -80,10 +181,45 @@ spec fn Verdict.warns_of(self, berth: Berth, layout: Layout, weather: Wind) -> B
 
 spec fn is_safe_until_next(berth: Berth, layout: Layout, entries: [Entry], i: Int) -> Bool {
   now = entries.get(i) else return false
-  next = entries.get(i + 1) else return is_safe(berth, layout, now.weather)
-  is_safe(berth, layout, now.weather)
-    and is_safe(berth, layout, next.weather)
-    and is_safe_through(berth, layout, now.weather, next.weather)
+  next = entries.get(i + 1) else return not counts_as_failing(berth, layout, entries, now.weather)
+  not counts_as_failing(berth, layout, entries, now.weather)
+    and not counts_as_failing(berth, layout, entries, next.weather)
+    and every turning in forecast.winds_between(now.weather, next.weather) {
+      not counts_as_failing(berth, layout, entries, turning)
+    }
+}
+
+// A run has failed in this wind or a gentler one, in a row or in a turn between two safe rows.
+spec fn counts_as_failing(berth: Berth, layout: Layout, entries: [Entry], weather: Wind) -> Bool {
+  any entry in entries { fails_below(berth, layout, entry.weather, weather) }
+    or any i in 1..entries.size {
+      turn_fails_below(berth, layout, entries[i - 1], entries[i], weather)
+    }
+}
+
+spec fn turn_fails_below(
+  berth: Berth,
+  layout: Layout,
+  start: Entry,
+  end: Entry,
+  weather: Wind,
+) -> Bool {
+  is_safe(berth, layout, start.weather)
+    and is_safe(berth, layout, end.weather)
+    and any_fails_below(berth, layout, forecast.winds_between(start.weather, end.weather), weather)
+}
+
+spec fn any_fails_below(berth: Berth, layout: Layout, tried: [Wind], weather: Wind) -> Bool {
+  any each in tried { fails_below(berth, layout, each, weather) }
+}
+
+// At one of its speeds, the tried wind fails and is gentler than this one.
+spec fn fails_below(berth: Berth, layout: Layout, tried: Wind, weather: Wind) -> Bool {
+  opaque
+  any mean_kt in 0..=tried.mean_kt {
+    not rides_out(berth, layout, tried, mean_kt)
+      and Wind { ..tried, mean_kt }.is_gentler_than(weather)
+  }
 }
 
 // Each row's own mean and gust are safe from every other bearing of the turn between them.
@@ -114,14 +250,33 @@ spec fn is_safe(berth: Berth, layout: Layout, weather: Wind) -> Bool {
   every knots in 0..=weather.mean_kt { rides_out(berth, layout, weather, knots) }
 }
 
-// What fails as the wind rises to this one, if anything. Lower speeds count too, so that a lucky
-// run can't open the gangways above their limit, or hide a line that parts.
-fn failures_in(berth: Berth, layout: Layout, weather: Wind) -> List<Failure>? {
-  claim (result is none) == is_safe(berth, layout, weather)
-  claim if result is some(failures) { Verdict.fails_now(failures).warns_of(berth, layout, weather) }
+proof fn own_failure_counts(berth: Berth, layout: Layout, weather: Wind) {
+  claim is_safe(berth, layout, weather) or fails_below(berth, layout, weather, weather)
+}
 
-  finding = survey.as_wind_rises(berth, layout, weather)
-  if finding.limit is :at_least(_) { none } else { finding.onsets.map(onset => onset.failure) }
+proof fn open_turn_is_safe(berth: Berth, layout: Layout, entries: [Entry], i: Int) {
+  require 0 <= i < entries.size - 1, is_safe_until_next(berth, layout, entries, i)
+  claim if forecast.winds_between(entries[i].weather, entries[i + 1].weather) returns _ {
+    is_safe_through(berth, layout, entries[i].weather, entries[i + 1].weather)
+  }
+
+  own_failure_counts(berth, layout, entries[i].weather)
+  own_failure_counts(berth, layout, entries[i + 1].weather)
+  prove is_safe(berth, layout, entries[i].weather)
+    and is_safe(berth, layout, entries[i + 1].weather)
+  prove every each in forecast.winds_between(entries[i].weather, entries[i + 1].weather) {
+    is_safe(berth, layout, each)
+  } by {
+    own_failure_counts(berth, layout, each)
+    prove not turn_fails_below(berth, layout, entries[i], entries[i + 1], each)
+  }
+}
+
+proof fn none_gentler_fails(berth: Berth, layout: Layout, entries: [Entry], weather: Wind) {
+  claim every other in entries {
+    is_safe_below(berth, layout, other.weather, weather)
+      or fails_below(berth, layout, other.weather, weather)
+  }
 }
 
 pub type Order = close | reopen

@@ -1,4 +1,4 @@
-import ./samples { north_quay_file, small_file }
+import ./samples { north_quay_file, small_file, turned }
 import ./wind { Bearing, Knots }
 
 // The worn layout's limits are 41, 22, 40 and 31 knots, from north, east, south and west.
@@ -47,6 +47,49 @@ test "a lucky speed above the limit doesn't open them" {
   lucky = Entry { time: "", weather: sample.wind_of(120.0, 30) }
   expect simulation.simulate(sample, sample.layouts[2], lucky.weather, 3).events.is_empty()
   expect verdicts(sample, sample.layouts[2], [lucky])[0] is :fails_now([:gangway_closes(_), ..])
+}
+
+// Each row is "from_deg,wind_kt,gust_kt". From 150°, a line of layout mixed parts at 25 knots
+// gusting 40, and by luck all hold up to 27 gusting 42. From 165°, both of those are safe.
+fn mixed_verdicts(rows: [Str], file: Str = north_quay_file) -> List<Verdict> {
+  sample = berth.parse(file)
+  entries = rows.flat_map(
+    cells => forecast.parse("time,from_deg,wind_kt,gust_kt\n2027-01-09T08:00:00Z,{cells}", 1.4)
+  )
+  verdicts(sample, sample.layouts[1], entries)
+}
+
+test "a row's lower speeds rule out a lucky wind, and winds are compared once rounded up" {
+  expect mixed_verdicts(["150,27,42"]) == [:open]
+  expect mixed_verdicts([each("150,30,48", "150,24.5,39.5"), "150,26.2,41.2"])[1]
+    == :fails_in_gentler
+}
+
+test "a failure doesn't reach a steadier wind, a lower one, or the next bearing" {
+  expect mixed_verdicts(["150,25,40", each("150,27,36", "150,24,39", "151,25,40")])[1] == :open
+}
+
+test "a failure from 0° counts from 360°, and the other way round" {
+  (first, second) = each((0, 360), (360, 0))
+  file = turned(north_quay_file, 210, "starboard")
+  expect mixed_verdicts(["{second},27,42"], file) == [:open]
+  expect mixed_verdicts(["{first},25,40", "{second},27,42"], file)[1] == :fails_in_gentler
+}
+
+test "a row's failure rules out a lucky wind in a turn" {
+  expect mixed_verdicts(["165,27,42", "150,10,14"]) == [:open, :open]
+  expect mixed_verdicts(["165,27,42", "150,10,14", "150,25,40"])[..2]
+    == [:fails_while_turning, :fails_by_next]
+}
+
+test "a failure in a turn rules out a lucky wind in a row, or in another turn" {
+  expect mixed_verdicts(["165,25,40", "150,27,42"]) == [:fails_by_next, :fails_in_gentler]
+  expect mixed_verdicts(["165,25,40", "150,10,14", "165,27,42"])
+    == [:fails_while_turning, :fails_while_turning, :open]
+}
+
+test "a row's own failures come before a gentler wind's" {
+  expect mixed_verdicts(["150,25,40", "150,28,43"])[1] is :fails_now(_)
 }
 
 type Compass = Int where 0 <= it < 360

@@ -22,14 +22,29 @@ const crosswise_share = 0.75
 // The side force acts up to this share of the ship's length toward her windward end.
 const windward_shift = 0.2
 
+// Bearings or speeds that are this close are equal, but for the arithmetic that gave them.
+const rounding = 1e-9
+
 pub const max_knots = 200
 pub type Knots = Int where 0 <= it <= max_knots, "must be from 0 to 200 knots"
 pub type Bearing = F64 where 0.0 <= it <= 360.0, "must be from 0 to 360 degrees"
 
-// The gust factor is the peak gust's speed over the mean speed.
-pub data Wind { from_deg: Bearing, mean_kt: Knots, gust_factor: F64 }
+// The peak gust's speed over the mean speed. It's highest for a forecast of gusts out of a calm.
+type GustRatio = F64 where 1.0 <= it <= F64(1 + max_knots)
+
+pub data Wind { from_deg: Bearing, mean_kt: Knots, gust_factor: GustRatio }
 
 pub fn Wind.gust_kt(self) -> F64 { F64(@mean_kt) * @gust_factor }
+
+// It's from the same bearing, its mean is no higher, and its gust is no further above its mean.
+pub fn Wind.is_gentler_than(self, other: Wind) -> Bool {
+  apart_deg = (@from_deg - other.from_deg).abs()
+  (apart_deg <= rounding or apart_deg >= 360.0 - rounding)
+    and @mean_kt <= other.mean_kt
+    and @gust_above_mean_kt() <= other.gust_above_mean_kt() + rounding
+}
+
+fn Wind.gust_above_mean_kt(self) -> F64 { F64(@mean_kt) * (@gust_factor - 1.0) }
 
 pub type Side = port | starboard
 pub Side is Json
