@@ -1,20 +1,9 @@
 # Notes
 
 ## Open questions
-- Should a limit keep a safety margin? The spec gives none, so a line fails only when it parts.
-  Mooring guides usually allow about half the breaking load. For now, staff can end a rope's curve
-  there.
-- Should one failure close every gangway? It does here, even if it's a fender's or another gangway's.
-- Does "a tested speed that failed" reach across commands, seeds and lengths of run?
 - Does a failure that's found in a turn rule out stronger winds, as a row's does? It does here, or
   rule 10 wouldn't hold. With mixed, 25 kt gusting 40 from 165° and then 27 gusting 42 from 150°
   closes the second row, since the first row's wind parts a line from 150°.
-- Is every 15° of a turn enough?
-- Must every run reach the gust that's asked for? Here only an average ten minutes does. At 20 kt
-  gusting 28, the usual five seeds peak at 27 to 31 kt, but two minutes of seed 1 only reach 25.
-- Should the hull striking the quay be a failure? The file doesn't say where the wall is, so she
-  only meets the fenders. If those are bunched amidships, an end of her flat side can move further
-  than they compress, and nothing fails.
 - Should a fender that tight lines crush in a calm close the gangways? It does here, by rule 6,
   though she lies at rest and no door moves. So rule 9 covers only the doors' own movement.
 

@@ -78,11 +78,20 @@ no higher, and whose gust is no further above its mean.
 ## The model
 The ship slides and turns as a rigid body, slowed by the water. Gusts vary the wind's speed and
 direction, and strike the whole ship at once. Wind speeds are used as given, so supply them for the
-height of her side. The peak gust is that of an average ten minutes, so a short run or a single
-seed may never reach it.
+height of her side.
 
-There are no waves, current, tide, heel or fender friction. There's no quay wall, so the hull meets
-only the fenders. Winch brakes never slip, and bollards never give way.
+There are no waves, current, tide, heel or fender friction. Winch brakes never slip, and bollards
+never give way.
+
+## Limits of the program
+- There's no safety margin yet, so a line fails only when it parts. To allow it less, end its rope's
+  curve at that load.
+- One failure closes every gangway, even if it's a fender's or another gangway's.
+- A turn is tried from bearings up to 15° apart, and not from those in between.
+- A failure doesn't reach across commands, seeds, lengths of run or neighbouring bearings. Slack
+  lines make her motion irregular, so more seeds or longer runs can lower a limit.
+- The peak gust is that of an average ten minutes, so a short run or a single seed may miss it.
+- There's no quay wall, so the hull meets only the fenders, and striking the quay isn't a failure.
 
 ## What's proved
 Each proof is about the calls that return. None says that the program can't crash.
