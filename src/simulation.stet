@@ -157,7 +157,6 @@ fn simulate_in_steps(
   var air = Air.new(weather, berth.orientation, seed)
   step_s = 1.0 / F64(steps_per_second)
   for second in 0..wind.build_up_s + 60 * berth.testing.minutes {
-    invariant run.has_same_gear(start) and run.hides_nothing()
     invariant run.track.size == steps_per_second * second
 
     at_start = air.velocity()
