@@ -148,8 +148,8 @@ The proofs stop at these answers. Printing them is only tested.
   sums worked by hand, with shorter steps, and with a second, plain model. That model follows whole
   sequences of failures on three berths, with the quay on either side. In the winds that are tried,
   the two list the same failures within a second, and their larger peaks agree to about 4%.
-- That a run starts with her at rest, so that no door moves in a calm, on generated moorings with
-  lines up to their breaking load.
+- That a run starts with her at rest, so that no door moves in a calm unless a line parts, on
+  generated moorings with lines up to their breaking load.
 - The order of failures, which line is named as the first to part, the rest of the seeds' ranking,
   and how a tie between layouts is broken.
 - That a turning wind is tried at least every 15°, on generated bearings.
