@@ -1,11 +1,7 @@
 # Notes
 
 ## Open questions
-- Does a failure that's found in a turn rule out stronger winds, as a row's does? It does here, or
-  rule 10 wouldn't hold. With mixed, 25 kt gusting 40 from 165° and then 27 gusting 42 from 150°
-  closes the second row, since the first row's wind parts a line from 150°.
-- Should a fender that tight lines crush in a calm close the gangways? It does here, by rule 6,
-  though she lies at rest and no door moves. So rule 9 covers only the doors' own movement.
+None.
 
 ## Rules that must always hold
 1. Ropes only pull. A slack rope does nothing.
@@ -17,14 +13,21 @@
 7. The same files and seeds give the same answer, and every layout meets the same gusts.
 8. The gangways are never open between two rows if either row's wind fails from any bearing tried in
    the turn.
-9. A ship that lies at rest in a calm never closes a gangway, however tight her lines.
+9. The doors of a ship that lies at rest in a calm never move so as to close a gangway, however
+   tight her lines. A crushed fender or an overload still closes them, by rule 6.
 10. A forecast never calls a row open when it found that a gentler wind from that bearing fails.
+11. No limit includes, and no gangway is called open in, a tested wind in which a line passed its
+    working load or a bollard its safe load.
+12. Working loads and safe loads never change how the ship moves, or when a line parts.
+13. Adding or lowering a working load or a safe load never raises a wind limit.
 
 ## Other rules
 - A file with an overfull bollard in any layout is refused whole. So is one with no gangway, no
   layout, an empty layout, no fender beside the flat side, or a fairlead or door beyond the ship's
   ends.
 - So is a file that uses a name twice, or has a pretension that would break its rope.
+- So is a file in which only some ropes have a working load, even with `--working-load`, or only
+  some bollards have a safe load. The first that lacks one is named, and ropes come first.
 - A mooring that would need over 1,000 steps a second is refused, and not simulated badly.
 - Mean winds are whole knots, up to 200. A run lasts up to a day, there are up to 360 directions,
   and the berth's gust factor is from 1 to 10.
@@ -37,10 +40,17 @@
 - A run ends early when every line has parted, or the ship has turned 10°. A sequence of failures
   ends at the first speed by which that has happened and a line has parted.
 - A fender that bottoms out goes on pushing.
+- A line or a bollard is listed as overloaded once in a run, when that first happens. A line with a
+  working load is always listed as overloaded before it parts.
+- A load that's within a thousandth of a newton of its limit counts as equal to it, so a line that's
+  hauled in to just its working load isn't overloaded by rounding.
+- A line pulls on its bollard up to the moment that it parts, even if that's between two steps.
+- Loads while she settles don't count, and a pretension above the working load isn't refused. An
+  overload at rest is listed at 0.0 s, and means no safe wind.
 - Failures less than a step apart, which is up to 0.2 s, may be listed in either order.
 - The worst seed is one that loses the ship, then the one with the most lines parted, the most
-  failures, and the most heavily loaded line. Where seeds disagree on what fails first, the worst
-  one's order is given.
+  failures, overloads included, and the line that's nearest its breaking load. Where seeds disagree
+  on what fails first, the worst one's order is given.
 - A limit of "80+ kt" means that nothing failed up to the top speed. "no safe wind" means that
   something failed in a calm.
 - If layouts tie in their worst direction, the sum of their limits decides.
@@ -48,7 +58,8 @@
 - Gangways close at the last row before one that fails, and reopen at the first row after it that
   is itself followed by a safe one, or is the last.
 - A closed row names what fails as the wind rises from calm to the row's, with any seed: the first
-  failure, the first line to part, and the loss of the ship.
+  overloaded line, the first overloaded bollard, the first failure that isn't an overload, the first
+  line to part, and the loss of the ship. Each comes once, in the sequence's order.
 - A wind that turns between rows is tried at least every 15° along the shorter way, or along
   both ways if the bearings are opposite. Each row's own mean and gust are tried from those bearings
   and from the other row's, with every lower speed. A turn isn't run if either row's own runs fail.
