@@ -69,6 +69,7 @@ pub fn parse(source: [u8]) -> Berth {
   }
 
   file.check_positions()
+  file.check_loads()
   berth = file.assemble()
   if berth.layouts.first_where(each => berth.steps_per_second(each) is none) is some(stiff) {
     fail Mistake {
@@ -151,6 +152,33 @@ fn BerthFile.check_positions(self) {
 fn BerthFile.check_aboard(self, path: Str, x_m: F64) {
   if x_m.abs() > @ship.length_m / 2.0 {
     fail Mistake { message: "{path}: x_m is beyond the ship's end (measure it from amidships)" }
+  }
+}
+
+// A rope or a bollard that was forgotten would be the one with no margin.
+fn BerthFile.check_loads(self) {
+  claim succeeds
+    == ((every _, rope in @ropes { rope.working_load_pct is none }
+        or every _, rope in @ropes { rope.working_load_pct is not none })
+      and (every _, bollard in @bollards { bollard.safe_load_kn is none }
+        or every _, bollard in @bollards { bollard.safe_load_kn is not none }))
+
+  if @ropes.any((_, rope) => rope.working_load_pct is not none) {
+    for name, rope in @ropes {
+      if rope.working_load_pct is none {
+        fail Mistake { message: "ropes.{name}: needs a working_load_pct, as another rope has one" }
+      }
+    }
+  }
+
+  if @bollards.any((_, bollard) => bollard.safe_load_kn is not none) {
+    for name, bollard in @bollards {
+      if bollard.safe_load_kn is none {
+        fail Mistake {
+          message: "bollards.{name}: needs a safe_load_kn, as another bollard has one",
+        }
+      }
+    }
   }
 }
 

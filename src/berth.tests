@@ -1,5 +1,5 @@
 import tasks
-import ./samples { north_quay_file, small_file, small_ship }
+import ./samples { north_quay_file, small_file, small_ship, with_safe_load, with_working_load }
 
 // What's wrong with the sample file after this change.
 fn mistake_after(original: Str, changed: Str) -> Text {
@@ -80,4 +80,35 @@ test "a berth needs a gangway, with its door on the ship" {
   expect mistake_after(gangway, "") == "gangways: needs at least one"
   expect mistake_after(`"main": {"x_m": 0`, `"main": {"x_m": -51`)
     == "gangways.main: x_m is beyond the ship's end (measure it from amidships)"
+}
+
+test "working loads and safe loads are read" {
+  sound = parse(with_safe_load(with_working_load(small_file, 99.5), 0.0001)).layouts[0]
+  expect sound.ties.all(tie => tie.line.rope.working_load_pct == 99.5)
+  expect sound.bollards.all((_, bollard) => bollard.safe_load_kn == 0.0001)
+}
+
+test "a working load or a safe load that's out of range is refused" {
+  expect parse(with_working_load(small_file, each(-1.0, 0.0, 100.0))) fails Mistake {
+    message: "ropes.plain.working_load_pct: must be above 0 and below 100",
+  }
+
+  expect parse(with_safe_load(small_file, each(-1.0, 0.0))) fails Mistake {
+    message: "bollards.aft.safe_load_kn: must be above 0",
+  }
+}
+
+test "if one rope or bollard has its load, the first that lacks it is named, used or not" {
+  expect mistake_after(`[2, 200]]`, `[2, 200]], "working_load_pct": 50`)
+    == "ropes.plain: needs a working_load_pct, as another rope has one"
+  expect mistake_after(`"places": 2`, `"places": 2, "safe_load_kn": 500`)
+    == "bollards.aft: needs a safe_load_kn, as another bollard has one"
+
+  spare_rope = `"spare": {"stretch_pct_to_kn": [[0, 0], [1, 1]], "working_load_pct": 50},`
+  expect mistake_after(`"ropes": {`, `"ropes": {` + spare_rope).starts_with("ropes.plain: needs")
+
+  spare_bollard = `"spare": {"x_m": 0, "setback_m": 0, "places": 0}, "fore": {`
+  expect parse(
+    with_safe_load(small_file, 500.0).replace(`"fore": {`, spare_bollard)
+  ) fails Mistake { message: "bollards.spare: needs a safe_load_kn, as another bollard has one" }
 }

@@ -6,8 +6,15 @@ import ./numbers { Coordinate, NonNegative, Positive }
 
 pub type Places = Int where it >= 0, "can't be negative"
 
-// The setback is measured from the fenders' faces, into the land.
-pub data Bollard { x_m: Coordinate, setback_m: NonNegative, places: Places }
+pub type SafeLoad = F64 where it > 0.0, "must be above 0"
+
+pub data Bollard {
+  x_m: Coordinate,
+  setback_m: NonNegative,  // from the fenders' faces, into the land
+  places: Places,
+  safe_load_kn: SafeLoad? = none,
+}
+
 pub Bollard is Json
 
 pub data Fairlead {

@@ -5,8 +5,11 @@ import ./curve { Curve }
 import ./numbers { NonNegative }
 import ./ship { Motions, Pose, load_at }
 
+// A share of a rope's breaking load.
+pub type WorkingLoadPct = F64 where 0.0 < it < 100.0, "must be above 0 and below 100"
+
 // A kind of rope. Its curve gives kilonewtons by percent of stretch, and ends where it breaks.
-pub data Rope { stretch_pct_to_kn: Curve }
+pub data Rope { stretch_pct_to_kn: Curve, working_load_pct: WorkingLoadPct? = none }
   where every i in 1..stretch_pct_to_kn.size {
     stretch_pct_to_kn[i].1 > stretch_pct_to_kn[i - 1].1
   }, "a rope's load must rise as it stretches"

@@ -47,3 +47,13 @@ pub fn turned(file: Str, heading_deg: Int, quay_side: Str) -> Text {
   if not file.contains(original) { panic("the samples lie north, with the quay to starboard") }
   file.replace(original, "\"heading_deg\": {heading_deg}, \"quay_side\": \"{quay_side}\"")
 }
+
+// The same berth, with this working load on every rope.
+pub fn with_working_load(file: Str, pct: F64) -> Text {
+  file.replace(`"stretch_pct_to_kn"`, "\"working_load_pct\": {pct}, \"stretch_pct_to_kn\"")
+}
+
+// The same berth, with this safe load on every bollard.
+pub fn with_safe_load(file: Str, kn: F64) -> Text {
+  file.replace(`"places"`, "\"safe_load_kn\": {kn}, \"places\"")
+}
