@@ -54,7 +54,7 @@ pub type Layout {
 
   // Each line ends at the bollard that it's counted on.
   claim every tie in @ties { tie.ends_at_its_bollard(@bollards, @beam_m) }
-  claim every tie in @ties { not tie.line.is_broken }
+  claim every tie in @ties { tie.line.is_intact() }
 
 spec fn Tie.ends_at_its_bollard(self, bollards: Map<Text, Bollard>, beam_m: F64) -> Bool {
   bollards.get(@bollard) is some(bollard)
@@ -111,7 +111,7 @@ fn Gear.make_fast(self, name: Str, plan: LinePlan) -> Tie {
   claim if succeeds {
     result.follows(name, plan, self)
       and result.ends_at_its_bollard(@bollards, @beam_m)
-      and not result.line.is_broken
+      and result.line.is_intact()
   }
 
   fairlead = @fairleads.get(plan.fairlead) else fail unknown(name, "fairlead", plan.fairlead)

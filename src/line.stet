@@ -2,8 +2,8 @@
 import json { Json }
 import vectors { Vec2, vec2 }
 import ./curve { Curve }
-import ./numbers { NonNegative }
-import ./ship { Motions, Pose, load_at }
+import ./numbers { NonNegative, rounding_kn, share_to_pass }
+import ./ship { Motions, Move, Pose, load_at }
 
 // A share of a rope's breaking load.
 pub type WorkingLoadPct = F64 where 0.0 < it < 100.0, "must be above 0 and below 100"
@@ -17,6 +17,8 @@ pub data Rope { stretch_pct_to_kn: Curve, working_load_pct: WorkingLoadPct? = no
 pub Rope is Json
 
 pub fn Rope.breaking_kn(self) -> F64 { curve.end(@stretch_pct_to_kn).1 }
+
+pub fn Rope.working_kn(self) -> F64? { @breaking_kn() * (try @working_load_pct) / 100.0 }
 
 // The path that a line takes.
 pub data Lead {
@@ -41,6 +43,8 @@ pub type Line {
   pub readonly rope: Rope,
   unstretched_m: F64,
 }
+  claim @peak_kn >= 0.0
+
   // A broken rope stays broken.
   claim every method {
     if old @is_broken { @is_broken }
@@ -66,7 +70,7 @@ pub fn Line.new(name: Str, rope: Rope, lead: Lead, pretension_kn: NonNegative) -
 
   // A line that's just been rigged is whole, and won't part until the ship moves.
   claim if succeeds {
-    not result.is_broken and not result.is_overstretched(Pose.on_marks())
+    result.is_intact() and not result.is_overstretched(Pose.on_marks())
   }
 
   outboard_m = lead.outboard_m(lead.span(Pose.on_marks()))
@@ -105,6 +109,9 @@ pub fn Line.pull(edit self, pose: Pose) -> Motions {
   // A rope breaks just when it's stretched past its curve. Slack or broken, it does nothing.
   claim @is_broken == (old @is_broken or @stretch_pct(pose) > curve.end(@rope.stretch_pct_to_kn).0)
   claim if @is_broken or @stretch_pct(pose) <= 0.0 { result == Motions {} }
+
+  // It's overloaded just when it passes its working load, and easing it undoes nothing.
+  claim @is_overloaded() == ((old self).is_overloaded() or @is_past_working_load(pose))
 
   if @is_broken { return Motions {} }
   stretch_pct = @stretch_pct(pose)
@@ -156,6 +163,22 @@ pub fn Line.is_overstretched(self, pose: Pose) -> Bool {
   @stretch_pct(pose) > curve.end(@rope.stretch_pct_to_kn).0
 }
 
+// With the ship here, the line would bear more than its working load, if it has one.
+pub spec fn Line.is_past_working_load(self, pose: Pose) -> Bool {
+  pct = @rope.working_load_pct else return false
+  tension_kn = curve.force_at(@rope.stretch_pct_to_kn, @stretch_pct(pose))
+  @is_overstretched(pose) or tension_kn > curve.end(@rope.stretch_pct_to_kn).1 * pct / 100.0 + 1e-6
+}
+
+pub fn Line.is_overloaded(self) -> Bool {
+  // No line with a working load parts without being overloaded.
+  claim if @is_broken and @rope.working_load_pct is not none { result }
+
+  @rope.working_kn() is some(working_kn) and (@is_broken or @peak_kn > working_kn + rounding_kn)
+}
+
+pub spec fn Line.is_intact(self) -> Bool { not @is_broken and not @is_overloaded() }
+
 // The highest tension so far, as a percentage of the breaking load.
 pub fn Line.peak_pct(self) -> F64 { 100.0 * @peak_kn / @rope.breaking_kn() }
 
@@ -163,8 +186,22 @@ pub fn Line.max_kn_per_m(self) -> F64 {
   curve.steepest_slope(@rope.stretch_pct_to_kn) * 100.0 / @unstretched_m
 }
 
-// For a line that broke as the ship moved between these poses, how far into the move it broke.
-pub fn Line.share_of_move_survived(self, before: Pose, after: Pose) -> F64 {
-  start_pct = @stretch_pct(before)
-  (curve.end(@rope.stretch_pct_to_kn).0 - start_pct) / (@stretch_pct(after) - start_pct)
+// For a line that broke in this move, how far into the move it broke.
+pub fn Line.share_of_move_survived(self, move: Move) -> F64 {
+  share_to_pass(
+    curve.end(@rope.stretch_pct_to_kn).0,
+    @stretch_pct(move.from),
+    @stretch_pct(move.to),
+  )
+}
+
+// For a line that was first overloaded in this move, how far into the move that was.
+pub fn Line.share_of_move_until_overload(self, move: Move) -> F64 {
+  working_kn = @rope.working_kn() else panic("an overloaded line has a working load")
+  breaking_pct = curve.end(@rope.stretch_pct_to_kn).0
+
+  // Rounding mustn't put a working load that's a hair under the breaking load beyond it.
+  working_pct = curve.deformation_at(@rope.stretch_pct_to_kn, min(working_kn, @rope.breaking_kn()))
+    else panic("a curve reaches its last load")
+  share_to_pass(min(working_pct, breaking_pct), @stretch_pct(move.from), @stretch_pct(move.to))
 }

@@ -105,11 +105,16 @@ pub fn outcome(file: Str, layout_name: Str, weather: Weather, peaks_until_s: F64
       ) else {
         peak = cable.points[cable.points.size - 1].1
         cable.has_parted = true
+        if cable.working is not none { found.note("{cable.name} is overloaded", tick) }
         found.note("{cable.name} parts", tick)
         continue
       }
 
       peak = max(peak, tension)
+      if cable.working is some(most) and tension > most {
+        found.note("{cable.name} is overloaded", tick)
+      }
+
       pull = (cable.bollard - fairlead) * (tension / reach)
       force += pull
       moment += pull.cross(fairlead - hull.centre)
@@ -215,6 +220,7 @@ data Cable {
   on_deck: F64,
   cut: F64,
   points: Points,
+  working: F64?,
   has_parted: Bool = false,
 }
 
@@ -224,7 +230,9 @@ fn read_cables(root: Node, layout_name: Str, marks: Hull, quay_side: F64) -> Lis
     plan = member.value
     aboard = root.at("fairleads").at(plan.at("fairlead").text())
     ashore = root.at("bollards").at(plan.at("bollard").text())
-    points = root.at("ropes").at(plan.at("rope").text()).at("stretch_pct_to_kn").decode<Points>()
+    rope = root.at("ropes").at(plan.at("rope").text())
+    points = rope.at("stretch_pct_to_kn").decode<Points>()
+    working_pct = rope.at("working_load_pct").opt_float()
     fairlead =
       vec2(aboard.at("x_m").float(), quay_side * (half_beam - float_or(aboard, "inboard_m", 0.0)))
     bollard = marks.place(
@@ -243,6 +251,7 @@ fn read_cables(root: Node, layout_name: Str, marks: Hull, quay_side: F64) -> Lis
       on_deck,
       cut: taut * 100.0 / (100.0 + stretch),
       points,
+      working: working_pct.map(pct => pct / 100.0 * points[points.size - 1].1),
     }
   })
 }

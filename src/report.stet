@@ -193,6 +193,7 @@ fn describe(failure: Failure) -> Text {
   match failure {
     :gangway_closes(name) => "gangway \"{name}\" must close"
     :gangway_falls(name) => "gangway \"{name}\" falls"
+    :line_overloaded(name) => "line \"{name}\" is overloaded"
     :line_parts(name) => "line \"{name}\" parts"
     :fender_bottoms_out(name) => "fender \"{name}\" bottoms out"
     :swings_out => "the ship swings out of her berth"

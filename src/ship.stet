@@ -72,6 +72,12 @@ pub fn Pose.shift_of(self, point: Vec2<F64>) -> Vec2<F64> {
   @centre + (@to_berth_axes(point) - point)
 }
 
+// How she moved in the step that has just ended. As a run starts, she hasn't moved.
+pub data Move { from: Pose, to: Pose, end_s: F64, step_s: F64 }
+
+// The time when she was this far into the move, which is never before the run's start.
+pub fn Move.seconds_at(self, share: F64) -> F64 { max(@end_s - (1.0 - share) * @step_s, 0.0) }
+
 // Her mass and moment of inertia, with the water that she carries along. Her radius of gyration is
 // taken as a quarter of her length.
 pub fn Ship.inertia(self) -> Motions {

@@ -6,7 +6,7 @@ import ./gangway { Gangway }
 import ./layout { Layout }
 import ./line { Line }
 import ./settling
-import ./ship { Body, Motions, Pose, Ship }
+import ./ship { Body, Motions, Move, Pose, Ship }
 import ./wind { Air, Wind }
 
 // Past this turn, one of her ends may be against the quay wall, which isn't modelled.
@@ -15,6 +15,7 @@ const max_turn_deg = 10.0
 pub type Failure =
   | gangway_closes(Text)
   | gangway_falls(Text)
+  | line_overloaded(Text)
   | line_parts(Text)
   | fender_bottoms_out(Text)
   | swings_out
@@ -54,7 +55,7 @@ spec fn Run.hides_nothing(self) -> Bool {
 }
 
 spec fn are_intact(lines: [Line], fenders: [Fender], gangways: [Gangway]) -> Bool {
-  every line in lines { not line.is_broken }
+  every line in lines { line.is_intact() }
     and every fender in fenders { not fender.has_bottomed_out() }
     and every gangway in gangways { not gangway.must_close() }
 }
@@ -75,18 +76,22 @@ spec fn Run.has_same_gear(self, other: Run) -> Bool {
     and every i, gangway in @gangways { identical(gangway.plan, other.gangways[i].plan) }
 }
 
-// With the ship here, no line is stretched past its curve, no fender is pressed past its own, and
-// each door is in its gangway's range of where it lay at rest.
+spec fn is_strained(line: Line, pose: Pose) -> Bool {
+  line.is_overstretched(pose) or line.is_past_working_load(pose)
+}
+
+// With the ship here, no line is past its working load or its curve's end, no fender is pressed
+// past its own, and each door is in its gangway's range of where it lay at rest.
 spec fn is_secure(berth: Berth, layout: Layout, at_rest: Pose, pose: Pose) -> Bool {
   opaque
-  every tie in layout.ties { not tie.line.is_overstretched(pose) }
+  every tie in layout.ties { not is_strained(tie.line, pose) }
     and every fender in berth.fenders { not fender.is_crushed(berth.ship, pose) }
     and every gangway in berth.gangways { gangway.plan.allows(berth.ship, at_rest, pose) }
 }
 
 // The same, of the run's own copies of the gear.
 spec fn Run.is_secure(self, ship: Ship, pose: Pose) -> Bool {
-  every line in @lines { not line.is_overstretched(pose) }
+  every line in @lines { not is_strained(line, pose) }
     and every fender in @fenders { not fender.is_crushed(ship, pose) }
     and every gangway in @gangways { gangway.plan.allows(ship, @at_rest, pose) }
 }
@@ -97,7 +102,7 @@ proof fn gear_is_judged_alike(run: Run, start: Run, berth: Berth, layout: Layout
   claim run.is_secure(berth.ship, pose) == is_secure(berth, layout, run.at_rest, pose)
 
   prove every i, line in run.lines {
-    line.is_overstretched(pose) == layout.ties[i].line.is_overstretched(pose)
+    is_strained(line, pose) == is_strained(layout.ties[i].line, pose)
   }
 
   prove every i, fender in run.fenders {
@@ -211,7 +216,8 @@ fn Run.step(edit self, ship: Ship, air_velocity: Vec2<F64>, now: F64, step_s: F6
 
   pose = @body.pose
   @track = proof_only(@track + [pose])
-  lines_load = @stretch_lines(pose, now, step_s)
+  move = Move { from: @previous_pose, to: pose, end_s: now, step_s }
+  lines_load = @stretch_lines(move)
   fenders_load = @press_fenders(ship, pose, now)
   @move_gangways(ship, pose, now)
 
@@ -230,27 +236,34 @@ spec fn total_push(fenders: [Fender], ship: Ship, pose: Pose) -> Motions {
   total_push(fenders[..fenders.size - 1], ship, pose) + last.load(ship, pose)
 }
 
-fn Run.stretch_lines(edit self, pose: Pose, now: F64, step_s: F64) -> Motions {
-  claim identical(result, total_pull(old @lines, pose))
+fn Run.stretch_lines(edit self, move: Move) -> Motions {
+  claim identical(result, total_pull(old @lines, move.to))
   claim if (old self).hides_nothing() {
     @events.is_empty()
-      == ((old @events).is_empty() and every line in old @lines { not line.is_overstretched(pose) })
+      == ((old @events).is_empty() and every line in old @lines { not is_strained(line, move.to) })
   }
 
   // Broken lines never hold her, and lines that lead toward the quay never push her off it.
   claim if every line in @lines { line.is_broken } { result == Motions {} }
-  claim if every line in @lines { line.lead.span(pose).y < 0.0 } { not result.sway > 0.0 }
+  claim if every line in @lines { line.lead.span(move.to).y < 0.0 } { not result.sway > 0.0 }
 
   var load = Motions {}
   for i, edit line in @lines {
-    invariant identical(load, total_pull((old @lines)[..i], pose))
+    invariant identical(load, total_pull((old @lines)[..i], move.to))
 
+    was_overloaded = line.is_overloaded()
     was_broken = line.is_broken
-    load += line.pull(pose)
+    load += line.pull(move.to)
+
+    // Several lines may fail in one step, and it matters which went first.
+    if line.is_overloaded() and not was_overloaded {
+      seconds = move.seconds_at(line.share_of_move_until_overload(move))
+      record(edit @events, seconds, :line_overloaded(line.name))
+    }
+
     if line.is_broken and not was_broken {
-      // Several lines may part in one step, and it matters which went first.
-      survived = line.share_of_move_survived(@previous_pose, pose)
-      record(edit @events, now - (1.0 - survived) * step_s, :line_parts(line.name))
+      seconds = move.seconds_at(line.share_of_move_survived(move))
+      record(edit @events, seconds, :line_parts(line.name))
     }
   }
 

@@ -1,5 +1,5 @@
 import ./model
-import ./samples { north_quay_file, small_file, tightened, turned }
+import ./samples { north_quay_file, small_file, tightened, turned, with_working_load }
 
 fn steady(from_deg: wind.Bearing, mean_kt: wind.Knots) -> Wind {
   Wind { from_deg, mean_kt, gust_factor: 1.0 }
@@ -265,6 +265,7 @@ fn in_model_words(failure: Failure) -> Text {
   match failure {
     :gangway_closes(name) => "{name} closes"
     :gangway_falls(name) => "{name} falls"
+    :line_overloaded(name) => "{name} is overloaded"
     :line_parts(name) => "{name} parts"
     :fender_bottoms_out(name) => "{name} bottoms out"
     :swings_out => "swings out"
@@ -301,14 +302,14 @@ fn odd_file() -> Text {
 }
 
 // Tries three berths, two of them with the quay to port, in winds off, along and onto the quay.
-fn each_run_and_model(steps_per_second: Int?) -> (Run, model.Outcome) {
+fn each_run_and_model(steps_per_second: Int?, has_loads: Bool = false) -> (Run, model.Outcome) {
   file = each(
     turned(north_quay_file, 215, "port"),
     turned(small_file, 300, "starboard"),
     turned(odd_file(), 70, "port"),
   )
   run_and_model(
-    file,
+    if has_loads { with_working_load(file, 55.0) } else { file },
     each(0, 1),
     each(35.0, 125.0, 195.0, 320.0),
     each(30, 55, 90),
@@ -359,4 +360,60 @@ test "with steps as short as the plain model's, the two agree closely" {
   (run, expected) = each_run_and_model(100)
   expect_same_failures(run, expected, within_s: 0.1, swap_s: 0.011)
   expect_same_peaks(run, expected, 0.005)
+}
+
+test "overloads come where the plain model's do" {
+  (run, expected) = each_run_and_model(none, has_loads: true)
+  expect_same_failures(run, expected, within_s: 1.0, swap_s: 0.2)
+  expect_same_peaks(run, expected, 0.04)
+}
+
+// In 30 knots, each breast line peaks at 148 kN of the 1,000 that would break it.
+test "a line is overloaded above its working load, and goes on holding" {
+  expect run_of(with_working_load(small_file, 14.9), 0, steady(90.0, 30)).failures() == []
+  run = run_of(with_working_load(small_file, 14.7), 0, steady(90.0, 30))
+  expect run.failures() == [:line_overloaded("fore breast"), :line_overloaded("aft breast")]
+  expect run.body.pose.centre.y.is_near(0.2918, 0.003)
+}
+
+test "a line is overloaded before it parts, even within one step" {
+  file = with_working_load(small_file, each(99.0, 99.999_999, 99.999_999_999_999_99))
+  run = run_of(file, each(0, 1), steady(each(45.0, 90.0), each(90, 200)))
+  failures = run.failures()
+  expect run.first_line_parted() is not none
+  for i, failure in failures {
+    if failure is :line_parts(name) { expect failures[..i].has(:line_overloaded(name)) }
+  }
+}
+
+test "of two lines that are overloaded in one step, the weaker is first, though it's listed last" {
+  file = with_working_load(small_file.replace("[2, 200]", "[9.9999, 999.99]"), 10.0)
+  events = run_of(file, 1, steady(90.0, 30)).events
+  expect events[1].seconds - events[0].seconds < 0.01
+  expect events[0].failure == :line_overloaded("aft breast")
+}
+
+// Hauled in to 800 kN, the breast lines ease to 523 as she settles, and the springs keep 801.
+test "loads count from where she rests, and not from her marks" {
+  breasts_only = tightened(800).replace(
+    `"middle", "rope": "plain", "pretension_kn": 800`,
+    `"middle", "rope": "plain", "pretension_kn": 0`,
+  )
+  expect run_of(with_working_load(breasts_only, 60.0), 0, steady(90.0, 0)).events == []
+  expect run_of(with_working_load(tightened(800), 60.0), 0, steady(90.0, 0)).events == [
+    Event { seconds: 0.0, failure: :line_overloaded("fore spring") },
+    Event { seconds: 0.0, failure: :line_overloaded("aft spring") },
+  ]
+}
+
+// The small berth, with only its springs hauled in. They lie along the quay, so she stays put.
+fn with_springs_at(pretension_kn: Int) -> Text {
+  spring = `"middle", "rope": "plain", "pretension_kn": `
+  small_file.replace("{spring}0", "{spring}{pretension_kn}")
+}
+
+test "a line that's hauled in to just its working load isn't overloaded" {
+  pct = each(1..100)
+  expect run_of(with_working_load(with_springs_at(10 * pct), F64(pct)), 0, steady(90.0, 0)).events
+    == []
 }
