@@ -1,6 +1,6 @@
 // A mooring line: a rope from a winch, through a fairlead on the ship, to a bollard on the quay.
 import json { Json }
-import vectors { Vec2, vec2 }
+import vectors { Vec2, Vec3, vec2, vec3 }
 import ./curve { Curve }
 import ./numbers { NonNegative, rounding_kn, share_to_pass }
 import ./ship { Motions, Move, Pose, load_at }
@@ -144,6 +144,18 @@ pub spec fn Line.load(self, pose: Pose) -> Motions {
 
   kn_per_m = curve.force_at(@rope.stretch_pct_to_kn, @stretch_pct(pose)) / outboard_m
   load_at(@lead.fairlead, vec2(span.x * kn_per_m, span.y * kn_per_m))
+}
+
+// How the line would pull on its bollard if it were whole, in the ship's axes with z up.
+pub fn Line.pull_on_bollard(self, pose: Pose) -> Vec3<F64> {
+  // A slack line adds nothing.
+  claim if @stretch_pct(pose) <= 0.0 { result == vec3(0.0, 0.0, 0.0) }
+
+  span = @lead.span(pose)
+  outboard_m = @lead.outboard_m(span)
+  tension_kn = curve.force_at(@rope.stretch_pct_to_kn, @stretch_pct(pose))
+  if not (tension_kn > 0.0 and outboard_m > 0.0) { return vec3(0.0, 0.0, 0.0) }
+  vec3(-span.x, -span.y, @lead.rise_m) * (tension_kn / outboard_m)
 }
 
 // The line is whole and measurably stretched, and its length is a real one.

@@ -3,7 +3,7 @@
 // y to the north and turns clockwise, so it has none of the simulation's mirrored axes.
 import json { Node }
 import random
-import vectors { Vec2, vec2 }
+import vectors { Vec2, Vec3, vec2, vec3 }
 
 const ticks_per_second = 100
 
@@ -16,6 +16,7 @@ pub data Weather { from_deg: F64, mean_kt: F64, gust_factor: F64, seed: Int, sec
 
 pub data Outcome {
   peak_kn: Map<Text, F64> = Map(),
+  peak_bollard_kn: Map<Text, F64> = Map(),
   peak_fender_pct: Map<Text, F64> = Map(),
   peak_door_m: Map<Text, Vec2<F64>> = Map(),  // along and across the quay
   failures: Map<Text, F64> = Map(),           // when each first happened, in that order
@@ -77,6 +78,10 @@ pub fn outcome(file: Str, layout_name: Str, weather: Weather, peaks_until_s: F64
     ("{member.name}", face, kind.at("compression_m_to_kn").decode<Points>())
   })
 
+  safe_loads = doc.at("bollards")
+    .entries()
+    .map(member => ("{member.name}", member.value.at("safe_load_kn").opt_float()))
+
   doors = doc.at("gangways").entries().map(member => ("{member.name}", member.value.decode<Door>()))
 
   var found = Outcome {}, cut_off: Outcome? = none, hull = copy marks, landed = copy marks
@@ -94,6 +99,7 @@ pub fn outcome(file: Str, layout_name: Str, weather: Weather, peaks_until_s: F64
     var force = hull.bow * (pressure * front_area * angle.cos()) + hull.starboard * abeam
     var moment = abeam * (side_centre - 0.2 * length * angle.cos())
 
+    var on_bollards = List.filled(safe_loads.size, vec3(0.0, 0.0, 0.0))
     for edit cable in cables {
       if cable.has_parted { continue }
       fairlead = hull.place(cable.fairlead)
@@ -118,6 +124,14 @@ pub fn outcome(file: Str, layout_name: Str, weather: Weather, peaks_until_s: F64
       pull = (cable.bollard - fairlead) * (tension / reach)
       force += pull
       moment += pull.cross(fairlead - hull.centre)
+      on_bollards[cable.bollard_index] += Vec3.of(-pull, tension * cable.height / reach)
+    }
+
+    for i, (name, safe_load) in safe_loads {
+      most = safe_load else continue
+      edit peak = found.peak_bollard_kn.get_or_insert(name, 0.0)
+      peak = max(peak, on_bollards[i].length())
+      if on_bollards[i].length() > most { found.note("bollard {name} is overloaded", tick) }
     }
 
     for (name, face, points) in buffers {
@@ -216,6 +230,7 @@ data Cable {
   name: Text,
   fairlead: Vec2<F64>,  // ahead and to starboard
   bollard: Vec2<F64>,   // on the map
+  bollard_index: Int,
   height: F64,
   on_deck: F64,
   cut: F64,
@@ -243,10 +258,16 @@ fn read_cables(root: Node, layout_name: Str, marks: Hull, quay_side: F64) -> Lis
     taut = (bollard - marks.place(fairlead)).length().hypot(height) + on_deck
     stretch = look_up(points.map(point => (point.1, point.0)), plan.at("pretension_kn").float())
       else panic("the pretension is on the curve")
+    bollard_index = root.at("bollards")
+        .entries()
+        .list()
+        .find_where(each => each.name == plan.at("bollard").text())
+      else panic("the bollard is in the file")
     Cable {
       name: member.name,
       fairlead,
       bollard,
+      bollard_index,
       height,
       on_deck,
       cut: taut * 100.0 / (100.0 + stretch),

@@ -195,6 +195,7 @@ fn describe(failure: Failure) -> Text {
     :gangway_falls(name) => "gangway \"{name}\" falls"
     :line_overloaded(name) => "line \"{name}\" is overloaded"
     :line_parts(name) => "line \"{name}\" parts"
+    :bollard_overloaded(name) => "bollard \"{name}\" is overloaded"
     :fender_bottoms_out(name) => "fender \"{name}\" bottoms out"
     :swings_out => "the ship swings out of her berth"
     :adrift => "the ship is adrift"

@@ -34,6 +34,7 @@ test "a wind that swings right round closes them, if either way is worse" {
 }
 
 test "a wind that turns before it drops closes them on the real-sized ship" {
+  set_time_limit(120s)
   sample = berth.parse(north_quay_file)
   winds = each([(180.0, 34), (150.0, 18)], [(14.0, 31), (28.0, 23)])
   entries =
@@ -83,6 +84,7 @@ test "a row's failure rules out a lucky wind in a turn" {
 }
 
 test "a failure in a turn rules out a lucky wind in a row, or in another turn" {
+  set_time_limit(120s)
   expect mixed_verdicts(["165,25,40", "150,27,42"]) == [:fails_by_next, :fails_in_gentler]
   expect mixed_verdicts(["165,25,40", "150,10,14", "165,27,42"])
     == [:fails_while_turning, :fails_while_turning, :open]

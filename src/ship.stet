@@ -75,6 +75,12 @@ pub fn Pose.shift_of(self, point: Vec2<F64>) -> Vec2<F64> {
 // How she moved in the step that has just ended. As a run starts, she hasn't moved.
 pub data Move { from: Pose, to: Pose, end_s: F64, step_s: F64 }
 
+// Where she lay when she was this far into the move, from 0 to 1.
+pub fn Move.pose_at(self, share: F64) -> Pose {
+  if share >= 1.0 { return @to }
+  Pose.new(@from.centre.mix(@to.centre, share), @from.turn + (@to.turn - @from.turn) * share)
+}
+
 // The time when she was this far into the move, which is never before the run's start.
 pub fn Move.seconds_at(self, share: F64) -> F64 { max(@end_s - (1.0 - share) * @step_s, 0.0) }
 

@@ -1,6 +1,7 @@
 // Steps a moored ship through one seed's gusts, and records what fails.
 import vectors { Vec2 }
 import ./berth { Berth }
+import ./bollard { RatedBollard }
 import ./fender { Fender }
 import ./gangway { Gangway }
 import ./layout { Layout }
@@ -17,6 +18,7 @@ pub type Failure =
   | gangway_falls(Text)
   | line_overloaded(Text)
   | line_parts(Text)
+  | bollard_overloaded(Text)
   | fender_bottoms_out(Text)
   | swings_out
   | adrift
@@ -31,6 +33,7 @@ pub data Event { seconds: F64, failure: Failure }
 pub type Run {
   pub readonly seed: Int,
   pub readonly lines: List<Line>,
+  pub readonly bollards: List<RatedBollard>,
   pub readonly fenders: List<Fender>,
   pub readonly gangways: List<Gangway>,
   pub readonly events: List<Event> = [],
@@ -151,6 +154,7 @@ fn simulate_in_steps(
   var run = Run {
     seed,
     lines: layout.ties.map(tie => tie.line),
+    bollards: bollard.rated_in(layout),
     fenders: berth.fenders,
     gangways: berth.gangways,
     at_rest,
@@ -218,6 +222,7 @@ fn Run.step(edit self, ship: Ship, air_velocity: Vec2<F64>, now: F64, step_s: F6
   @track = proof_only(@track + [pose])
   move = Move { from: @previous_pose, to: pose, end_s: now, step_s }
   lines_load = @stretch_lines(move)
+  @load_bollards(move)
   fenders_load = @press_fenders(ship, pose, now)
   @move_gangways(ship, pose, now)
 
@@ -268,6 +273,16 @@ fn Run.stretch_lines(edit self, move: Move) -> Motions {
   }
 
   load
+}
+
+fn Run.load_bollards(edit self, move: Move) {
+  for edit rated in @bollards {
+    was_overloaded = rated.overloaded_s is not none
+    rated.follow(@lines, move)
+    if rated.overloaded_s is some(seconds) and not was_overloaded {
+      record(edit @events, seconds, :bollard_overloaded(rated.name))
+    }
+  }
 }
 
 fn Run.press_fenders(edit self, ship: Ship, pose: Pose, now: F64) -> Motions {

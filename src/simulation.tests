@@ -1,5 +1,7 @@
 import ./model
-import ./samples { north_quay_file, small_file, tightened, turned, with_working_load }
+import ./samples {
+  north_quay_file, small_file, tightened, turned, with_safe_load, with_working_load,
+}
 
 fn steady(from_deg: wind.Bearing, mean_kt: wind.Knots) -> Wind {
   Wind { from_deg, mean_kt, gust_factor: 1.0 }
@@ -267,6 +269,7 @@ fn in_model_words(failure: Failure) -> Text {
     :gangway_falls(name) => "{name} falls"
     :line_overloaded(name) => "{name} is overloaded"
     :line_parts(name) => "{name} parts"
+    :bollard_overloaded(name) => "bollard {name} is overloaded"
     :fender_bottoms_out(name) => "{name} bottoms out"
     :swings_out => "swings out"
     :adrift => "adrift"
@@ -309,7 +312,7 @@ fn each_run_and_model(steps_per_second: Int?, has_loads: Bool = false) -> (Run, 
     turned(odd_file(), 70, "port"),
   )
   run_and_model(
-    if has_loads { with_working_load(file, 55.0) } else { file },
+    if has_loads { with_safe_load(with_working_load(file, 55.0), 750.0) } else { file },
     each(0, 1),
     each(35.0, 125.0, 195.0, 320.0),
     each(30, 55, 90),
@@ -337,6 +340,11 @@ fn expect_same_peaks(run: Run, expected: model.Outcome, share: F64) {
     expect line.peak_kn.is_near(peak_kn, share * (peak_kn + 50.0))
   }
 
+  for rated in run.bollards {
+    peak_kn = expected.peak_bollard_kn.get(rated.name) else panic("the model has every bollard")
+    expect rated.peak_kn.is_near(peak_kn, share * (peak_kn + 50.0))
+  }
+
   for fender in run.fenders {
     peak_pct = expected.peak_fender_pct.get(fender.name) else panic("the model has every fender")
     expect fender.peak_pct().is_near(peak_pct, share * (peak_pct + 5.0))
@@ -362,10 +370,18 @@ test "with steps as short as the plain model's, the two agree closely" {
   expect_same_peaks(run, expected, 0.005)
 }
 
+// Once lines have parted, the usual steps put one end of her up to 0.25 s early and the other as
+// much late, and overloads at the two ends come thick enough to show it.
 test "overloads come where the plain model's do" {
   (run, expected) = each_run_and_model(none, has_loads: true)
-  expect_same_failures(run, expected, within_s: 1.0, swap_s: 0.2)
+  expect_same_failures(run, expected, within_s: 1.0, swap_s: 0.5)
   expect_same_peaks(run, expected, 0.04)
+}
+
+test "with steps as short as the plain model's, overloads come in its order" {
+  (run, expected) = each_run_and_model(100, has_loads: true)
+  expect_same_failures(run, expected, within_s: 0.1, swap_s: 0.011)
+  expect_same_peaks(run, expected, 0.005)
 }
 
 // In 30 knots, each breast line peaks at 148 kN of the 1,000 that would break it.
@@ -416,4 +432,51 @@ test "a line that's hauled in to just its working load isn't overloaded" {
   pct = each(1..100)
   expect run_of(with_working_load(with_springs_at(10 * pct), F64(pct)), 0, steady(90.0, 0)).events
     == []
+}
+
+fn Run.bollard_peaks(self) -> List<(Text, F64)> {
+  @bollards.map(rated => (rated.name, rated.peak_kn.round()))
+}
+
+// Each spring runs 40 m along the quay and 9 m up, so 9/41 of its tension lifts the bollard.
+test "opposed springs cancel at their bollard, but for their upward pull" {
+  level = with_safe_load(with_springs_at(410), 179.0)
+  run = run_of(level, 0, steady(90.0, 0))
+  expect run.events == [] and run.bollard_peaks()[1] == ("middle", 0.0)
+
+  raised = run_of(level.replace(`"height_m": 0`, `"height_m": 9`), 0, steady(90.0, 0))
+  expect raised.bollard_peaks() == [("aft", 0.0), ("middle", 180.0), ("fore", 0.0)]
+  expect raised.events == [Event { seconds: 0.0, failure: :bollard_overloaded("middle") }]
+}
+
+test "a bollard that bears just its safe load isn't overloaded" {
+  pretension_kn = 10 * each(1..100)
+  raised = with_springs_at(pretension_kn).replace(`"height_m": 0`, `"height_m": 9`)
+  safe_kn = F64(pretension_kn) * 18.0 / 41.0
+  expect run_of(with_safe_load(raised, safe_kn), 0, steady(90.0, 0)).events == []
+}
+
+test "a bollard bears its line's whole breaking load, however fast the line parts" {
+  file = with_safe_load(small_file, 199.9)
+  run = run_of(file, 1, steady(90.0, each(37, 90, 200)))
+  failures = run.failures()
+  parting = failures.find(:line_parts("aft breast")) else panic("this wind parts the worn line")
+  expect failures[..parting].has(:bollard_overloaded("aft"))
+  expect run.bollard_peaks()[0] == ("aft", 200.0)
+}
+
+// The worn line parts at 200 kN, when the sound one beside it has as much.
+test "a line that has parted adds nothing to its bollard" {
+  extra = `"worn": {` + "\n" + `      "fore breast"`
+  doubled = small_file
+    .replace(`"setback_m": 20, "places": 1`, `"setback_m": 20, "places": 2`)
+    .replace(
+      extra,
+      `"worn": {"extra": {"fairlead": "stern", "bollard": "aft", "rope": "plain", `
+        + `"pretension_kn": 0}, "fore breast"`,
+    )
+  run = run_of(with_safe_load(doubled, 5000.0), 1, steady(90.0, 60))
+  expect run.lines.filter(line => line.is_broken).map(line => line.name) == ["aft breast"]
+  expect run.lines[0].peak_kn > 500.0
+  expect run.bollards[0].peak_kn.is_near(run.lines[0].peak_kn, 1e-9)
 }
