@@ -3,7 +3,7 @@ import json { Json }
 import ./fender { Fender, FenderType }
 import ./gangway { Gangway, GangwayPlan }
 import ./layout { BadLine, Bollard, Fairlead, Gear, Layout, LinePlan, Overfull }
-import ./line { Rope }
+import ./line { Rope, WorkingLoadPct }
 import ./numbers { Coordinate }
 import ./ship { Ship }
 import ./wind { Bearing, Knots, Orientation, Wind }
@@ -63,13 +63,18 @@ pub fn Berth.wind_of(self, from_deg: Bearing, mean_kt: Knots) -> Wind {
 // A mistake in what the user supplied.
 pub data Mistake { message: Text }
 
-pub fn parse(source: [u8]) -> Berth {
-  file = json.decode_strict<BerthFile>(source) catch e {
+// If a working load is given, every rope has it in place of the file's.
+pub fn parse(source: [u8], working_load_pct: WorkingLoadPct? = none) -> Berth {
+  var file = json.decode_strict<BerthFile>(source) catch e {
     fail Mistake { message: if e.path.is_empty() { "{e}" } else { "{e.path}: {e.reason}" } }
   }
 
   file.check_positions()
   file.check_loads()
+  if working_load_pct is not none {
+    for _, edit rope in file.ropes { rope.working_load_pct = working_load_pct }
+  }
+
   berth = file.assemble()
   if berth.layouts.first_where(each => berth.steps_per_second(each) is none) is some(stiff) {
     fail Mistake {

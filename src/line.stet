@@ -194,6 +194,9 @@ pub spec fn Line.is_intact(self) -> Bool { not @is_broken and not @is_overloaded
 // The highest tension so far, as a percentage of the breaking load.
 pub fn Line.peak_pct(self) -> F64 { 100.0 * @peak_kn / @rope.breaking_kn() }
 
+// The same, of the working load.
+pub fn Line.peak_pct_of_working(self) -> F64? { 100.0 * @peak_kn / (try @rope.working_kn()) }
+
 pub fn Line.max_kn_per_m(self) -> F64 {
   curve.steepest_slope(@rope.stretch_pct_to_kn) * 100.0 / @unstretched_m
 }

@@ -6,6 +6,7 @@ import ./berth { Berth, GustFactor, Mistake }
 import ./comparison
 import ./forecast
 import ./layout { Layout }
+import ./line { WorkingLoadPct }
 import ./report
 import ./schedule
 import ./simulation
@@ -14,13 +15,16 @@ import ./wind { Bearing, Knots, Wind }
 
 // Finds the winds in which a moored ship's gangways must close and her lines part.
 data Options {
-  layout: Text?,             // use only this layout
-  seed: Int?,                // use only this seed for the gusts
-  gust_factor: GustFactor?,  // use this ratio of peak gust to mean wind
+  layout: Text?,                      // use only this layout
+  seed: Int?,                         // use only this seed for the gusts
+  gust_factor: GustFactor?,           // use this ratio of peak gust to mean wind
+  working_load_pct: WorkingLoadPct?,  // let every rope bear this share of its breaking load
   command: Command,
 }
 
-Options is cli.Cli { layout as "--layout NAME", command as "COMMAND" }
+Options is cli.Cli {
+  layout as "--layout NAME", working_load_pct as "--working-load PCT", command as "COMMAND"
+}
 
 type Command =
   | check(file: cli.File)         // check a berth file, and count the lines on each bollard
@@ -51,7 +55,7 @@ fn in_file(file: cli.File, mistake: Mistake) -> Mistake {
 // Reads the file, and applies the options that override parts of it.
 fn Options.read_berth(self, file: cli.File) -> Berth {
   source = io.read(file.path())
-  var site = berth.parse(source) catch e { fail in_file(file, e) }
+  var site = berth.parse(source, @working_load_pct) catch e { fail in_file(file, e) }
   if @seed is some(seed) { site.testing.seeds = [seed] }
   if @gust_factor is some(factor) { site.testing.gust_factor = factor }
   if @layout is some(name) {

@@ -1,6 +1,6 @@
 // These tests run the real main on a simulated machine.
 import server/scenarios { CommandResult, run_command, write_file }
-import ./samples { north_quay_file, small_file, tightened, turned }
+import ./samples { north_quay_file, rated_file, small_file, tightened, turned }
 
 fn with_tool(scene: fn()) {
   scenarios.run(main, autostart: false, files: [("small.json", small_file)], scene)
@@ -400,5 +400,121 @@ test "--seed and --gust-factor do just what they would in the file" with scenari
     expect in_file.exit_code == 0
     expect in_file == run_command("{name} small.json {rest} --seed 7 --gust-factor 2")
     if name == "forecast" { expect in_file.stdout.contains("20 kt gusting 40") }
+  })
+}
+
+// The berth, with this field left out of every rope or bollard.
+fn without(file: Str, field: Str) -> Text {
+  (start, some(rest)) = file.cut_text(", \"{field}\": ") else return file
+  start + without(rest[rest.skip(0, ascii_set("0123456789"))..], field)
+}
+
+test "run shows each line's share of its working load, and each bollard's of its safe load"
+    with scenarios {
+  with_tool(() => {
+    write_file("berth.json", rated_file.replace("205", "246"))
+    expect run_command("run berth.json --layout mixed --from 90 --wind 27") == printed("""
+      Layout mixed, wind from 90° at 27 kt gusting 27
+      0 of 1 seed had a failure. The worst was seed 1.
+
+      Gangway  Most along  Most across
+      main         0.00 m       0.08 m
+
+      Line         Peak load  Of breaking  Of working
+      fore breast      35 kN           4%          7%
+      fore spring     246 kN          25%         49%
+      aft spring      246 kN          25%         49%
+      aft breast       45 kN           5%          9%
+      fore extra       94 kN          23%         52%
+      aft extra       121 kN          30%         67%
+
+      Bollard  Peak load  Of safe load
+      aft         166 kN           55%
+      middle      108 kN           54%
+      fore        129 kN           43%
+
+      Fender  Of full compression
+      F1                       0%
+      F2                       0%
+      """)
+  })
+}
+
+test "--working-load finds a line that's overloaded at rest" with scenarios {
+  with_tool(() => {
+    aft_spring = `"stern", "bollard": "middle", "rope": `
+    file = without(without(rated_file, "working_load_pct"), "safe_load_kn")
+      .replace("205", "212")
+      .replace(aft_spring + `"plain"`, aft_spring + `"stiff"`)
+    write_file("berth.json", file)
+    result = run_command("run berth.json --layout soft --from 90 --wind 0 --working-load 50")
+    expect result == printed("""
+      Layout soft, wind from 90° at 0 kt gusting 0
+      1 of 1 seed had a failure. The worst was seed 1.
+
+       Time  Failure
+      0.0 s  line "aft spring" is overloaded
+
+      Gangway  Most along  Most across
+      main         0.00 m       0.00 m
+
+      Line         Peak load  Of breaking  Of working
+      fore breast       0 kN           0%          0%
+      fore spring     212 kN          21%         42%
+      aft spring      212 kN          53%        106%
+      aft breast        0 kN           0%          0%
+
+      Fender  Of full compression
+      F1                       0%
+      F2                       0%
+      """)
+    expect run_command("limits berth.json --layout soft --from 90 --working-load 50").stdout
+      .contains(` 90°  no safe wind  line "aft spring" is overloaded`)
+  })
+}
+
+test "run says that a line parted in both of its shares" with scenarios {
+  with_tool(() => {
+    output =
+      run_command("run small.json --layout worn --from 90 --wind 40 --working-load 50").stdout
+    expect output.contains("\naft breast      200 kN       parted      parted\n")
+  })
+}
+
+test "--working-load does just what it would on every rope in the file" with scenarios {
+  with_tool(() => {
+    write_file("gale.csv", passing_gale)
+    write_file("set.json", rated_file.replace(`_pct": 50`, `_pct": 60.5`).replace("45}", "60.5}"))
+    write_file("other.json", each("{rated_file}", without(rated_file, "working_load_pct")))
+    (name, rest) = each(
+      ("run", "--from 90 --wind 40"),
+      ("limits", "--from 90"),
+      ("compare", ""),
+      ("forecast", "gale.csv"),
+    )
+    in_file = run_command("{name} set.json {rest}")
+    expect in_file.exit_code == 0
+    expect in_file == run_command("{name} other.json {rest} --working-load 60.5")
+  })
+}
+
+test "a working load that's out of range is a bad option" with scenarios {
+  with_tool(() => {
+    result = run_command("limits small.json --working-load {each("0", "100", "-5", "NaN")}")
+    expect result.exit_code == 2 and result.stdout == ""
+    expect result.stderr.contains("--working-load")
+  })
+}
+
+test "a rope or a bollard that lacks its load is refused, even with --working-load" with scenarios {
+  with_tool(() => {
+    option = each("", "--working-load 50")
+    write_file("a.json", rated_file.replace(`, "safe_load_kn": 100`, ""))
+    expect run_command("check a.json {option}")
+      == refused("a.json: bollards.spare: needs a safe_load_kn, as another bollard has one")
+
+    write_file("b.json", rated_file.replace(`, "working_load_pct": 45`, ""))
+    expect run_command("check b.json {option}")
+      == refused("b.json: ropes.stiff: needs a working_load_pct, as another rope has one")
   })
 }

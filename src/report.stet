@@ -6,6 +6,7 @@ import ./comparison { Candidate }
 import ./forecast { Entry }
 import ./layout { Layout }
 import ./limit { Limit }
+import ./line { Line }
 import ./schedule { Order, Verdict }
 import ./simulation { Failure, Run }
 import ./survey { Finding }
@@ -33,7 +34,9 @@ pub fn worst_run(layout: Layout, weather: Wind, runs: [Run]) -> Text {
 
   var sections: List<Text> = [heading]
   if failed > 0 { sections.push(event_table(worst)) }
-  (sections + [gangway_table(worst), line_table(worst), fender_table(worst)]).join("\n")
+  sections += [gangway_table(worst), line_table(worst)]
+  if not worst.bollards.is_empty() { sections.push(bollard_table(worst)) }
+  (sections + [fender_table(worst)]).join("\n")
 }
 
 fn event_table(run: Run) -> Text {
@@ -51,12 +54,28 @@ fn gangway_table(run: Run) -> Text {
 }
 
 fn line_table(run: Run) -> Text {
-  rows = run.lines.map(line => cells([
-    line.name,
-    "{line.peak_kn.to_fixed(0)} kN",
-    if line.is_broken { "parted" } else { "{line.peak_pct().to_fixed(0)}%" },
+  var headings: List<Text> = ["Line", "Peak load", "Of breaking"]
+  if run.lines.any(line => line.rope.working_load_pct is not none) { headings.push("Of working") }
+  rows = run.lines.map(line => {
+    var row = cells([line.name, "{line.peak_kn.to_fixed(0)} kN", share_text(line, line.peak_pct())])
+    if line.peak_pct_of_working() is some(pct) { row.push(share_text(line, pct)) }
+    row
+  })
+
+  tabulate(headings, rows, [:left, :right, :right, :right])
+}
+
+fn share_text(line: Line, pct: F64) -> Text {
+  if line.is_broken { "parted" } else { "{pct.to_fixed(0)}%" }
+}
+
+fn bollard_table(run: Run) -> Text {
+  rows = run.bollards.map(bollard => cells([
+    bollard.name,
+    "{bollard.peak_kn.to_fixed(0)} kN",
+    "{bollard.peak_pct().to_fixed(0)}%",
   ]))
-  tabulate(["Line", "Peak load", "Of breaking"], rows, [:left, :right, :right])
+  tabulate(["Bollard", "Peak load", "Of safe load"], rows, [:left, :right, :right])
 }
 
 fn fender_table(run: Run) -> Text {

@@ -57,3 +57,7 @@ pub fn with_working_load(file: Str, pct: F64) -> Text {
 pub fn with_safe_load(file: Str, kn: F64) -> Text {
   file.replace(`"places"`, "\"safe_load_kn\": {kn}, \"places\"")
 }
+
+// The small ship with her fairleads 9 m up, so that lines lift their bollards. It has working loads
+// and safe loads, and a bollard that no layout uses. Layout mixed adds two stiff lines to soft's.
+pub const rated_file: Str = embed "../examples/working-loads.json"

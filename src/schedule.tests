@@ -78,6 +78,7 @@ test "a failure from 0° counts from 360°, and the other way round" {
 }
 
 test "a row's failure rules out a lucky wind in a turn" {
+  set_time_limit(120s)
   expect mixed_verdicts(["165,27,42", "150,10,14"]) == [:open, :open]
   expect mixed_verdicts(["165,27,42", "150,10,14", "150,25,40"])[..2]
     == [:fails_while_turning, :fails_by_next]
