@@ -92,7 +92,7 @@ fn find_limits(site: Berth, asked: Directions) -> Text {
 }
 
 fn compare_layouts(site: Berth) -> Text {
-  report.side_by_side(site.testing, comparison.survey_each_layout(site))
+  report.side_by_side(site, comparison.survey_each_layout(site))
 }
 
 fn follow_forecast(site: Berth, file: cli.File) -> Text {

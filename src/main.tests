@@ -518,3 +518,114 @@ test "a rope or a bollard that lacks its load is refused, even with --working-lo
       == refused("b.json: ropes.stiff: needs a working_load_pct, as another rope has one")
   })
 }
+
+test "limits lists overloads among the failures, and still names the first line to part"
+    with scenarios {
+  with_tool(() => {
+    file = rated_file
+      .replace(`"working_load_pct": 45`, `"working_load_pct": 46`)
+      .replace(`0.5, "falls_at_m": 1.2`, `0.3, "falls_at_m": 2`)
+      .replace(`"top_speed_kt": 60`, `"top_speed_kt": 52`)
+    write_file("berth.json", file)
+    expect run_command("limits berth.json --layout mixed --from 90") == printed("""
+      Wind limits of layout mixed
+      Mean winds up to 52 kt with a gust factor of 1, 1 seed, 2 min each.
+      Working loads apply to lines and bollards.
+
+      From  Limit  First failure                   First line to part
+       90°  33 kt  line "aft extra" is overloaded  "aft extra" at 50 kt
+
+      From   Wind  Seed  What fails as the wind rises
+       90°  34 kt     1  line "aft extra" is overloaded
+            37 kt     1  bollard "aft" is overloaded
+            38 kt     1  line "fore extra" is overloaded
+            42 kt     1  bollard "fore" is overloaded
+            50 kt     1  line "aft extra" parts
+            50 kt     1  gangway "main" must close
+            50 kt     1  line "aft breast" is overloaded
+            50 kt     1  line "fore extra" parts
+            50 kt     1  line "fore breast" is overloaded
+      """)
+  })
+}
+
+test "limits counts bollards, though the ropes have no working loads" with scenarios {
+  with_tool(() => {
+    file = without(rated_file, "working_load_pct")
+      .replace(`300},` + "\n" + `    "middle"`, `250}, "middle"`)
+      .replace(`"top_speed_kt": 60`, `"top_speed_kt": 45`)
+    write_file("berth.json", file)
+    expect run_command("limits berth.json --layout soft --from 90") == printed("""
+      Wind limits of layout soft
+      Mean winds up to 45 kt with a gust factor of 1, 1 seed, 2 min each.
+      Working loads apply to bollards.
+
+      From  Limit  First failure                First line to part
+       90°  33 kt  bollard "aft" is overloaded  none
+
+      From   Wind  Seed  What fails as the wind rises
+       90°  34 kt     1  bollard "aft" is overloaded
+            37 kt     1  gangway "main" must close
+            42 kt     1  bollard "fore" is overloaded
+      """)
+  })
+}
+
+test "compare ranks by overloads, and its brackets still mean parting" with scenarios {
+  with_tool(() => {
+    file = without(rated_file, "safe_load_kn").replace(`"top_speed_kt": 60`, `"top_speed_kt": 52`)
+    write_file("berth.json", file)
+    expect run_command("compare berth.json --working-load 50") == printed("""
+      Wind limits by layout, and in brackets the wind that first parts a line
+      Mean winds up to 52 kt with a gust factor of 1, 1 seed, 2 min each.
+      Working loads apply to lines.
+
+       From  soft    mixed
+         0°  52+ kt  52+ kt
+        90°  36 kt   34 kt (50)
+       180°  52+ kt  52+ kt
+       270°  52+ kt  52+ kt
+      Worst  36 kt   34 kt (50)
+
+      Highest limit in its worst direction: soft
+      """)
+  })
+}
+
+test "forecast closes them for an overload, in a row or in a turn" with scenarios {
+  with_tool(() => {
+    file = rated_file.replace(`"closes_across_m": 0.5`, `"closes_across_m": 0.2`)
+    result = run_forecast(file, "mixed", [
+      "180,20,20", "180,40,40", "0,40,40", "0,20,20", "90,20,20", "90,39,39", "90,58,58",
+      "90,25,25",
+    ])
+    expect result == printed("""
+      Forecast for layout mixed
+      Working loads apply to lines and bollards.
+      Close the gangways at 2027-01-09T09:00:00Z.
+      They may reopen at 2027-01-09T10:00:00Z, if nothing is damaged.
+      Close the gangways at 2027-01-09T12:00:00Z.
+      They may reopen at 2027-01-09T15:00:00Z, if nothing is damaged.
+
+      Time                  From  Wind              Gangways
+      2027-01-09T08:00:00Z  180°  20 kt gusting 20  open
+      2027-01-09T09:00:00Z  180°  40 kt gusting 40  CLOSED while the wind turns through a worse direction
+      2027-01-09T10:00:00Z    0°  40 kt gusting 40  open
+      2027-01-09T11:00:00Z    0°  20 kt gusting 20  open
+      2027-01-09T12:00:00Z   90°  20 kt gusting 20  CLOSED ahead of the next row's wind
+      2027-01-09T13:00:00Z   90°  39 kt gusting 39  CLOSED: line "aft extra" is overloaded, then bollard "aft" is overloaded
+      2027-01-09T14:00:00Z   90°  58 kt gusting 58  CLOSED: line "aft extra" is overloaded, then bollard "aft" is overloaded, then gangway "main" must close, then line "aft extra" parts, then the ship swings out of her berth
+      2027-01-09T15:00:00Z   90°  25 kt gusting 25  open
+      """)
+  })
+}
+
+test "forecast says under each layout's heading that working loads apply" with scenarios {
+  with_tool(() => {
+    write_file("gale.csv", passing_gale)
+    output = run_command("forecast small.json gale.csv --working-load 50").stdout
+    for name in ["sound", "worn"] {
+      expect output.contains("Forecast for layout {name}\nWorking loads apply to lines.\n")
+    }
+  })
+}

@@ -97,7 +97,7 @@ pub fn limits(testing: Testing, layout: Layout, findings: [Finding]) -> Text {
   ]))
 
   var sections: List<Text> = [
-    "Wind limits of layout {safe(layout.name)}\n{basis(testing)}",
+    "Wind limits of layout {safe(layout.name)}\n{basis(testing)}{loads_note(layout)}",
     tabulate(["From", "Limit", "First failure", "First line to part"], rows, [:right, :right]),
   ]
 
@@ -118,7 +118,7 @@ fn onset_table(findings: [Finding]) -> Text {
 }
 
 // A column for each layout, and a row for each direction.
-pub fn side_by_side(testing: Testing, candidates: [Candidate]) -> Text {
+pub fn side_by_side(berth: Berth, candidates: [Candidate]) -> Text {
   var rows = List<List<Text>>()
   for i, direction in candidates[0].findings {
     row = candidates.map(candidate => {
@@ -136,7 +136,8 @@ pub fn side_by_side(testing: Testing, candidates: [Candidate]) -> Text {
   grid = tabulate(["From"] + candidates.map(candidate => candidate.name), rows, [:right])
   best = safe(comparison.best_names(candidates).join(" or "))
   "Wind limits by layout, and in brackets the wind that first parts a line\n"
-    + "{basis(testing)}\n{grid}\nHighest limit in its worst direction: {best}\n"
+    + "{basis(berth.testing)}{loads_note(berth.layouts[0])}\n"
+    + "{grid}\nHighest limit in its worst direction: {best}\n"
 }
 
 fn limit_and_parting(found: Limit, parting_kt: Int?) -> Text {
@@ -162,7 +163,7 @@ pub fn gangway_times(layout: Layout, entries: [Entry], verdicts: [Verdict]) -> T
   }
 
   grid = tabulate(["Time", "From", "Wind", "Gangways"], rows, [:left, :right])
-  "Forecast for layout {safe(layout.name)}\n{orders}\n{grid}"
+  "Forecast for layout {safe(layout.name)}\n{loads_note(layout)}{orders}\n{grid}"
 }
 
 fn order_text(order: Order, time: Str) -> Text {
@@ -182,13 +183,20 @@ fn verdict_text(verdict: Verdict) -> Text {
   }
 }
 
-// The first failure, the first line to part, and the loss of the ship if it comes to that.
+// The first overloaded line and bollard, the first other failure, the first line to part, and the
+// loss of the ship if it comes to that.
 fn highlights(failures: [Failure]) -> List<Text> {
-  first_parting = failures.find_where(failure => failure.is_parting())
-  first_loss = failures.find_where(failure => failure.is_loss())
+  firsts = [
+    failures.find_where(failure => failure is :line_overloaded(_)),
+    failures.find_where(failure => failure is :bollard_overloaded(_)),
+    failures.find_where(failure => not failure.is_overload()),
+    failures.find_where(failure => failure.is_parting()),
+    failures.find_where(failure => failure.is_loss()),
+  ]
+
   var shown = List<Text>()
   for i, failure in failures {
-    if i == 0 or first_parting == i or first_loss == i { shown.push(describe(failure)) }
+    if firsts.has(i) { shown.push(describe(failure)) }
   }
 
   shown
@@ -198,6 +206,19 @@ fn highlights(failures: [Failure]) -> List<Text> {
 fn basis(testing: Testing) -> Text {
   "Mean winds up to {testing.top_speed_kt} kt with a gust factor of {testing.gust_factor}, "
     + "{testing.seeds.size.with_noun("seed", "seeds")}, {testing.minutes} min each.\n"
+}
+
+// All of a berth's ropes have working loads or none do, and so with its bollards. So this is the
+// same for each of its layouts.
+fn loads_note(layout: Layout) -> Text {
+  has_working_loads = layout.ties.any(tie => tie.line.rope.working_load_pct is not none)
+  has_safe_loads = layout.bollards.any((_, bollard) => bollard.safe_load_kn is not none)
+  match (has_working_loads, has_safe_loads) {
+    (true, true) => "Working loads apply to lines and bollards.\n"
+    (true, false) => "Working loads apply to lines.\n"
+    (false, true) => "Working loads apply to bollards.\n"
+    (false, false) => ""
+  }
 }
 
 fn limit_text(found: Limit) -> Text {

@@ -49,7 +49,7 @@ test "compare prints each limit, each layout's worst, and just the best layouts"
     findings: grid[i].map(cell => cell.finding()),
   })
 
-  rows = side_by_side(Testing {}, candidates).lines().map(row => "{row}")
+  rows = side_by_side(berth.parse(small_file), candidates).lines().map(row => "{row}")
   expect columns_of(rows[3])[1..] == names
   for i in 0..3 {
     expect columns_of(rows[4 + i])[1..] == grid.map(column => expected_cell([column[i]]))
@@ -123,6 +123,20 @@ test "a closed row names the first failure, the first line to part, and the loss
   ]
   expect verdict_text(:fails_now(failures))
     == `CLOSED: gangway "a" must close, then line "b" parts, then the ship is adrift`
+}
+
+test "a closed row names the first overloads too, each where it comes in the sequence" {
+  failures: List<Failure> = [
+    :bollard_overloaded("a"),
+    :bollard_overloaded("b"),
+    :fender_bottoms_out("c"),
+    :gangway_closes("d"),
+    :line_overloaded("e"),
+    :line_overloaded("f"),
+    :line_parts("f"),
+  ]
+  expect highlights(failures) == [0, 2, 4, 6].map(i => describe(failures[i]))
+  expect highlights(failures[4..]) == [`line "e" is overloaded`, `line "f" parts`]
 }
 
 test "run prints the worst run's own peaks, and which lines parted" {

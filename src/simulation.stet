@@ -25,6 +25,8 @@ pub type Failure =
 
 pub fn Failure.is_parting(self) -> Bool { self is :line_parts(_) }
 
+pub fn Failure.is_overload(self) -> Bool { self is :line_overloaded(_) | :bollard_overloaded(_) }
+
 // The ship has left her berth.
 pub fn Failure.is_loss(self) -> Bool { self is :swings_out | :adrift }
 
