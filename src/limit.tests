@@ -1,4 +1,4 @@
-import ./samples { north_quay_file, small_file, tightened }
+import ./samples { north_quay_file, small_file, tightened, with_safe_load, with_working_load }
 
 fn steady_limit(file: Str, layout_index: Int, from_deg: wind.Bearing, top_kt: Knots) -> Limit {
   sample = berth.parse(file)
@@ -35,4 +35,38 @@ test "a lucky speed above one that failed doesn't raise the limit" {
   expect has_failure(sample, storm, sample.wind_of(120.0, 28))
   expect not has_failure(sample, storm, sample.wind_of(120.0, 30))
   expect search(sample, storm, sample.wind_of(120.0, 30)) == :up_to(27)
+}
+
+type WholePct = Int where 1 <= it <= 99
+type WholeLoad = Int where 1 <= it <= 600
+
+fn limit_with(working_pct: Int?, safe_kn: Int?, from_deg: wind.Bearing) -> Int {
+  var file = "{small_file}"
+  if working_pct is some(pct) { file = with_working_load(file, F64(pct)) }
+  if safe_kn is some(kn) { file = with_safe_load(file, F64(kn)) }
+  sample = berth.parse(file)
+  search(sample, sample.layouts[1], sample.wind_of(from_deg, 60)).knots()
+}
+
+test "adding or lowering a load never raises a limit" (
+  from_deg: u16,
+  pcts: [WholePct; 2],
+  loads_kn: [WholeLoad; 2],
+) {
+  set_time_limit(120s)
+  (pct, kn, bearing) = (pcts.sorted(), loads_kn.sorted(), F64(from_deg % 360))
+  expect [
+    limit_with(pct[0], kn[0], bearing),
+    limit_with(pct[0], kn[1], bearing),
+    limit_with(pct[1], kn[1], bearing),
+    limit_with(pct[1], none, bearing),
+    limit_with(none, none, bearing),
+  ].is_sorted()
+}
+
+// Each breast line takes half of the wind's force, which is 0.324 kN times the knots squared, and
+// she overshoots by 1.4% as it builds up.
+test "a limit is the last speed within the loads" {
+  expect steady_limit(with_working_load(small_file, 10.0), 0, 90.0, 60) == :up_to(24)
+  expect steady_limit(with_safe_load(small_file, 100.0), 0, 90.0, 60) == :up_to(24)
 }

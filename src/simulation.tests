@@ -216,7 +216,8 @@ test "a seed that loses the ship is worse than one that parts more lines" {
 }
 
 test "seeds are ranked by loss of the ship, lines parted, failures, then the heaviest load" {
-  var sample = berth.parse(north_quay_file)
+  with_loads = with_safe_load(with_working_load(north_quay_file, 30.0), 450.0)
+  var sample = berth.parse(each("{north_quay_file}", with_loads))
   sample.testing.seeds = List.filled_by(12, i => i)
   sample.testing.minutes = 2
   weather = sample.wind_of(each(20.0, 90.0, 190.0, 260.0), each(20, 30, 40, 50))
@@ -479,4 +480,42 @@ test "a line that has parted adds nothing to its bollard" {
   expect run.lines.filter(line => line.is_broken).map(line => line.name) == ["aft breast"]
   expect run.lines[0].peak_kn > 500.0
   expect run.bollards[0].peak_kn.is_near(run.lines[0].peak_kn, 1e-9)
+}
+
+type WholePct = Int where 1 <= it <= 99
+type WholeLoad = Int where 1 <= it <= 1500
+
+test "loads add their overloads to a run, and change nothing else" (
+  is_large: Bool,
+  is_second_layout: Bool,
+  from_deg: u16,
+  mean_kt: u8,
+  working_pct: WholePct,
+  safe_kn: WholeLoad,
+) {
+  file = if is_large { north_quay_file } else { small_file }
+  weather = Wind { from_deg: F64(from_deg % 360), mean_kt: mean_kt % 100, gust_factor: 1.6 }
+  layout_index = if is_second_layout { 1 } else { 0 }
+  plain = run_of(file, layout_index, weather)
+  with_loads = with_safe_load(with_working_load(file, F64(working_pct)), F64(safe_kn))
+  rated = run_of(with_loads, layout_index, weather)
+
+  expect rated.body == plain.body and rated.gangways == plain.gangways
+  expect rated.lines.map(line => line.peak_kn) == plain.lines.map(line => line.peak_kn)
+  expect rated.events.filter(event => not event.failure.is_overload()) == plain.events
+  expect rated.events.map(event => event.seconds).is_sorted()
+
+  failures = rated.failures()
+  for failure in failures { expect failures.count(other => other == failure) == 1 }
+  for i, failure in failures {
+    if failure is :line_parts(name) { expect failures[..i].has(:line_overloaded(name)) }
+  }
+
+  for line in rated.lines {
+    expect failures.has(:line_overloaded(line.name)) == (line.peak_pct() > F64(working_pct))
+  }
+
+  for each in rated.bollards {
+    expect failures.has(:bollard_overloaded(each.name)) == (each.peak_kn > F64(safe_kn))
+  }
 }
