@@ -19,18 +19,90 @@ pub type RatedBollard {
 
 // The bollards that have a safe load and that the layout uses, in the file's order.
 pub fn rated_in(layout: Layout) -> List<RatedBollard> {
+  claim every rated in result { rated.overloaded_s is none }
+
+  // Each has its own safe load and its own lines, and no line's bollard is left out.
+  claim every rated in result {
+    layout.bollards.get(rated.name) is some(plan)
+      and plan.safe_load_kn == rated.safe_load_kn
+      and rated.holds == lines_on(layout, rated.name)
+  }
+
+  claim every name, plan in layout.bollards {
+    if plan.safe_load_kn is not none and not lines_on(layout, name).is_empty() {
+      any rated in result { rated.name == name }
+    }
+  }
+
   layout.bollards.filter_map((name, plan) => {
-    holds = List.filled_by(layout.ties.size, i => i).filter(i => layout.ties[i].bollard == name)
+    holds = lines_on(layout, name)
     if holds.is_empty() { return none }
     RatedBollard { name, safe_load_kn: try plan.safe_load_kn, holds }
   })
 }
 
+fn lines_on(layout: Layout, name: Str) -> List<Int> {
+  // Each line that's made fast to it comes once, and no other does.
+  claim every i in result { 0 <= i < layout.ties.size and layout.ties[i].bollard == name }
+  claim every i, tie in layout.ties {
+    if tie.bollard == name { result.has(i) }
+  }
+
+  claim every i in 1..result.size { result[i - 1] < result[i] }
+
+  var found = List<Int>()
+  for i, tie in layout.ties {
+    if tie.bollard == name { found.push(i) }
+  }
+
+  found
+}
+
+pub spec fn combined_pull(lines: [Line], holds: [Int], pose: Pose) -> Vec3<F64> {
+  last = holds.last() else return vec3(0.0, 0.0, 0.0)
+  line = lines.get(last) else return vec3(0.0, 0.0, 0.0)
+  combined_pull(lines, holds[..holds.size - 1], pose) + line.pull_on_bollard(pose)
+}
+
+// With the ship here, its lines together pull with more than its safe load.
+pub spec fn RatedBollard.is_past_safe_load(self, lines: [Line], pose: Pose) -> Bool {
+  combined_pull(lines, @holds, pose).length() > @safe_load_kn + 1e-6
+}
+
+// A line's pull doesn't depend on what it has been through.
+pub proof fn same_rigs_pull_alike(lines: [Line], others: [Line], holds: [Int], pose: Pose) {
+  require lines.size == others.size, every i, line in lines { line.is_same_rig(others[i]) }
+  claim identical(combined_pull(lines, holds, pose), combined_pull(others, holds, pose))
+
+  if holds.size > 0 {
+    same_rigs_pull_alike(lines, others, holds[..holds.size - 1], pose)
+  }
+}
+
 // Takes the pull of lines that have just been stretched through this move.
 pub fn RatedBollard.follow(edit self, lines: [Line], move: Move) {
+  // Easing its lines undoes nothing, and only a line that has parted is left out of its load.
+  claim if old @overloaded_s is not none { identical(@overloaded_s, old @overloaded_s) }
+  claim every i in old @holds { lines[i].is_broken or @holds.has(i) }
+  claim every i in @holds { not lines[i].is_broken }
+  claim if @is_past_safe_load(lines, move.to) { @overloaded_s is not none }
+
+  // Unless a line parts, it's overloaded only then.
+  claim if every line in lines { not line.is_broken } {
+    @holds == old @holds
+      and (@overloaded_s is none)
+        == (old @overloaded_s is none and not @is_past_safe_load(lines, move.to))
+  }
+
   // A line pulls hardest as it parts, which the pull at the end of the move wouldn't show.
   var start = 0.0
   while @first_parting(lines, move) is some(share) {
+    invariant if old @overloaded_s is not none { identical(@overloaded_s, old @overloaded_s) }
+    invariant if every line in lines { not line.is_broken } { identical(self, old self) }
+    invariant every i in old @holds {
+      @holds.has(i) or (0 <= i < lines.size and lines[i].is_broken)
+    }
+
     @bear(lines, move, start, share)
     @holds.retain(i => not lines[i].is_broken or lines[i].share_of_move_survived(move) > share)
     start = share
@@ -41,11 +113,20 @@ pub fn RatedBollard.follow(edit self, lines: [Line], move: Move) {
 
 // How far into the move the first of its lines parted, if one did.
 fn RatedBollard.first_parting(self, lines: [Line], move: Move) -> F64? {
+  claim (result is none) == every i in @holds { not lines[i].is_broken }
+
   @holds.filter(i => lines[i].is_broken).map(i => lines[i].share_of_move_survived(move)).min()
 }
 
 // The start and the end are shares of the move, and no line parts between them.
 fn RatedBollard.bear(edit self, lines: [Line], move: Move, start: F64, end: F64) {
+  claim @holds == old @holds
+  claim if old @overloaded_s is not none { identical(@overloaded_s, old @overloaded_s) }
+  claim if end == 1.0 {
+    (@overloaded_s is none)
+      == (old @overloaded_s is none and not @is_past_safe_load(lines, move.to))
+  }
+
   load_kn = @load_kn(lines, move.pose_at(end))
   @peak_kn = max(@peak_kn, load_kn)
   if @overloaded_s is none and load_kn > @safe_load_kn + rounding_kn {
@@ -56,8 +137,15 @@ fn RatedBollard.bear(edit self, lines: [Line], move: Move, start: F64, end: F64)
 
 // Pulls add with their directions, so opposed lines partly cancel.
 fn RatedBollard.load_kn(self, lines: [Line], pose: Pose) -> F64 {
+  claim identical(result, combined_pull(lines, @holds, pose).length())
+
   var total = vec3(0.0, 0.0, 0.0)
-  for i in @holds { total += lines[i].pull_on_bollard(pose) }
+  for done, i in @holds {
+    invariant identical(total, combined_pull(lines, @holds[..done], pose))
+
+    total += lines[i].pull_on_bollard(pose)
+  }
+
   total.length()
 }
 

@@ -146,6 +146,13 @@ pub spec fn Line.load(self, pose: Pose) -> Motions {
   load_at(@lead.fairlead, vec2(span.x * kn_per_m, span.y * kn_per_m))
 }
 
+// A working load changes neither a line's load on the ship nor where it parts.
+pub proof fn working_load_moves_nothing(line: Line, pct: WorkingLoadPct?, pose: Pose) {
+  spec other = Line { ..line, rope: Rope { ..line.rope, working_load_pct: pct } }
+  claim identical(other.load(pose), line.load(pose))
+  claim other.is_overstretched(pose) == line.is_overstretched(pose)
+}
+
 // How the line would pull on its bollard if it were whole, in the ship's axes with z up.
 pub fn Line.pull_on_bollard(self, pose: Pose) -> Vec3<F64> {
   // A slack line adds nothing.

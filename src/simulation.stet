@@ -52,11 +52,17 @@ pub type Run {
     if (old self).hides_nothing() { @hides_nothing() }
   }
 
+  // Its bollards keep their safe loads, and their lines until something fails.
+  claim every method { @has_same_bollards(old self) }
+
   // Its lines, fenders and gangways stay the ones that it started with, landed where they were.
   claim every method { @has_same_gear(old self) }
 
 spec fn Run.hides_nothing(self) -> Bool {
-  if @events.is_empty() { are_intact(@lines, @fenders, @gangways) }
+  if @events.is_empty() {
+    are_intact(@lines, @fenders, @gangways)
+      and every rated in @bollards { rated.overloaded_s is none }
+  }
 }
 
 spec fn are_intact(lines: [Line], fenders: [Fender], gangways: [Gangway]) -> Bool {
@@ -81,15 +87,34 @@ spec fn Run.has_same_gear(self, other: Run) -> Bool {
     and every i, gangway in @gangways { identical(gangway.plan, other.gangways[i].plan) }
 }
 
+spec fn Run.has_same_bollards(self, other: Run) -> Bool {
+  @bollards.size == other.bollards.size
+    and if @events.is_empty() {
+      other.events.is_empty()
+        and if other.hides_nothing() {
+          every i, rated in @bollards {
+            identical(rated.safe_load_kn, other.bollards[i].safe_load_kn)
+              and rated.holds == other.bollards[i].holds
+          }
+        }
+    }
+}
+
 spec fn is_strained(line: Line, pose: Pose) -> Bool {
   line.is_overstretched(pose) or line.is_past_working_load(pose)
 }
 
-// With the ship here, no line is past its working load or its curve's end, no fender is pressed
-// past its own, and each door is in its gangway's range of where it lay at rest.
+spec fn hold(bollards: [RatedBollard], lines: [Line], pose: Pose) -> Bool {
+  every rated in bollards { not rated.is_past_safe_load(lines, pose) }
+}
+
+// With the ship here, no line is past its working load or its curve's end, no bollard is past its
+// safe load, no fender is pressed past its curve, and each door is in its gangway's range of where
+// it lay at rest.
 spec fn is_secure(berth: Berth, layout: Layout, at_rest: Pose, pose: Pose) -> Bool {
   opaque
   every tie in layout.ties { not is_strained(tie.line, pose) }
+    and hold(bollard.rated_in(layout), layout.ties.map(tie => tie.line), pose)
     and every fender in berth.fenders { not fender.is_crushed(berth.ship, pose) }
     and every gangway in berth.gangways { gangway.plan.allows(berth.ship, at_rest, pose) }
 }
@@ -97,6 +122,7 @@ spec fn is_secure(berth: Berth, layout: Layout, at_rest: Pose, pose: Pose) -> Bo
 // The same, of the run's own copies of the gear.
 spec fn Run.is_secure(self, ship: Ship, pose: Pose) -> Bool {
   every line in @lines { not is_strained(line, pose) }
+    and hold(@bollards, @lines, pose)
     and every fender in @fenders { not fender.is_crushed(ship, pose) }
     and every gangway in @gangways { gangway.plan.allows(ship, @at_rest, pose) }
 }
@@ -104,7 +130,17 @@ spec fn Run.is_secure(self, ship: Ship, pose: Pose) -> Bool {
 proof fn gear_is_judged_alike(run: Run, start: Run, berth: Berth, layout: Layout, pose: Pose) {
   require run.has_same_gear(start), identical(start.lines, layout.ties.map(tie => tie.line))
   require identical(start.fenders, berth.fenders), identical(start.gangways, berth.gangways)
-  claim run.is_secure(berth.ship, pose) == is_secure(berth, layout, run.at_rest, pose)
+  require run.has_same_bollards(start), identical(start.bollards, bollard.rated_in(layout))
+  require start.hides_nothing()
+  claim if run.events.is_empty() {
+    run.is_secure(berth.ship, pose) == is_secure(berth, layout, run.at_rest, pose)
+  }
+
+  prove every rated in run.bollards {
+    rated.is_past_safe_load(run.lines, pose) == rated.is_past_safe_load(start.lines, pose)
+  } by {
+    bollard.same_rigs_pull_alike(run.lines, start.lines, rated.holds, pose)
+  }
 
   prove every i, line in run.lines {
     is_strained(line, pose) == is_strained(layout.ties[i].line, pose)
@@ -174,7 +210,7 @@ fn simulate_in_steps(
     air.next_second()
     at_end = air.velocity()
     for step in 0..steps_per_second {
-      invariant run.has_same_gear(start) and run.hides_nothing()
+      invariant run.has_same_gear(start) and run.has_same_bollards(start) and run.hides_nothing()
       invariant run.events.is_empty()
         == every pose in run.track { is_secure(berth, layout, at_rest, pose) }
       invariant run.track.size == 0 or not run.body.pose.turn.abs() > (10.0).to_radians()
@@ -182,8 +218,9 @@ fn simulate_in_steps(
 
       fraction = F64(step) * step_s
       now = F64(second) + fraction
-      prove run.is_secure(berth.ship, run.body.pose)
-          == is_secure(berth, layout, at_rest, run.body.pose) by {
+      prove if run.events.is_empty() {
+        run.is_secure(berth.ship, run.body.pose) == is_secure(berth, layout, at_rest, run.body.pose)
+      } by {
         gear_is_judged_alike(run, start, berth, layout, run.body.pose)
       }
 
@@ -224,6 +261,12 @@ fn Run.step(edit self, ship: Ship, air_velocity: Vec2<F64>, now: F64, step_s: F6
   @track = proof_only(@track + [pose])
   move = Move { from: @previous_pose, to: pose, end_s: now, step_s }
   lines_load = @stretch_lines(move)
+  prove every rated in @bollards {
+    rated.is_past_safe_load(@lines, pose) == rated.is_past_safe_load(old @lines, pose)
+  } by {
+    bollard.same_rigs_pull_alike(@lines, old @lines, rated.holds, pose)
+  }
+
   @load_bollards(move)
   fenders_load = @press_fenders(ship, pose, now)
   @move_gangways(ship, pose, now)
@@ -257,6 +300,11 @@ fn Run.stretch_lines(edit self, move: Move) -> Motions {
   var load = Motions {}
   for i, edit line in @lines {
     invariant identical(load, total_pull((old @lines)[..i], move.to))
+    invariant if (old self).hides_nothing() {
+      @events.is_empty()
+        == ((old @events).is_empty()
+          and every j in 0..i { not is_strained((old @lines)[j], move.to) })
+    }
 
     was_overloaded = line.is_overloaded()
     was_broken = line.is_broken
@@ -278,7 +326,19 @@ fn Run.stretch_lines(edit self, move: Move) -> Motions {
 }
 
 fn Run.load_bollards(edit self, move: Move) {
-  for edit rated in @bollards {
+  // Bollards only watch. They change no line, and so can't change how she moves.
+  claim identical(self, Run { ..old self, bollards: @bollards, events: @events })
+  claim if (old self).hides_nothing() {
+    @events.is_empty() == ((old @events).is_empty() and hold(old @bollards, @lines, move.to))
+  }
+
+  for i, edit rated in @bollards {
+    invariant if (old self).hides_nothing() {
+      @events.is_empty()
+        == ((old @events).is_empty()
+          and every j in 0..i { not (old @bollards)[j].is_past_safe_load(@lines, move.to) })
+    }
+
     was_overloaded = rated.overloaded_s is not none
     rated.follow(@lines, move)
     if rated.overloaded_s is some(seconds) and not was_overloaded {
