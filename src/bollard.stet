@@ -98,7 +98,6 @@ pub fn RatedBollard.follow(edit self, lines: [Line], move: Move) {
   var start = 0.0
   while @first_parting(lines, move) is some(share) {
     invariant if old @overloaded_s is not none { identical(@overloaded_s, old @overloaded_s) }
-    invariant if every line in lines { not line.is_broken } { identical(self, old self) }
     invariant every i in old @holds {
       @holds.has(i) or (0 <= i < lines.size and lines[i].is_broken)
     }

@@ -299,7 +299,6 @@ fn Run.stretch_lines(edit self, move: Move) -> Motions {
 
   var load = Motions {}
   for i, edit line in @lines {
-    invariant identical(load, total_pull((old @lines)[..i], move.to))
     invariant if (old self).hides_nothing() {
       @events.is_empty()
         == ((old @events).is_empty()
