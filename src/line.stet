@@ -18,7 +18,7 @@ pub Rope is Json
 
 pub fn Rope.breaking_kn(self) -> F64 { curve.end(@stretch_pct_to_kn).1 }
 
-pub fn Rope.working_kn(self) -> F64? { @breaking_kn() * (try @working_load_pct) / 100.0 }
+pub fn Rope.working_kn(self) -> F64? { @working_load_pct.map(pct => @breaking_kn() * pct / 100.0) }
 
 // The path that a line takes.
 pub data Lead {
