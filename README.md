@@ -4,9 +4,11 @@ Steps a moored ship through seeded gusts, against stretchy ropes and rubber fend
 wind limit in each direction, what fails beyond it, and when a forecast means that the gangways must
 close.
 
-A *failure* is a gangway that must close or falls, a line that parts, a fender that bottoms out, or
-the ship leaving her berth. A *limit* is the highest mean wind up to which no seed has one.
-**Limits include no safety margin,** and the model hasn't been checked against a real ship.
+A *failure* is a gangway that must close or falls, a line or a bollard that's overloaded, a line
+that parts, a fender that bottoms out, or the ship leaving her berth. A *limit* is the highest mean
+wind up to which no seed has one. **Without working loads and safe loads, limits include no safety
+margin:** a line then counts only when it parts, and bollards don't count at all. The model hasn't
+been checked against a real ship.
 
 ## Running it
 `stet build` writes the program to tmp/main.
@@ -25,8 +27,8 @@ the ship leaving her berth. A *limit* is the highest mean wind up to which no se
 | `run` | The failures, movements and peak loads in one wind |
 | `forecast` | When to close and reopen the gangways, and which line would part first |
 
-Each covers every layout, unless you name one with `--layout`. `--seed` and `--gust-factor` override
-the file. The third example prints:
+Each covers every layout, unless you name one with `--layout`. `--seed`, `--gust-factor` and
+`--working-load` override the file. The third example prints:
 
     Wind limits of layout standard
     Mean winds up to 80 kt with a gust factor of 1.4, 5 seeds, 10 min each.
@@ -50,20 +52,58 @@ the file. The third example prints:
 The exit code is 0 for any answer, 1 for a mistake in a file or a layout's name, 2 for a bad option
 or a file that can't be read, 3 if output was lost, and 141 if its pipe was closed.
 
+## Working loads
+A line is overloaded when its tension is above its rope's `working_load_pct` of the breaking load. A
+bollard is overloaded when the combined pull of its lines is above its `safe_load_kn`. Pulls add
+with their directions, upward ones included, so opposed springs partly cancel. Nothing gives way at
+an overload, but it counts wherever a failure does. The first line to part, and `compare`'s
+brackets, still mean parting.
+
+examples/working-loads.json has both fields:
+
+    "plain": {"stretch_pct_to_kn": [[0, 0], [10, 1000]], "working_load_pct": 50}
+    "aft": {"x_m": -40, "setback_m": 12, "places": 2, "safe_load_kn": 300}
+
+`tmp/main run examples/working-loads.json --layout mixed --from 90 --wind 38` prints these among its
+tables:
+
+       Time  Failure
+     92.9 s  line "aft extra" is overloaded
+    105.0 s  bollard "aft" is overloaded
+    111.2 s  line "fore extra" is overloaded
+
+    Line         Peak load  Of breaking  Of working
+    fore breast      70 kN           7%         14%
+    fore spring     205 kN          21%         41%
+    aft spring      205 kN          21%         41%
+    aft breast       89 kN           9%         18%
+    fore extra      186 kN          46%        103%
+    aft extra       239 kN          60%        133%
+
+    Bollard  Peak load  Of safe load
+    aft         328 kN          109%
+    middle       90 kN           45%
+    fore        256 kN           85%
+
+`limits`, `compare` and `forecast` say `Working loads apply to lines and bollards.`, or to whichever
+have them. **If they don't say so, there's no margin,** as with the other two example berths.
+`--working-load 50` gives every rope that working load, in place of any in the file. On
+north-quay.json, it lowers mixed's worst limit from 23 kt to 18, which is below standard's 19.
+
 ## The berth file
-It's JSON: start from a copy of examples/small.json or examples/north-quay.json, whose numbers are
-made up. Names end in their units. `_kn` is kilonewtons, and `_kt` is knots. Every `x_m`, ashore or
-aboard, is measured along the quay from the ship's middle, and is positive toward her bow.
+It's JSON: start from a copy of a berth in examples/, whose numbers are made up. Names end in their
+units. `_kn` is kilonewtons, and `_kt` is knots. Every `x_m`, ashore or aboard, is measured along
+the quay from the ship's middle, and is positive toward her bow.
 
 | Section | Fields, with defaults in brackets |
 |-|-|
 | `ship` | `name`, `mass_t` (displacement), `length_m`, `beam_m`, `draft_m`, `flat_side_m` (the straight part of the hull), and the wind areas `side_area_m2` and `front_area_m2` |
 | `ship`, optional | `side_area_centre_m` (0), `side_wind_coefficient` (1), `front_wind_coefficient` (0.8), `surge_added_mass` (0.1) and `sway_added_mass` (0.8) as shares of her mass, and `damping_time_s` (100), in which a slow drift loses 63% of its speed |
 | `orientation` | `heading_deg` of the bow, and `quay_side`, which is `port` or `starboard` |
-| `ropes` | `stretch_pct_to_kn`: points from `[0, 0]` to where the rope breaks |
+| `ropes` | `stretch_pct_to_kn`: points from `[0, 0]` to where the rope breaks. `working_load_pct`, above 0 and below 100, is on every rope or on none |
 | `fender_types` | `compression_m_to_kn`: points from `[0, 0]` to full compression |
 | `fenders` | `x_m`, `type` |
-| `bollards` | `x_m`, `setback_m` from the fenders' faces, `places` |
+| `bollards` | `x_m`, `setback_m` from the fenders' faces, `places`. `safe_load_kn`, above 0, is on every bollard or on none |
 | `fairleads` | `x_m`, `height_m` above the quay, `inboard_m` (0) from the flat side, `on_deck_m` (0) of rope back to the winch |
 | `gangways` | `x_m` of the door. It closes if the door moves more than `closes_along_m` along the quay or `closes_across_m` in or out, and falls past `falls_at_m` either way, from where the layout leaves it at rest in a calm |
 | `layouts` | For each layout, its lines: `fairlead`, `bollard`, `rope`, `pretension_kn` |
@@ -84,9 +124,10 @@ There are no waves, current, tide, heel or fender friction. Winch brakes never s
 never give way.
 
 ## Limits of the program
-- There's no safety margin yet, so a line fails only when it parts. To allow it less, end its rope's
-  curve at that load.
-- One failure closes every gangway, even if it's a fender's or another gangway's.
+- Working loads and safe loads are the only safety margin, and fenders have none.
+- One failure closes every gangway, even if it's a fender's, a bollard's or another gangway's. So
+  does a crushed fender or an overload in a calm, though no door moves.
+- A failure that's found in a turn rules out stronger winds from its bearing, as a row's does.
 - A turn is tried from bearings up to 15° apart, and not from those in between.
 - A failure doesn't reach across commands, seeds, lengths of run or neighbouring bearings. Slack
   lines make her motion irregular, so more seeds or longer runs can lower a limit.
@@ -100,6 +141,8 @@ Each proof is about the calls that return. None says that the program can't cras
 - A taut rope pulls straight toward its bollard, with the tension that's read from its curve. It
   turns the ship only as that force at its fairlead would. A slack or broken rope does nothing.
 - A rope breaks just when it's stretched past its curve's end, and no step of a run mends it.
+- A line is overloaded just when it passes its working load, by over a thousandth of a newton, or
+  has one and parts. Its working load changes neither its load on the ship nor where it parts.
 - A fender only pushes the hull off, at its own face, with at least the force that's read from its
   curve. It does nothing unless the hull is against it.
 - Neither gives a force of zero when it's taut or pressed. This leaves out sizes that rounding could
@@ -116,8 +159,12 @@ tested. So are the motion that a load causes, and the length that a pretension g
 - A gangway's peaks follow its door from where she settled, and a fender's peak follows the hull.
   They close, fall and bottom out just when those go too far. A gangway never falls while it counts
   as open. Finding where she settles is only tested.
+- Each bollard that has a safe load and a line starts with just its own lines, and lets go of only
+  those that part. Adding up their pulls changes no line, and doesn't move the ship.
 - A run that records no failure lasts the build-up and all of its minutes. At the start of every
-  step, each door is in range, no line is overstretched and no fender is past full compression.
+  step, each door is in range, no line is overstretched and no fender is past full compression. No
+  line is past its working load, and the sum of each bollard's pulls is within its safe load, to a
+  thousandth of a newton. The size and direction of one line's pull on its bollard are only tested.
 - A run records a failure only if one of those didn't hold, or she turned past 10°. Which failures
   it lists, and in what order, is only tested.
 - If any seed's run records the loss of the ship, so does the one that's ranked worst.
@@ -147,7 +194,12 @@ The proofs stop at these answers. Printing them is only tested.
 - The physics: geometry, reading a curve, the wind's load, gusts and motion. They are compared with
   sums worked by hand, with shorter steps, and with a second, plain model. That model follows whole
   sequences of failures on three berths, with the quay on either side. In the winds that are tried,
-  the two list the same failures within a second, and their larger peaks agree to about 4%.
+  the two list the same failures within a second, overloads included, and their larger peaks agree
+  to about 4%.
+- That loads add their overloads to a whole run and change nothing else, that each is listed once,
+  and that a line's comes before it parts, in generated winds.
+- A bollard's load at the moment that a line parts.
+- That adding or lowering a load never raises a limit, on generated loads and bearings.
 - That a run starts with her at rest, so that no door moves in a calm unless a line parts, on
   generated moorings with lines up to their breaking load.
 - The order of failures, which line is named as the first to part, the rest of the seeds' ranking,

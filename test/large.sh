@@ -20,6 +20,12 @@ with_testing '{"minutes": 1440}'
 "$PROGRAM" run "$quay" --from 90 --wind 200 --gust-factor 10 > out
 [ "$(grep -c '^5 of 5 seeds' out)" = 3 ]
 
+# Every line that parts in that wind is listed as overloaded too.
+sed 's/"places"/"safe_load_kn": 1000, &/' "$quay" > rated.json
+"$PROGRAM" run rated.json --from 90 --wind 200 --gust-factor 10 --working-load 99.9 > out
+[ "$(grep -c '^Bollard' out)" = 3 ]
+[ "$(grep -c 'line .* is overloaded' out)" -ge "$(grep -c 'line .* parts' out)" ]
+
 # Ten days, hour by hour.
 awk 'BEGIN {
   print "time,from_deg,wind_kt,gust_kt"

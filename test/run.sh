@@ -29,6 +29,14 @@ expect_text out '"aft breast 1" at 31 kt'
 expect_exit 0 "$PROGRAM" forecast "$examples/north-quay.json" "$examples/forecast.csv" --layout storm
 expect_text out 'Close the gangways at 2027-01-09T12:00:00+01:00.'
 
+expect_exit 0 "$PROGRAM" compare "$examples/working-loads.json"
+expect_text out 'Working loads apply to lines and bollards.'
+expect_text out 'Highest limit in its worst direction: soft'
+
+# Without a working load, this limit is 23 kt.
+expect_exit 0 "$PROGRAM" limits "$examples/north-quay.json" --layout mixed --from 90 --working-load 50
+expect_text out '19 kt  line "aft breast 1" is overloaded  "aft breast 1" at 24 kt'
+
 # The work is spread over the cores, which mustn't change the answer.
 expect_exit 0 "$PROGRAM" limits "$examples/small.json"
 "$PROGRAM" limits "$examples/small.json" | diff out -
