@@ -35,7 +35,7 @@ expect_text out 'Highest limit in its worst direction: soft'
 
 # Without a working load, this limit is 23 kt.
 expect_exit 0 "$PROGRAM" limits "$examples/north-quay.json" --layout mixed --from 90 --working-load 50
-expect_text out '19 kt  line "aft breast 1" is overloaded  "aft breast 1" at 24 kt'
+expect_text out '19 kt  line "aft breast 1" is overloaded  "fore breast 1" at 24 kt'
 
 # The work is spread over the cores, which mustn't change the answer.
 expect_exit 0 "$PROGRAM" limits "$examples/small.json"
