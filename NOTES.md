@@ -1,7 +1,8 @@
 # Notes
 
 ## Open questions
-None.
+- When several moved lines want a bollard's last place, who gets it? The ticket doesn't say. For now
+  it's the line that's earlier in its layout, even if a later one has less far to walk.
 
 ## Rules that must always hold
 1. Ropes only pull. A slack rope does nothing.
@@ -20,6 +21,8 @@ None.
     working load or a bollard its safe load.
 12. Working loads and safe loads never change how the ship moves, or when a line parts.
 13. Adding or lowering a working load or a safe load never raises a wind limit.
+14. No answer relies on a line that's made fast to a closed bollard.
+15. Closing a bollard never drops a line, or moves one without saying so.
 
 ## Other rules
 - A file with an overfull bollard in any layout is refused whole. So is one with no gangway, no
@@ -29,6 +32,16 @@ None.
 - So is a file in which only some ropes have a working load, even with `--working-load`, or only
   some bollards have a safe load. The first that lacks one is named, and ropes come first.
 - A mooring that would need over 1,000 steps a second is refused, and not simulated badly.
+- A bollard can be used instead of a closed one if it's open, has a free place in that layout, and
+  the line can be rigged there, which it can't at the very spot of its fairlead. Safe loads play no
+  part in the choice, by rule 13.
+- Lines on open bollards keep their places. The others then move one at a time, in the layout's
+  order, so two lines from one bollard may go to different ones.
+- Distances between bollards that are within a billionth of a metre of the least are a tie.
+- Closing a bollard mends no mistake in the file, which is checked whole before any line moves. A
+  mooring that the moves make too stiff to simulate is refused, as it would be if written by hand.
+- Only the layouts that a command covers need room for their lines. A refusal names the first line
+  that has nowhere to go, or every name that isn't a bollard.
 - Mean winds are whole knots, up to 200. A run lasts up to a day, there are up to 360 directions,
   and the berth's gust factor is from 1 to 10.
 - Pretensions are set with the ship amidships at x = 0 and just touching the fenders. A run starts
