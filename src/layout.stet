@@ -1,6 +1,6 @@
 // A mooring layout: which rope runs from which fairlead to which bollard.
 import json { Json }
-import vectors { vec2 }
+import vectors { Vec2, vec2 }
 import ./line { Lead, Line, Rope }
 import ./numbers { Coordinate, NonNegative, Positive }
 
@@ -16,6 +16,9 @@ pub data Bollard {
 }
 
 pub Bollard is Json
+
+// In the berth's axes, beside a ship of this beam.
+fn Bollard.position(self, beam_m: F64) -> Vec2<F64> { vec2(@x_m, -beam_m / 2.0 - @setback_m) }
 
 pub data Fairlead {
   x_m: Coordinate,
@@ -38,8 +41,8 @@ pub data Gear {
   ropes: Map<Text, Rope>,
 }
 
-// A line, and the bollard that it's made fast to.
-pub data Tie { bollard: Text, line: Line }
+// A line, the bollard that it's made fast to, and what it was hauled in to.
+pub data Tie { bollard: Text, line: Line, pretension_kn: NonNegative }
 
 pub type Layout {
   pub readonly name: Text,
@@ -66,6 +69,7 @@ spec fn Tie.ends_at_its_bollard(self, bollards: Map<Text, Bollard>, beam_m: F64)
 spec fn Tie.follows(self, name: Text, plan: LinePlan, gear: Gear) -> Bool {
   @line.name == name
     and @bollard == plan.bollard
+    and @pretension_kn == plan.pretension_kn
     and gear.ropes.get(plan.rope) is some(rope)
     and identical(@line.rope, rope)
     and gear.fairleads.get(plan.fairlead) is some(fairlead)
@@ -121,7 +125,7 @@ fn Gear.make_fast(self, name: Str, plan: LinePlan) -> Tie {
   quay_face_y = -@beam_m / 2.0
   lead = Lead {
     fairlead: vec2(fairlead.x_m, quay_face_y + fairlead.inboard_m),
-    bollard: vec2(bollard.x_m, quay_face_y - bollard.setback_m),
+    bollard: bollard.position(@beam_m),
     rise_m: fairlead.height_m,
     on_deck_m: fairlead.on_deck_m,
   }
@@ -130,9 +134,27 @@ fn Gear.make_fast(self, name: Str, plan: LinePlan) -> Tie {
     fail BadLine { line: name, reason: e.message }
   }
 
-  Tie { bollard: plan.bollard, line: rigged }
+  Tie { bollard: plan.bollard, line: rigged, pretension_kn: plan.pretension_kn }
 }
 
 fn unknown(line_name: Str, kind: Str, name: Str) -> BadLine {
   BadLine { line: line_name, reason: "there's no {kind} named \"{name}\"" }
+}
+
+// Whether this bollard has a free place, and the line at this index can be rigged to it.
+pub fn Layout.can_move(self, index: Int, to: Str) -> Bool { @retied(index, to) is not none }
+
+pub fn Layout.move_line(edit self, index: Int, to: Str) {
+  @ties[index] = @retied(index, to) else panic("the caller found that the line can move there")
+}
+
+// The same rope from the same fairlead, hauled in to its pretension on another bollard.
+fn Layout.retied(self, index: Int, to: Str) -> Tie? {
+  bollard = try @bollards.get(to)
+  if @ties.count(tie => tie.bollard == to) >= bollard.places { return none }
+
+  tie = @ties[index]
+  lead = Lead { ..tie.line.lead, bollard: bollard.position(@beam_m) }
+  rigged = Line.new(tie.line.name, tie.line.rope, lead, tie.pretension_kn) catch _ { return none }
+  Tie { ..tie, bollard: to, line: rigged }
 }

@@ -62,3 +62,25 @@ test "a line has to name gear that exists" {
   )
   expect rig([head_line, plan]) fails BadLine { line: "line 2", .. }
 }
+
+test "a line that's moved is as if it had been rigged on its new bollard" {
+  var layout = rig([head_line, head_line])
+  layout.move_line(0, "single")
+  expect layout == rig([LinePlan { ..head_line, bollard: "single" }, head_line])
+}
+
+test "a line can move only to a free place" {
+  var layout = rig([head_line, head_line])
+  expect layout.can_move(1, "single")
+  expect not layout.can_move(1, "closed") and not layout.can_move(1, "x")
+
+  layout.move_line(0, "single")
+  expect not layout.can_move(1, "single")
+}
+
+test "a line can't move to the very spot of its fairlead" {
+  var quay = copy gear
+  quay.fairleads["bow"] = Fairlead { x_m: 50.0, height_m: 0.0 }
+  quay.bollards["single"].setback_m = 0.0
+  expect not Layout.new("test", Map.of_pairs([("head", head_line)]), quay).can_move(0, "single")
+}
