@@ -1,5 +1,6 @@
 // The berth file, which has all that the staff know of the ship, the quay and the layouts.
 import json { Json }
+import ./closure { Shift }
 import ./fender { Fender, FenderType }
 import ./gangway { Gangway, GangwayPlan }
 import ./layout { BadLine, Bollard, Fairlead, Gear, Layout, LinePlan, Overfull }
@@ -76,14 +77,42 @@ pub fn parse(source: [u8], working_load_pct: WorkingLoadPct? = none) -> Berth {
   }
 
   berth = file.assemble()
-  if berth.layouts.first_where(each => berth.steps_per_second(each) is none) is some(stiff) {
+  berth.check_stiffness()
+  berth
+}
+
+fn Berth.check_stiffness(self) {
+  if @layouts.first_where(each => @steps_per_second(each) is none) is some(stiff) {
     fail Mistake {
       message: "layouts.{stiff.name}: the lines or fenders are too stiff to simulate for a ship "
         + "of this mass (check the units)",
     }
   }
+}
 
-  berth
+// Moves each layout's lines off these bollards, and returns the moves in the file's order.
+pub fn Berth.close_bollards(edit self, closed: [Text]) -> List<Shift> {
+  unknown = Set.of(closed).filter(name => not @layouts[0].bollards.has(name)).keys().sorted()
+  if not unknown.is_empty() {
+    fail Mistake { message: "there's no bollard named \"{unknown.join(`" or "`)}\"" }
+  }
+
+  var shifts = List<Shift>()
+  for edit layout in @layouts {
+    shifts += closure.clear(edit layout, closed) catch stranded {
+      fail Mistake {
+        message: "layouts.{layout.name}: line \"{stranded.line}\" has nowhere to go from closed "
+          + "bollard \"{stranded.bollard}\"",
+      }
+    }
+  }
+
+  // A line that's now shorter is stiffer.
+  @check_stiffness() catch e {
+    fail Mistake { message: "with those bollards closed, {e.message}" }
+  }
+
+  shifts
 }
 
 fn BerthFile.assemble(self) -> Berth {
