@@ -3,6 +3,7 @@ import cli
 import io
 import system
 import ./berth { Berth, GustFactor, Mistake }
+import ./closure { Shift }
 import ./comparison
 import ./forecast
 import ./layout { Layout }
@@ -19,11 +20,15 @@ data Options {
   seed: Int?,                         // use only this seed for the gusts
   gust_factor: GustFactor?,           // use this ratio of peak gust to mean wind
   working_load_pct: WorkingLoadPct?,  // let every rope bear this share of its breaking load
+  closed_bollards: List<Text>,        // move this bollard's lines to the nearest with room
   command: Command,
 }
 
 Options is cli.Cli {
-  layout as "--layout NAME", working_load_pct as "--working-load PCT", command as "COMMAND"
+  layout as "--layout NAME",
+  working_load_pct as "--working-load PCT",
+  closed_bollards as "--close-bollard NAME",
+  command as "COMMAND"
 }
 
 type Command =
@@ -34,6 +39,12 @@ type Command =
   | compare(file: cli.File)  // set the layouts' limits side by side
   // say when the gangways must close, given a CSV of winds
   | forecast(file: cli.File, winds: cli.File)
+
+fn Command.berth_file(self) -> cli.File {
+  match self {
+    :check(file) | :run(file, _) | :limits(file, _) | :compare(file) | :forecast(file, _) => file
+  }
+}
 
 data OneWind {
   from_deg: Bearing,  // where the wind comes from
@@ -52,8 +63,9 @@ fn in_file(file: cli.File, mistake: Mistake) -> Mistake {
   Mistake { message: "{file.text()}: {mistake.message}" }
 }
 
-// Reads the file, and applies the options that override parts of it.
-fn Options.read_berth(self, file: cli.File) -> Berth {
+// Reads the file, applies the options that override parts of it, and says which lines they move.
+fn Options.read_berth(self) -> (Berth, List<Shift>) {
+  file = @command.berth_file()
   source = io.read(file.path())
   var site = berth.parse(source, @working_load_pct) catch e { fail in_file(file, e) }
   if @seed is some(seed) { site.testing.seeds = [seed] }
@@ -65,7 +77,9 @@ fn Options.read_berth(self, file: cli.File) -> Berth {
     }
   }
 
-  site
+  // This comes last, so that only the layouts that are covered need room for their lines.
+  shifts = site.close_bollards(@closed_bollards) catch e { fail in_file(file, e) }
+  (site, shifts)
 }
 
 fn for_each_layout(site: Berth, section: fn(Layout) -> Text) -> Text {
@@ -104,13 +118,16 @@ fn follow_forecast(site: Berth, file: cli.File) -> Text {
 }
 
 fn answer(options: Options) -> Text {
-  match options.command {
-    :check(file) => report.bollard_use(options.read_berth(file))
-    :run(file, asked) => run_one_wind(options.read_berth(file), asked)
-    :limits(file, asked) => find_limits(options.read_berth(file), asked)
-    :compare(file) => compare_layouts(options.read_berth(file))
-    :forecast(file, winds) => follow_forecast(options.read_berth(file), winds)
+  (site, shifts) = options.read_berth()
+  body = match options.command {
+    :check(_) => report.bollard_use(site)
+    :run(_, asked) => run_one_wind(site, asked)
+    :limits(_, asked) => find_limits(site, asked)
+    :compare(_) => compare_layouts(site)
+    :forecast(_, winds) => follow_forecast(site, winds)
   }
+
+  report.moved_lines(shifts) + body
 }
 
 fn report_error(exit_code: u8, message: Str) -> u8 {

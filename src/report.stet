@@ -2,6 +2,7 @@
 import printf
 import unicode
 import ./berth { Berth, Testing }
+import ./closure { Shift }
 import ./comparison { Candidate }
 import ./forecast { Entry }
 import ./layout { Layout }
@@ -11,6 +12,17 @@ import ./schedule { Order, Verdict }
 import ./simulation { Failure, Run }
 import ./survey { Finding }
 import ./wind { Wind }
+
+// A sentence for each line that left a closed bollard, and a blank line if there are any.
+pub fn moved_lines(shifts: [Shift]) -> Text {
+  if shifts.is_empty() { return "" }
+  sentences = shifts.map(shift => {
+    "In layout {safe(shift.layout)}, line \"{safe(shift.line)}\" moves from bollard "
+      + "\"{safe(shift.from)}\" to \"{safe(shift.to)}\".\n"
+  })
+
+  sentences.join("") + "\n"
+}
 
 // How many lines each layout puts on each bollard.
 pub fn bollard_use(berth: Berth) -> Text {
