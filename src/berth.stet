@@ -92,6 +92,17 @@ fn Berth.check_stiffness(self) {
 
 // Moves each layout's lines off these bollards, and returns the moves in the file's order.
 pub fn Berth.close_bollards(edit self, closed: [Text]) -> List<Shift> {
+  claim if succeeds {
+    every layout in @layouts { closure.avoids(layout, closed) }
+  }
+
+  claim if succeeds {
+    @layouts.size == (old @layouts).size and every i, before in old @layouts {
+      closure.keeps_lines(before, @layouts[i], closed)
+        and closure.tells_every_move(result, before, @layouts[i])
+    }
+  }
+
   unknown = Set.of(closed).filter(name => not @layouts[0].bollards.has(name)).keys().sorted()
   if not unknown.is_empty() {
     fail Mistake { message: "there's no bollard named \"{unknown.join(`" or "`)}\"" }

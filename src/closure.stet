@@ -11,10 +11,49 @@ pub data Shift { layout: Text, line: Text, from: Text, to: Text }
 // A line that has nowhere to go.
 pub data Stranded { line: Text, bollard: Text }
 
+// No line is on a closed bollard.
+pub spec fn avoids(layout: Layout, closed: [Text]) -> Bool {
+  every tie in layout.ties { not closed.has(tie.bollard) }
+}
+
+// No line is dropped or swapped for another, and those on open bollards are just as they were.
+pub spec fn keeps_lines(before: Layout, after: Layout, closed: [Text]) -> Bool {
+  after.has_same_lines(before) and every i, tie in before.ties {
+    if not closed.has(tie.bollard) { identical(after.ties[i], tie) }
+  }
+}
+
+// Each line that's on another bollard than it was has its move among these.
+pub spec fn tells_every_move(shifts: [Shift], before: Layout, after: Layout) -> Bool {
+  after.ties.size == before.ties.size and every i, tie in before.ties {
+    if after.ties[i].bollard != tie.bollard {
+      shifts.has(Shift {
+        layout: before.name,
+        line: tie.line.name,
+        from: tie.bollard,
+        to: after.ties[i].bollard,
+      })
+    }
+  }
+}
+
 // Moves every line off these bollards. The lines take the free places in the layout's order.
 pub fn clear(edit layout: Layout, closed: [Text]) -> List<Shift> {
+  claim keeps_lines(old layout, layout, closed)
+  claim if succeeds {
+    avoids(layout, closed) and tells_every_move(result, old layout, layout)
+  }
+
+  claim if avoids(old layout, closed) { succeeds and result.is_empty() }
+
   var shifts = List<Shift>()
   for index in 0..layout.ties.size {
+    invariant keeps_lines(old layout, layout, closed)
+    invariant tells_every_move(shifts, old layout, layout)
+    invariant every i in 0..index { not closed.has(layout.ties[i].bollard) }
+    invariant every i in index..layout.ties.size { identical(layout.ties[i], (old layout).ties[i]) }
+    invariant if avoids(old layout, closed) { shifts.is_empty() }
+
     (line, from) = (layout.ties[index].line.name, layout.ties[index].bollard)
     if not closed.has(from) { continue }
 
@@ -28,10 +67,18 @@ pub fn clear(edit layout: Layout, closed: [Text]) -> List<Shift> {
 
 // Where the line at this index should go. On a tie, that's the bollard that's earlier in the file.
 fn nearest_usable(layout: Layout, index: Int, closed: [Text]) -> Text? {
+  claim if result is some(to) { not closed.has(to) and layout.can_move(index, to) }
+
+  // A line is stranded only if no open bollard can take it.
+  claim if result is none {
+    every to, _ in layout.bollards { closed.has(to) or not layout.can_move(index, to) }
+  }
+
   start = layout.bollards[layout.ties[index].bollard]
   usable = layout.bollards.keys().filter(to => not closed.has(to) and layout.can_move(index, to))
   least_m = try usable.map(to => distance_m(start, layout.bollards[to])).min()
   usable.first_where(to => distance_m(start, layout.bollards[to]) <= least_m + rounding_m)
+    else panic("one of them is at the least distance")
 }
 
 fn distance_m(a: Bollard, b: Bollard) -> F64 {

@@ -141,10 +141,30 @@ fn unknown(line_name: Str, kind: Str, name: Str) -> BadLine {
   BadLine { line: line_name, reason: "there's no {kind} named \"{name}\"" }
 }
 
+// The same lines in the same order, each with its rope, fairlead and pretension, on the same quay.
+pub spec fn Layout.has_same_lines(self, other: Layout) -> Bool {
+  @name == other.name
+    and identical(@bollards, other.bollards)
+    and @ties.size == other.ties.size
+    and every i, tie in other.ties { @ties[i].is_same_line(tie) }
+}
+
+spec fn Tie.is_same_line(self, other: Tie) -> Bool {
+  @line.name == other.line.name
+    and identical(@line.rope, other.line.rope)
+    and identical(@line.lead, Lead { ..other.line.lead, bollard: @line.lead.bollard })
+    and identical(@pretension_kn, other.pretension_kn)
+}
+
 // Whether this bollard has a free place, and the line at this index can be rigged to it.
 pub fn Layout.can_move(self, index: Int, to: Str) -> Bool { @retied(index, to) is not none }
 
 pub fn Layout.move_line(edit self, index: Int, to: Str) {
+  claim @has_same_lines(old self) and @ties[index].bollard == to
+  claim every i, tie in old @ties {
+    if i != index { identical(@ties[i], tie) }
+  }
+
   @ties[index] = @retied(index, to) else panic("the caller found that the line can move there")
 }
 

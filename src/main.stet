@@ -65,6 +65,11 @@ fn in_file(file: cli.File, mistake: Mistake) -> Mistake {
 
 // Reads the file, applies the options that override parts of it, and says which lines they move.
 fn Options.read_berth(self) -> (Berth, List<Shift>) {
+  // Every answer comes from this berth, so none relies on a closed bollard.
+  claim if succeeds {
+    every layout in result.0.layouts { closure.avoids(layout, @closed_bollards) }
+  }
+
   file = @command.berth_file()
   source = io.read(file.path())
   var site = berth.parse(source, @working_load_pct) catch e { fail in_file(file, e) }
