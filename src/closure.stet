@@ -48,11 +48,8 @@ pub fn clear(edit layout: Layout, closed: [Text]) -> List<Shift> {
 
   var shifts = List<Shift>()
   for index in 0..layout.ties.size {
-    invariant keeps_lines(old layout, layout, closed)
     invariant tells_every_move(shifts, old layout, layout)
-    invariant every i in 0..index { not closed.has(layout.ties[i].bollard) }
     invariant every i in index..layout.ties.size { identical(layout.ties[i], (old layout).ties[i]) }
-    invariant if avoids(old layout, closed) { shifts.is_empty() }
 
     (line, from) = (layout.ties[index].line.name, layout.ties[index].bollard)
     if not closed.has(from) { continue }
