@@ -49,8 +49,9 @@ Each covers every layout, unless you name one with `--layout`. `--seed`, `--gust
           39 kt     1  line "fore spring 2" parts
           39 kt     1  the ship swings out of her berth
 
-The exit code is 0 for any answer, 1 for a mistake in a file or a layout's name, 2 for a bad option
-or a file that can't be read, 3 if output was lost, and 141 if its pipe was closed.
+The exit code is 0 for any answer, 1 for a mistake in a file or in a layout's or a bollard's name,
+or a line with nowhere to go, 2 for a bad option or a file that can't be read, 3 if output was lost,
+and 141 if its pipe was closed.
 
 ## Working loads
 A line is overloaded when its tension is above its rope's `working_load_pct` of the breaking load. A
@@ -89,6 +90,26 @@ tables:
 have them. **If they don't say so, there's no margin,** as with the other two example berths.
 `--working-load 50` gives every rope that working load, in place of any in the file. On
 north-quay.json, it lowers mixed's worst limit from 23 kt to 18, which is below standard's 19.
+
+## Closing a bollard
+`--close-bollard NAME` takes a bollard out of service, with any command and as often as you need.
+Each of its lines moves to the nearest open bollard that has a free place in that layout, and is
+hauled in to its usual pretension there. Distance is the straight line from the closed bollard, and
+a tie goes to the earlier in the file. Lines move in their layout's order, and the others stay put.
+
+`tmp/main limits examples/north-quay.json --layout standard --from 90 --close-bollard B2` begins:
+
+    In layout standard, line "aft breast 1" moves from bollard "B2" to "storm aft".
+    In layout standard, line "aft breast 2" moves from bollard "B2" to "storm aft".
+
+    Wind limits of layout standard
+    Mean winds up to 80 kt with a gust factor of 1.4, 5 seeds, 10 min each.
+
+    From  Limit  First failure             First line to part
+     90°  19 kt  gangway "aft" must close  "fore breast 1" at 33 kt
+
+All that follows the moves is what you'd get by editing the file. If a line has nowhere to go, the
+command is refused. Layout storm fills every place on this quay, so it's left out with `--layout`.
 
 ## The berth file
 It's JSON: start from a copy of a berth in examples/, whose numbers are made up. Names end in their
@@ -132,6 +153,8 @@ never give way.
 - A failure doesn't reach across commands, seeds, lengths of run or neighbouring bearings. Slack
   lines make her motion irregular, so more seeds or longer runs can lower a limit.
 - The peak gust is that of an average ten minutes, so a short run or a single seed may miss it.
+- A line from a closed bollard goes to the nearest free place, however far away or weak that is. On
+  a full quay it may be at the ship's other end, so read the moves.
 - There's no quay wall, so the hull meets only the fenders, and striking the quay isn't a failure.
 
 ## What's proved
@@ -169,6 +192,16 @@ tested. So are the motion that a load causes, and the length that a pretension g
   it lists, and in what order, is only tested.
 - If any seed's run records the loss of the ship, so does the one that's ranked worst.
 
+**Closed bollards**
+- In the berth that a command answers from, no line is on a closed bollard. A move never overfills
+  a bollard.
+- Closing bollards drops no line. Each keeps its name, fairlead and rope, and those on open bollards
+  don't change at all.
+- Each line that moves is in the list of moves, with its layout and both bollards.
+
+Choosing the nearest bollard, hauling in there, and the order of the list are only tested. So is
+that the list has nothing else in it, and that a line is refused only if it has nowhere to go.
+
 **Limits and forecasts**
 - At a limit and at every whole knot below it, no seed's run records a failure, with that direction
   and gust factor. One knot more does, unless the limit is the top speed.
@@ -204,6 +237,8 @@ The proofs stop at these answers. Printing them is only tested.
   generated moorings with lines up to their breaking load.
 - The order of failures, which line is named as the first to part, the rest of the seeds' ranking,
   and how a tie between layouts is broken.
+- Where the lines from closed bollards go, against a plain model on generated quays, and that the
+  layout is then the one that you'd get by hand.
 - That a turning wind is tried at least every 15°, on generated bearings.
 - Decoding the files, applying the options, and printing the answers. The tests read `compare`'s
   table and the forecast's sentences back from the text, for generated limits and for every list of

@@ -26,6 +26,11 @@ sed 's/"places"/"safe_load_kn": 1000, &/' "$quay" > rated.json
 [ "$(grep -c '^Bollard' out)" = 3 ]
 [ "$(grep -c 'line .* is overloaded' out)" -ge "$(grep -c 'line .* parts' out)" ]
 
+# Standard has four places to spare, and this takes them all.
+"$PROGRAM" compare "$quay" --layout standard --close-bollard B2 --close-bollard B3 > out
+[ "$(grep -c '^In layout standard' out)" = 4 ]
+[ "$(grep -c '°' out)" = 12 ]
+
 # Ten days, hour by hour.
 awk 'BEGIN {
   print "time,from_deg,wind_kt,gust_kt"

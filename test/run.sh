@@ -37,6 +37,15 @@ expect_text out 'Highest limit in its worst direction: soft'
 expect_exit 0 "$PROGRAM" limits "$examples/north-quay.json" --layout mixed --from 90 --working-load 50
 expect_text out '19 kt  line "aft breast 1" is overloaded  "fore breast 1" at 24 kt'
 
+# With B2 open, this limit is 20 kt.
+expect_exit 0 "$PROGRAM" limits "$examples/north-quay.json" --layout standard --from 90 --close-bollard B2
+expect_text out 'In layout standard, line "aft breast 2" moves from bollard "B2" to "storm aft".'
+expect_text out '19 kt  gangway "aft" must close  "fore breast 1" at 33 kt'
+
+expect_exit 1 "$PROGRAM" compare "$examples/north-quay.json" --close-bollard 'storm aft'
+expect_text err 'line "aft storm 1" has nowhere to go'
+[ ! -s out ]
+
 # The work is spread over the cores, which mustn't change the answer.
 expect_exit 0 "$PROGRAM" limits "$examples/small.json"
 "$PROGRAM" limits "$examples/small.json" | diff out -
