@@ -158,7 +158,9 @@ never give way.
 - There's no quay wall, so the hull meets only the fenders, and striking the quay isn't a failure.
 
 ## What's proved
-Each proof is about the calls that return. None says that the program can't crash.
+A *run* is one simulation of one layout, with one wind and one seed. The proofs cover the answers
+that are worked out from runs, and don't say that the program can't crash. These are only tested:
+reading the files, printing the answers, and that a run's gusts and motion fit the wind asked for.
 
 **Ropes and fenders**
 - A taut rope pulls straight toward its bollard, with the tension that's read from its curve. It
@@ -179,17 +181,17 @@ tested. So are the motion that a load causes, and the length that a pretension g
 - No layout has more lines on a bollard than it has places, and each line ends at the position of
   the bollard that it's counted on. A layout is called overfull only if it is.
 - A berth has every line, fender and gangway that was decoded from its file, and they start intact.
-- A gangway's peaks follow its door from where she settled, and a fender's peak follows the hull.
-  They close, fall and bottom out just when those go too far. A gangway never falls while it counts
-  as open. Finding where she settles is only tested.
-- Each bollard that has a safe load and a line starts with just its own lines, and lets go of only
-  those that part. Adding up their pulls changes no line, and doesn't move the ship.
+- A gangway closes or falls just when its door has moved too far from where the run began, and never
+  falls while it counts as open. That she's at rest as the run begins is only tested.
+- A fender bottoms out just when the hull presses it past full compression.
+- A bollard's load counts each of its own lines until that line parts, and no others. Working it out
+  changes no line, and doesn't move the ship.
 - A run that records no failure lasts the build-up and all of its minutes. At the start of every
   step, each door is in range, no line is overstretched and no fender is past full compression. No
   line is past its working load, and the sum of each bollard's pulls is within its safe load, to a
   thousandth of a newton. The size and direction of one line's pull on its bollard are only tested.
 - A run records a failure only if one of those didn't hold, or she turned past 10°. Which failures
-  it lists, and in what order, is only tested.
+  it lists, their order, and the peaks that it shows are only tested.
 - If any seed's run records the loss of the ship, so does the one that's ranked worst.
 
 **Closed bollards**
@@ -197,31 +199,33 @@ tested. So are the motion that a load causes, and the length that a pretension g
   a bollard.
 - Closing bollards drops no line. Each keeps its name, fairlead and rope, and those on open bollards
   don't change at all.
-- Each line that moves is in the list of moves, with its layout and both bollards.
+- Each line that moves is recorded, with its layout and both bollards.
 
-Choosing the nearest bollard, hauling in there, and the order of the list are only tested. So is
-that the list has nothing else in it, and that a line is refused only if it has nowhere to go.
+Choosing the nearest bollard and hauling in there are only tested. So is that the output has one
+sentence for each move, in order, and that a line is refused only if it has nowhere to go.
 
 **Limits and forecasts**
 - At a limit and at every whole knot below it, no seed's run records a failure, with that direction
   and gust factor. One knot more does, unless the limit is the top speed.
 - If any seed's run records a parted line at some speed up to the top, the sequence of failures has
-  one at that speed or a lower one. The same goes for the loss of the ship.
+  one at that speed or a lower one. The same goes for the loss of the ship. Which line is named as
+  the first to part is only tested, and so are `compare`'s brackets.
 - A layout's worst limit is the lowest of its directions', so it holds in each one that was tried.
   `compare` always names a best layout, and no other has a higher worst limit.
-- A forecast's row is never judged open if a run records a failure in its wind, the next row's, or
-  either's from any bearing of the turn between them, at that speed or at any whole knot below.
-  Choosing the bearings between the two rows' own is only tested.
-- Nor is it if any row, at any of its speeds, fails in a gentler wind from the same bearing.
-- It's judged open just when none of the winds that were run, for any row or turn, both fails and
-  is gentler than its wind, the next row's, or one that's chosen for the turn between them. That
-  rounding never makes two equal winds differ is only tested, and so is which reason a row gives.
-- A row's verdict has a parted line if a run records one at the row's speed or any whole knot below.
-  The same goes for the loss of the ship.
+- A forecast's row is never open if a run fails in its wind or the next row's, at that speed or at
+  any whole knot below. Nor is it if either wind fails from a bearing that's tried in the turn
+  between them. Choosing those bearings is only tested, and a wind may still fail between them.
+- A row is never open if any row, at its own speed or a lower one, fails in a gentler wind from the
+  same bearing. Failures in a turn count too, but only if neither of that turn's rows fails in its
+  own runs.
+- A row is closed only if its wind, the next row's or one in the turn between them fails, or a
+  gentler one does. Which reason it gives is only tested, and so is that rounding never makes two
+  equal winds differ.
+- If a line parts in a run at a row's speed or any whole knot below, the row's failures include a
+  parted line. The same goes for the loss of the ship.
 - Rounding never lowers the mean wind or the gust that a row asks for, beyond a billionth of a knot.
+  A run may still not reach that gust.
 - Following the orders to close and reopen leaves the gangways open in just the rows judged open.
-
-The proofs stop at these answers. Printing them is only tested.
 
 ## What's only tested
 - The physics: geometry, reading a curve, the wind's load, gusts and motion. They are compared with
@@ -233,8 +237,9 @@ The proofs stop at these answers. Printing them is only tested.
   and that a line's comes before it parts, in generated winds.
 - A bollard's load at the moment that a line parts.
 - That adding or lowering a load never raises a limit, on generated loads and bearings.
-- That a run starts with her at rest, so that no door moves in a calm unless a line parts, on
-  generated moorings with lines up to their breaking load.
+- That a run starts with her at rest, so that no door moves in a calm unless a line parts. This is
+  tried on the example berths, with generated fenders and pretensions up to the breaking load. It
+  can be false for a ship that's held at only one end.
 - The order of failures, which line is named as the first to part, the rest of the seeds' ranking,
   and how a tie between layouts is broken.
 - Where the lines from closed bollards go, against a plain model on generated quays, and that the
