@@ -73,3 +73,53 @@ standard.
   limit from 240° is 16 kt.
 - **A second `--layout` or `--seed` silently replaces the first,** though `--close-bollard` adds up. So
   `compare --layout a --layout b` shows only b, and calls it the best. This one isn't named anywhere.
+
+## 2027-01-08, at 816d7a8
+A second review of the same code, looking where the first didn't. I found no new bug. The three above
+haven't been mended.
+
+**Tried, and found right**
+- 600 random berths, with ships of 90 to 360 m, four kinds of rope, any heading and the quay on either
+  side, against a separate model in a steady wind. Both had a line part or a fender bottom out in the same
+  11. In the rest, the doors' movements agreed to 1 cm or 1%, and the highest line load to 1 kN or 0.5%.
+- 1,500 such berths, moored at both ends, for four hours in a calm. No door moved over a centimetre.
+- The quay from 24 directions. Reversing each layout's lines changed nothing. Much shorter steps raised
+  two of the 72 limits by a knot, lowered none, and changed two brackets.
+- Forecasts across a clock change and in the years 1 and 9999, with blank, missing and extra cells, and
+  with gusts of 200 kt out of a calm. Numbers such as `090`, `-0` and `nan`, and the largest seed.
+
+### For the owner to decide
+README.md and NOTES.md allow each of these, but each could hurt a user. They're worst first, and on
+examples/north-quay.json with layout standard unless they say otherwise.
+- **A rising wind can pass through winds that fail.** From 60°, 13 kt gusting 29 and then 21 gusting 29
+  "may stay open throughout". Each mean from 14 to 20, gusting 29, closes the forward gangway when it's a
+  row by itself. Between rows, other bearings are tried, but not the speeds on the way.
+- **One degree decides whether a turn is safe.** 33 kt with no gust given, from 0° and then from 180°, is
+  closed. With 181° it "may stay open throughout", as only the shorter way round is tried. If it goes by
+  the east, lines part and she swings out. README.md just says "every bearing of the turn".
+- **A gust that equals the mean takes away all gusts.** From 60°, 31 kt gusting 31 is open, though the
+  limit is 19 kt. With that cell empty, a line parts and she swings out. A forecaster might mean either.
+- **She can be 34 m off the quay without "leaving her berth".** `run --from 90 --wind 32` parts eight of
+  her twelve lines, and moves the aft door 37 m along and 34 m across. Neither it nor a forecast of that
+  wind says that she's lost, since that takes a turn of 10° or every line.
+- **A forecast doesn't say that a gangway would fall.** From 90°, 30 kt with no gust given says only
+  `gangway "aft" must close`. In `run`, both gangways fall in that wind.
+- **`run` can hide the worst that it found,** since it shows just one seed.
+  - `--layout mixed --from 270 --wind 42` lists a gangway that must close. Add `--working-load 50`, and
+    it lists none, though seed 2 still closes it.
+  - `--from 270 --wind 42` gives 0.47 m as the most that a door moves. Seed 1 moves one 0.69 m, of the
+    0.8 that's allowed.
+- **A working load can change the "first line to part".** `limits --layout mixed --from 210
+  --gust-factor 1.3` names "fore breast 1", but "aft breast 1" with `--working-load 55`. Each parts at
+  56 kt, with a different seed. This was rare: 2 of some 1,900 comparisons.
+- **`compare`'s worst limit can miss a beam wind,** as its directions start from north and not from her
+  bow. Give examples/small.json a heading of 45°. Sound's worst is then 29 kt, but from 135° it's 25.
+- **`--working-load` can take margin away, and the answer doesn't show the figure.** On
+  examples/working-loads.json, 90 raises mixed's worst limit from 32 kt to 36, under the same heading.
+- **`check` passes two slips.** `"seeds": [3, 3, 3, 3, 3]` is reported as "5 seeds", and gives 24 kt from
+  60° in place of 19. An `inboard_m` of 60 for "fore breast" is outside her 36 m beam, and puts the first
+  parting from 60° at 36 kt in place of 31.
+- **A calm's bearing counts as a turn.** A calm from 0° and then 30 kt from 180° closes the gangways. With
+  the calm from 180°, they stay open.
+- **A hard stop on a fender's curve takes minutes, with no warning.** Add `[0.901, 10000]` to the cone's
+  curve, and `compare` takes 2 min 55 s in place of 5 s. The worst limits are the same.
