@@ -298,12 +298,12 @@ test "forecast names the line that parts, even if it holds at the row's own spee
 }
 
 // Makes a forecast of hourly rows, each written as "from_deg,wind_kt,gust_kt".
-fn run_forecast(file: Str, layout: Str, winds: [Str]) -> CommandResult {
+fn run_forecast(file: Str, layout: Str, winds: [Str], options: Str = "") -> CommandResult {
   var rows = "time,from_deg,wind_kt,gust_kt\n"
   for i, cells in winds { rows += "2027-01-09T{(8 + i).zero_pad(2)}:00:00Z,{cells}\n" }
   write_file("berth.json", file)
   write_file("winds.csv", rows)
-  run_command("forecast berth.json winds.csv --layout {layout}")
+  run_command("forecast berth.json winds.csv --layout {layout} {options}")
 }
 
 test "forecast closes them if the wind may turn before it drops, or rise before it turns"
@@ -616,6 +616,23 @@ test "forecast closes them for an overload, in a row or in a turn" with scenario
       2027-01-09T13:00:00Z   90°  39 kt gusting 39  CLOSED: line "aft extra" is overloaded, then bollard "aft" is overloaded
       2027-01-09T14:00:00Z   90°  58 kt gusting 58  CLOSED: line "aft extra" is overloaded, then bollard "aft" is overloaded, then gangway "main" must close, then line "aft extra" parts, then the ship swings out of her berth
       2027-01-09T15:00:00Z   90°  25 kt gusting 25  open
+      """)
+  })
+}
+
+// From 60°, the first row's wind fails at 20 knots, and by luck 21 gusting 29 holds.
+test "a working load that fails one row doesn't reopen the others" with scenarios {
+  with_tool(() => {
+    winds = ["170,35,49", "60,10,14", "60,21,29"]
+    expect run_forecast(north_quay_file, "standard", winds, "--working-load 45") == printed("""
+      Forecast for layout standard
+      Working loads apply to lines.
+      Close the gangways at 2027-01-09T08:00:00Z.
+
+      Time                  From  Wind              Gangways
+      2027-01-09T08:00:00Z  170°  35 kt gusting 49  CLOSED: line "aft breast 1" is overloaded
+      2027-01-09T09:00:00Z   60°  10 kt gusting 14  CLOSED ahead of the next row's wind
+      2027-01-09T10:00:00Z   60°  21 kt gusting 29  CLOSED since a gentler wind from this bearing fails
       """)
   })
 }
