@@ -74,6 +74,36 @@ pub fn verdicts(berth: Berth, layout: Layout, entries: [Entry]) -> List<Verdict>
   })
 }
 
+// More failures never open a row. A load only adds failures, so nor does adding or lowering one.
+pub proof fn stricter_opens_no_row(
+  berth: Berth,
+  lenient: Layout,
+  strict: Layout,
+  entries: [Entry],
+) {
+  require every weather: Wind {
+    every knots in 0..=wind.max_knots {
+      if rides_out(berth, strict, weather, knots) { rides_out(berth, lenient, weather, knots) }
+    }
+  }
+
+  claim every i, verdict in verdicts(berth, strict, entries) {
+    if verdict is :open { verdicts(berth, lenient, entries)[i] is :open }
+  }
+
+  prove every tried: Wind {
+    every weather: Wind {
+      if fails_below(berth, lenient, tried, weather) { fails_below(berth, strict, tried, weather) }
+    }
+  }
+
+  prove every weather: Wind {
+    if counts_as_failing(berth, lenient, entries, weather) {
+      counts_as_failing(berth, strict, entries, weather)
+    }
+  }
+}
+
 fn is_ruled_out(weather: Wind, failing: [Wind]) -> Bool {
   failing.any(each => each.is_gentler_than(weather))
 }

@@ -1,4 +1,4 @@
-import ./samples { north_quay_file, small_file, turned }
+import ./samples { north_quay_file, small_file, turned, with_safe_load, with_working_load }
 import ./wind { Bearing, Knots }
 
 // The worn layout's limits are 41, 22, 40 and 31 knots, from north, east, south and west.
@@ -128,4 +128,39 @@ test "the gangways are open just if neither row's wind fails from any bearing of
 
   verdict = verdicts(sample, worn, rows.map(weather => Entry { time: "", weather }))[0]
   expect (verdict is :open) == not has_failure
+}
+
+type WholePct = Int where 10 <= it <= 99
+type WholeLoad = Int where 50 <= it <= 600
+
+fn open_rows(working_pct: Int?, safe_kn: Int?, entries: [Entry]) -> List<Bool> {
+  var file = "{small_file}"
+  if working_pct is some(pct) { file = with_working_load(file, F64(pct)) }
+  if safe_kn is some(kn) { file = with_safe_load(file, F64(kn)) }
+  sample = berth.parse(file)
+  verdicts(sample, sample.layouts[0], entries).map(verdict => verdict is :open)
+}
+
+test "adding or lowering a load never opens a row" (
+  first: Compass,
+  rows: [(Bool, Breeze, GustTenths); 3],
+  pcts: [WholePct; 2],
+  load_kn: WholeLoad,
+) {
+  set_time_limit(120s)
+  entries = rows.map(((has_veered, mean_kt, tenths)) => {
+    from_deg = F64(if has_veered { (first + 30) % 360 } else { first })
+    Entry { time: "", weather: Wind { from_deg, mean_kt, gust_factor: F64(tenths) / 10.0 } }
+  })
+
+  pct = pcts.sorted()
+  strictest_first = [
+    open_rows(pct[0], load_kn, entries),
+    open_rows(pct[1], load_kn, entries),
+    open_rows(pct[1], none, entries),
+    open_rows(none, none, entries),
+  ]
+  for i in 0..entries.size {
+    expect strictest_first.map(are_open => are_open[i]).is_sorted()
+  }
 }
