@@ -20,7 +20,8 @@
 11. No limit includes, and no gangway is called open in, a tested wind in which a line passed its
     working load or a bollard its safe load.
 12. Working loads and safe loads never change how the ship moves, or when a line parts.
-13. Adding or lowering a working load or a safe load never raises a wind limit.
+13. Adding or lowering a working load or a safe load never raises a wind limit, or opens a
+    forecast's row that was closed.
 14. No answer relies on a line that's made fast to a closed bollard.
 15. Closing a bollard never drops a line, or moves one without saying so.
 
@@ -75,7 +76,8 @@
   line to part, and the loss of the ship. Each comes once, in the sequence's order.
 - A wind that turns between rows is tried at least every 15° along the shorter way, or along
   both ways if the bearings are opposite. Each row's own mean and gust are tried from those bearings
-  and from the other row's, with every lower speed. A turn isn't run if either row's own runs fail.
+  and from the other row's, with every lower speed.
+- What fails between two rows counts against other rows, even if one of those two fails itself.
 - Within one forecast and layout, a row's or a turn's wind counts as failing if any run, for an
   earlier or a later row or turn, failed in a gentler wind from the same bearing. "Gentler" means
   that its mean is no higher and its gust is no further above its mean, after rounding up. Equal

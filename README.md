@@ -216,8 +216,9 @@ sentence for each move, in order, and that a line is refused only if it has nowh
   any whole knot below. Nor is it if either wind fails from a bearing that's tried in the turn
   between them. Choosing those bearings is only tested, and a wind may still fail between them.
 - A row is never open if any row, at its own speed or a lower one, fails in a gentler wind from the
-  same bearing. Failures in a turn count too, but only if neither of that turn's rows fails in its
-  own runs.
+  same bearing. Failures in any turn count too.
+- More failures never open a row: if one layout fails in every wind that another does, it's closed
+  in every row that the other is. That adding or lowering a load only adds failures is only tested.
 - A row is closed only if its wind, the next row's or one in the turn between them fails, or a
   gentler one does. Which reason it gives is only tested, and so is that rounding never makes two
   equal winds differ.
@@ -236,7 +237,7 @@ sentence for each move, in order, and that a line is refused only if it has nowh
 - That loads add their overloads to a whole run and change nothing else, that each is listed once,
   and that a line's comes before it parts, in generated winds.
 - A bollard's load at the moment that a line parts.
-- That adding or lowering a load never raises a limit, on generated loads and bearings.
+- That adding or lowering a load never raises a limit or opens a row, on generated loads and winds.
 - That a run starts with her at rest, so that no door moves in a calm unless a line parts. This is
   tried on the example berths, with generated fenders and pretensions up to the breaking load. It
   can be false for a ship that's held at only one end.

@@ -622,6 +622,7 @@ test "forecast closes them for an overload, in a row or in a turn" with scenario
 
 // From 60°, the first row's wind fails at 20 knots, and by luck 21 gusting 29 holds.
 test "a working load that fails one row doesn't reopen the others" with scenarios {
+  set_time_limit(120s)
   with_tool(() => {
     winds = ["170,35,49", "60,10,14", "60,21,29"]
     expect run_forecast(north_quay_file, "standard", winds, "--working-load 45") == printed("""

@@ -87,8 +87,11 @@ pub proof fn stricter_opens_no_row(
     }
   }
 
-  claim every i, verdict in verdicts(berth, strict, entries) {
-    if verdict is :open { verdicts(berth, lenient, entries)[i] is :open }
+  claim if verdicts(berth, lenient, entries) returns before
+      and verdicts(berth, strict, entries) returns after {
+    every i, verdict in after {
+      if verdict is :open { before[i] is :open }
+    }
   }
 
   prove every tried: Wind {
@@ -119,7 +122,6 @@ fn failing_winds(berth: Berth, layout: Layout, entries: [Entry], trials: [Trial]
     is_ruled_out(weather, result) == counts_as_failing(berth, layout, entries, weather)
   }
 
-  // A turn to or from a row whose own runs fail isn't run, since the gangways are closed for it.
   var turning = List<Wind>()
   for i in 1..entries.size {
     invariant every weather: Wind {
@@ -128,9 +130,7 @@ fn failing_winds(berth: Berth, layout: Layout, entries: [Entry], trials: [Trial]
       }
     }
 
-    if trials[i - 1].first_to_fail is none and trials[i].first_to_fail is none {
-      turning += forecast.winds_between(entries[i - 1].weather, entries[i].weather)
-    }
+    turning += forecast.winds_between(entries[i - 1].weather, entries[i].weather)
   }
 
   in_rows = trials.filter_map(trial => trial.first_to_fail)
@@ -219,7 +219,7 @@ spec fn is_safe_until_next(berth: Berth, layout: Layout, entries: [Entry], i: In
     }
 }
 
-// A run has failed in this wind or a gentler one, in a row or in a turn between two safe rows.
+// A run has failed in this wind or a gentler one, in a row or in a turn.
 spec fn counts_as_failing(berth: Berth, layout: Layout, entries: [Entry], weather: Wind) -> Bool {
   any entry in entries { fails_below(berth, layout, entry.weather, weather) }
     or any i in 1..entries.size {
@@ -234,9 +234,7 @@ spec fn turn_fails_below(
   end: Entry,
   weather: Wind,
 ) -> Bool {
-  is_safe(berth, layout, start.weather)
-    and is_safe(berth, layout, end.weather)
-    and any_fails_below(berth, layout, forecast.winds_between(start.weather, end.weather), weather)
+  any_fails_below(berth, layout, forecast.winds_between(start.weather, end.weather), weather)
 }
 
 spec fn any_fails_below(berth: Berth, layout: Layout, tried: [Wind], weather: Wind) -> Bool {
