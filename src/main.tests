@@ -375,6 +375,48 @@ test "forecast counts a gentler wind that fails in a later row" with scenarios {
   })
 }
 
+// From 60°, each mean from 14 to 20 knots fails if it's gusting 29.
+test "forecast closes them if the wind rises or drops through a speed that fails" with scenarios {
+  set_time_limit(120s)
+  with_tool(() => {
+    winds = ["60,13,29", "60,21,29", "60,21,29", "60,13,29", "60,8,12", "60,18,25"]
+    expect run_forecast(north_quay_file, "standard", winds) == printed("""
+      Forecast for layout standard
+      Close the gangways at 2027-01-09T08:00:00Z.
+      They may reopen at 2027-01-09T09:00:00Z, if nothing is damaged.
+      Close the gangways at 2027-01-09T10:00:00Z.
+      They may reopen at 2027-01-09T11:00:00Z, if nothing is damaged.
+
+      Time                  From  Wind              Gangways
+      2027-01-09T08:00:00Z   60°  13 kt gusting 29  CLOSED while the wind passes through a worse speed
+      2027-01-09T09:00:00Z   60°  21 kt gusting 29  open
+      2027-01-09T10:00:00Z   60°  21 kt gusting 29  CLOSED while the wind passes through a worse speed
+      2027-01-09T11:00:00Z   60°  13 kt gusting 29  open
+      2027-01-09T12:00:00Z   60°  8 kt gusting 12   open
+      2027-01-09T13:00:00Z   60°  18 kt gusting 25  open
+      """)
+  })
+}
+
+test "forecast tries those speeds all through a turn, and gives the turn's reason first"
+    with scenarios {
+  set_time_limit(120s)
+  with_tool(() => {
+    winds = ["30,13,29", "60,21,28", "45,13,29", "75,21,28"]
+    expect run_forecast(north_quay_file, "standard", winds) == printed("""
+      Forecast for layout standard
+      Close the gangways at 2027-01-09T08:00:00Z.
+      They may reopen at 2027-01-09T11:00:00Z, if nothing is damaged.
+
+      Time                  From  Wind              Gangways
+      2027-01-09T08:00:00Z   30°  13 kt gusting 29  CLOSED while the wind passes through a worse speed
+      2027-01-09T09:00:00Z   60°  21 kt gusting 28  CLOSED while the wind passes through a worse speed
+      2027-01-09T10:00:00Z   45°  13 kt gusting 29  CLOSED while the wind turns through a worse direction
+      2027-01-09T11:00:00Z   75°  21 kt gusting 28  open
+      """)
+  })
+}
+
 test "forecast leaves them open in a breeze, and names a bad file" with scenarios {
   with_tool(() => {
     write_file("breeze.csv", passing_gale.replace("30,42", "5,7"))
