@@ -2,7 +2,7 @@
 import csv
 import time
 import ./berth { GustFactor, Mistake }
-import ./wind { Bearing, Wind, max_knots }
+import ./wind { Bearing, Knots, Wind, max_knots }
 
 // A wind that turns between two rows is tried at least this often along the way.
 const turn_step_deg = 15.0
@@ -93,6 +93,16 @@ pub fn winds_between(start: Wind, end: Wind) -> List<Wind> {
   between = bearings_between(start.from_deg, end.from_deg)
   (between + [end.from_deg]).map(from_deg => Wind { ..start, from_deg })
     + ([start.from_deg] + between).map(from_deg => Wind { ..end, from_deg })
+}
+
+// The wind as it passes this mean, whose gust is the same share of the way between the two rows'.
+pub fn on_the_way(start: Wind, end: Wind, from_deg: Bearing, mean_kt: Knots) -> Wind {
+  require min(start.mean_kt, end.mean_kt) < mean_kt < max(start.mean_kt, end.mean_kt)
+
+  gust_kt = (
+    start.gust_kt() * F64(end.mean_kt - mean_kt) + end.gust_kt() * F64(mean_kt - start.mean_kt)
+  ) / F64(end.mean_kt - start.mean_kt)
+  Wind { from_deg, mean_kt, gust_factor: gust_kt / F64(mean_kt) }
 }
 
 // The bearings that are passed through in turning from one to the other by the shorter way, or by

@@ -62,6 +62,30 @@ test "each row's own mean and gust are tried from every other bearing of a turn"
   expect winds_between(wind_in("0,10,20"), wind_in("0,20,30")).is_empty()
 }
 
+test "a gust on the way is the same share of the way as its mean" {
+  (low, high) = (wind_in("0,10,20"), wind_in("30,20,25"))
+  (start, end) = each((low, high), (high, low))
+  expect on_the_way(start, end, 15.0, 12) == wind_in("15,12,21")
+  expect on_the_way(wind_in("0,0,"), high, 0.0, 4) == wind_in("0,4,5")
+}
+
+type SpeedTenths = Int where 0 <= it <= 2000
+
+test "any two rows have a wind at each mean between theirs, with its gust in line with theirs" (
+  speeds: [[SpeedTenths; 2]; 2],
+) {
+  rows = speeds
+    .map(pair => pair.sorted().map(tenths => F64(tenths) / 10.0))
+    .map(pair => wind_in("0,{pair[0]},{pair[1]}"))
+  (start, end) = (rows[0], rows[1])
+  for mean_kt in min(start.mean_kt, end.mean_kt) + 1..max(start.mean_kt, end.mean_kt) {
+    share = F64(mean_kt - start.mean_kt) / F64(end.mean_kt - start.mean_kt)
+    expect on_the_way(start, end, 0.0, mean_kt)
+      .gust_kt()
+      .is_near(start.gust_kt() + share * (end.gust_kt() - start.gust_kt()), 1e-9)
+  }
+}
+
 // Some of these, such as 179.9 and 359.9, aren't quite 180 apart in floating point.
 test "any two opposite bearings are tried both ways" {
   for tenths in 0..3600 {

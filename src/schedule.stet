@@ -41,6 +41,13 @@ pub fn verdicts(berth: Berth, layout: Layout, entries: [Entry]) -> List<Verdict>
     if result[i] is :open and i + 1 < entries.size { open_turn_is_safe(berth, layout, entries, i) }
   }
 
+  // Nor does it fail at any whole knot on its way from one row's mean to the next.
+  claim every i, verdict in result {
+    if verdict is :open and i + 1 < entries.size {
+      is_safe_on_the_way(berth, layout, entries[i].weather, entries[i + 1].weather)
+    }
+  }
+
   // No row is open by luck, when any row has failed in a gentler wind from its bearing.
   claim every i, verdict in result {
     if verdict is :open {
@@ -260,6 +267,16 @@ spec fn is_safe_through(berth: Berth, layout: Layout, start: Wind, end: Wind) ->
       is_safe(berth, layout, Wind { ..start, from_deg })
         and is_safe(berth, layout, Wind { ..end, from_deg })
     }
+}
+
+// Each mean between the rows' is safe from both of their bearings, and from those of the turn.
+spec fn is_safe_on_the_way(berth: Berth, layout: Layout, start: Wind, end: Wind) -> Bool {
+  turn = forecast.bearings_between(start.from_deg, end.from_deg)
+  every knots in min(start.mean_kt, end.mean_kt) + 1..max(start.mean_kt, end.mean_kt) {
+    every from_deg in [start.from_deg] + turn + [end.from_deg] {
+      rides_out(berth, layout, forecast.on_the_way(start, end, from_deg, knots), knots)
+    }
+  }
 }
 
 // Nothing fails at any of the tried wind's speeds that's gentler than this one, from its bearing.
