@@ -12,8 +12,7 @@
 5. A stated wind limit never lies above a tested speed that failed.
 6. Gangways are never called open in a wind in which something failed.
 7. The same files and seeds give the same answer, and every layout meets the same gusts.
-8. The gangways are never open between two rows if either row's wind fails from any bearing tried in
-   the turn.
+8. The gangways are never open between two rows if a wind that's tried between them fails.
 9. The doors of a ship that lies at rest in a calm never move so as to close a gangway, however
    tight her lines. A crushed fender or an overload still closes them, by rule 6.
 10. A forecast never calls a row open when it found that a gentler wind from that bearing fails.
@@ -77,10 +76,13 @@
 - A wind that turns between rows is tried at least every 15° along the shorter way, or along
   both ways if the bearings are opposite. Each row's own mean and gust are tried from those bearings
   and from the other row's, with every lower speed.
+- Each whole-knot mean that's strictly between two rows' is tried too, from both rows' bearings and
+  those of the turn, at just that speed. Its gust is the same share of the way between their gusts.
+  The rows' winds are rounded up first.
 - What fails between two rows counts against other rows, even if one of those two fails itself.
-- Within one forecast and layout, a row's or a turn's wind counts as failing if any run, for an
-  earlier or a later row or turn, failed in a gentler wind from the same bearing. "Gentler" means
+- Within one forecast and layout, a wind in a row or between two counts as failing if any of their
+  runs, earlier or later, failed in a gentler wind from the same bearing. "Gentler" means
   that its mean is no higher and its gust is no further above its mean, after rounding up. Equal
   winds count, and 0° and 360° are one bearing. A steadier wind stands on its own runs.
 - A closed row gives the first of these reasons that applies: its own failures, a gentler wind's,
-  the next row's wind, the turn.
+  the next row's wind, the turn, a speed on the way.

@@ -131,10 +131,12 @@ the quay from the ship's middle, and is positive toward her bow.
 | `testing`, optional | `seeds` (1 to 5), `minutes` (10) for each run, `gust_factor` (1.4) of peak gust to mean, `directions` (12), `top_speed_kt` (80) |
 
 A forecast is CSV with the columns `time`, `from_deg`, `wind_kt` and `gust_kt`, in order of time, as
-in examples/forecast.csv. An empty `gust_kt` takes the berth's gust factor. Between two rows, each
-one's wind is tried from every bearing of the turn. A wind whose own runs hold still counts as
-failing if the forecast found that a *gentler* one from its bearing fails. That's one whose mean is
-no higher, and whose gust is no further above its mean.
+in examples/forecast.csv. An empty `gust_kt` takes the berth's gust factor. Between two rows, the wind
+is taken to turn the shorter way. From bearings along that turn, each row's wind is tried, and so is
+each whole-knot mean between theirs, with its gust the same share of the way between their gusts.
+
+A wind whose own runs hold still counts as failing if the forecast found that a *gentler* one from
+its bearing fails. That's one whose mean is no higher, and whose gust is no further above its mean.
 
 ## The model
 The ship slides and turns as a rigid body, slowed by the water. Gusts vary the wind's speed and
@@ -148,8 +150,14 @@ never give way.
 - Working loads and safe loads are the only safety margin, and fenders have none.
 - One failure closes every gangway, even if it's a fender's, a bollard's or another gangway's. So
   does a crushed fender or an overload in a calm, though no door moves.
-- A failure that's found in a turn rules out stronger winds from its bearing, as a row's does.
-- A turn is tried from bearings up to 15° apart, and not from those in between.
+- A failure that's found between two rows rules out stronger winds from its bearing, as a row's does.
+- These winds aren't tried between two rows, and any of them could fail while the gangways are open:
+  - bearings in between those of the turn, which are up to 15° apart
+  - the longer way round, unless the rows' bearings are opposite
+  - means between whole knots, and a mean or a gust that's above both rows'
+  - a gust that changes out of step with the mean, as when the gusts rise first. So if the rows' means
+    are equal or a knot apart, no gust between theirs is tried
+  - the lower speeds of a mean that's between the rows'
 - A failure doesn't reach across commands, seeds, lengths of run or neighbouring bearings. Slack
   lines make her motion irregular, so more seeds or longer runs can lower a limit.
 - The peak gust is that of an average ten minutes, so a short run or a single seed may miss it.
@@ -214,12 +222,13 @@ sentence for each move, in order, and that a line is refused only if it has nowh
   `compare` always names a best layout, and no other has a higher worst limit.
 - A forecast's row is never open if a run fails in its wind or the next row's, at that speed or at
   any whole knot below. Nor is it if either wind fails from a bearing that's tried in the turn
-  between them. Choosing those bearings is only tested, and a wind may still fail between them.
+  between them, or if a whole-knot mean between theirs fails from any of those bearings or their own.
+  Choosing the bearings, and the gust for each such mean, is only tested.
 - A row is never open if any row, at its own speed or a lower one, fails in a gentler wind from the
-  same bearing. Failures in any turn count too.
+  same bearing. Failures between any two rows count too.
 - More failures never open a row: if one layout fails in every wind that another does, it's closed
   in every row that the other is. That adding or lowering a load only adds failures is only tested.
-- A row is closed only if its wind, the next row's or one in the turn between them fails, or a
+- A row is closed only if its wind, the next row's or one that's tried between them fails, or a
   gentler one does. Which reason it gives is only tested, and so is that rounding never makes two
   equal winds differ.
 - If a line parts in a run at a row's speed or any whole knot below, the row's failures include a

@@ -85,14 +85,25 @@ fn rounded_up(knots: F64) -> Int {
   knots.ceil().to_int(0, max_knots) else panic("speeds are checked as they're read")
 }
 
-// The winds that may blow between two rows, besides their own. Nobody knows whether the wind will
-// turn before its speed changes or after, so each row's may come from any bearing of the turn.
-pub fn winds_between(start: Wind, end: Wind) -> List<Wind> {
+// Nobody knows whether the wind will turn before its speed changes or after, so between two rows,
+// each one's may come from any other bearing of the turn.
+pub fn turning_winds(start: Wind, end: Wind) -> List<Wind> {
   if start.from_deg == end.from_deg { return [] }
 
   between = bearings_between(start.from_deg, end.from_deg)
   (between + [end.from_deg]).map(from_deg => Wind { ..start, from_deg })
     + ([start.from_deg] + between).map(from_deg => Wind { ..end, from_deg })
+}
+
+// Each whole knot that's strictly between two rows' means, from every bearing of the turn.
+pub fn passing_winds(start: Wind, end: Wind) -> List<Wind> {
+  bearings = [start.from_deg] + bearings_between(start.from_deg, end.from_deg) + [end.from_deg]
+  var winds = List<Wind>()
+  for mean_kt in min(start.mean_kt, end.mean_kt) + 1..max(start.mean_kt, end.mean_kt) {
+    winds += bearings.map(from_deg => on_the_way(start, end, from_deg, mean_kt))
+  }
+
+  winds
 }
 
 // The wind as it passes this mean, whose gust is the same share of the way between the two rows'.

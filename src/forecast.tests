@@ -55,11 +55,20 @@ test "a wind turns the shorter way, or both ways if neither is shorter" {
 }
 
 test "each row's own mean and gust are tried from every other bearing of a turn" {
-  expect winds_between(wind_in("0,10,20"), wind_in("30,20,30"))
+  expect turning_winds(wind_in("0,10,20"), wind_in("30,20,30"))
     == ["15,10,20", "30,10,20", "0,20,30", "15,20,30"].map(cells => wind_in(cells))
-  expect winds_between(wind_in("0,10,20"), wind_in("1,20,30"))
+  expect turning_winds(wind_in("0,10,20"), wind_in("1,20,30"))
     == [wind_in("1,10,20"), wind_in("0,20,30")]
-  expect winds_between(wind_in("0,10,20"), wind_in("0,20,30")).is_empty()
+  expect turning_winds(wind_in("0,10,20"), wind_in("0,20,30")).is_empty()
+}
+
+test "each mean that's strictly between two rows' is tried from every bearing of the turn" {
+  expect passing_winds(wind_in("0,13,20"), wind_in("30,10,26"))
+    == ["0,11,24", "15,11,24", "30,11,24", "0,12,22", "15,12,22", "30,12,22"].map(
+      cells => wind_in(cells)
+    )
+  expect passing_winds(wind_in("0,9.5,20"), wind_in(each("30,11,20", "30,10,30", "30,9,9")))
+    .is_empty()
 }
 
 test "a gust on the way is the same share of the way as its mean" {
@@ -96,7 +105,7 @@ test "any two opposite bearings are tried both ways" {
 test "a bearing in a turn is the same as a row's that's written for it, and no other's" {
   for tenths in 0..3600 {
     start = Wind { from_deg: F64(tenths) / 10.0, mean_kt: 20, gust_factor: 1.4 }
-    halfway = winds_between(start, Wind { ..start, from_deg: F64((tenths + 298) % 3600) / 10.0 })[0]
+    halfway = turning_winds(start, Wind { ..start, from_deg: F64((tenths + 298) % 3600) / 10.0 })[0]
     for offset in 148..=150 {
       row = Wind { ..start, from_deg: F64((tenths + offset) % 3600) / 10.0 }
       expect row.is_gentler_than(halfway) == (offset == 149)

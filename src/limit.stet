@@ -47,7 +47,7 @@ pub fn search(berth: Berth, layout: Layout, strongest: Wind) -> Limit {
   :at_least(strongest.mean_kt)
 }
 
-fn has_failure(berth: Berth, layout: Layout, weather: Wind) -> Bool {
+pub fn has_failure(berth: Berth, layout: Layout, weather: Wind) -> Bool {
   berth.testing.seeds.any(seed => not simulate(berth, layout, weather, seed).events.is_empty())
 }
 

@@ -192,6 +192,7 @@ fn verdict_text(verdict: Verdict) -> Text {
     :fails_in_gentler => "CLOSED since a gentler wind from this bearing fails"
     :fails_by_next => "CLOSED ahead of the next row's wind"
     :fails_while_turning => "CLOSED while the wind turns through a worse direction"
+    :fails_while_passing => "CLOSED while the wind passes through a worse speed"
   }
 }
 

@@ -78,11 +78,12 @@ const some_verdicts: List<Verdict> = [
   :fails_in_gentler,
   :fails_by_next,
   :fails_while_turning,
+  :fails_while_passing,
 ]
 
 test "staff who follow the printed orders have the gangways open in just the open rows" {
   sample = berth.parse(small_file)
-  verdicts = List.filled_by(each(1..=5), _ => some_verdicts[each(0..5)])
+  verdicts = List.filled_by(each(1..=5), _ => some_verdicts[each(0..some_verdicts.size)])
   entries =
     List.filled_by(verdicts.size, i => Entry { time: "T{i}", weather: sample.wind_of(0.0, 0) })
   (heading, some(grid)) = gangway_times(sample.layouts[0], entries, verdicts).cut_text("\n\n")

@@ -15,6 +15,7 @@ pub type Verdict =
   | fails_in_gentler  // Its own runs hold, but that may be luck.
   | fails_by_next     // Nobody knows how soon the next entry's wind will arrive.
   | fails_while_turning
+  | fails_while_passing  // Its speed passes through one that fails.
 
 pub fn verdicts(berth: Berth, layout: Layout, entries: [Entry]) -> List<Verdict> {
   claim result.size == entries.size
@@ -27,7 +28,7 @@ pub fn verdicts(berth: Berth, layout: Layout, entries: [Entry]) -> List<Verdict>
     }
   }
 
-  // Nor while the wind turns through one that fails. At any other time they're open.
+  // Nor while the wind turns or passes through one that fails. At any other time they're open.
   claim every i, verdict in result {
     (verdict is :open) == is_safe_until_next(berth, layout, entries, i)
   }
@@ -76,8 +77,12 @@ pub fn verdicts(berth: Berth, layout: Layout, entries: [Entry]) -> List<Verdict>
     if i + 1 == entries.size { return :open }
     if is_ruled_out(entries[i + 1].weather, failing) { return :fails_by_next }
 
-    turning = forecast.winds_between(entries[i].weather, entries[i + 1].weather)
-    if turning.any(each => is_ruled_out(each, failing)) { :fails_while_turning } else { :open }
+    (now, next) = (entries[i].weather, entries[i + 1].weather)
+    turning = forecast.turning_winds(now, next)
+    if turning.any(each => is_ruled_out(each, failing)) { return :fails_while_turning }
+
+    passing = forecast.passing_winds(now, next)
+    if passing.any(each => is_ruled_out(each, failing)) { :fails_while_passing } else { :open }
   })
 }
 
@@ -118,7 +123,8 @@ fn is_ruled_out(weather: Wind, failing: [Wind]) -> Bool {
   failing.any(each => each.is_gentler_than(weather))
 }
 
-// Each wind of a row or a turn that fails, at the lowest speed at which it does.
+// Each wind of a row or a turn that fails, at the lowest speed at which it does, and each that
+// fails in passing.
 fn failing_winds(berth: Berth, layout: Layout, entries: [Entry], trials: [Trial]) -> List<Wind> {
   proved require trials.size == entries.size
   proved require every i, trial in trials {
@@ -129,15 +135,18 @@ fn failing_winds(berth: Berth, layout: Layout, entries: [Entry], trials: [Trial]
     is_ruled_out(weather, result) == counts_as_failing(berth, layout, entries, weather)
   }
 
-  var turning = List<Wind>()
+  var turning = List<Wind>(), passing = List<Wind>()
   for i in 1..entries.size {
     invariant every weather: Wind {
-      any_fails_below(berth, layout, turning, weather) == any j in 1..i {
-        turn_fails_below(berth, layout, entries[j - 1], entries[j], weather)
-      }
+      (any_fails_below(berth, layout, turning, weather)
+          or any_fails_at(berth, layout, passing, weather))
+        == any j in 1..i {
+          fails_between(berth, layout, entries[j - 1].weather, entries[j].weather, weather)
+        }
     }
 
-    turning += forecast.winds_between(entries[i - 1].weather, entries[i].weather)
+    turning += forecast.turning_winds(entries[i - 1].weather, entries[i].weather)
+    passing += forecast.passing_winds(entries[i - 1].weather, entries[i].weather)
   }
 
   in_rows = trials.filter_map(trial => trial.first_to_fail)
@@ -147,7 +156,7 @@ fn failing_winds(berth: Berth, layout: Layout, entries: [Entry], trials: [Trial]
       == any entry in entries { fails_below(berth, layout, entry.weather, weather) }
   }
 
-  in_rows + in_turns
+  in_rows + in_turns + parallel.filter(passing, each => limit.has_failure(berth, layout, each))
 }
 
 fn failing_among(berth: Berth, layout: Layout, winds: [Wind]) -> List<Wind> {
@@ -221,27 +230,32 @@ spec fn is_safe_until_next(berth: Berth, layout: Layout, entries: [Entry], i: In
   next = entries.get(i + 1) else return not counts_as_failing(berth, layout, entries, now.weather)
   not counts_as_failing(berth, layout, entries, now.weather)
     and not counts_as_failing(berth, layout, entries, next.weather)
-    and every turning in forecast.winds_between(now.weather, next.weather) {
+    and every turning in forecast.turning_winds(now.weather, next.weather) {
       not counts_as_failing(berth, layout, entries, turning)
+    }
+    and every passing in forecast.passing_winds(now.weather, next.weather) {
+      not counts_as_failing(berth, layout, entries, passing)
     }
 }
 
-// A run has failed in this wind or a gentler one, in a row or in a turn.
+// A run has failed in this wind or a gentler one, in a row or between two.
 spec fn counts_as_failing(berth: Berth, layout: Layout, entries: [Entry], weather: Wind) -> Bool {
   any entry in entries { fails_below(berth, layout, entry.weather, weather) }
     or any i in 1..entries.size {
-      turn_fails_below(berth, layout, entries[i - 1], entries[i], weather)
+      fails_between(berth, layout, entries[i - 1].weather, entries[i].weather, weather)
     }
 }
 
-spec fn turn_fails_below(
-  berth: Berth,
-  layout: Layout,
-  start: Entry,
-  end: Entry,
-  weather: Wind,
-) -> Bool {
-  any_fails_below(berth, layout, forecast.winds_between(start.weather, end.weather), weather)
+spec fn fails_between(berth: Berth, layout: Layout, start: Wind, end: Wind, weather: Wind) -> Bool {
+  any_fails_below(berth, layout, forecast.turning_winds(start, end), weather)
+    or any_fails_at(berth, layout, forecast.passing_winds(start, end), weather)
+}
+
+// At just its own speed, one of the tried winds fails and is gentler than this one.
+spec fn any_fails_at(berth: Berth, layout: Layout, tried: [Wind], weather: Wind) -> Bool {
+  any each in tried {
+    not rides_out(berth, layout, each, each.mean_kt) and each.is_gentler_than(weather)
+  }
 }
 
 spec fn any_fails_below(berth: Berth, layout: Layout, tried: [Wind], weather: Wind) -> Bool {
@@ -301,7 +315,7 @@ proof fn own_failure_counts(berth: Berth, layout: Layout, weather: Wind) {
 
 proof fn open_turn_is_safe(berth: Berth, layout: Layout, entries: [Entry], i: Int) {
   require 0 <= i < entries.size - 1, is_safe_until_next(berth, layout, entries, i)
-  claim if forecast.winds_between(entries[i].weather, entries[i + 1].weather) returns _ {
+  claim if forecast.turning_winds(entries[i].weather, entries[i + 1].weather) returns _ {
     is_safe_through(berth, layout, entries[i].weather, entries[i + 1].weather)
   }
 
@@ -309,11 +323,11 @@ proof fn open_turn_is_safe(berth: Berth, layout: Layout, entries: [Entry], i: In
   own_failure_counts(berth, layout, entries[i + 1].weather)
   prove is_safe(berth, layout, entries[i].weather)
     and is_safe(berth, layout, entries[i + 1].weather)
-  prove every each in forecast.winds_between(entries[i].weather, entries[i + 1].weather) {
+  prove every each in forecast.turning_winds(entries[i].weather, entries[i + 1].weather) {
     is_safe(berth, layout, each)
   } by {
     own_failure_counts(berth, layout, each)
-    prove not turn_fails_below(berth, layout, entries[i], entries[i + 1], each)
+    prove not fails_between(berth, layout, entries[i].weather, entries[i + 1].weather, each)
   }
 }
 

@@ -91,6 +91,12 @@ test "a failure in a turn rules out a lucky wind in a row, or in another turn" {
     == [:fails_while_turning, :fails_while_turning, :open]
 }
 
+// Only the winds on the way from the first row to the second fail, such as 25 knots gusting 39.5.
+test "a failure in passing rules out a lucky wind in a row" {
+  expect mixed_verdicts(["150,24,39", "150,28,41", "150,27,42"])
+    == [:fails_while_passing, :fails_by_next, :fails_in_gentler]
+}
+
 test "a row's own failures come before a gentler wind's" {
   expect mixed_verdicts(["150,25,40", "150,28,43"])[1] is :fails_now(_)
 }
@@ -101,7 +107,7 @@ type Breeze = Int where 15 <= it <= 35  // These straddle the limits from the ea
 type GustTenths = Int where 12 <= it <= 16
 
 // This finds the winds along the turn for itself, and runs them without the search for limits.
-test "the gangways are open just if neither row's wind fails from any bearing of the turn" (
+test "the gangways are open just if no wind fails on the way from one row to the next" (
   first: Compass,
   turn_deg: Turn,
   speeds: [(Breeze, GustTenths); 2],
@@ -118,12 +124,19 @@ test "the gangways are open just if neither row's wind fails from any bearing of
     gust_factor: F64(speeds[i].1) / 10.0,
   })
 
-  has_failure = rows.any(row => bearings.any(from_deg => {
-    List.filled_by(row.mean_kt + 1, mean_kt => Wind { ..row, from_deg, mean_kt }).any(weather => {
-      sample.testing.seeds.any(
-        seed => not simulation.simulate(sample, worn, weather, seed).events.is_empty()
-      )
-    })
+  var winds =
+    rows.flat_map(row => List.filled_by(row.mean_kt + 1, mean_kt => Wind { ..row, mean_kt }))
+  for mean_kt in min(speeds[0].0, speeds[1].0) + 1..max(speeds[0].0, speeds[1].0) {
+    share = F64(mean_kt - speeds[0].0) / F64(speeds[1].0 - speeds[0].0)
+    gust_kt = rows[0].gust_kt() + share * (rows[1].gust_kt() - rows[0].gust_kt())
+    winds.push(Wind { from_deg: 0.0, mean_kt, gust_factor: gust_kt / F64(mean_kt) })
+  }
+
+  has_failure = winds.any(weather => bearings.any(from_deg => {
+    sample.testing.seeds.any(
+      seed => not simulation.simulate(sample, worn, Wind { ..weather, from_deg }, seed).events
+        .is_empty()
+    )
   }))
 
   verdict = verdicts(sample, worn, rows.map(weather => Entry { time: "", weather }))[0]
