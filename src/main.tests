@@ -297,6 +297,21 @@ test "forecast names the line that parts, even if it holds at the row's own spee
   })
 }
 
+test "forecast warns of the first gangway to fall" with scenarios {
+  with_tool(() => {
+    result = run_forecast(north_quay_file, "standard", ["90,22,31", "90,30,42", "90,35,49"])
+    expect result == printed("""
+      Forecast for layout standard
+      Close the gangways at 2027-01-09T08:00:00Z.
+
+      Time                  From  Wind              Gangways
+      2027-01-09T08:00:00Z   90°  22 kt gusting 31  CLOSED: gangway "aft" must close
+      2027-01-09T09:00:00Z   90°  30 kt gusting 42  CLOSED: gangway "aft" must close, then gangway "forward" falls
+      2027-01-09T10:00:00Z   90°  35 kt gusting 49  CLOSED: gangway "aft" must close, then gangway "forward" falls, then line "aft breast 1" parts, then the ship swings out of her berth
+      """)
+  })
+}
+
 // Makes a forecast of hourly rows, each written as "from_deg,wind_kt,gust_kt".
 fn run_forecast(file: Str, layout: Str, winds: [Str], options: Str = "") -> CommandResult {
   var rows = "time,from_deg,wind_kt,gust_kt\n"
