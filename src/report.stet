@@ -188,7 +188,7 @@ fn order_text(order: Order, time: Str) -> Text {
 fn verdict_text(verdict: Verdict) -> Text {
   match verdict {
     :open => "open"
-    :fails_now(failures) => "CLOSED: {highlights(failures).join(", then ")}"
+    :fails_now(failures) => "CLOSED: {highlights(failures).map(describe).join(", then ")}"
     :fails_in_gentler => "CLOSED since a gentler wind from this bearing fails"
     :fails_by_next => "CLOSED ahead of the next row's wind"
     :fails_while_turning => "CLOSED while the wind turns through a worse direction"
@@ -198,7 +198,18 @@ fn verdict_text(verdict: Verdict) -> Text {
 
 // The first overloaded line and bollard, the first other failure, the first line to part, and the
 // loss of the ship if it comes to that.
-fn highlights(failures: [Failure]) -> List<Text> {
+fn highlights(failures: [Failure]) -> List<Failure> {
+  // Staff must act before anything falls, parts or drifts away, so none of those goes unsaid.
+  claim every failure in failures {
+    match failure {
+      :gangway_falls(_) => any shown in result { shown is :gangway_falls(_) }
+      :line_parts(_) => any shown in result { shown is :line_parts(_) }
+      :swings_out | :adrift => any shown in result { shown is :swings_out | :adrift }
+      :gangway_closes(_) | :fender_bottoms_out(_) | :line_overloaded(_) | :bollard_overloaded(_) =>
+        not result.is_empty()
+    }
+  }
+
   firsts = [
     failures.find_where(failure => failure is :line_overloaded(_)),
     failures.find_where(failure => failure is :bollard_overloaded(_)),
@@ -207,9 +218,13 @@ fn highlights(failures: [Failure]) -> List<Text> {
     failures.find_where(failure => failure.is_loss()),
   ]
 
-  var shown = List<Text>()
+  var shown = List<Failure>()
   for i, failure in failures {
-    if firsts.has(i) { shown.push(describe(failure)) }
+    invariant every j in 0..i {
+      if firsts.has(j) { shown.has(failures[j]) }
+    }
+
+    if firsts.has(i) { shown.push(failure) }
   }
 
   shown

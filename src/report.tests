@@ -136,8 +136,8 @@ test "a closed row names the first overloads too, each where it comes in the seq
     :line_overloaded("f"),
     :line_parts("f"),
   ]
-  expect highlights(failures) == [0, 2, 4, 6].map(i => describe(failures[i]))
-  expect highlights(failures[4..]) == [`line "e" is overloaded`, `line "f" parts`]
+  expect highlights(failures) == [0, 2, 4, 6].map(i => failures[i])
+  expect highlights(failures[4..]) == [:line_overloaded("e"), :line_parts("f")]
 }
 
 test "run prints the worst run's own peaks, and which lines parted" {

@@ -61,6 +61,7 @@ pub fn verdicts(berth: Berth, layout: Layout, entries: [Entry]) -> List<Verdict>
   }
 
   // If a line parts or she leaves her berth in a row's wind, or in a lower one, that row says so.
+  // If a gangway falls, it names a fall or her loss.
   claim every i, verdict in result { verdict.warns_of(berth, layout, entries[i].weather) }
 
   trials = parallel.map(entries, entry => try_row(berth, layout, entry.weather))
@@ -220,6 +221,8 @@ spec fn Verdict.warns_of(self, berth: Berth, layout: Layout, weather: Wind) -> B
           and (event.failure is not :line_parts(_) or any each in named { each is :line_parts(_) })
           and (event.failure is not :swings_out | :adrift
             or any each in named { each is :swings_out | :adrift })
+          and (event.failure is not :gangway_falls(_)
+            or any each in named { each is :gangway_falls(_) | :swings_out | :adrift })
       }
     }
   }

@@ -58,6 +58,7 @@ pub fn as_wind_rises(berth: Berth, layout: Layout, strongest: Wind) -> Finding {
   claim every onset in result.onsets { onset.mean_kt > result.limit.knots() }
 
   // No line parts, and she never leaves her berth, in a lower wind than the report gives for it.
+  // Nor does a gangway fall, unless the report has lost the ship by then.
   claim every knots in 0..=strongest.mean_kt {
     warn_of(result.onsets, berth, layout, strongest, knots)
   }
@@ -68,7 +69,8 @@ pub fn as_wind_rises(berth: Berth, layout: Layout, strongest: Wind) -> Finding {
 }
 
 // If a line parts or she leaves her berth at this speed, with this wind's direction and gust
-// factor, these onsets say that it happens at that speed or a lower one.
+// factor, these onsets say that it happens at that speed or a lower one. If a gangway falls, they
+// give a fall or her loss.
 spec fn warn_of(
   onsets: [Onset],
   berth: Berth,
@@ -88,6 +90,9 @@ spec fn warn_of_one(onsets: [Onset], failure: Failure, mean_kt: Int) -> Bool {
       or any onset in onsets { onset.failure is :line_parts(_) and onset.mean_kt <= mean_kt })
     and (failure is not :swings_out | :adrift or any onset in onsets {
       onset.failure is :swings_out | :adrift and onset.mean_kt <= mean_kt
+    })
+    and (failure is not :gangway_falls(_) or any onset in onsets {
+      onset.failure is :gangway_falls(_) | :swings_out | :adrift and onset.mean_kt <= mean_kt
     })
 }
 
