@@ -23,6 +23,8 @@
     forecast's row that was closed.
 14. No answer relies on a line that's made fast to a closed bollard.
 15. Closing a bollard never drops a line, or moves one without saying so.
+16. If a gangway falls in a row's wind, or at a lower speed, that row names a fall or the loss of
+    the ship.
 
 ## Other rules
 - A file with an overfull bollard in any layout is refused whole. So is one with no gangway, no
@@ -72,7 +74,8 @@
   is itself followed by a safe one, or is the last.
 - A closed row names what fails as the wind rises from calm to the row's, with any seed: the first
   overloaded line, the first overloaded bollard, the first failure that isn't an overload, the first
-  line to part, and the loss of the ship. Each comes once, in the sequence's order.
+  gangway to fall, the first line to part, and the loss of the ship. Each comes once, in the
+  sequence's order.
 - A wind that turns between rows is tried at least every 15° along the shorter way, or along
   both ways if the bearings are opposite. Each row's own mean and gust are tried from those bearings
   and from the other row's, with every lower speed.

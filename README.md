@@ -25,7 +25,7 @@ been checked against a real ship.
 | `compare` | The layouts' limits side by side, and the layout whose worst direction is best |
 | `limits` | Each direction's limit, and the sequence of failures beyond it |
 | `run` | The failures, movements and peak loads in one wind |
-| `forecast` | When to close and reopen the gangways, and which line would part first |
+| `forecast` | When to close and reopen the gangways, and which would fall and which line would part first |
 
 Each covers every layout, unless you name one with `--layout`. `--seed`, `--gust-factor` and
 `--working-load` override the file. The third example prints:
@@ -231,8 +231,9 @@ sentence for each move, in order, and that a line is refused only if it has nowh
 - A row is closed only if its wind, the next row's or one that's tried between them fails, or a
   gentler one does. Which reason it gives is only tested, and so is that rounding never makes two
   equal winds differ.
-- If a line parts in a run at a row's speed or any whole knot below, the row's failures include a
-  parted line. The same goes for the loss of the ship.
+- If a line parts in a run at a row's speed or any whole knot below, the failures that are picked for
+  the row to name include a parted line. The same goes for the loss of the ship. If a gangway falls,
+  they include a fall or the loss of the ship. That each is the first of its kind is only tested.
 - Rounding never lowers the mean wind or the gust that a row asks for, beyond a billionth of a knot.
   A run may still not reach that gust.
 - Following the orders to close and reopen leaves the gangways open in just the rows judged open.

@@ -277,7 +277,7 @@ test "forecast says when to close and reopen the gangways" with scenarios {
       Time                  From  Wind              Gangways
       2027-01-09T08:00:00Z   90°  10 kt gusting 14  open
       2027-01-09T09:00:00Z   90°  20 kt gusting 28  CLOSED ahead of the next row's wind
-      2027-01-09T10:00:00Z   90°  30 kt gusting 42  CLOSED: line "aft breast" parts, then the ship swings out of her berth
+      2027-01-09T10:00:00Z   90°  30 kt gusting 42  CLOSED: line "aft breast" parts, then gangway "main" falls, then the ship swings out of her berth
       2027-01-09T11:00:00Z   90°  10 kt gusting 14  open
       """)
   })
@@ -292,7 +292,7 @@ test "forecast names the line that parts, even if it holds at the row's own spee
     expect lucky.exit_code == 0 and not lucky.stdout.contains("parted")
     expect run_command("forecast quay.json storm.csv --layout standard").stdout.ends_with(
       `CLOSED: gangway "aft" must close, then line "aft breast 1" parts, `
-        + "then the ship swings out of her berth\n"
+        + "then gangway \"aft\" falls, then the ship swings out of her berth\n"
     )
   })
 }
@@ -671,7 +671,7 @@ test "forecast closes them for an overload, in a row or in a turn" with scenario
       2027-01-09T11:00:00Z    0°  20 kt gusting 20  open
       2027-01-09T12:00:00Z   90°  20 kt gusting 20  CLOSED ahead of the next row's wind
       2027-01-09T13:00:00Z   90°  39 kt gusting 39  CLOSED: line "aft extra" is overloaded, then bollard "aft" is overloaded
-      2027-01-09T14:00:00Z   90°  58 kt gusting 58  CLOSED: line "aft extra" is overloaded, then bollard "aft" is overloaded, then gangway "main" must close, then line "aft extra" parts, then the ship swings out of her berth
+      2027-01-09T14:00:00Z   90°  58 kt gusting 58  CLOSED: line "aft extra" is overloaded, then bollard "aft" is overloaded, then gangway "main" must close, then line "aft extra" parts, then gangway "main" falls, then the ship swings out of her berth
       2027-01-09T15:00:00Z   90°  25 kt gusting 25  open
       """)
   })

@@ -196,8 +196,8 @@ fn verdict_text(verdict: Verdict) -> Text {
   }
 }
 
-// The first overloaded line and bollard, the first other failure, the first line to part, and the
-// loss of the ship if it comes to that.
+// The first overloaded line and bollard, the first other failure, the first gangway to fall, the
+// first line to part, and the loss of the ship if it comes to that.
 fn highlights(failures: [Failure]) -> List<Failure> {
   // Staff must act before anything falls, parts or drifts away, so none of those goes unsaid.
   claim every failure in failures {
@@ -214,6 +214,7 @@ fn highlights(failures: [Failure]) -> List<Failure> {
     failures.find_where(failure => failure is :line_overloaded(_)),
     failures.find_where(failure => failure is :bollard_overloaded(_)),
     failures.find_where(failure => not failure.is_overload()),
+    failures.find_where(failure => failure is :gangway_falls(_)),
     failures.find_where(failure => failure.is_parting()),
     failures.find_where(failure => failure.is_loss()),
   ]

@@ -113,17 +113,19 @@ test "staff who follow the printed orders have the gangways open in just the ope
   expect sentences.is_empty()
 }
 
-test "a closed row names the first failure, the first line to part, and the loss of the ship" {
+test "a closed row names the first failure, fall and parted line, and the loss of the ship" {
   failures: List<Failure> = [
     :gangway_closes("a"),
     :gangway_falls("a"),
     :line_parts("b"),
+    :gangway_falls("d"),
     :line_parts("c"),
     :adrift,
     :swings_out,
   ]
   expect verdict_text(:fails_now(failures))
-    == `CLOSED: gangway "a" must close, then line "b" parts, then the ship is adrift`
+    == `CLOSED: gangway "a" must close, then gangway "a" falls, then line "b" parts, `
+      + "then the ship is adrift"
 }
 
 test "a closed row names the first overloads too, each where it comes in the sequence" {

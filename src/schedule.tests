@@ -91,7 +91,7 @@ test "a failure in a turn rules out a lucky wind in a row, or in another turn" {
     == [:fails_while_turning, :fails_while_turning, :open]
 }
 
-// Only the winds on the way from the first row to the second fail, such as 25 knots gusting 39.5.
+// The one wind that fails is 27 knots gusting 40.5, on the way from the first row to the second.
 test "a failure in passing rules out a lucky wind in a row" {
   expect mixed_verdicts(["150,24,39", "150,28,41", "150,27,42"])
     == [:fails_while_passing, :fails_by_next, :fails_in_gentler]
