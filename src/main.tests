@@ -460,6 +460,74 @@ test "--seed and --gust-factor do just what they would in the file" with scenari
   })
 }
 
+test "a second --seed adds to the first" with scenarios {
+  with_tool(() => {
+    write_file("quay.json", north_quay_file)
+    result = run_command("limits quay.json --layout standard --from 60 --seed 1 --seed 3 --seed 3")
+    expect result == printed("""
+      Wind limits of layout standard
+      Mean winds up to 80 kt with a gust factor of 1.4, 2 seeds, 10 min each.
+
+      From  Limit  First failure                 First line to part
+       60°  19 kt  gangway "forward" must close  "fore breast 1" at 31 kt
+
+      From   Wind  Seed  What fails as the wind rises
+       60°  20 kt     1  gangway "forward" must close
+            23 kt     1  gangway "aft" must close
+            28 kt     1  gangway "forward" falls
+            28 kt     1  gangway "aft" falls
+            31 kt     1  line "fore breast 1" parts
+            31 kt     1  line "fore breast 2" parts
+            31 kt     1  line "head 1" parts
+            31 kt     1  line "head 2" parts
+            31 kt     1  line "aft spring 1" parts
+            31 kt     1  line "aft spring 2" parts
+            31 kt     1  line "fore spring 1" parts
+            31 kt     1  line "fore spring 2" parts
+            31 kt     1  the ship swings out of her berth
+      """)
+  })
+}
+
+fn quickly_tested_quay(seeds: [Int]) -> Text {
+  testing = "\{\"seeds\": {seeds}, \"minutes\": 3, \"directions\": 4, \"top_speed_kt\": 50}"
+  north_quay_file.replace(`"orientation"`, "\"testing\": {testing}, \"orientation\"")
+}
+
+test "a second --layout adds to the first, and they come in the file's order" with scenarios {
+  with_tool(() => {
+    write_file("quay.json", quickly_tested_quay([1, 2]))
+    layouts = "--layout mixed --layout standard --layout mixed"
+    expect run_command("compare quay.json {layouts} --close-bollard B2") == printed("""
+      In layout standard, line "aft breast 1" moves from bollard "B2" to "storm aft".
+      In layout standard, line "aft breast 2" moves from bollard "B2" to "storm aft".
+      In layout mixed, line "aft breast 1" moves from bollard "B2" to "storm aft".
+      In layout mixed, line "aft breast 2" moves from bollard "B2" to "storm aft".
+
+      Wind limits by layout, and in brackets the wind that first parts a line
+      Mean winds up to 50 kt with a gust factor of 1.4, 2 seeds, 3 min each.
+
+       From  standard    mixed
+         0°  36 kt       36 kt
+        90°  21 kt (35)  30 kt (31)
+       180°  36 kt       37 kt
+       270°  49 kt       48 kt
+      Worst  21 kt (35)  30 kt (31)
+
+      Highest limit in its worst direction: mixed
+      """)
+  })
+}
+
+test "a name that isn't a layout is refused, even beside one that is" with scenarios {
+  with_tool(() => {
+    expect run_command("check small.json --layout spare --layout sound")
+      == refused(`small.json has no layout named "spare"`)
+    expect run_command("check small.json --layout b --layout worn --layout a --layout b")
+      == refused(`small.json has no layout named "a" or "b"`)
+  })
+}
+
 // The berth, with this field left out of every rope or bollard.
 fn without(file: Str, field: Str) -> Text {
   (start, some(rest)) = file.cut_text(", \"{field}\": ") else return file
