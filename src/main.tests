@@ -996,6 +996,48 @@ fn each_command() -> (Str, Str) {
   )
 }
 
+type FewSeeds = Int where 1 <= it <= 3
+type Choice = seed(FewSeeds) | layout(Named)
+type Named = sound | worn
+
+// The small berth with only this layout. Sound comes first in the file, and has no worn line.
+fn with_only(kept: Named) -> Text {
+  (start, some(rest)) = small_file.cut_text(`"sound": {`) else panic("it has this layout")
+  (sound, some(worn)) = rest.cut_text(`"worn": {`) else panic("and this one")
+  if kept is :worn { return start + `"worn": {` + worn }
+
+  (_, some(testing)) = worn.cut_text(`"testing"`) else panic("testing comes last")
+  start + `"sound": {` + sound.trim().trim_suffix(",") + `}, "testing"` + testing
+}
+
+test "any --seed and --layout options do just what a file with only those would" (
+  choices: List<Choice>,
+) with scenarios {
+  var options = "", seeds = List<Int>(), layouts = List<Named>()
+  for choice in choices {
+    match choice {
+      :seed(seed) => {
+        options += " --seed {seed}"
+        if not seeds.has(seed) { seeds.push(seed) }
+      }
+      :layout(named) => {
+        options += " --layout {named.name}"
+        if not layouts.has(named) { layouts.push(named) }
+      }
+    }
+  }
+
+  var file = if layouts.size == 1 { with_only(layouts[0]) } else { "{small_file}" }
+  if not seeds.is_empty() { file = file.replace(`"seeds": [1, 2]`, "\"seeds\": {seeds}") }
+  with_tool(() => {
+    (name, rest) = each_command()
+    write_file("by-hand.json", file)
+    by_hand = run_command("{name} by-hand.json {rest}")
+    expect by_hand.exit_code == 0
+    expect run_command("{name} small.json {rest}{options}") == by_hand
+  })
+}
+
 // The edits reach layout mixed too, so its stiff lines go to the spare to make room.
 test "--close-bollard does just what moving the lines by hand would" with scenarios {
   with_tool(() => {
