@@ -44,6 +44,8 @@
   mooring that the moves make too stiff to simulate is refused, as it would be if written by hand.
 - Only the layouts that a command covers need room for their lines. A refusal names the first line
   that has nowhere to go, or every name that isn't a bollard.
+- If any name given to `--layout` isn't a layout, the command is refused, and names each that isn't.
+- `--gust-factor`, `--working-load`, `--from` and `--wind` take one value. The last that's given counts.
 - Mean winds are whole knots, up to 200. A run lasts up to a day, there are up to 360 directions,
   and the berth's gust factor is from 1 to 10.
 - Pretensions are set with the ship amidships at x = 0 and just touching the fenders. A run starts

@@ -27,8 +27,9 @@ been checked against a real ship.
 | `run` | The failures, movements and peak loads in one wind |
 | `forecast` | When to close and reopen the gangways, and which would fall and which line would part first |
 
-Each covers every layout, unless you name one with `--layout`. `--seed`, `--gust-factor` and
-`--working-load` override the file. The third example prints:
+Each covers every layout, unless you name some with `--layout`. `--seed`, `--gust-factor` and
+`--working-load` override the file. `--layout` and `--seed` add up, and a repeat counts once. Layouts
+come in the file's order, and seeds in the order given. The third example prints:
 
     Wind limits of layout standard
     Mean winds up to 80 kt with a gust factor of 1.4, 5 seeds, 10 min each.
@@ -189,6 +190,7 @@ tested. So are the motion that a load causes, and the length that a pretension g
 - No layout has more lines on a bollard than it has places, and each line ends at the position of
   the bollard that it's counted on. A layout is called overfull only if it is.
 - A berth has every line, fender and gangway that was decoded from its file, and they start intact.
+- A command's berth has every seed and layout that its options name.
 - A gangway closes or falls just when its door has moved too far from where the run began, and never
   falls while it counts as open. That she's at rest as the run begins is only tested.
 - A fender bottoms out just when the hull presses it past full compression.

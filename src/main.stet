@@ -16,8 +16,8 @@ import ./wind { Bearing, Knots, Wind }
 
 // Finds the winds in which a moored ship's gangways must close and her lines part.
 data Options {
-  layout: Text?,                      // use only this layout
-  seed: Int?,                         // use only this seed for the gusts
+  layouts: List<Text>,                // use only the layouts that are named
+  seeds: List<Int>,                   // use only the seeds that are given, for the gusts
   gust_factor: GustFactor?,           // use this ratio of peak gust to mean wind
   working_load_pct: WorkingLoadPct?,  // let every rope bear this share of its breaking load
   closed_bollards: List<Text>,        // move this bollard's lines to the nearest with room
@@ -25,7 +25,8 @@ data Options {
 }
 
 Options is cli.Cli {
-  layout as "--layout NAME",
+  layouts as "--layout NAME",
+  seeds as "--seed N",
   working_load_pct as "--working-load PCT",
   closed_bollards as "--close-bollard NAME",
   command as "COMMAND"
@@ -70,16 +71,28 @@ fn Options.read_berth(self) -> (Berth, List<Shift>) {
     every layout in result.0.layouts { closure.avoids(layout, @closed_bollards) }
   }
 
+  // No seed or layout that's asked for is left out.
+  claim if succeeds {
+    every seed in @seeds { result.0.testing.seeds.has(seed) } and every name in @layouts {
+      any layout in result.0.layouts { layout.name == name }
+    }
+  }
+
   file = @command.berth_file()
   source = io.read(file.path())
   var site = berth.parse(source, @working_load_pct) catch e { fail in_file(file, e) }
-  if @seed is some(seed) { site.testing.seeds = [seed] }
+  if not @seeds.is_empty() { site.testing.seeds = Set.of(@seeds).keys() }
   if @gust_factor is some(factor) { site.testing.gust_factor = factor }
-  if @layout is some(name) {
-    site.layouts.retain(layout => layout.name == name)
-    if site.layouts.is_empty() {
-      fail Mistake { message: "{file.text()} has no layout named \"{name}\"" }
+  if not @layouts.is_empty() {
+    unknown =
+      Set.of(@layouts).keys().filter(name => not site.layouts.any(layout => layout.name == name))
+    if not unknown.is_empty() {
+      fail Mistake {
+        message: "{file.text()} has no layout named \"{unknown.sorted().join(`" or "`)}\"",
+      }
     }
+
+    site.layouts.retain(layout => @layouts.has(layout.name))
   }
 
   // This comes last, so that only the layouts that are covered need room for their lines.
