@@ -89,5 +89,7 @@
   runs, earlier or later, failed in a gentler wind from the same bearing. "Gentler" means
   that its mean is no higher and its gust is no further above its mean, after rounding up. Equal
   winds count, and 0° and 360° are one bearing. A steadier wind stands on its own runs.
+- A wind that a forecast has tried for a layout, as a row's, a lower speed or between rows, costs
+  next to nothing when it comes up again.
 - A closed row gives the first of these reasons that applies: its own failures, a gentler wind's,
   the next row's wind, the turn, a speed on the way.

@@ -3,9 +3,9 @@ import parallel
 import ./berth { Berth }
 import ./forecast { Entry }
 import ./layout { Layout }
-import ./limit { Limit, rides_out }
+import ./limit { rides_out }
 import ./simulation { Failure, simulate }
-import ./survey
+import ./trial
 import ./wind { Wind }
 
 // The verdict from one entry's time until the next. Every case but the first closes the gangways.
@@ -64,8 +64,8 @@ pub fn verdicts(berth: Berth, layout: Layout, entries: [Entry]) -> List<Verdict>
   // If a gangway falls, it names a fall or her loss.
   claim every i, verdict in result { verdict.warns_of(berth, layout, entries[i].weather) }
 
-  trials = parallel.map(entries, entry => try_row(berth, layout, entry.weather))
-  failing = failing_winds(berth, layout, entries, trials)
+  failing = failing_winds(berth, layout, entries)
+  sequences = trial.sequences(berth, layout, entries.map(entry => entry.weather), failing)
   prove every weather: Wind {
     is_safe(berth, layout, weather) or fails_below(berth, layout, weather, weather)
   } by {
@@ -73,7 +73,7 @@ pub fn verdicts(berth: Berth, layout: Layout, entries: [Entry]) -> List<Verdict>
   }
 
   parallel.filled_by(entries.size, i => {
-    if trials[i].first_to_fail is not none { return Verdict.fails_now(trials[i].failures) }
+    if sequences[i] is some(failures) { return Verdict.fails_now(failures) }
     if is_ruled_out(entries[i].weather, failing) { return :fails_in_gentler }
     if i + 1 == entries.size { return :open }
     if is_ruled_out(entries[i + 1].weather, failing) { return :fails_by_next }
@@ -124,14 +124,8 @@ fn is_ruled_out(weather: Wind, failing: [Wind]) -> Bool {
   failing.any(each => each.is_gentler_than(weather))
 }
 
-// Each wind of a row or a turn that fails, at the lowest speed at which it does, and each that
-// fails in passing.
-fn failing_winds(berth: Berth, layout: Layout, entries: [Entry], trials: [Trial]) -> List<Wind> {
-  proved require trials.size == entries.size
-  proved require every i, trial in trials {
-    stands_for(berth, layout, trial.first_to_fail, entries[i].weather)
-  }
-
+// The winds that rule out all that count as failing.
+fn failing_winds(berth: Berth, layout: Layout, entries: [Entry]) -> List<Wind> {
   claim every weather: Wind {
     is_ruled_out(weather, result) == counts_as_failing(berth, layout, entries, weather)
   }
@@ -150,67 +144,7 @@ fn failing_winds(berth: Berth, layout: Layout, entries: [Entry], trials: [Trial]
     passing += forecast.passing_winds(entries[i - 1].weather, entries[i].weather)
   }
 
-  in_rows = trials.filter_map(trial => trial.first_to_fail)
-  in_turns = failing_among(berth, layout, turning)
-  prove every weather: Wind {
-    is_ruled_out(weather, in_rows)
-      == any entry in entries { fails_below(berth, layout, entry.weather, weather) }
-  }
-
-  in_rows + in_turns + parallel.filter(passing, each => limit.has_failure(berth, layout, each))
-}
-
-fn failing_among(berth: Berth, layout: Layout, winds: [Wind]) -> List<Wind> {
-  claim every weather: Wind {
-    is_ruled_out(weather, result) == any_fails_below(berth, layout, winds, weather)
-  }
-
-  parallel.map(winds, each => try_turning(berth, layout, each)).filter_map(each => each)
-}
-
-// What fails as the wind rises to a row's, and the lowest wind in which anything does.
-data Trial { first_to_fail: Wind?, failures: List<Failure> }
-
-// Lower speeds count too, so that a lucky run can't open the gangways above their limit, or hide a
-// line that parts.
-fn try_row(berth: Berth, layout: Layout, weather: Wind) -> Trial {
-  claim stands_for(berth, layout, result.first_to_fail, weather)
-  claim if result.first_to_fail is not none {
-    Verdict.fails_now(result.failures).warns_of(berth, layout, weather)
-  }
-
-  finding = survey.as_wind_rises(berth, layout, weather)
-  prove every other: Wind {
-    every mean_kt in finding.limit.knots() + 1..=weather.mean_kt {
-      if Wind { ..weather, mean_kt }.is_gentler_than(other) {
-        Wind { ..weather, mean_kt: finding.limit.knots() + 1 }.is_gentler_than(other)
-      }
-    }
-  }
-
-  Trial {
-    first_to_fail: just_past(finding.limit, weather),
-    failures: finding.onsets.map(onset => onset.failure),
-  }
-}
-
-fn try_turning(berth: Berth, layout: Layout, weather: Wind) -> Wind? {
-  claim stands_for(berth, layout, result, weather)
-
-  just_past(limit.search(berth, layout, weather), weather)
-}
-
-// This wind at the lowest speed that failed, if one did.
-fn just_past(found: Limit, weather: Wind) -> Wind? {
-  if found is :at_least(_) { none } else { Wind { ..weather, mean_kt: found.knots() + 1 } }
-}
-
-// The first speed to fail rules out just what all of the tried wind's failing speeds do.
-spec fn stands_for(berth: Berth, layout: Layout, first_to_fail: Wind?, tried: Wind) -> Bool {
-  (first_to_fail is none) == is_safe(berth, layout, tried) and every weather: Wind {
-    (first_to_fail is some(first) and first.is_gentler_than(weather))
-      == fails_below(berth, layout, tried, weather)
-  }
+  trial.failing_among(berth, layout, entries.map(entry => entry.weather) + turning, passing)
 }
 
 spec fn Verdict.warns_of(self, berth: Berth, layout: Layout, weather: Wind) -> Bool {

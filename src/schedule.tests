@@ -1,4 +1,5 @@
 import ./samples { north_quay_file, small_file, turned, with_safe_load, with_working_load }
+import ./survey
 import ./wind { Bearing, Knots }
 
 // The worn layout's limits are 41, 22, 40 and 31 knots, from north, east, south and west.
@@ -17,6 +18,13 @@ test "gangways close ahead of a wind that fails, and reopen after it" {
   ]
   expect worn_verdicts([(90.0, 10), (90.0, 22), (90.0, 23), (90.0, 22), (90.0, 0)])
     == [:open, :fails_by_next, :fails_now(failures), :open, :open]
+}
+
+test "rows that share their runs each name only what fails up to their own speed" {
+  winds: List<(Bearing, Knots)> = [(180.0, 41), (180.0, 60), (180.0, 42), (180.0, 40)]
+  together = worn_verdicts(winds)
+  expect together == winds.map(weather => worn_verdicts([weather])[0])
+  expect together[0] != together[2] and together[3] == :open
 }
 
 test "a single calm row between two gales doesn't open them" {
@@ -141,6 +149,60 @@ test "the gangways are open just if no wind fails on the way from one row to the
 
   verdict = verdicts(sample, worn, rows.map(weather => Entry { time: "", weather }))[0]
   expect (verdict is :open) == not has_failure
+}
+
+// With so few bearings and gusts, the rows and what's between them often share winds.
+type Quarter = east | south_of_east | south
+type Gusts = usual | light | to_40_kt
+
+fn wind_from(quarter: Quarter, mean_kt: Breeze, gusts: Gusts) -> Wind {
+  gust_factors = [1.4, 1.2, 40.0 / F64(mean_kt)]
+  Wind {
+    from_deg: [105.0, 120.0, 150.0][Int(quarter)],
+    mean_kt,
+    gust_factor: gust_factors[Int(gusts)],
+  }
+}
+
+// Runs every wind each time that it comes up, whatever has failed before.
+fn plain_verdicts(sample: Berth, layout: Layout, rows: [Wind]) -> List<Verdict> {
+  var rising = copy rows, tried = List<Wind>()
+  for i in 1..rows.size {
+    rising += forecast.turning_winds(rows[i - 1], rows[i])
+    tried += forecast.passing_winds(rows[i - 1], rows[i])
+  }
+
+  for top in rising {
+    tried += List.filled_by(top.mean_kt + 1, mean_kt => Wind { ..top, mean_kt })
+  }
+
+  failed = tried.filter(weather => limit.has_failure(sample, layout, weather))
+
+  List.filled_by(rows.size, i => {
+    onsets = survey.as_wind_rises(sample, layout, rows[i]).onsets
+    if not onsets.is_empty() { return Verdict.fails_now(onsets.map(onset => onset.failure)) }
+
+    next = rows.get(i + 1) else rows[i]
+    reasons: List<(List<Wind>, Verdict)> = [
+      ([rows[i]], :fails_in_gentler),
+      ([next], :fails_by_next),
+      (forecast.turning_winds(rows[i], next), :fails_while_turning),
+      (forecast.passing_winds(rows[i], next), :fails_while_passing),
+    ]
+    for (winds, reason) in reasons {
+      if winds.any(weather => failed.any(each => each.is_gentler_than(weather))) { return reason }
+    }
+
+    :open
+  })
+}
+
+test "sharing runs between rows changes no verdict" (winds: [(Quarter, Breeze, Gusts); 5]) {
+  set_time_limit(120s)
+  sample = berth.parse(small_file)
+  rows = winds.map(((quarter, mean_kt, gusts)) => wind_from(quarter, mean_kt, gusts))
+  expect verdicts(sample, sample.layouts[1], rows.map(weather => Entry { time: "", weather }))
+    == plain_verdicts(sample, sample.layouts[1], rows)
 }
 
 type WholePct = Int where 10 <= it <= 99

@@ -98,7 +98,7 @@ spec fn warn_of_one(onsets: [Onset], failure: Failure, mean_kt: Int) -> Bool {
 
 // Raises the wind until a line has parted and the ship has left her berth. The failures that are
 // new at one speed are in the order that they happened in, starting with the worst seed's.
-fn onsets_above(berth: Berth, layout: Layout, strongest: Wind, limit_kt: Int) -> List<Onset> {
+pub fn onsets_above(berth: Berth, layout: Layout, strongest: Wind, limit_kt: Int) -> List<Onset> {
   proved require limit_kt >= -1
   claim every onset in result { onset.mean_kt > limit_kt }
   claim every knots in limit_kt + 1..=strongest.mean_kt {
