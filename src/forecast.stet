@@ -10,6 +10,10 @@ const turn_step_deg = 15.0
 // Rounding can put opposite bearings, such as 179.9 and 359.9, a hair more than 180 apart.
 const half_turn_deg = 180.0 + 1e-9
 
+// What's worked out between two rows is rounded to this many places, so that a wind is the same to
+// the last bit however it's reached, and isn't run again.
+const places = 10
+
 type Speed = F64 where 0.0 <= it <= F64(max_knots), "must be from 0 to 200 knots"
 
 data Row { time: Text, from_deg: Bearing, wind_kt: Speed, gust_kt: Speed? }
@@ -113,7 +117,13 @@ pub fn on_the_way(start: Wind, end: Wind, from_deg: Bearing, mean_kt: Knots) -> 
   gust_kt = (
     start.gust_kt() * F64(end.mean_kt - mean_kt) + end.gust_kt() * F64(mean_kt - start.mean_kt)
   ) / F64(end.mean_kt - start.mean_kt)
-  Wind { from_deg, mean_kt, gust_factor: gust_kt / F64(mean_kt) }
+
+  // Rows with one gust factor pass through just the stronger one's lower speeds.
+  stronger = if start.mean_kt > end.mean_kt { start } else { end }
+  lower = Wind { ..stronger, from_deg, mean_kt }
+  if lower.gust_kt().is_near(gust_kt, 1e-10) { return lower }
+
+  Wind { from_deg, mean_kt, gust_factor: gust_kt.round_to(places) / F64(mean_kt) }
 }
 
 // The bearings that are passed through in turning from one to the other by the shorter way, or by
@@ -128,7 +138,7 @@ pub fn bearings_between(start_deg: Bearing, end_deg: Bearing) -> List<Bearing> {
       (min(turn_deg.abs(), 180.0) / turn_step_deg).ceil().to_int() else panic("bearings are finite")
     for step in 1..steps {
       share = F64(step) / F64(steps)
-      bearings.push((start_deg + turn_deg * share).floor_mod(360.0))
+      bearings.push((start_deg + turn_deg * share).floor_mod(360.0).round_to(places))
     }
   }
 

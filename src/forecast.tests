@@ -78,6 +78,27 @@ test "a gust on the way is the same share of the way as its mean" {
   expect on_the_way(wind_in("0,0,"), high, 0.0, 4) == wind_in("0,4,5")
 }
 
+// A wind that differed in its last bit would be run all over again.
+test "a wind between two rows is exactly the same, however it's reached" {
+  for low_kt in 0..40 {
+    for high_kt in low_kt + 2..=40 {
+      for weather in passing_winds(wind_in("0,{low_kt},"), wind_in("0,{high_kt},")) {
+        expect weather == wind_in("0,{weather.mean_kt},")
+      }
+
+      if low_kt == 0 { continue }
+      for weather in passing_winds(wind_in("0,{high_kt},45.3"), wind_in("0,{low_kt},45.3")) {
+        expect weather == wind_in("0,{weather.mean_kt},45.3")
+      }
+    }
+  }
+
+  for turn_deg in 1..180 {
+    (start_deg, end_deg) = (310.0, F64((310 + turn_deg) % 360))
+    expect bearings_between(start_deg, end_deg) == bearings_between(end_deg, start_deg).reversed()
+  }
+}
+
 type SpeedTenths = Int where 0 <= it <= 2000
 
 test "any two rows have a wind at each mean between theirs, with its gust in line with theirs" (
