@@ -101,18 +101,41 @@ pub fn turning_winds(start: Wind, end: Wind) -> List<Wind> {
 
 // Each whole knot that's strictly between two rows' means, from every bearing of the turn.
 pub fn passing_winds(start: Wind, end: Wind) -> List<Wind> {
-  bearings = [start.from_deg] + bearings_between(start.from_deg, end.from_deg) + [end.from_deg]
+  claim every knots in min(start.mean_kt, end.mean_kt) + 1..max(start.mean_kt, end.mean_kt) {
+    every from_deg in whole_turn(start, end) {
+      on_the_way(start, end, from_deg, knots) returns _
+        and any each in result { identical(each, on_the_way(start, end, from_deg, knots)) }
+    }
+  }
+
+  bearings = whole_turn(start, end)
   var winds = List<Wind>()
   for mean_kt in min(start.mean_kt, end.mean_kt) + 1..max(start.mean_kt, end.mean_kt) {
+    invariant every knots in min(start.mean_kt, end.mean_kt) + 1..mean_kt {
+      every from_deg in bearings {
+        on_the_way(start, end, from_deg, knots) returns _
+          and any each in winds { identical(each, on_the_way(start, end, from_deg, knots)) }
+      }
+    }
+
     winds += bearings.map(from_deg => on_the_way(start, end, from_deg, mean_kt))
   }
 
   winds
 }
 
+// Both rows' bearings, and those that are tried between them.
+pub fn whole_turn(start: Wind, end: Wind) -> List<Bearing> {
+  claim result.has(start.from_deg) and result.has(end.from_deg)
+  claim every from_deg in bearings_between(start.from_deg, end.from_deg) { result.has(from_deg) }
+
+  [start.from_deg] + bearings_between(start.from_deg, end.from_deg) + [end.from_deg]
+}
+
 // The wind as it passes this mean, whose gust is the same share of the way between the two rows'.
 pub fn on_the_way(start: Wind, end: Wind, from_deg: Bearing, mean_kt: Knots) -> Wind {
   require min(start.mean_kt, end.mean_kt) < mean_kt < max(start.mean_kt, end.mean_kt)
+  claim result.from_deg == from_deg and result.mean_kt == mean_kt
 
   gust_kt = (
     start.gust_kt() * F64(end.mean_kt - mean_kt) + end.gust_kt() * F64(mean_kt - start.mean_kt)

@@ -5,7 +5,7 @@ import ./forecast { Entry }
 import ./layout { Layout }
 import ./limit { rides_out }
 import ./simulation { Failure, simulate }
-import ./trial
+import ./trial { any_fails_at, any_fails_below, fails_below, is_ruled_out, is_safe }
 import ./wind { Wind }
 
 // The verdict from one entry's time until the next. Every case but the first closes the gangways.
@@ -46,6 +46,15 @@ pub fn verdicts(berth: Berth, layout: Layout, entries: [Entry]) -> List<Verdict>
   claim every i, verdict in result {
     if verdict is :open and i + 1 < entries.size {
       is_safe_on_the_way(berth, layout, entries[i].weather, entries[i + 1].weather)
+    }
+  } by {
+    if result[i] is :open and i + 1 < entries.size {
+      prove every each in forecast.passing_winds(entries[i].weather, entries[i + 1].weather) {
+        rides_out(berth, layout, each, each.mean_kt)
+      } by {
+        prove each.is_gentler_than(each)
+        prove not fails_between(berth, layout, entries[i].weather, entries[i + 1].weather, each)
+      }
     }
   }
 
@@ -120,15 +129,13 @@ pub proof fn stricter_opens_no_row(
   }
 }
 
-fn is_ruled_out(weather: Wind, failing: [Wind]) -> Bool {
-  failing.any(each => each.is_gentler_than(weather))
-}
-
 // The winds that rule out all that count as failing.
 fn failing_winds(berth: Berth, layout: Layout, entries: [Entry]) -> List<Wind> {
   claim every weather: Wind {
     is_ruled_out(weather, result) == counts_as_failing(berth, layout, entries, weather)
   }
+
+  claim every entry in entries { trial.stand_for(berth, layout, result, entry.weather) }
 
   var turning = List<Wind>(), passing = List<Wind>()
   for i in 1..entries.size {
@@ -148,17 +155,10 @@ fn failing_winds(berth: Berth, layout: Layout, entries: [Entry]) -> List<Wind> {
 }
 
 spec fn Verdict.warns_of(self, berth: Berth, layout: Layout, weather: Wind) -> Bool {
-  every mean_kt in 0..=weather.mean_kt {
-    every seed in berth.testing.seeds {
-      every event in simulate(berth, layout, Wind { ..weather, mean_kt }, seed).events {
-        self is :fails_now(named)
-          and (event.failure is not :line_parts(_) or any each in named { each is :line_parts(_) })
-          and (event.failure is not :swings_out | :adrift
-            or any each in named { each is :swings_out | :adrift })
-          and (event.failure is not :gangway_falls(_)
-            or any each in named { each is :gangway_falls(_) | :swings_out | :adrift })
-      }
-    }
+  if self is :fails_now(named) {
+    trial.warn_of(named, berth, layout, weather)
+  } else {
+    is_safe(berth, layout, weather)
   }
 }
 
@@ -188,26 +188,6 @@ spec fn fails_between(berth: Berth, layout: Layout, start: Wind, end: Wind, weat
     or any_fails_at(berth, layout, forecast.passing_winds(start, end), weather)
 }
 
-// At just its own speed, one of the tried winds fails and is gentler than this one.
-spec fn any_fails_at(berth: Berth, layout: Layout, tried: [Wind], weather: Wind) -> Bool {
-  any each in tried {
-    not rides_out(berth, layout, each, each.mean_kt) and each.is_gentler_than(weather)
-  }
-}
-
-spec fn any_fails_below(berth: Berth, layout: Layout, tried: [Wind], weather: Wind) -> Bool {
-  any each in tried { fails_below(berth, layout, each, weather) }
-}
-
-// At one of its speeds, the tried wind fails and is gentler than this one.
-spec fn fails_below(berth: Berth, layout: Layout, tried: Wind, weather: Wind) -> Bool {
-  opaque
-  any mean_kt in 0..=tried.mean_kt {
-    not rides_out(berth, layout, tried, mean_kt)
-      and Wind { ..tried, mean_kt }.is_gentler_than(weather)
-  }
-}
-
 // Each row's own mean and gust are safe from every other bearing of the turn between them.
 spec fn is_safe_through(berth: Berth, layout: Layout, start: Wind, end: Wind) -> Bool {
   if start.from_deg == end.from_deg { return true }
@@ -222,9 +202,8 @@ spec fn is_safe_through(berth: Berth, layout: Layout, start: Wind, end: Wind) ->
 
 // Each mean between the rows' is safe from both of their bearings, and from those of the turn.
 spec fn is_safe_on_the_way(berth: Berth, layout: Layout, start: Wind, end: Wind) -> Bool {
-  turn = forecast.bearings_between(start.from_deg, end.from_deg)
   every knots in min(start.mean_kt, end.mean_kt) + 1..max(start.mean_kt, end.mean_kt) {
-    every from_deg in [start.from_deg] + turn + [end.from_deg] {
+    every from_deg in forecast.whole_turn(start, end) {
       rides_out(berth, layout, forecast.on_the_way(start, end, from_deg, knots), knots)
     }
   }
@@ -240,10 +219,6 @@ spec fn is_safe_below(berth: Berth, layout: Layout, tried: Wind, weather: Wind) 
       rides_out(berth, layout, tried, knots)
     }
   }
-}
-
-spec fn is_safe(berth: Berth, layout: Layout, weather: Wind) -> Bool {
-  every knots in 0..=weather.mean_kt { rides_out(berth, layout, weather, knots) }
 }
 
 proof fn own_failure_counts(berth: Berth, layout: Layout, weather: Wind) {

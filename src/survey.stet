@@ -71,7 +71,7 @@ pub fn as_wind_rises(berth: Berth, layout: Layout, strongest: Wind) -> Finding {
 // If a line parts or she leaves her berth at this speed, with this wind's direction and gust
 // factor, these onsets say that it happens at that speed or a lower one. If a gangway falls, they
 // give a fall or her loss.
-spec fn warn_of(
+pub spec fn warn_of(
   onsets: [Onset],
   berth: Berth,
   layout: Layout,

@@ -19,14 +19,151 @@ data Span { lowest_kt: Knots, weather: Wind }
 // Of each set of these winds that are alike, the lowest that fails. A rising wind is tried at its
 // lower speeds too, and a passing one at just its own.
 pub fn failing_among(berth: Berth, layout: Layout, rising: [Wind], passing: [Wind]) -> List<Wind> {
+  // They rule out just what would be if each wind were run for itself.
+  claim every weather: Wind {
+    is_ruled_out(weather, result)
+      == (any_fails_below(berth, layout, rising, weather)
+        or any_fails_at(berth, layout, passing, weather))
+  }
+
+  claim every weather in rising { stand_for(berth, layout, result, weather) }
+
   spans = rising.map(weather => Span { lowest_kt: 0, weather })
     + passing.map(weather => Span { lowest_kt: weather.mean_kt, weather })
-  groups = spans.group_by(span => kind_of(span.weather)).values()
-  parallel.map(groups, alike => lowest_to_fail(berth, layout, alike)).filter_map(each => each)
+  failing = lowest_of_each_kind(berth, layout, spans)
+  prove every weather in rising {
+    any span in spans { span.lowest_kt == 0 and identical(span.weather, weather) }
+  }
+
+  prove every weather in passing {
+    any span in spans {
+      span.lowest_kt == weather.mean_kt and identical(span.weather, weather)
+    }
+  }
+
+  prove every weather: Wind {
+    is_ruled_out(weather, failing) == any span in spans { span.fails_below(berth, layout, weather) }
+  } by {
+    lowest_rule_out_alike(berth, layout, spans, failing, weather)
+  }
+
+  prove every span in spans {
+    every weather: Wind {
+      if span.lowest_kt == 0 {
+        span.fails_below(berth, layout, weather)
+          == fails_below(berth, layout, span.weather, weather)
+      }
+    }
+  }
+
+  failing
+}
+
+spec fn Span.fails_below(self, berth: Berth, layout: Layout, weather: Wind) -> Bool {
+  any mean_kt in @lowest_kt..=@weather.mean_kt {
+    not rides_out(berth, layout, @weather, mean_kt)
+      and Wind { ..@weather, mean_kt }.is_gentler_than(weather)
+  }
+}
+
+proof fn lowest_rule_out_alike(
+  berth: Berth,
+  layout: Layout,
+  spans: [Span],
+  failing: [Wind],
+  weather: Wind,
+) {
+  require are_lowest(berth, layout, spans, failing)
+  claim is_ruled_out(weather, failing)
+    == any span in spans { span.fails_below(berth, layout, weather) }
+
+  prove every first in failing {
+    every span in spans {
+      every mean_kt in first.mean_kt..=span.weather.mean_kt {
+        if are_alike(first, span.weather)
+            and Wind { ..span.weather, mean_kt }.is_gentler_than(weather) {
+          first.is_gentler_than(weather)
+        }
+      }
+    }
+  }
+}
+
+spec fn are_alike(a: Wind, b: Wind) -> Bool {
+  identical(a.from_deg, b.from_deg) and identical(a.gust_factor, b.gust_factor)
+}
+
+// This wind is in one of the spans and fails, and none that's like it does at a lower speed.
+spec fn is_lowest(berth: Berth, layout: Layout, spans: [Span], first: Wind) -> Bool {
+  not rides_out(berth, layout, first, first.mean_kt)
+    and any span in spans {
+      are_alike(first, span.weather) and span.lowest_kt <= first.mean_kt <= span.weather.mean_kt
+    }
+    and every span in spans {
+      if are_alike(first, span.weather) { span.holds_below(berth, layout, first.mean_kt) }
+    }
+}
+
+spec fn Span.holds_below(self, berth: Berth, layout: Layout, end_kt: Int) -> Bool {
+  every knots in @lowest_kt..=@weather.mean_kt {
+    if knots < end_kt { rides_out(berth, layout, @weather, knots) }
+  }
+}
+
+spec fn are_lowest(berth: Berth, layout: Layout, spans: [Span], failing: [Wind]) -> Bool {
+  every first in failing { is_lowest(berth, layout, spans, first) } and every span in spans {
+    span.holds_below(berth, layout, max_knots + 1)
+      or any first in failing { are_alike(first, span.weather) }
+  }
+}
+
+fn lowest_of_each_kind(berth: Berth, layout: Layout, spans: [Span]) -> List<Wind> {
+  claim are_lowest(berth, layout, spans, result)
+
+  kinds = spans.group_by(span => kind_of(span.weather))
+  groups = kinds.values()
+  prove every kind, alike in kinds {
+    every span in alike {
+      kind_of(span.weather) == kind and any each in spans { identical(each, span) }
+    }
+  }
+
+  prove every kind, alike in kinds {
+    every span in spans {
+      if kind_of(span.weather) == kind {
+        any each in alike { identical(each, span) }
+      }
+    }
+  }
+
+  prove every span in spans {
+    any alike in groups {
+      any each in alike { identical(each, span) }
+    }
+  }
+
+  firsts = parallel.map(groups, alike => lowest_to_fail(berth, layout, alike))
+  prove every each in firsts {
+    if each is some(first) { is_lowest(berth, layout, spans, first) }
+  }
+
+  firsts.filter_map(each => each)
 }
 
 fn lowest_to_fail(berth: Berth, layout: Layout, alike: [Span]) -> Wind? {
+  proved require every a in alike {
+    every b in alike { are_alike(a.weather, b.weather) }
+  }
+
+  claim if result is some(first) {
+    is_lowest(berth, layout, alike, first)
+  } else {
+    every span in alike { span.holds_below(berth, layout, max_knots + 1) }
+  }
+
   for mean_kt in 0..max_knots + 1 {
+    invariant every each in alike { each.holds_below(berth, layout, mean_kt) }
+
     span =
       alike.first_where(each => each.lowest_kt <= mean_kt <= each.weather.mean_kt) else continue
     weather = Wind { ..span.weather, mean_kt }
@@ -45,6 +182,13 @@ pub fn sequences(
   rows: [Wind],
   failing: [Wind],
 ) -> List<List<Failure>?> {
+  proved require every row in rows { stand_for(berth, layout, failing, row) }
+  claim result.size == rows.size
+  claim every i, sequence in result { (sequence is none) == is_safe(berth, layout, rows[i]) }
+  claim every i, sequence in result {
+    if sequence is some(named) { warn_of(named, berth, layout, rows[i]) }
+  }
+
   onsets = parallel.map(failing, first => onsets_from(berth, layout, first, rows))
   rows.map(row => {
     at = try failing.find_where(first => is_met_below(first, row))
@@ -54,10 +198,71 @@ pub fn sequences(
 
 // What fails as the wind rises from the first to fail, up to the strongest row that's like it.
 fn onsets_from(berth: Berth, layout: Layout, first: Wind, rows: [Wind]) -> List<Onset> {
+  claim every row in rows {
+    if is_met_below(first, row) {
+      every knots in first.mean_kt..=row.mean_kt {
+        survey.warn_of(result, berth, layout, row, knots)
+      }
+    }
+  }
+
   top_kt = rows.filter(row => is_met_below(first, row)).map(row => row.mean_kt).max() else return []
   survey.onsets_above(berth, layout, Wind { ..first, mean_kt: top_kt }, first.mean_kt - 1)
 }
 
 fn is_met_below(lower: Wind, weather: Wind) -> Bool {
   kind_of(lower) == kind_of(weather) and lower.mean_kt <= weather.mean_kt
+}
+
+pub fn is_ruled_out(weather: Wind, failing: [Wind]) -> Bool {
+  failing.any(each => each.is_gentler_than(weather))
+}
+
+// At just its own speed, one of the tried winds fails and is gentler than this one.
+pub spec fn any_fails_at(berth: Berth, layout: Layout, tried: [Wind], weather: Wind) -> Bool {
+  any each in tried {
+    not rides_out(berth, layout, each, each.mean_kt) and each.is_gentler_than(weather)
+  }
+}
+
+pub spec fn any_fails_below(berth: Berth, layout: Layout, tried: [Wind], weather: Wind) -> Bool {
+  any each in tried { fails_below(berth, layout, each, weather) }
+}
+
+// At one of its speeds, the tried wind fails and is gentler than this one.
+pub spec fn fails_below(berth: Berth, layout: Layout, tried: Wind, weather: Wind) -> Bool {
+  opaque
+  any mean_kt in 0..=tried.mean_kt {
+    not rides_out(berth, layout, tried, mean_kt)
+      and Wind { ..tried, mean_kt }.is_gentler_than(weather)
+  }
+}
+
+pub spec fn is_safe(berth: Berth, layout: Layout, weather: Wind) -> Bool {
+  every knots in 0..=weather.mean_kt { rides_out(berth, layout, weather, knots) }
+}
+
+// These have the first of this wind's speeds to fail, if one does, and none of its others.
+pub spec fn stand_for(berth: Berth, layout: Layout, failing: [Wind], weather: Wind) -> Bool {
+  (is_safe(berth, layout, weather) or any first in failing { is_met_below(first, weather) })
+    and every first in failing {
+      if is_met_below(first, weather) {
+        not rides_out(berth, layout, weather, first.mean_kt)
+          and every knots in 0..first.mean_kt { rides_out(berth, layout, weather, knots) }
+      }
+    }
+}
+
+pub spec fn warn_of(named: [Failure], berth: Berth, layout: Layout, weather: Wind) -> Bool {
+  every mean_kt in 0..=weather.mean_kt {
+    every seed in berth.testing.seeds {
+      every event in simulate(berth, layout, Wind { ..weather, mean_kt }, seed).events {
+        (event.failure is not :line_parts(_) or any each in named { each is :line_parts(_) })
+          and (event.failure is not :swings_out | :adrift
+            or any each in named { each is :swings_out | :adrift })
+          and (event.failure is not :gangway_falls(_)
+            or any each in named { each is :gangway_falls(_) | :swings_out | :adrift })
+      }
+    }
+  }
 }
