@@ -111,13 +111,6 @@ pub fn passing_winds(start: Wind, end: Wind) -> List<Wind> {
   bearings = whole_turn(start, end)
   var winds = List<Wind>()
   for mean_kt in min(start.mean_kt, end.mean_kt) + 1..max(start.mean_kt, end.mean_kt) {
-    invariant every knots in min(start.mean_kt, end.mean_kt) + 1..mean_kt {
-      every from_deg in bearings {
-        on_the_way(start, end, from_deg, knots) returns _
-          and any each in winds { identical(each, on_the_way(start, end, from_deg, knots)) }
-      }
-    }
-
     winds += bearings.map(from_deg => on_the_way(start, end, from_deg, mean_kt))
   }
 

@@ -59,64 +59,6 @@ pub fn failing_among(berth: Berth, layout: Layout, rising: [Wind], passing: [Win
   failing
 }
 
-spec fn Span.fails_below(self, berth: Berth, layout: Layout, weather: Wind) -> Bool {
-  any mean_kt in @lowest_kt..=@weather.mean_kt {
-    not rides_out(berth, layout, @weather, mean_kt)
-      and Wind { ..@weather, mean_kt }.is_gentler_than(weather)
-  }
-}
-
-proof fn lowest_rule_out_alike(
-  berth: Berth,
-  layout: Layout,
-  spans: [Span],
-  failing: [Wind],
-  weather: Wind,
-) {
-  require are_lowest(berth, layout, spans, failing)
-  claim is_ruled_out(weather, failing)
-    == any span in spans { span.fails_below(berth, layout, weather) }
-
-  prove every first in failing {
-    every span in spans {
-      every mean_kt in first.mean_kt..=span.weather.mean_kt {
-        if are_alike(first, span.weather)
-            and Wind { ..span.weather, mean_kt }.is_gentler_than(weather) {
-          first.is_gentler_than(weather)
-        }
-      }
-    }
-  }
-}
-
-spec fn are_alike(a: Wind, b: Wind) -> Bool {
-  identical(a.from_deg, b.from_deg) and identical(a.gust_factor, b.gust_factor)
-}
-
-// This wind is in one of the spans and fails, and none that's like it does at a lower speed.
-spec fn is_lowest(berth: Berth, layout: Layout, spans: [Span], first: Wind) -> Bool {
-  not rides_out(berth, layout, first, first.mean_kt)
-    and any span in spans {
-      are_alike(first, span.weather) and span.lowest_kt <= first.mean_kt <= span.weather.mean_kt
-    }
-    and every span in spans {
-      if are_alike(first, span.weather) { span.holds_below(berth, layout, first.mean_kt) }
-    }
-}
-
-spec fn Span.holds_below(self, berth: Berth, layout: Layout, end_kt: Int) -> Bool {
-  every knots in @lowest_kt..=@weather.mean_kt {
-    if knots < end_kt { rides_out(berth, layout, @weather, knots) }
-  }
-}
-
-spec fn are_lowest(berth: Berth, layout: Layout, spans: [Span], failing: [Wind]) -> Bool {
-  every first in failing { is_lowest(berth, layout, spans, first) } and every span in spans {
-    span.holds_below(berth, layout, max_knots + 1)
-      or any first in failing { are_alike(first, span.weather) }
-  }
-}
-
 fn lowest_of_each_kind(berth: Berth, layout: Layout, spans: [Span]) -> List<Wind> {
   claim are_lowest(berth, layout, spans, result)
 
@@ -210,6 +152,7 @@ fn onsets_from(berth: Berth, layout: Layout, first: Wind, rows: [Wind]) -> List<
   survey.onsets_above(berth, layout, Wind { ..first, mean_kt: top_kt }, first.mean_kt - 1)
 }
 
+// The lower wind is this one, at its own speed or a lower one.
 fn is_met_below(lower: Wind, weather: Wind) -> Bool {
   kind_of(lower) == kind_of(weather) and lower.mean_kt <= weather.mean_kt
 }
@@ -253,6 +196,8 @@ pub spec fn stand_for(berth: Berth, layout: Layout, failing: [Wind], weather: Wi
     }
 }
 
+// If a line parts or she leaves her berth at any of this wind's speeds, these name that. If a
+// gangway falls, they name a fall or her loss.
 pub spec fn warn_of(named: [Failure], berth: Berth, layout: Layout, weather: Wind) -> Bool {
   every mean_kt in 0..=weather.mean_kt {
     every seed in berth.testing.seeds {
@@ -262,6 +207,65 @@ pub spec fn warn_of(named: [Failure], berth: Berth, layout: Layout, weather: Win
             or any each in named { each is :swings_out | :adrift })
           and (event.failure is not :gangway_falls(_)
             or any each in named { each is :gangway_falls(_) | :swings_out | :adrift })
+      }
+    }
+  }
+}
+
+spec fn are_alike(a: Wind, b: Wind) -> Bool {
+  identical(a.from_deg, b.from_deg) and identical(a.gust_factor, b.gust_factor)
+}
+
+// This wind is in one of the spans and fails, and none that's like it does at a lower speed.
+spec fn is_lowest(berth: Berth, layout: Layout, spans: [Span], first: Wind) -> Bool {
+  not rides_out(berth, layout, first, first.mean_kt)
+    and any span in spans {
+      are_alike(first, span.weather) and span.lowest_kt <= first.mean_kt <= span.weather.mean_kt
+    }
+    and every span in spans {
+      if are_alike(first, span.weather) { span.holds_below(berth, layout, first.mean_kt) }
+    }
+}
+
+spec fn Span.holds_below(self, berth: Berth, layout: Layout, end_kt: Int) -> Bool {
+  every knots in @lowest_kt..=@weather.mean_kt {
+    if knots < end_kt { rides_out(berth, layout, @weather, knots) }
+  }
+}
+
+// These are the lowest wind to fail of each kind that has one.
+spec fn are_lowest(berth: Berth, layout: Layout, spans: [Span], failing: [Wind]) -> Bool {
+  every first in failing { is_lowest(berth, layout, spans, first) } and every span in spans {
+    span.holds_below(berth, layout, max_knots + 1)
+      or any first in failing { are_alike(first, span.weather) }
+  }
+}
+
+spec fn Span.fails_below(self, berth: Berth, layout: Layout, weather: Wind) -> Bool {
+  any mean_kt in @lowest_kt..=@weather.mean_kt {
+    not rides_out(berth, layout, @weather, mean_kt)
+      and Wind { ..@weather, mean_kt }.is_gentler_than(weather)
+  }
+}
+
+proof fn lowest_rule_out_alike(
+  berth: Berth,
+  layout: Layout,
+  spans: [Span],
+  failing: [Wind],
+  weather: Wind,
+) {
+  require are_lowest(berth, layout, spans, failing)
+  claim is_ruled_out(weather, failing)
+    == any span in spans { span.fails_below(berth, layout, weather) }
+
+  prove every first in failing {
+    every span in spans {
+      every mean_kt in first.mean_kt..=span.weather.mean_kt {
+        if are_alike(first, span.weather)
+            and Wind { ..span.weather, mean_kt }.is_gentler_than(weather) {
+          first.is_gentler_than(weather)
+        }
       }
     }
   }
