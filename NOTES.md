@@ -1,8 +1,8 @@
 # Notes
 
 ## Open questions
-- When several moved lines want a bollard's last place, who gets it? The ticket doesn't say. For now
-  it's the line that's earlier in its layout, even if a later one has less far to walk.
+- Should a second `--gust-factor`, `--working-load`, `--from` or `--wind` be refused? They can't add
+  up as `--seed` does. For now the last one counts, even if an earlier one was stricter.
 
 ## Rules that must always hold
 1. Ropes only pull. A slack rope does nothing.
@@ -38,18 +38,19 @@
   the line can be rigged there, which it can't at the very spot of its fairlead. Safe loads play no
   part in the choice, by rule 13.
 - Lines on open bollards keep their places. The others then move one at a time, in the layout's
-  order, so two lines from one bollard may go to different ones.
+  order, so two lines from one bollard may go to different ones. If several want the same last
+  place, the earlier in the layout gets it, even if a later one has less far to walk.
 - Distances between bollards that are within a billionth of a metre of the least are a tie.
 - Closing a bollard mends no mistake in the file, which is checked whole before any line moves. A
   mooring that the moves make too stiff to simulate is refused, as it would be if written by hand.
 - Only the layouts that a command covers need room for their lines. A refusal names the first line
   that has nowhere to go, or every name that isn't a bollard.
 - If any name given to `--layout` isn't a layout, the command is refused, and names each that isn't.
-- `--gust-factor`, `--working-load`, `--from` and `--wind` take one value. The last that's given counts.
 - Mean winds are whole knots, up to 200. A run lasts up to a day, there are up to 360 directions,
   and the berth's gust factor is from 1 to 10.
 - Pretensions are set with the ship amidships at x = 0 and just touching the fenders. A run starts
   with her at rest where the lines then haul her, and each door is measured from there.
+- A ship that's held at only one end may find no rest, and so close a gangway in a calm.
 - If her lines part one of their own as she settles, there's no safe wind. The run starts just
   before that, and the doors are measured from there.
 - Each run begins with two more minutes in which the wind rises from calm. Failures count then too,
@@ -90,6 +91,6 @@
   that its mean is no higher and its gust is no further above its mean, after rounding up. Equal
   winds count, and 0° and 360° are one bearing. A steadier wind stands on its own runs.
 - A wind that a forecast has tried for a layout, as a row's, a lower speed or between rows, costs
-  next to nothing when it comes up again.
+  next to nothing when it comes up again. One that's written with both 0° and 360° is run for each.
 - A closed row gives the first of these reasons that applies: its own failures, a gentler wind's,
   the next row's wind, the turn, a speed on the way.

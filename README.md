@@ -25,7 +25,7 @@ been checked against a real ship.
 | `compare` | The layouts' limits side by side, and the layout whose worst direction is best |
 | `limits` | Each direction's limit, and the sequence of failures beyond it |
 | `run` | The failures, movements and peak loads in one wind |
-| `forecast` | When to close and reopen the gangways, and which would fall and which line would part first |
+| `forecast` | When to close and reopen the gangways, and what would fall or part first |
 
 Each covers every layout, unless you name some with `--layout`. `--seed`, `--gust-factor` and
 `--working-load` override the file. `--layout` and `--seed` add up, and a repeat counts once. Layouts
@@ -151,7 +151,8 @@ never give way.
 - Working loads and safe loads are the only safety margin, and fenders have none.
 - One failure closes every gangway, even if it's a fender's, a bollard's or another gangway's. So
   does a crushed fender or an overload in a calm, though no door moves.
-- A failure that's found between two rows rules out stronger winds from its bearing, as a row's does.
+- A failure between two rows rules out stronger winds from its bearing, as a row's does. So the winds
+  between closed rows are run too, and a storm that keeps swinging round is slow to forecast.
 - These winds aren't tried between two rows, and any of them could fail while the gangways are open:
   - bearings in between those of the turn, which are up to 15° apart
   - the longer way round, unless the rows' bearings are opposite
@@ -161,6 +162,7 @@ never give way.
   - the lower speeds of a mean that's between the rows'
 - A failure doesn't reach across commands, seeds, lengths of run or neighbouring bearings. Slack
   lines make her motion irregular, so more seeds or longer runs can lower a limit.
+- A ship that's held at only one end may find no rest, and so close a gangway in a calm.
 - The peak gust is that of an average ten minutes, so a short run or a single seed may miss it.
 - A line from a closed bollard goes to the nearest free place, however far away or weak that is. On
   a full quay it may be at the ship's other end, so read the moves.
@@ -257,7 +259,10 @@ sentence for each move, in order, and that a line is refused only if it has nowh
   and how a tie between layouts is broken.
 - Where the lines from closed bollards go, against a plain model on generated quays, and that the
   layout is then the one that you'd get by hand.
-- That a turning wind is tried at least every 15°, on generated bearings.
+- That a turning wind is tried at least every 15°, on generated bearings, and that a gust between
+  two rows is in line with theirs, on generated speeds.
+- The reason that a closed row gives, and its whole sequence of failures, against a plain model that
+  shares no runs between rows. That a repeated wind costs next to nothing is timed by a script.
 - Decoding the files, applying the options, and printing the answers. The tests read `compare`'s
   table and the forecast's sentences back from the text, for generated limits and for every list of
   up to five verdicts.
