@@ -29,7 +29,8 @@ been checked against a real ship.
 
 Each covers every layout, unless you name some with `--layout`. `--seed`, `--gust-factor` and
 `--working-load` override the file. `--layout` and `--seed` add up, and a repeat counts once. Layouts
-come in the file's order, and seeds in the order given. The third example prints:
+come in the file's order, and seeds in the order given. If `--gust-factor`, `--working-load`, `--from`
+or `--wind` is repeated, the last one counts. The third example prints:
 
     Wind limits of layout standard
     Mean winds up to 80 kt with a gust factor of 1.4, 5 seeds, 10 min each.
