@@ -5,6 +5,7 @@ import ./forecast { Entry }
 import ./layout { Layout }
 import ./limit { rides_out }
 import ./simulation { Failure, simulate }
+import ./transition
 import ./trial { any_fails_at, any_fails_below, fails_below, is_ruled_out, is_safe }
 import ./wind { Wind }
 
@@ -45,11 +46,11 @@ pub fn verdicts(berth: Berth, layout: Layout, entries: [Entry]) -> List<Verdict>
   // Nor does it fail at any whole knot on its way from one row's mean to the next.
   claim every i, verdict in result {
     if verdict is :open and i + 1 < entries.size {
-      is_safe_on_the_way(berth, layout, entries[i].weather, entries[i + 1].weather)
+      is_safe_while_passing(berth, layout, entries[i].weather, entries[i + 1].weather)
     }
   } by {
     if result[i] is :open and i + 1 < entries.size {
-      prove every each in forecast.passing_winds(entries[i].weather, entries[i + 1].weather) {
+      prove every each in transition.passing_winds(entries[i].weather, entries[i + 1].weather) {
         rides_out(berth, layout, each, each.mean_kt)
       } by {
         prove each.is_gentler_than(each)
@@ -88,10 +89,10 @@ pub fn verdicts(berth: Berth, layout: Layout, entries: [Entry]) -> List<Verdict>
     if is_ruled_out(entries[i + 1].weather, failing) { return :fails_by_next }
 
     (now, next) = (entries[i].weather, entries[i + 1].weather)
-    turning = forecast.turning_winds(now, next)
+    turning = transition.turning_winds(now, next)
     if turning.any(each => is_ruled_out(each, failing)) { return :fails_while_turning }
 
-    passing = forecast.passing_winds(now, next)
+    passing = transition.passing_winds(now, next)
     if passing.any(each => is_ruled_out(each, failing)) { :fails_while_passing } else { :open }
   })
 }
@@ -147,8 +148,8 @@ fn failing_winds(berth: Berth, layout: Layout, entries: [Entry]) -> List<Wind> {
         }
     }
 
-    turning += forecast.turning_winds(entries[i - 1].weather, entries[i].weather)
-    passing += forecast.passing_winds(entries[i - 1].weather, entries[i].weather)
+    turning += transition.turning_winds(entries[i - 1].weather, entries[i].weather)
+    passing += transition.passing_winds(entries[i - 1].weather, entries[i].weather)
   }
 
   trial.failing_among(berth, layout, entries.map(entry => entry.weather) + turning, passing)
@@ -167,10 +168,10 @@ spec fn is_safe_until_next(berth: Berth, layout: Layout, entries: [Entry], i: In
   next = entries.get(i + 1) else return not counts_as_failing(berth, layout, entries, now.weather)
   not counts_as_failing(berth, layout, entries, now.weather)
     and not counts_as_failing(berth, layout, entries, next.weather)
-    and every turning in forecast.turning_winds(now.weather, next.weather) {
+    and every turning in transition.turning_winds(now.weather, next.weather) {
       not counts_as_failing(berth, layout, entries, turning)
     }
-    and every passing in forecast.passing_winds(now.weather, next.weather) {
+    and every passing in transition.passing_winds(now.weather, next.weather) {
       not counts_as_failing(berth, layout, entries, passing)
     }
 }
@@ -184,8 +185,8 @@ spec fn counts_as_failing(berth: Berth, layout: Layout, entries: [Entry], weathe
 }
 
 spec fn fails_between(berth: Berth, layout: Layout, start: Wind, end: Wind, weather: Wind) -> Bool {
-  any_fails_below(berth, layout, forecast.turning_winds(start, end), weather)
-    or any_fails_at(berth, layout, forecast.passing_winds(start, end), weather)
+  any_fails_below(berth, layout, transition.turning_winds(start, end), weather)
+    or any_fails_at(berth, layout, transition.passing_winds(start, end), weather)
 }
 
 // Each row's own mean and gust are safe from every other bearing of the turn between them.
@@ -194,17 +195,17 @@ spec fn is_safe_through(berth: Berth, layout: Layout, start: Wind, end: Wind) ->
 
   is_safe(berth, layout, Wind { ..start, from_deg: end.from_deg })
     and is_safe(berth, layout, Wind { ..end, from_deg: start.from_deg })
-    and every from_deg in forecast.bearings_between(start.from_deg, end.from_deg) {
+    and every from_deg in transition.bearings_between(start.from_deg, end.from_deg) {
       is_safe(berth, layout, Wind { ..start, from_deg })
         and is_safe(berth, layout, Wind { ..end, from_deg })
     }
 }
 
 // Each mean between the rows' is safe from both of their bearings, and from those of the turn.
-spec fn is_safe_on_the_way(berth: Berth, layout: Layout, start: Wind, end: Wind) -> Bool {
+spec fn is_safe_while_passing(berth: Berth, layout: Layout, start: Wind, end: Wind) -> Bool {
   every knots in min(start.mean_kt, end.mean_kt) + 1..max(start.mean_kt, end.mean_kt) {
-    every from_deg in forecast.whole_turn(start, end) {
-      rides_out(berth, layout, forecast.on_the_way(start, end, from_deg, knots), knots)
+    every from_deg in transition.whole_turn(start, end) {
+      rides_out(berth, layout, transition.passing_wind(start, end, from_deg, knots), knots)
     }
   }
 }
@@ -227,7 +228,7 @@ proof fn own_failure_counts(berth: Berth, layout: Layout, weather: Wind) {
 
 proof fn open_turn_is_safe(berth: Berth, layout: Layout, entries: [Entry], i: Int) {
   require 0 <= i < entries.size - 1, is_safe_until_next(berth, layout, entries, i)
-  claim if forecast.turning_winds(entries[i].weather, entries[i + 1].weather) returns _ {
+  claim if transition.turning_winds(entries[i].weather, entries[i + 1].weather) returns _ {
     is_safe_through(berth, layout, entries[i].weather, entries[i + 1].weather)
   }
 
@@ -235,7 +236,7 @@ proof fn open_turn_is_safe(berth: Berth, layout: Layout, entries: [Entry], i: In
   own_failure_counts(berth, layout, entries[i + 1].weather)
   prove is_safe(berth, layout, entries[i].weather)
     and is_safe(berth, layout, entries[i + 1].weather)
-  prove every each in forecast.turning_winds(entries[i].weather, entries[i + 1].weather) {
+  prove every each in transition.turning_winds(entries[i].weather, entries[i + 1].weather) {
     is_safe(berth, layout, each)
   } by {
     own_failure_counts(berth, layout, each)

@@ -1,5 +1,6 @@
 import ./samples { north_quay_file, small_file, turned, with_safe_load, with_working_load }
 import ./survey
+import ./transition
 import ./wind { Bearing, Knots }
 
 // The worn layout's limits are 41, 22, 40 and 31 knots, from north, east, south and west.
@@ -168,8 +169,8 @@ fn wind_from(quarter: Quarter, mean_kt: Breeze, gusts: Gusts) -> Wind {
 fn plain_verdicts(sample: Berth, layout: Layout, rows: [Wind]) -> List<Verdict> {
   var rising = copy rows, tried = List<Wind>()
   for i in 1..rows.size {
-    rising += forecast.turning_winds(rows[i - 1], rows[i])
-    tried += forecast.passing_winds(rows[i - 1], rows[i])
+    rising += transition.turning_winds(rows[i - 1], rows[i])
+    tried += transition.passing_winds(rows[i - 1], rows[i])
   }
 
   for top in rising {
@@ -186,8 +187,8 @@ fn plain_verdicts(sample: Berth, layout: Layout, rows: [Wind]) -> List<Verdict> 
     reasons: List<(List<Wind>, Verdict)> = [
       ([rows[i]], :fails_in_gentler),
       ([next], :fails_by_next),
-      (forecast.turning_winds(rows[i], next), :fails_while_turning),
-      (forecast.passing_winds(rows[i], next), :fails_while_passing),
+      (transition.turning_winds(rows[i], next), :fails_while_turning),
+      (transition.passing_winds(rows[i], next), :fails_while_passing),
     ]
     for (winds, reason) in reasons {
       if winds.any(weather => failed.any(each => each.is_gentler_than(weather))) { return reason }
