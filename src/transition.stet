@@ -2,6 +2,7 @@
 //
 // A turning wind is one row's own, from another bearing of the turn. A passing wind has a mean that
 // lies between the two rows'.
+import ./sharing { shared_bearing, shared_wind }
 import ./wind { Bearing, Knots, Wind }
 
 // A wind that turns between two rows is tried at least this often along the way.
@@ -9,10 +10,6 @@ const turn_step_deg = 15.0
 
 // Rounding can put opposite bearings, such as 179.9 and 359.9, a hair more than 180 apart.
 const half_turn_deg = 180.0 + 1e-9
-
-// What's worked out between two rows is rounded to this many places, so that a wind is the same to
-// the last bit however it's reached, and isn't run again.
-const places = 10
 
 // Nobody knows whether the wind will turn before its speed changes or after, so between two rows,
 // each one's may come from any other bearing of the turn.
@@ -61,10 +58,7 @@ pub fn passing_wind(start: Wind, end: Wind, from_deg: Bearing, mean_kt: Knots) -
 
   // Rows with one gust factor pass through just the stronger one's lower speeds.
   stronger = if start.mean_kt > end.mean_kt { start } else { end }
-  lower = Wind { ..stronger, from_deg, mean_kt }
-  if lower.gust_kt().is_near(gust_kt, 1e-10) { return lower }
-
-  Wind { from_deg, mean_kt, gust_factor: gust_kt.round_to(places) / F64(mean_kt) }
+  shared_wind(Wind { ..stronger, from_deg, mean_kt }, gust_kt)
 }
 
 // The bearings that are passed through in turning from one to the other by the shorter way, or by
@@ -79,7 +73,7 @@ pub fn bearings_between(start_deg: Bearing, end_deg: Bearing) -> List<Bearing> {
       (min(turn_deg.abs(), 180.0) / turn_step_deg).ceil().to_int() else panic("bearings are finite")
     for step in 1..steps {
       share = F64(step) / F64(steps)
-      bearings.push((start_deg + turn_deg * share).floor_mod(360.0).round_to(places))
+      bearings.push(shared_bearing((start_deg + turn_deg * share).floor_mod(360.0)))
     }
   }
 

@@ -6,12 +6,10 @@ import parallel
 import ./berth { Berth }
 import ./layout { Layout }
 import ./limit { rides_out }
+import ./sharing { kind_of }
 import ./simulation { Failure, simulate }
 import ./survey { Onset }
 import ./wind { Knots, Wind, max_knots }
-
-// This is equal for winds that are alike.
-fn kind_of(weather: Wind) -> (u64, u64) { (weather.from_deg.bits(), weather.gust_factor.bits()) }
 
 // A wind that's tried at each whole knot from this one up to its own mean.
 data Span { lowest_kt: Knots, weather: Wind }
