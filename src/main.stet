@@ -8,6 +8,7 @@ import ./comparison
 import ./forecast
 import ./layout { Layout }
 import ./line { WorkingLoadPct }
+import ./ranking
 import ./report
 import ./schedule
 import ./simulation
@@ -107,7 +108,7 @@ fn for_each_layout(site: Berth, section: fn(Layout) -> Text) -> Text {
 fn run_one_wind(site: Berth, asked: OneWind) -> Text {
   weather = site.wind_of(asked.from_deg, asked.mean_kt)
   for_each_layout(site, layout => {
-    report.worst_run(layout, weather, simulation.simulate_each_seed(site, layout, weather))
+    report.worst_run(layout, weather, ranking.simulate_each_seed(site, layout, weather))
   })
 }
 

@@ -4,12 +4,13 @@ import unicode
 import ./berth { Berth, Testing }
 import ./closure { Shift }
 import ./comparison { Candidate }
+import ./failure { Failure }
 import ./forecast { Entry }
 import ./layout { Layout }
 import ./limit { Limit }
 import ./line { Line }
 import ./schedule { Order, Verdict }
-import ./simulation { Failure, Run }
+import ./simulation { Run }
 import ./survey { Finding }
 import ./wind { Wind }
 

@@ -1,4 +1,6 @@
 // Staff act on the printed words, so these tests read the answers back out of the text.
+import ./failure { Failure }
+import ./ranking
 import ./samples { small_file }
 import ./survey { Onset }
 
@@ -146,7 +148,7 @@ test "run prints the worst run's own peaks, and which lines parted" {
   sample = berth.parse(small_file)
   worn = sample.layouts[1]
   weather = sample.wind_of(180.0, 55)
-  runs = simulation.simulate_each_seed(sample, worn, weather)
+  runs = ranking.simulate_each_seed(sample, worn, weather)
   rows = worst_run(worn, weather, runs).lines().map(row => columns_of(row))
 
   gangway = runs[0].gangways[0]

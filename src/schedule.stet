@@ -1,10 +1,11 @@
 // When the gangways may be open during a forecast.
 import parallel
 import ./berth { Berth }
+import ./failure { Failure }
 import ./forecast { Entry }
 import ./layout { Layout }
 import ./limit { rides_out }
-import ./simulation { Failure, simulate }
+import ./simulation { simulate }
 import ./transition
 import ./trial { any_fails_at, any_fails_below, fails_below, is_ruled_out, is_safe }
 import ./wind { Wind }

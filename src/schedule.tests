@@ -1,3 +1,4 @@
+import ./failure { Failure }
 import ./samples { north_quay_file, small_file, turned, with_safe_load, with_working_load }
 import ./survey
 import ./transition

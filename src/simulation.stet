@@ -2,6 +2,7 @@
 import vectors { Vec2 }
 import ./berth { Berth }
 import ./bollard { RatedBollard }
+import ./failure { Failure }
 import ./fender { Fender }
 import ./gangway { Gangway }
 import ./layout { Layout }
@@ -12,23 +13,6 @@ import ./wind { Air, Wind }
 
 // Past this turn, one of her ends may be against the quay wall, which isn't modelled.
 const max_turn_deg = 10.0
-
-pub type Failure =
-  | gangway_closes(Text)
-  | gangway_falls(Text)
-  | line_overloaded(Text)
-  | line_parts(Text)
-  | bollard_overloaded(Text)
-  | fender_bottoms_out(Text)
-  | swings_out
-  | adrift
-
-pub fn Failure.is_parting(self) -> Bool { self is :line_parts(_) }
-
-pub fn Failure.is_overload(self) -> Bool { self is :line_overloaded(_) | :bollard_overloaded(_) }
-
-// The ship has left her berth.
-pub fn Failure.is_loss(self) -> Bool { self is :swings_out | :adrift }
 
 pub data Event { seconds: F64, failure: Failure }
 
@@ -404,32 +388,4 @@ fn record(edit events: List<Event>, seconds: F64, take failure: Failure) {
     seconds,
     failure,
   })
-}
-
-// Runs this wind with each of the berth's seeds, and returns the worst run first.
-pub fn simulate_each_seed(berth: Berth, layout: Layout, weather: Wind) -> List<Run> {
-  claim every seed in berth.testing.seeds {
-    any run in result { identical(run, simulate(berth, layout, weather, seed)) }
-  }
-
-  // If any seed loses the ship, so does the one that's shown as the worst.
-  claim every run in result {
-    if any event in run.events { event.failure is :swings_out | :adrift } {
-      any event in result[0].events { event.failure is :swings_out | :adrift }
-    }
-  }
-
-  var runs = berth.testing.seeds.map(seed => simulate(berth, layout, weather, seed))
-  runs.sort_with((a, b) => a.severity() > b.severity())
-
-  // Losing the ship outranks all else, since it ends a run before more lines can part.
-  runs.sort_by(run => not run.has_left_berth())
-  runs
-}
-
-fn Run.has_left_berth(self) -> Bool { @events.any(event => event.failure.is_loss()) }
-
-fn Run.severity(self) -> (Int, Int, F64) {
-  peak_pct = @lines.map(line => line.peak_pct()).max() else panic("a layout has a line")
-  (@lines.count(line => line.is_broken), @events.size, peak_pct)
 }

@@ -1,3 +1,4 @@
+import ./failure { Failure }
 import ./model
 import ./samples {
   north_quay_file, small_file, tightened, turned, with_safe_load, with_working_load,
@@ -196,41 +197,6 @@ test "in any wind, the events are just what broke, once each and in order" (
 
   expect failures.has(:gangway_closes("main")) == run.gangways[0].must_close()
   expect failures.has(:gangway_falls("main")) == run.gangways[0].has_fallen()
-}
-
-test "every seed is run, and the worst comes first" {
-  sample = berth.parse(small_file.replace("[1, 2]", "[1, 2, 3, 4]"))
-  gusty = Wind { from_deg: 90.0, mean_kt: 24, gust_factor: 1.4 }
-  runs = simulate_each_seed(sample, sample.layouts[1], gusty)
-  expect runs.map(run => run.seed).sorted() == [1, 2, 3, 4]
-  expect runs[0].first_line_parted() == "aft breast" and runs[3].events.is_empty()
-}
-
-test "a seed that loses the ship is worse than one that parts more lines" {
-  sample = berth.parse(north_quay_file)
-  runs = simulate_each_seed(sample, sample.layouts[0], sample.wind_of(105.0, 34))
-  expect runs[0].failures().has(:swings_out)
-  expect runs.any(run => {
-    run.lines.count(line => line.is_broken) > runs[0].lines.count(line => line.is_broken)
-  })
-}
-
-test "seeds are ranked by loss of the ship, lines parted, failures, then the heaviest load" {
-  with_loads = with_safe_load(with_working_load(north_quay_file, 30.0), 450.0)
-  var sample = berth.parse(each("{north_quay_file}", with_loads))
-  sample.testing.seeds = List.filled_by(12, i => i)
-  sample.testing.minutes = 2
-  weather = sample.wind_of(each(20.0, 90.0, 190.0, 260.0), each(20, 30, 40, 50))
-  runs = simulate_each_seed(sample, sample.layouts[each(0, 1)], weather)
-  ranks = runs.map(
-    run => (
-      run.failures().has(:swings_out) or run.failures().has(:adrift),
-      run.failures().count(failure => failure is :line_parts(_)),
-      run.failures().size,
-      run.lines.map(line => line.peak_pct()).sorted()[run.lines.size - 1],
-    )
-  )
-  expect ranks.reversed().is_sorted()
 }
 
 // Runs the simulation and the plain model for three minutes after the build-up.

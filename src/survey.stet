@@ -1,9 +1,11 @@
 // A layout's wind limit in each direction, and what fails as the wind rises past it.
 import parallel
 import ./berth { Berth }
+import ./failure { Failure }
 import ./layout { Layout }
 import ./limit { Limit }
-import ./simulation { Failure, Run, simulate }
+import ./ranking
+import ./simulation { Run, simulate }
 import ./wind { Bearing, Knots, Wind }
 
 // The lowest speed that brings a failure, and a seed with which to see it again.
@@ -117,7 +119,7 @@ pub fn onsets_above(berth: Berth, layout: Layout, strongest: Wind, limit_kt: Int
     has_parted = onsets.any(onset => onset.failure.is_parting())
     if has_parted and onsets.any(onset => onset.failure.is_loss()) { break }
 
-    runs = simulation.simulate_each_seed(berth, layout, Wind { ..strongest, mean_kt })
+    runs = ranking.simulate_each_seed(berth, layout, Wind { ..strongest, mean_kt })
     add_new_failures(edit onsets, runs, mean_kt)
   }
 

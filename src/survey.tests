@@ -1,3 +1,4 @@
+import ./failure { Failure }
 import ./samples { north_quay_file, small_file }
 
 test "each onset is the lowest speed at which any seed has that failure" {

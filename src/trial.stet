@@ -4,10 +4,11 @@
 // stops at the first to fail, since that's gentler than all the rest.
 import parallel
 import ./berth { Berth }
+import ./failure { Failure }
 import ./layout { Layout }
 import ./limit { rides_out }
 import ./sharing { kind_of }
-import ./simulation { Failure, simulate }
+import ./simulation { simulate }
 import ./survey { Onset }
 import ./wind { Knots, Wind, max_knots }
 
