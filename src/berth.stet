@@ -1,6 +1,6 @@
 // The berth file, which has all that the staff know of the ship, the quay and the layouts.
 import json { Json }
-import ./closure { Shift }
+import ./closure { LineMove }
 import ./fender { Fender, FenderType }
 import ./gangway { Gangway, GangwayPlan }
 import ./layout { BadLine, Bollard, Fairlead, Gear, Layout, LinePlan, Overfull }
@@ -91,7 +91,7 @@ fn Berth.check_stiffness(self) {
 }
 
 // Moves each layout's lines off these bollards, and returns the moves in the file's order.
-pub fn Berth.close_bollards(edit self, closed: [Text]) -> List<Shift> {
+pub fn Berth.close_bollards(edit self, closed: [Text]) -> List<LineMove> {
   claim if succeeds {
     every layout in @layouts { closure.avoids(layout, closed) }
   }
@@ -108,9 +108,9 @@ pub fn Berth.close_bollards(edit self, closed: [Text]) -> List<Shift> {
     fail Mistake { message: "there's no bollard named \"{unknown.join(`" or "`)}\"" }
   }
 
-  var shifts = List<Shift>()
+  var moves = List<LineMove>()
   for edit layout in @layouts {
-    shifts += closure.clear(edit layout, closed) catch stranded {
+    moves += closure.clear(edit layout, closed) catch stranded {
       fail Mistake {
         message: "layouts.{layout.name}: line \"{stranded.line}\" has nowhere to go from closed "
           + "bollard \"{stranded.bollard}\"",
@@ -123,7 +123,7 @@ pub fn Berth.close_bollards(edit self, closed: [Text]) -> List<Shift> {
     fail Mistake { message: "with those bollards closed, {e.message}" }
   }
 
-  shifts
+  moves
 }
 
 fn BerthFile.assemble(self) -> Berth {

@@ -115,16 +115,16 @@ test "if one rope or bollard has its load, the first that lacks it is named, use
   ) fails Mistake { message: "bollards.spare: needs a safe_load_kn, as another bollard has one" }
 }
 
-fn close_in(file: Str, closed: [Text]) -> List<Shift> {
+fn close_in(file: Str, closed: [Text]) -> List<LineMove> {
   var berth = parse(file)
   berth.close_bollards(closed)
 }
 
 test "each layout has all of a bollard's places to itself" {
   expect close_in(rated_file, ["fore"]) == [
-    Shift { layout: "soft", line: "fore breast", from: "fore", to: "spare" },
-    Shift { layout: "mixed", line: "fore breast", from: "fore", to: "spare" },
-    Shift { layout: "mixed", line: "fore extra", from: "fore", to: "spare" },
+    LineMove { layout: "soft", line: "fore breast", from: "fore", to: "spare" },
+    LineMove { layout: "mixed", line: "fore breast", from: "fore", to: "spare" },
+    LineMove { layout: "mixed", line: "fore extra", from: "fore", to: "spare" },
   ]
 }
 

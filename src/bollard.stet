@@ -3,7 +3,7 @@ import vectors { Vec3, vec3 }
 import ./layout { Layout }
 import ./line { Line }
 import ./numbers { rounding_kn, share_to_pass }
-import ./ship { Move, Pose }
+import ./ship { Pose, Step }
 
 // It only watches its lines, and never gives way.
 pub type RatedBollard {
@@ -79,58 +79,58 @@ pub proof fn same_rigs_pull_alike(lines: [Line], others: [Line], holds: [Int], p
   }
 }
 
-// Takes the pull of lines that have just been stretched through this move.
-pub fn RatedBollard.follow(edit self, lines: [Line], move: Move) {
+// Takes the pull of lines that have just been stretched through this step.
+pub fn RatedBollard.follow(edit self, lines: [Line], step: Step) {
   // Easing its lines undoes nothing, and only a line that has parted is left out of its load.
   claim if old @overloaded_s is not none { identical(@overloaded_s, old @overloaded_s) }
   claim every i in old @holds { lines[i].is_broken or @holds.has(i) }
   claim every i in @holds { not lines[i].is_broken }
-  claim if @is_past_safe_load(lines, move.to) { @overloaded_s is not none }
+  claim if @is_past_safe_load(lines, step.to) { @overloaded_s is not none }
 
   // Unless a line parts, it's overloaded only then.
   claim if every line in lines { not line.is_broken } {
     @holds == old @holds
       and (@overloaded_s is none)
-        == (old @overloaded_s is none and not @is_past_safe_load(lines, move.to))
+        == (old @overloaded_s is none and not @is_past_safe_load(lines, step.to))
   }
 
-  // A line pulls hardest as it parts, which the pull at the end of the move wouldn't show.
+  // A line pulls hardest as it parts, which the pull at the end of the step wouldn't show.
   var start = 0.0
-  while @first_parting(lines, move) is some(share) {
+  while @first_parting(lines, step) is some(share) {
     invariant if old @overloaded_s is not none { identical(@overloaded_s, old @overloaded_s) }
     invariant every i in old @holds {
       @holds.has(i) or (0 <= i < lines.size and lines[i].is_broken)
     }
 
-    @bear(lines, move, start, share)
-    @holds.retain(i => not lines[i].is_broken or lines[i].share_of_move_survived(move) > share)
+    @bear(lines, step, start, share)
+    @holds.retain(i => not lines[i].is_broken or lines[i].share_of_step_survived(step) > share)
     start = share
   }
 
-  @bear(lines, move, start, 1.0)
+  @bear(lines, step, start, 1.0)
 }
 
-// How far into the move the first of its lines parted, if one did.
-fn RatedBollard.first_parting(self, lines: [Line], move: Move) -> F64? {
+// How far into the step the first of its lines parted, if one did.
+fn RatedBollard.first_parting(self, lines: [Line], step: Step) -> F64? {
   claim (result is none) == every i in @holds { not lines[i].is_broken }
 
-  @holds.filter(i => lines[i].is_broken).map(i => lines[i].share_of_move_survived(move)).min()
+  @holds.filter(i => lines[i].is_broken).map(i => lines[i].share_of_step_survived(step)).min()
 }
 
-// The start and the end are shares of the move, and no line parts between them.
-fn RatedBollard.bear(edit self, lines: [Line], move: Move, start: F64, end: F64) {
+// The start and the end are shares of the step, and no line parts between them.
+fn RatedBollard.bear(edit self, lines: [Line], step: Step, start: F64, end: F64) {
   claim @holds == old @holds
   claim if old @overloaded_s is not none { identical(@overloaded_s, old @overloaded_s) }
   claim if end == 1.0 {
     (@overloaded_s is none)
-      == (old @overloaded_s is none and not @is_past_safe_load(lines, move.to))
+      == (old @overloaded_s is none and not @is_past_safe_load(lines, step.to))
   }
 
-  load_kn = @load_kn(lines, move.pose_at(end))
+  load_kn = @load_kn(lines, step.pose_at(end))
   @peak_kn = max(@peak_kn, load_kn)
   if @overloaded_s is none and load_kn > @safe_load_kn + rounding_kn {
-    passed = share_to_pass(@safe_load_kn, @load_kn(lines, move.pose_at(start)), load_kn)
-    @overloaded_s = move.seconds_at(start + passed * (end - start))
+    passed = share_to_pass(@safe_load_kn, @load_kn(lines, step.pose_at(start)), load_kn)
+    @overloaded_s = step.seconds_at(start + passed * (end - start))
   }
 }
 

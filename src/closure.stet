@@ -6,7 +6,7 @@ import ./layout { Bollard, Layout }
 const rounding_m = 1e-9
 
 // A line's move from one bollard to another.
-pub data Shift { layout: Text, line: Text, from: Text, to: Text }
+pub data LineMove { layout: Text, line: Text, from: Text, to: Text }
 
 // A line that has nowhere to go.
 pub data Stranded { line: Text, bollard: Text }
@@ -24,10 +24,10 @@ pub spec fn keeps_lines(before: Layout, after: Layout, closed: [Text]) -> Bool {
 }
 
 // Each line that's on another bollard than it was has its move among these.
-pub spec fn tells_every_move(shifts: [Shift], before: Layout, after: Layout) -> Bool {
+pub spec fn tells_every_move(moves: [LineMove], before: Layout, after: Layout) -> Bool {
   after.ties.size == before.ties.size and every i, tie in before.ties {
     if after.ties[i].bollard != tie.bollard {
-      shifts.has(Shift {
+      moves.has(LineMove {
         layout: before.name,
         line: tie.line.name,
         from: tie.bollard,
@@ -38,7 +38,7 @@ pub spec fn tells_every_move(shifts: [Shift], before: Layout, after: Layout) -> 
 }
 
 // Moves every line off these bollards. The lines take the free places in the layout's order.
-pub fn clear(edit layout: Layout, closed: [Text]) -> List<Shift> {
+pub fn clear(edit layout: Layout, closed: [Text]) -> List<LineMove> {
   claim keeps_lines(old layout, layout, closed)
   claim if succeeds {
     avoids(layout, closed) and tells_every_move(result, old layout, layout)
@@ -46,20 +46,20 @@ pub fn clear(edit layout: Layout, closed: [Text]) -> List<Shift> {
 
   claim if avoids(old layout, closed) { succeeds and result.is_empty() }
 
-  var shifts = List<Shift>()
+  var moves = List<LineMove>()
   for index in 0..layout.ties.size {
-    invariant tells_every_move(shifts, old layout, layout)
+    invariant tells_every_move(moves, old layout, layout)
     invariant every i in index..layout.ties.size { identical(layout.ties[i], (old layout).ties[i]) }
 
     (line, from) = (layout.ties[index].line.name, layout.ties[index].bollard)
     if not closed.has(from) { continue }
 
     to = nearest_usable(layout, index, closed) else fail Stranded { line, bollard: from }
-    shifts.push(Shift { layout: layout.name, line, from, to })
+    moves.push(LineMove { layout: layout.name, line, from, to })
     layout.move_line(index, to)
   }
 
-  shifts
+  moves
 }
 
 // Where the line at this index should go. On a tie, that's the bollard that's earlier in the file.

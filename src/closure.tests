@@ -119,13 +119,13 @@ test "closing bollards agrees with a plain model, and with rigging by hand" (
     return
   }
 
-  var shifts = List<Shift>()
+  var moves = List<LineMove>()
   for i, from in lines {
     if moved[i] != from {
-      shifts.push(Shift { layout: "test", line: "line {i}", from: "{from}", to: "{moved[i]}" })
+      moves.push(LineMove { layout: "test", line: "line {i}", from: "{from}", to: "{moved[i]}" })
     }
   }
 
-  expect clear(edit layout, closed) == shifts
+  expect clear(edit layout, closed) == moves
   expect layout == rig(bollards, moved)
 }

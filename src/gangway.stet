@@ -36,8 +36,8 @@ pub spec fn GangwayPlan.door_is_within(
   across_m: F64,
 ) -> Bool {
   door = vec2(@x_m, -ship.beam_m / 2.0)
-  shift = pose.shift_of(door) - at_rest.shift_of(door)
-  -along_m <= shift.x <= along_m and -across_m <= shift.y <= across_m
+  moved = pose.displacement_of(door) - at_rest.displacement_of(door)
+  -along_m <= moved.x <= along_m and -across_m <= moved.y <= across_m
 }
 
 pub spec fn GangwayPlan.allows(self, ship: Ship, at_rest: Pose, pose: Pose) -> Bool {
@@ -62,9 +62,9 @@ pub fn Gangway.follow(edit self, ship: Ship, at_rest: Pose, pose: Pose) {
   }
 
   door = vec2(@plan.x_m, -ship.beam_m / 2.0)
-  shift = pose.shift_of(door) - at_rest.shift_of(door)
-  @peak_along_m = max(@peak_along_m, shift.x.abs())
-  @peak_across_m = max(@peak_across_m, shift.y.abs())
+  moved = pose.displacement_of(door) - at_rest.displacement_of(door)
+  @peak_along_m = max(@peak_along_m, moved.x.abs())
+  @peak_across_m = max(@peak_across_m, moved.y.abs())
 }
 
 // This is false if a peak isn't a number, so a run whose arithmetic broke down can't pass as safe.

@@ -3,7 +3,7 @@ import json { Json }
 import vectors { Vec2, Vec3, vec2, vec3 }
 import ./curve { Curve }
 import ./numbers { NonNegative, rounding_kn, share_to_pass }
-import ./ship { Motions, Move, Pose, load_at }
+import ./ship { Motions, Pose, Step, load_at }
 
 // A share of a rope's breaking load.
 pub type WorkingLoadPct = F64 where 0.0 < it < 100.0, "must be above 0 and below 100"
@@ -208,22 +208,22 @@ pub fn Line.max_kn_per_m(self) -> F64 {
   curve.steepest_slope(@rope.stretch_pct_to_kn) * 100.0 / @unstretched_m
 }
 
-// For a line that broke in this move, how far into the move it broke.
-pub fn Line.share_of_move_survived(self, move: Move) -> F64 {
+// For a line that broke in this step, how far into the step it broke.
+pub fn Line.share_of_step_survived(self, step: Step) -> F64 {
   share_to_pass(
     curve.end(@rope.stretch_pct_to_kn).0,
-    @stretch_pct(move.from),
-    @stretch_pct(move.to),
+    @stretch_pct(step.from),
+    @stretch_pct(step.to),
   )
 }
 
-// For a line that was first overloaded in this move, how far into the move that was.
-pub fn Line.share_of_move_until_overload(self, move: Move) -> F64 {
+// For a line that was first overloaded in this step, how far into the step that was.
+pub fn Line.share_of_step_until_overload(self, step: Step) -> F64 {
   working_kn = @rope.working_kn() else panic("an overloaded line has a working load")
   breaking_pct = curve.end(@rope.stretch_pct_to_kn).0
 
   // Rounding mustn't put a working load that's a hair under the breaking load beyond it.
   working_pct = curve.deformation_at(@rope.stretch_pct_to_kn, min(working_kn, @rope.breaking_kn()))
     else panic("a curve reaches its last load")
-  share_to_pass(min(working_pct, breaking_pct), @stretch_pct(move.from), @stretch_pct(move.to))
+  share_to_pass(min(working_pct, breaking_pct), @stretch_pct(step.from), @stretch_pct(step.to))
 }

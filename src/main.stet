@@ -3,7 +3,7 @@ import cli
 import io
 import system
 import ./berth { Berth, GustFactor, Mistake }
-import ./closure { Shift }
+import ./closure { LineMove }
 import ./comparison
 import ./forecast
 import ./layout { Layout }
@@ -66,7 +66,7 @@ fn in_file(file: cli.File, mistake: Mistake) -> Mistake {
 }
 
 // Reads the file, applies the options that override parts of it, and says which lines they move.
-fn Options.read_berth(self) -> (Berth, List<Shift>) {
+fn Options.read_berth(self) -> (Berth, List<LineMove>) {
   // Every answer comes from this berth, so none relies on a closed bollard.
   claim if succeeds {
     every layout in result.0.layouts { closure.avoids(layout, @closed_bollards) }
@@ -97,8 +97,8 @@ fn Options.read_berth(self) -> (Berth, List<Shift>) {
   }
 
   // This comes last, so that only the layouts that are covered need room for their lines.
-  shifts = site.close_bollards(@closed_bollards) catch e { fail in_file(file, e) }
-  (site, shifts)
+  moves = site.close_bollards(@closed_bollards) catch e { fail in_file(file, e) }
+  (site, moves)
 }
 
 fn for_each_layout(site: Berth, section: fn(Layout) -> Text) -> Text {
@@ -137,7 +137,7 @@ fn follow_forecast(site: Berth, file: cli.File) -> Text {
 }
 
 fn answer(options: Options) -> Text {
-  (site, shifts) = options.read_berth()
+  (site, moves) = options.read_berth()
   body = match options.command {
     :check(_) => report.bollard_use(site)
     :run(_, asked) => run_one_wind(site, asked)
@@ -146,7 +146,7 @@ fn answer(options: Options) -> Text {
     :forecast(_, winds) => follow_forecast(site, winds)
   }
 
-  report.moved_lines(shifts) + body
+  report.moved_lines(moves) + body
 }
 
 fn report_error(exit_code: u8, message: Str) -> u8 {

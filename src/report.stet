@@ -2,7 +2,7 @@
 import printf
 import unicode
 import ./berth { Berth, Testing }
-import ./closure { Shift }
+import ./closure { LineMove }
 import ./comparison { Candidate }
 import ./failure { Failure }
 import ./forecast { Entry }
@@ -14,12 +14,15 @@ import ./simulation { Run }
 import ./survey { Finding }
 import ./wind { Wind }
 
+// The cells of one row of a table.
+type Row = List<Text>
+
 // A sentence for each line that left a closed bollard, and a blank line if there are any.
-pub fn moved_lines(shifts: [Shift]) -> Text {
-  if shifts.is_empty() { return "" }
-  sentences = shifts.map(shift => {
-    "In layout {safe(shift.layout)}, line \"{safe(shift.line)}\" moves from bollard "
-      + "\"{safe(shift.from)}\" to \"{safe(shift.to)}\".\n"
+pub fn moved_lines(moves: [LineMove]) -> Text {
+  if moves.is_empty() { return "" }
+  sentences = moves.map(move => {
+    "In layout {printable(move.layout)}, line \"{printable(move.line)}\" moves from bollard "
+      + "\"{printable(move.from)}\" to \"{printable(move.to)}\".\n"
   })
 
   sentences.join("") + "\n"
@@ -27,7 +30,7 @@ pub fn moved_lines(shifts: [Shift]) -> Text {
 
 // How many lines each layout puts on each bollard.
 pub fn bollard_use(berth: Berth) -> Text {
-  var rows: List<List<Text>> = [["Bollard", "Places"] + berth.layouts.map(layout => layout.name)]
+  var rows: List<Row> = [["Bollard", "Places"] + berth.layouts.map(layout => layout.name)]
   for name, bollard in berth.layouts[0].bollards {
     used = berth.layouts.map(layout => "{layout.ties.count(tie => tie.bollard == name)}")
     rows.push([name, "{bollard.places}"] + used)
@@ -41,7 +44,7 @@ pub fn worst_run(layout: Layout, weather: Wind, runs: [Run]) -> Text {
   worst = runs[0]
   failed = runs.count(run => not run.events.is_empty())
   heading =
-    "Layout {safe(layout.name)}, wind from {bearing(weather.from_deg)} at {speed(weather)}\n"
+    "Layout {printable(layout.name)}, wind from {bearing(weather.from_deg)} at {speed(weather)}\n"
       + "{failed} of {runs.size.with_noun("seed", "seeds")} had a failure. "
       + "The worst was seed {worst.seed}.\n"
 
@@ -53,24 +56,25 @@ pub fn worst_run(layout: Layout, weather: Wind, runs: [Run]) -> Text {
 }
 
 fn event_table(run: Run) -> Text {
-  rows = run.events.map(event => cells(["{event.seconds.to_fixed(1)} s", describe(event.failure)]))
+  rows: List<Row> =
+    run.events.map(event => ["{event.seconds.to_fixed(1)} s", describe(event.failure)])
   tabulate(["Time", "Failure"], rows, [:right])
 }
 
 fn gangway_table(run: Run) -> Text {
-  rows = run.gangways.map(gangway => cells([
+  rows: List<Row> = run.gangways.map(gangway => [
     gangway.name,
     "{gangway.peak_along_m.to_fixed(2)} m",
     "{gangway.peak_across_m.to_fixed(2)} m",
-  ]))
+  ])
   tabulate(["Gangway", "Most along", "Most across"], rows, [:left, :right, :right])
 }
 
 fn line_table(run: Run) -> Text {
-  var headings: List<Text> = ["Line", "Peak load", "Of breaking"]
+  var headings: Row = ["Line", "Peak load", "Of breaking"]
   if run.lines.any(line => line.rope.working_load_pct is not none) { headings.push("Of working") }
   rows = run.lines.map(line => {
-    var row = cells([line.name, "{line.peak_kn.to_fixed(0)} kN", share_text(line, line.peak_pct())])
+    var row: Row = [line.name, "{line.peak_kn.to_fixed(0)} kN", share_text(line, line.peak_pct())]
     if line.peak_pct_of_working() is some(pct) { row.push(share_text(line, pct)) }
     row
   })
@@ -83,22 +87,22 @@ fn share_text(line: Line, pct: F64) -> Text {
 }
 
 fn bollard_table(run: Run) -> Text {
-  rows = run.bollards.map(bollard => cells([
+  rows: List<Row> = run.bollards.map(bollard => [
     bollard.name,
     "{bollard.peak_kn.to_fixed(0)} kN",
     "{bollard.peak_pct().to_fixed(0)}%",
-  ]))
+  ])
   tabulate(["Bollard", "Peak load", "Of safe load"], rows, [:left, :right, :right])
 }
 
 fn fender_table(run: Run) -> Text {
-  rows = run.fenders.map(fender => cells([fender.name, "{fender.peak_pct().to_fixed(0)}%"]))
+  rows: List<Row> = run.fenders.map(fender => [fender.name, "{fender.peak_pct().to_fixed(0)}%"])
   tabulate(["Fender", "Of full compression"], rows, [:left, :right])
 }
 
 // One layout's limits, and then the failures beyond each.
 pub fn limits(testing: Testing, layout: Layout, findings: [Finding]) -> Text {
-  rows = findings.map(finding => cells([
+  rows: List<Row> = findings.map(finding => [
     bearing(finding.from_deg),
     limit_text(finding.limit),
     if finding.onsets.first() is some(onset) { describe(onset.failure) } else { "none" },
@@ -107,10 +111,10 @@ pub fn limits(testing: Testing, layout: Layout, findings: [Finding]) -> Text {
     } else {
       "none"
     },
-  ]))
+  ])
 
   var sections: List<Text> = [
-    "Wind limits of layout {safe(layout.name)}\n{basis(testing)}{loads_note(layout)}",
+    "Wind limits of layout {printable(layout.name)}\n{basis(testing)}{loads_note(layout)}",
     tabulate(["From", "Limit", "First failure", "First line to part"], rows, [:right, :right]),
   ]
 
@@ -119,7 +123,7 @@ pub fn limits(testing: Testing, layout: Layout, findings: [Finding]) -> Text {
 }
 
 fn onset_table(findings: [Finding]) -> Text {
-  var rows = List<List<Text>>()
+  var rows = List<Row>()
   for finding in findings {
     for i, onset in finding.onsets {
       direction = if i == 0 { bearing(finding.from_deg) } else { "" }
@@ -132,7 +136,7 @@ fn onset_table(findings: [Finding]) -> Text {
 
 // A column for each layout, and a row for each direction.
 pub fn side_by_side(berth: Berth, candidates: [Candidate]) -> Text {
-  var rows = List<List<Text>>()
+  var rows = List<Row>()
   for i, direction in candidates[0].findings {
     row = candidates.map(candidate => {
       finding = candidate.findings[i]
@@ -147,7 +151,7 @@ pub fn side_by_side(berth: Berth, candidates: [Candidate]) -> Text {
   rows.push(["Worst"] + worst)
 
   grid = tabulate(["From"] + candidates.map(candidate => candidate.name), rows, [:right])
-  best = safe(comparison.best_names(candidates).join(" or "))
+  best = printable(comparison.best_names(candidates).join(" or "))
   "Wind limits by layout, and in brackets the wind that first parts a line\n"
     + "{basis(berth.testing)}{loads_note(berth.layouts[0])}\n"
     + "{grid}\nHighest limit in its worst direction: {best}\n"
@@ -159,7 +163,7 @@ fn limit_and_parting(found: Limit, parting_kt: Int?) -> Text {
 
 // When to close and reopen the gangways, and then the verdict on each entry.
 pub fn gangway_times(layout: Layout, entries: [Entry], verdicts: [Verdict]) -> Text {
-  var orders = "", rows = List<List<Text>>()
+  var orders = "", rows = List<Row>()
   for i, order in schedule.orders(verdicts) {
     entry = entries[i]
     if order is some(given) { orders += order_text(given, entry.time) }
@@ -176,7 +180,7 @@ pub fn gangway_times(layout: Layout, entries: [Entry], verdicts: [Verdict]) -> T
   }
 
   grid = tabulate(["Time", "From", "Wind", "Gangways"], rows, [:left, :right])
-  "Forecast for layout {safe(layout.name)}\n{loads_note(layout)}{orders}\n{grid}"
+  "Forecast for layout {printable(layout.name)}\n{loads_note(layout)}{orders}\n{grid}"
 }
 
 fn order_text(order: Order, time: Str) -> Text {
@@ -278,16 +282,10 @@ fn speed(weather: Wind) -> Text {
   "{weather.mean_kt} kt gusting {weather.gust_kt().round_to(1)}"
 }
 
-// Tables do this for their own cells.
-fn safe(name: Str) -> Text { printf.replace_control_chars(name) }
+// A name from a file mustn't break a line or control the terminal. Tables see to their own cells.
+fn printable(name: Str) -> Text { printf.replace_control_chars(name) }
 
-fn cells(take row: List<Text>) -> List<Text> { row }
-
-fn tabulate(
-  take headings: List<Text>,
-  take rows: List<List<Text>>,
-  alignments: [unicode.Align] = [],
-) -> Text {
+fn tabulate(take headings: Row, take rows: List<Row>, alignments: [unicode.Align] = []) -> Text {
   rows.insert(0, headings)
   unicode.format_table(rows, alignments)
 }

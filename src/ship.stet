@@ -68,21 +68,21 @@ pub fn Pose.to_ship_axes(self, vector: Vec2<F64>) -> Vec2<F64> {
 pub fn Pose.seen_from_ship(self, point: Vec2<F64>) -> Vec2<F64> { @to_ship_axes(point - @centre) }
 
 // How far a point of the ship has moved from where it is when she's on her marks.
-pub fn Pose.shift_of(self, point: Vec2<F64>) -> Vec2<F64> {
+pub fn Pose.displacement_of(self, point: Vec2<F64>) -> Vec2<F64> {
   @centre + (@to_berth_axes(point) - point)
 }
 
 // How she moved in the step that has just ended. As a run starts, she hasn't moved.
-pub data Move { from: Pose, to: Pose, end_s: F64, step_s: F64 }
+pub data Step { from: Pose, to: Pose, end_s: F64, duration_s: F64 }
 
-// Where she lay when she was this far into the move, from 0 to 1.
-pub fn Move.pose_at(self, share: F64) -> Pose {
+// Where she lay when she was this far into the step, from 0 to 1.
+pub fn Step.pose_at(self, share: F64) -> Pose {
   if share >= 1.0 { return @to }
   Pose.new(@from.centre.mix(@to.centre, share), @from.turn + (@to.turn - @from.turn) * share)
 }
 
-// The time when she was this far into the move, which is never before the run's start.
-pub fn Move.seconds_at(self, share: F64) -> F64 { max(@end_s - (1.0 - share) * @step_s, 0.0) }
+// The time when she was this far into the step, which is never before the run's start.
+pub fn Step.seconds_at(self, share: F64) -> F64 { max(@end_s - (1.0 - share) * @duration_s, 0.0) }
 
 // Her mass and moment of inertia, with the water that she carries along. Her radius of gyration is
 // taken as a quarter of her length.

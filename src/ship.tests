@@ -23,8 +23,8 @@ test "a drifting ship reaches the speed at which the water balances the load" {
 
 test "a push on the bow turns it away from the quay, and the stern toward it" {
   pose = after_pushing(load_at(vec2(50.0, 0.0), vec2(0.0, 100.0)), 10, 0.1).pose
-  expect pose.shift_of(vec2(50.0, 0.0)).y > 0.0
-  expect pose.shift_of(vec2(-50.0, 0.0)).y < 0.0
+  expect pose.displacement_of(vec2(50.0, 0.0)).y > 0.0
+  expect pose.displacement_of(vec2(-50.0, 0.0)).y < 0.0
 }
 
 test "a point of the berth is seen in the ship's own axes" {

@@ -10,7 +10,7 @@ import ./gangway { Gangway }
 import ./layout { Layout }
 import ./line { Line }
 import ./settling
-import ./ship { Body, Motions, Move, Pose, Ship }
+import ./ship { Body, Motions, Pose, Ship, Step }
 import ./wind { Air, Wind }
 
 // Past this turn, one of her ends may be against the quay wall, which isn't modelled.
@@ -138,15 +138,15 @@ fn Run.step(edit self, ship: Ship, air_velocity: Vec2<F64>, now: F64, step_s: F6
 
   pose = @body.pose
   @track = proof_only(@track + [pose])
-  move = Move { from: @previous_pose, to: pose, end_s: now, step_s }
-  lines_load = @stretch_lines(move)
+  step = Step { from: @previous_pose, to: pose, end_s: now, duration_s: step_s }
+  lines_load = @stretch_lines(step)
   prove every rated in @bollards {
     rated.is_past_safe_load(@lines, pose) == rated.is_past_safe_load(old @lines, pose)
   } by {
     bollard.same_rigs_pull_alike(@lines, old @lines, rated.holds, pose)
   }
 
-  @load_bollards(move)
+  @load_bollards(step)
   fenders_load = @press_fenders(ship, pose, now)
   @move_gangways(ship, pose, now)
 
@@ -155,37 +155,37 @@ fn Run.step(edit self, ship: Ship, air_velocity: Vec2<F64>, now: F64, step_s: F6
   @body.advance(ship, wind_load + lines_load + fenders_load, step_s)
 }
 
-fn Run.stretch_lines(edit self, move: Move) -> Motions {
-  claim identical(result, total_pull(old @lines, move.to))
+fn Run.stretch_lines(edit self, step: Step) -> Motions {
+  claim identical(result, total_pull(old @lines, step.to))
   claim if (old self).hides_nothing() {
     @events.is_empty()
-      == ((old @events).is_empty() and every line in old @lines { not is_strained(line, move.to) })
+      == ((old @events).is_empty() and every line in old @lines { not is_strained(line, step.to) })
   }
 
   // Broken lines never hold her, and lines that lead toward the quay never push her off it.
   claim if every line in @lines { line.is_broken } { result == Motions {} }
-  claim if every line in @lines { line.lead.span(move.to).y < 0.0 } { not result.sway > 0.0 }
+  claim if every line in @lines { line.lead.span(step.to).y < 0.0 } { not result.sway > 0.0 }
 
   var load = Motions {}
   for i, edit line in @lines {
     invariant if (old self).hides_nothing() {
       @events.is_empty()
         == ((old @events).is_empty()
-          and every j in 0..i { not is_strained((old @lines)[j], move.to) })
+          and every j in 0..i { not is_strained((old @lines)[j], step.to) })
     }
 
     was_overloaded = line.is_overloaded()
     was_broken = line.is_broken
-    load += line.pull(move.to)
+    load += line.pull(step.to)
 
     // Several lines may fail in one step, and it matters which went first.
     if line.is_overloaded() and not was_overloaded {
-      seconds = move.seconds_at(line.share_of_move_until_overload(move))
+      seconds = step.seconds_at(line.share_of_step_until_overload(step))
       record(edit @events, seconds, :line_overloaded(line.name))
     }
 
     if line.is_broken and not was_broken {
-      seconds = move.seconds_at(line.share_of_move_survived(move))
+      seconds = step.seconds_at(line.share_of_step_survived(step))
       record(edit @events, seconds, :line_parts(line.name))
     }
   }
@@ -193,22 +193,22 @@ fn Run.stretch_lines(edit self, move: Move) -> Motions {
   load
 }
 
-fn Run.load_bollards(edit self, move: Move) {
+fn Run.load_bollards(edit self, step: Step) {
   // Bollards only watch. They change no line, and so can't change how she moves.
   claim identical(self, Run { ..old self, bollards: @bollards, events: @events })
   claim if (old self).hides_nothing() {
-    @events.is_empty() == ((old @events).is_empty() and hold(old @bollards, @lines, move.to))
+    @events.is_empty() == ((old @events).is_empty() and hold(old @bollards, @lines, step.to))
   }
 
   for i, edit rated in @bollards {
     invariant if (old self).hides_nothing() {
       @events.is_empty()
         == ((old @events).is_empty()
-          and every j in 0..i { not (old @bollards)[j].is_past_safe_load(@lines, move.to) })
+          and every j in 0..i { not (old @bollards)[j].is_past_safe_load(@lines, step.to) })
     }
 
     was_overloaded = rated.overloaded_s is not none
-    rated.follow(@lines, move)
+    rated.follow(@lines, step)
     if rated.overloaded_s is some(seconds) and not was_overloaded {
       record(edit @events, seconds, :bollard_overloaded(rated.name))
     }
