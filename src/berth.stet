@@ -1,16 +1,15 @@
 // The berth file, which has all that the staff know of the ship, the quay and the layouts.
 import json { Json }
+import ./bollard { Bollard }
 import ./closure { LineMove }
 import ./fender { Fender, FenderType }
 import ./gangway { Gangway, GangwayPlan }
-import ./layout { BadLine, Bollard, Fairlead, Gear, Layout, LinePlan, Overfull }
+import ./layout { BadLine, Fairlead, Gear, Layout, LinePlan, Overfull }
 import ./line { Rope, WorkingLoadPct }
 import ./numbers { Coordinate }
 import ./ship { Ship }
+import ./time_step
 import ./wind { Bearing, Knots, Orientation, Wind }
-
-const swing_radians_per_step = 0.2
-const min_steps_per_second = 5.0
 
 type Seeds = List<Int> where it.size > 0, "needs at least one seed"
 type Minutes = Int where 1 <= it <= 1440, "must be from 1 to 1,440"
@@ -48,6 +47,7 @@ pub type Berth {
   pub readonly ship: Ship,
   pub readonly orientation: Orientation,
   pub readonly fenders: List<Fender>,
+  pub readonly bollards: Map<Text, Bollard>,
   pub readonly gangways: List<Gangway>,
   pub layouts: List<Layout>,
   pub testing: Testing,
@@ -82,7 +82,8 @@ pub fn parse(source: [u8], working_load_pct: WorkingLoadPct? = none) -> Berth {
 }
 
 fn Berth.check_stiffness(self) {
-  if @layouts.first_where(each => @steps_per_second(each) is none) is some(stiff) {
+  if @layouts.first_where(each => time_step.steps_per_second(@ship, @fenders, each) is none)
+      is some(stiff) {
     fail Mistake {
       message: "layouts.{stiff.name}: the lines or fenders are too stiff to simulate for a ship "
         + "of this mass (check the units)",
@@ -103,7 +104,7 @@ pub fn Berth.close_bollards(edit self, closed: [Text]) -> List<LineMove> {
     }
   }
 
-  unknown = Set.of(closed).filter(name => not @layouts[0].bollards.has(name)).keys().sorted()
+  unknown = Set.of(closed).filter(name => not @bollards.has(name)).keys().sorted()
   if not unknown.is_empty() {
     fail Mistake { message: "there's no bollard named \"{unknown.join(`" or "`)}\"" }
   }
@@ -131,6 +132,7 @@ fn BerthFile.assemble(self) -> Berth {
   claim if succeeds {
     identical(result.ship, @ship)
       and identical(result.orientation, @orientation)
+      and identical(result.bollards, @bollards)
       and identical(result.testing, @testing)
   }
 
@@ -167,22 +169,11 @@ fn BerthFile.assemble(self) -> Berth {
     ship: @ship,
     orientation: @orientation,
     fenders: @fenders.map((name, plan) => @mount_fender(name, plan)),
+    bollards: @bollards,
     gangways: @gangways.map((name, plan) => Gangway.new(name, plan)),
     layouts: @layouts.map((name, plans) => @rig_layout(name, plans)),
     testing: @testing,
   }
-}
-
-// Enough steps to follow the ship's fastest swing, with every line and fender at its stiffest.
-// This is none if that takes over 1,000, as it would for a ship that shook 30 times a second.
-pub fn Berth.steps_per_second(self, layout: Layout) -> Int? {
-  rate_squared = layout.ties.sum(
-    tie => tie.line.max_kn_per_m() * @ship.mobility(tie.line.lead.fairlead.length())
-  )
-    + @fenders.sum(
-      fender => fender.max_kn_per_m() * @ship.mobility(min(fender.x_m.abs(), @ship.length_m / 2.0))
-    )
-  max(rate_squared.sqrt() / swing_radians_per_step, min_steps_per_second).ceil().to_int(1, 1000)
 }
 
 // These catch positions that were measured from the stern, or from the quay's end.

@@ -1,6 +1,5 @@
 // Takes bollards out of service, and walks their lines along to the nearest that can be used.
-import vectors { vec2 }
-import ./layout { Bollard, Layout }
+import ./layout { Layout }
 
 // Distances that differ by no more than this are equal, but for the arithmetic that gave them.
 const rounding_m = 1e-9
@@ -73,11 +72,7 @@ fn nearest_usable(layout: Layout, index: Int, closed: [Text]) -> Text? {
 
   start = layout.bollards[layout.ties[index].bollard]
   usable = layout.bollards.keys().filter(to => not closed.has(to) and layout.can_move(index, to))
-  least_m = try usable.map(to => distance_m(start, layout.bollards[to])).min()
-  usable.first_where(to => distance_m(start, layout.bollards[to]) <= least_m + rounding_m)
+  least_m = try usable.map(to => start.distance_m(layout.bollards[to])).min()
+  usable.first_where(to => start.distance_m(layout.bollards[to]) <= least_m + rounding_m)
     else panic("one of them is at the least distance")
-}
-
-fn distance_m(a: Bollard, b: Bollard) -> F64 {
-  vec2(a.x_m - b.x_m, a.setback_m - b.setback_m).length()
 }

@@ -1,4 +1,5 @@
 import random
+import ./bollard { Bollard }
 import ./layout { Fairlead, Gear, LinePlan }
 import ./samples { plain_rope }
 

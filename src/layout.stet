@@ -1,24 +1,9 @@
 // A mooring layout: which rope runs from which fairlead to which bollard.
 import json { Json }
 import vectors { Vec2, vec2 }
+import ./bollard { Bollard, Places }
 import ./line { Lead, Line, Rope }
 import ./numbers { Coordinate, NonNegative, Positive }
-
-pub type Places = Int where it >= 0, "can't be negative"
-
-pub type SafeLoad = F64 where it > 0.0, "must be above 0"
-
-pub data Bollard {
-  x_m: Coordinate,
-  setback_m: NonNegative,  // from the fenders' faces, into the land
-  places: Places,
-  safe_load_kn: SafeLoad? = none,
-}
-
-pub Bollard is Json
-
-// In the berth's axes, beside a ship of this beam.
-fn Bollard.position(self, beam_m: F64) -> Vec2<F64> { vec2(@x_m, -beam_m / 2.0 - @setback_m) }
 
 pub data Fairlead {
   x_m: Coordinate,

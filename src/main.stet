@@ -120,7 +120,7 @@ fn find_limits(site: Berth, asked: Directions) -> Text {
       survey.all_round(site, layout)
     }
 
-    report.limits(site.testing, layout, findings)
+    report.limits(site, layout, findings)
   })
 }
 
@@ -132,7 +132,7 @@ fn follow_forecast(site: Berth, file: cli.File) -> Text {
   text = io.read_text(file.path())
   entries = forecast.parse(text, site.testing.gust_factor) catch e { fail in_file(file, e) }
   for_each_layout(site, layout => {
-    report.gangway_times(layout, entries, schedule.verdicts(site, layout, entries))
+    report.gangway_times(site, layout, entries, schedule.verdicts(site, layout, entries))
   })
 }
 

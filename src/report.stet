@@ -31,7 +31,7 @@ pub fn moved_lines(moves: [LineMove]) -> Text {
 // How many lines each layout puts on each bollard.
 pub fn bollard_use(berth: Berth) -> Text {
   var rows: List<Row> = [["Bollard", "Places"] + berth.layouts.map(layout => layout.name)]
-  for name, bollard in berth.layouts[0].bollards {
+  for name, bollard in berth.bollards {
     used = berth.layouts.map(layout => "{layout.ties.count(tie => tie.bollard == name)}")
     rows.push([name, "{bollard.places}"] + used)
   }
@@ -101,7 +101,7 @@ fn fender_table(run: Run) -> Text {
 }
 
 // One layout's limits, and then the failures beyond each.
-pub fn limits(testing: Testing, layout: Layout, findings: [Finding]) -> Text {
+pub fn limits(berth: Berth, layout: Layout, findings: [Finding]) -> Text {
   rows: List<Row> = findings.map(finding => [
     bearing(finding.from_deg),
     limit_text(finding.limit),
@@ -114,7 +114,7 @@ pub fn limits(testing: Testing, layout: Layout, findings: [Finding]) -> Text {
   ])
 
   var sections: List<Text> = [
-    "Wind limits of layout {printable(layout.name)}\n{basis(testing)}{loads_note(layout)}",
+    "Wind limits of layout {printable(layout.name)}\n{basis(berth.testing)}{loads_note(berth)}",
     tabulate(["From", "Limit", "First failure", "First line to part"], rows, [:right, :right]),
   ]
 
@@ -153,7 +153,7 @@ pub fn side_by_side(berth: Berth, candidates: [Candidate]) -> Text {
   grid = tabulate(["From"] + candidates.map(candidate => candidate.name), rows, [:right])
   best = printable(comparison.best_names(candidates).join(" or "))
   "Wind limits by layout, and in brackets the wind that first parts a line\n"
-    + "{basis(berth.testing)}{loads_note(berth.layouts[0])}\n"
+    + "{basis(berth.testing)}{loads_note(berth)}\n"
     + "{grid}\nHighest limit in its worst direction: {best}\n"
 }
 
@@ -162,7 +162,7 @@ fn limit_and_parting(found: Limit, parting_kt: Int?) -> Text {
 }
 
 // When to close and reopen the gangways, and then the verdict on each entry.
-pub fn gangway_times(layout: Layout, entries: [Entry], verdicts: [Verdict]) -> Text {
+pub fn gangway_times(berth: Berth, layout: Layout, entries: [Entry], verdicts: [Verdict]) -> Text {
   var orders = "", rows = List<Row>()
   for i, order in schedule.orders(verdicts) {
     entry = entries[i]
@@ -180,7 +180,7 @@ pub fn gangway_times(layout: Layout, entries: [Entry], verdicts: [Verdict]) -> T
   }
 
   grid = tabulate(["Time", "From", "Wind", "Gangways"], rows, [:left, :right])
-  "Forecast for layout {printable(layout.name)}\n{loads_note(layout)}{orders}\n{grid}"
+  "Forecast for layout {printable(layout.name)}\n{loads_note(berth)}{orders}\n{grid}"
 }
 
 fn order_text(order: Order, time: Str) -> Text {
@@ -244,9 +244,10 @@ fn basis(testing: Testing) -> Text {
 
 // All of a berth's ropes have working loads or none do, and so with its bollards. So this is the
 // same for each of its layouts.
-fn loads_note(layout: Layout) -> Text {
-  has_working_loads = layout.ties.any(tie => tie.line.rope.working_load_pct is not none)
-  has_safe_loads = layout.bollards.any((_, bollard) => bollard.safe_load_kn is not none)
+fn loads_note(berth: Berth) -> Text {
+  has_working_loads =
+    berth.layouts.any(layout => layout.ties.any(tie => tie.line.rope.working_load_pct is not none))
+  has_safe_loads = berth.bollards.any((_, bollard) => bollard.safe_load_kn is not none)
   match (has_working_loads, has_safe_loads) {
     (true, true) => "Working loads apply to lines and bollards.\n"
     (true, false) => "Working loads apply to lines.\n"

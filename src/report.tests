@@ -88,7 +88,8 @@ test "staff who follow the printed orders have the gangways open in just the ope
   verdicts = List.filled_by(each(1..=5), _ => some_verdicts[each(0..some_verdicts.size)])
   entries =
     List.filled_by(verdicts.size, i => Entry { time: "T{i}", weather: sample.wind_of(0.0, 0) })
-  (heading, some(grid)) = gangway_times(sample.layouts[0], entries, verdicts).cut_text("\n\n")
+  (heading, some(grid)) = gangway_times(sample, sample.layouts[0], entries, verdicts)
+      .cut_text("\n\n")
     else panic("a blank line comes before the table")
 
   var sentences = heading.lines()[1..].map(row => "{row}"), is_open = true

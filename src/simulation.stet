@@ -3,14 +3,15 @@ part simulation_specs
 
 import vectors { Vec2 }
 import ./berth { Berth }
-import ./bollard { RatedBollard }
 import ./failure { Failure }
 import ./fender { Fender }
 import ./gangway { Gangway }
 import ./layout { Layout }
 import ./line { Line }
+import ./rated_bollard { RatedBollard }
 import ./settling
 import ./ship { Body, Motions, Pose, Ship, Step }
+import ./time_step
 import ./wind { Air, Wind }
 
 // Past this turn, one of her ends may be against the quay wall, which isn't modelled.
@@ -47,11 +48,11 @@ pub type Run {
 pub fn simulate(berth: Berth, layout: Layout, weather: Wind, seed: Int) -> Run uses nothing {
   // It records a failure just when there's a cause for one.
   claim result.hides_nothing()
-  claim berth.steps_per_second(layout) is some(steps)
+  claim time_step.steps_per_second(berth.ship, berth.fenders, layout) is some(steps)
     and result.is_judged_rightly(berth, layout, steps)
 
-  steps =
-    berth.steps_per_second(layout) else panic("a berth that's too stiff is refused when it's read")
+  steps = time_step.steps_per_second(berth.ship, berth.fenders, layout)
+    else panic("a berth that's too stiff is refused when it's read")
   simulate_in_steps(berth, layout, weather, seed, steps)
 }
 
@@ -71,7 +72,7 @@ fn simulate_in_steps(
   var run = Run {
     seed,
     lines: layout.ties.map(tie => tie.line),
-    bollards: bollard.rated_in(layout),
+    bollards: rated_bollard.rated_in(layout),
     fenders: berth.fenders,
     gangways: berth.gangways,
     at_rest,
@@ -143,7 +144,7 @@ fn Run.step(edit self, ship: Ship, air_velocity: Vec2<F64>, now: F64, step_s: F6
   prove every rated in @bollards {
     rated.is_past_safe_load(@lines, pose) == rated.is_past_safe_load(old @lines, pose)
   } by {
-    bollard.same_rigs_pull_alike(@lines, old @lines, rated.holds, pose)
+    rated_bollard.same_rigs_pull_alike(@lines, old @lines, rated.holds, pose)
   }
 
   @load_bollards(step)

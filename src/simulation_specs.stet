@@ -72,7 +72,7 @@ spec fn hold(bollards: [RatedBollard], lines: [Line], pose: Pose) -> Bool {
 spec fn is_secure(berth: Berth, layout: Layout, at_rest: Pose, pose: Pose) -> Bool {
   opaque
   every tie in layout.ties { not is_strained(tie.line, pose) }
-    and hold(bollard.rated_in(layout), layout.ties.map(tie => tie.line), pose)
+    and hold(rated_bollard.rated_in(layout), layout.ties.map(tie => tie.line), pose)
     and every fender in berth.fenders { not fender.is_crushed(berth.ship, pose) }
     and every gangway in berth.gangways { gangway.plan.allows(berth.ship, at_rest, pose) }
 }
@@ -98,7 +98,7 @@ spec fn total_push(fenders: [Fender], ship: Ship, pose: Pose) -> Motions {
 proof fn gear_is_judged_alike(run: Run, start: Run, berth: Berth, layout: Layout, pose: Pose) {
   require run.has_same_gear(start), identical(start.lines, layout.ties.map(tie => tie.line))
   require identical(start.fenders, berth.fenders), identical(start.gangways, berth.gangways)
-  require run.has_same_bollards(start), identical(start.bollards, bollard.rated_in(layout))
+  require run.has_same_bollards(start), identical(start.bollards, rated_bollard.rated_in(layout))
   require start.hides_nothing()
   claim if run.events.is_empty() {
     run.is_secure(berth.ship, pose) == is_secure(berth, layout, run.at_rest, pose)
@@ -107,7 +107,7 @@ proof fn gear_is_judged_alike(run: Run, start: Run, berth: Berth, layout: Layout
   prove every rated in run.bollards {
     rated.is_past_safe_load(run.lines, pose) == rated.is_past_safe_load(start.lines, pose)
   } by {
-    bollard.same_rigs_pull_alike(run.lines, start.lines, rated.holds, pose)
+    rated_bollard.same_rigs_pull_alike(run.lines, start.lines, rated.holds, pose)
   }
 
   prove every i, line in run.lines {
