@@ -1,11 +1,10 @@
 // The berth file, which has all that the staff know of the ship, the quay and the layouts.
 import json { Json }
 import ./bollard { Bollard }
-import ./closure { LineMove }
 import ./fender { Fender, FenderType }
 import ./gangway { Gangway, GangwayPlan }
 import ./layout { BadLine, Fairlead, Gear, Layout, LinePlan, Overfull }
-import ./line { Rope, WorkingLoadPct }
+import ./line { Rope }
 import ./numbers { Coordinate }
 import ./ship { Ship }
 import ./time_step
@@ -64,24 +63,19 @@ pub fn Berth.wind_of(self, from_deg: Bearing, mean_kt: Knots) -> Wind {
 // A mistake in what the user supplied.
 pub data Mistake { message: Text }
 
-// If a working load is given, every rope has it in place of the file's.
-pub fn parse(source: [u8], working_load_pct: WorkingLoadPct? = none) -> Berth {
-  var file = json.decode_strict<BerthFile>(source) catch e {
+pub fn parse(source: [u8]) -> Berth {
+  file = json.decode_strict<BerthFile>(source) catch e {
     fail Mistake { message: if e.path.is_empty() { "{e}" } else { "{e.path}: {e.reason}" } }
   }
 
   file.check_positions()
   file.check_loads()
-  if working_load_pct is not none {
-    for _, edit rope in file.ropes { rope.working_load_pct = working_load_pct }
-  }
-
   berth = file.assemble()
   berth.check_stiffness()
   berth
 }
 
-fn Berth.check_stiffness(self) {
+pub fn Berth.check_stiffness(self) {
   if @layouts.first_where(each => time_step.steps_per_second(@ship, @fenders, each) is none)
       is some(stiff) {
     fail Mistake {
@@ -89,42 +83,6 @@ fn Berth.check_stiffness(self) {
         + "of this mass (check the units)",
     }
   }
-}
-
-// Moves each layout's lines off these bollards, and returns the moves in the file's order.
-pub fn Berth.close_bollards(edit self, closed: [Text]) -> List<LineMove> {
-  claim if succeeds {
-    every layout in @layouts { closure.avoids(layout, closed) }
-  }
-
-  claim if succeeds {
-    @layouts.size == (old @layouts).size and every i, before in old @layouts {
-      closure.keeps_lines(before, @layouts[i], closed)
-        and closure.tells_every_move(result, before, @layouts[i])
-    }
-  }
-
-  unknown = Set.of(closed).filter(name => not @bollards.has(name)).keys().sorted()
-  if not unknown.is_empty() {
-    fail Mistake { message: "there's no bollard named \"{unknown.join(`" or "`)}\"" }
-  }
-
-  var moves = List<LineMove>()
-  for edit layout in @layouts {
-    moves += closure.clear(edit layout, closed) catch stranded {
-      fail Mistake {
-        message: "layouts.{layout.name}: line \"{stranded.line}\" has nowhere to go from closed "
-          + "bollard \"{stranded.bollard}\"",
-      }
-    }
-  }
-
-  // A line that's now shorter is stiffer.
-  @check_stiffness() catch e {
-    fail Mistake { message: "with those bollards closed, {e.message}" }
-  }
-
-  moves
 }
 
 fn BerthFile.assemble(self) -> Berth {

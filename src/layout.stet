@@ -2,7 +2,7 @@
 import json { Json }
 import vectors { Vec2, vec2 }
 import ./bollard { Bollard, Places }
-import ./line { Lead, Line, Rope }
+import ./line { Lead, Line, Rope, WorkingLoadPct }
 import ./numbers { Coordinate, NonNegative, Positive }
 
 pub data Fairlead {
@@ -124,6 +124,16 @@ fn Gear.make_fast(self, name: Str, plan: LinePlan) -> Tie {
 
 fn unknown(line_name: Str, kind: Str, name: Str) -> BadLine {
   BadLine { line: line_name, reason: "there's no {kind} named \"{name}\"" }
+}
+
+pub fn Layout.set_working_load(edit self, pct: WorkingLoadPct) {
+  // Every line gets it, and nothing else changes.
+  claim identical(self, Layout { ..old self, ties: @ties })
+  claim @ties.size == (old @ties).size and every i, tie in old @ties {
+    identical(@ties[i], Tie { ..tie, line: tie.line.with_working_load(pct) })
+  }
+
+  @ties = @ties.map(tie => Tie { ..tie, line: tie.line.with_working_load(pct) })
 }
 
 // The same lines in the same order, each with its rope, fairlead and pretension, on the same quay.

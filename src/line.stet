@@ -91,6 +91,14 @@ pub fn Line.new(name: Str, rope: Rope, lead: Lead, pretension_kn: NonNegative) -
   rigged
 }
 
+// The line as it was rigged, but with this working load in place of its rope's.
+pub fn Line.with_working_load(self, pct: WorkingLoadPct) -> Line {
+  claim result.is_intact()
+  claim result.is_same_rig(Line { ..self, rope: Rope { ..@rope, working_load_pct: pct } })
+
+  Line { ..self, rope: Rope { ..@rope, working_load_pct: pct }, is_broken: false, peak_kn: 0.0 }
+}
+
 // Stretches the line to where the ship lies, which may break it, and returns its load on her.
 pub fn Line.pull(edit self, pose: Pose) -> Motions {
   // Ropes only pull: no part of the force points away from the bollard.

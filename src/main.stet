@@ -8,6 +8,7 @@ import ./comparison
 import ./forecast
 import ./layout { Layout }
 import ./line { WorkingLoadPct }
+import ./overrides { NoSuchLayout, Overrides }
 import ./ranking
 import ./report
 import ./schedule
@@ -65,6 +66,16 @@ fn in_file(file: cli.File, mistake: Mistake) -> Mistake {
   Mistake { message: "{file.text()}: {mistake.message}" }
 }
 
+fn Options.overrides(self) -> Overrides {
+  Overrides {
+    layouts: @layouts,
+    seeds: @seeds,
+    gust_factor: @gust_factor,
+    working_load_pct: @working_load_pct,
+    closed_bollards: @closed_bollards,
+  }
+}
+
 // Reads the file, applies the options that override parts of it, and says which lines they move.
 fn Options.read_berth(self) -> (Berth, List<LineMove>) {
   // Every answer comes from this berth, so none relies on a closed bollard.
@@ -81,23 +92,16 @@ fn Options.read_berth(self) -> (Berth, List<LineMove>) {
 
   file = @command.berth_file()
   source = io.read(file.path())
-  var site = berth.parse(source, @working_load_pct) catch e { fail in_file(file, e) }
-  if not @seeds.is_empty() { site.testing.seeds = Set.of(@seeds).keys() }
-  if @gust_factor is some(factor) { site.testing.gust_factor = factor }
-  if not @layouts.is_empty() {
-    unknown =
-      Set.of(@layouts).keys().filter(name => not site.layouts.any(layout => layout.name == name))
-    if not unknown.is_empty() {
-      fail Mistake {
-        message: "{file.text()} has no layout named \"{unknown.sorted().join(`" or "`)}\"",
+  var site = berth.parse(source) catch e { fail in_file(file, e) }
+  moves = @overrides().apply_to(edit site) catch e {
+    fail match e {
+      Mistake(mistake) => in_file(file, mistake)
+      NoSuchLayout(unknown) => Mistake {
+        message: "{file.text()} has no layout named {unknown.names}",
       }
     }
-
-    site.layouts.retain(layout => @layouts.has(layout.name))
   }
 
-  // This comes last, so that only the layouts that are covered need room for their lines.
-  moves = site.close_bollards(@closed_bollards) catch e { fail in_file(file, e) }
   (site, moves)
 }
 
