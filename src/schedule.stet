@@ -5,7 +5,7 @@ import ./failure { Failure }
 import ./forecast { Entry }
 import ./layout { Layout }
 import ./limit { rides_out }
-import ./simulation { simulate }
+import ./survey { names_the_worst }
 import ./transition
 import ./trial { any_fails_at, any_fails_below, fails_below, is_ruled_out, is_safe }
 import ./wind { Wind }
@@ -73,7 +73,15 @@ pub fn verdicts(berth: Berth, layout: Layout, entries: [Entry]) -> List<Verdict>
 
   // If a line parts or she leaves her berth in a row's wind, or in a lower one, that row says so.
   // If a gangway falls, it names a fall or her loss.
-  claim every i, verdict in result { verdict.warns_of(berth, layout, entries[i].weather) }
+  claim every i, verdict in result {
+    if verdict is :fails_now(named) {
+      every mean_kt in 0..=entries[i].weather.mean_kt {
+        names_the_worst(named, berth, layout, Wind { ..entries[i].weather, mean_kt })
+      }
+    } else {
+      is_safe(berth, layout, entries[i].weather)
+    }
+  }
 
   failing = failing_winds(berth, layout, entries)
   sequences = trial.sequences(berth, layout, entries.map(entry => entry.weather), failing)
@@ -154,14 +162,6 @@ fn failing_winds(berth: Berth, layout: Layout, entries: [Entry]) -> List<Wind> {
   }
 
   trial.failing_among(berth, layout, entries.map(entry => entry.weather) + turning, passing)
-}
-
-spec fn Verdict.warns_of(self, berth: Berth, layout: Layout, weather: Wind) -> Bool {
-  if self is :fails_now(named) {
-    trial.warn_of(named, berth, layout, weather)
-  } else {
-    is_safe(berth, layout, weather)
-  }
 }
 
 spec fn is_safe_until_next(berth: Berth, layout: Layout, entries: [Entry], i: Int) -> Bool {

@@ -1,6 +1,6 @@
 import ./failure { Failure }
 import ./samples { north_quay_file, small_file, turned, with_safe_load, with_working_load }
-import ./survey
+import ./simulation
 import ./transition
 import ./wind { Bearing, Knots }
 
@@ -181,7 +181,8 @@ fn plain_verdicts(sample: Berth, layout: Layout, rows: [Wind]) -> List<Verdict> 
   failed = tried.filter(weather => limit.has_failure(sample, layout, weather))
 
   List.filled_by(rows.size, i => {
-    onsets = survey.as_wind_rises(sample, layout, rows[i]).onsets
+    limit_kt = limit.search(sample, layout, rows[i]).knots()
+    onsets = survey.onsets_above(sample, layout, rows[i], limit_kt)
     if not onsets.is_empty() { return Verdict.fails_now(onsets.map(onset => onset.failure)) }
 
     next = rows.get(i + 1) else rows[i]

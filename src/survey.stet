@@ -45,57 +45,54 @@ spec fn fails_just_above(berth: Berth, layout: Layout, from_deg: Bearing, stated
 
 pub fn in_direction(berth: Berth, layout: Layout, from_deg: Bearing) -> Finding {
   claim identical(result.from_deg, from_deg)
+  claim result.limit
+    == limit.search(berth, layout, berth.wind_of(from_deg, berth.testing.top_speed_kt))
   claim is_safe_up_to(berth, layout, result.from_deg, result.limit)
   claim fails_just_above(berth, layout, result.from_deg, result.limit)
-
-  as_wind_rises(berth, layout, berth.wind_of(from_deg, berth.testing.top_speed_kt))
-}
-
-// Raises the wind from calm to the strongest, with that wind's direction and gust factor.
-pub fn as_wind_rises(berth: Berth, layout: Layout, strongest: Wind) -> Finding {
-  claim identical(result.from_deg, strongest.from_deg)
-  claim result.limit == limit.search(berth, layout, strongest)
 
   // The report can't contradict itself by listing a failure within the limit.
   claim every onset in result.onsets { onset.mean_kt > result.limit.knots() }
 
   // No line parts, and she never leaves her berth, in a lower wind than the report gives for it.
   // Nor does a gangway fall, unless the report has lost the ship by then.
-  claim every knots in 0..=strongest.mean_kt {
-    warn_of(result.onsets, berth, layout, strongest, knots)
+  claim every knots in 0..=berth.testing.top_speed_kt {
+    names_the_worst(
+      failures_up_to(result.onsets, knots),
+      berth,
+      layout,
+      berth.wind_of(from_deg, knots),
+    )
   }
 
+  strongest = berth.wind_of(from_deg, berth.testing.top_speed_kt)
   found = limit.search(berth, layout, strongest)
   onsets = onsets_above(berth, layout, strongest, found.knots())
-  Finding { from_deg: strongest.from_deg, limit: found, onsets }
+  Finding { from_deg, limit: found, onsets }
 }
 
-// If a line parts or she leaves her berth at this speed, with this wind's direction and gust
-// factor, these onsets say that it happens at that speed or a lower one. If a gangway falls, they
-// give a fall or her loss.
-pub spec fn warn_of(
-  onsets: [Onset],
-  berth: Berth,
-  layout: Layout,
-  weather: Wind,
-  mean_kt: Knots,
-) -> Bool {
+// What has failed by the time that the wind has risen to this speed.
+pub spec fn failures_up_to(onsets: [Onset], mean_kt: Int) -> [Failure] {
+  onsets.filter(onset => onset.mean_kt <= mean_kt).map(onset => onset.failure)
+}
+
+// Whatever parts, falls or is lost in this wind, with any seed, these failures warn of it.
+pub spec fn names_the_worst(named: [Failure], berth: Berth, layout: Layout, weather: Wind) -> Bool {
   every seed in berth.testing.seeds {
-    every event in simulate(berth, layout, Wind { ..weather, mean_kt }, seed).events {
-      warn_of_one(onsets, event.failure, mean_kt)
+    every event in simulate(berth, layout, weather, seed).events {
+      is_warned_of(event.failure, named)
     }
   }
 }
 
-spec fn warn_of_one(onsets: [Onset], failure: Failure, mean_kt: Int) -> Bool {
-  (failure is not :line_parts(_)
-      or any onset in onsets { onset.failure is :line_parts(_) and onset.mean_kt <= mean_kt })
-    and (failure is not :swings_out | :adrift or any onset in onsets {
-      onset.failure is :swings_out | :adrift and onset.mean_kt <= mean_kt
-    })
-    and (failure is not :gangway_falls(_) or any onset in onsets {
-      onset.failure is :gangway_falls(_) | :swings_out | :adrift and onset.mean_kt <= mean_kt
-    })
+// The warning may name another line or gangway, and the loss of the ship warns of a fall too.
+spec fn is_warned_of(failure: Failure, named: [Failure]) -> Bool {
+  match failure {
+    :line_parts(_) => any each in named { each is :line_parts(_) }
+    :swings_out | :adrift => any each in named { each is :swings_out | :adrift }
+    :gangway_falls(_) => any each in named { each is :gangway_falls(_) | :swings_out | :adrift }
+    :gangway_closes(_) | :fender_bottoms_out(_) | :line_overloaded(_) | :bollard_overloaded(_) =>
+      true
+  }
 }
 
 // Raises the wind until a line has parted and the ship has left her berth. The failures that are
@@ -104,7 +101,10 @@ pub fn onsets_above(berth: Berth, layout: Layout, strongest: Wind, limit_kt: Int
   proved require limit_kt >= -1
   claim every onset in result { onset.mean_kt > limit_kt }
   claim every knots in limit_kt + 1..=strongest.mean_kt {
-    warn_of(result, berth, layout, strongest, knots)
+    names_the_worst(failures_up_to(result, knots), berth, layout, Wind {
+      ..strongest,
+      mean_kt: knots,
+    })
   }
 
   var onsets = List<Onset>()
@@ -113,7 +113,10 @@ pub fn onsets_above(berth: Berth, layout: Layout, strongest: Wind, limit_kt: Int
 
     // Once both a parting and a loss are listed, this holds of every higher speed too.
     invariant every knots in limit_kt + 1..mean_kt {
-      warn_of(onsets, berth, layout, strongest, knots)
+      names_the_worst(failures_up_to(onsets, knots), berth, layout, Wind {
+        ..strongest,
+        mean_kt: knots,
+      })
     }
 
     has_parted = onsets.any(onset => onset.failure.is_parting())

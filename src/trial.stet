@@ -8,8 +8,7 @@ import ./failure { Failure }
 import ./layout { Layout }
 import ./limit { rides_out }
 import ./sharing { kind_of }
-import ./simulation { simulate }
-import ./survey { Onset }
+import ./survey { Onset, failures_up_to, names_the_worst }
 import ./wind { Knots, Wind, max_knots }
 
 // A wind that's tried at each whole knot from this one up to its own mean.
@@ -127,7 +126,11 @@ pub fn sequences(
   claim result.size == rows.size
   claim every i, sequence in result { (sequence is none) == is_safe(berth, layout, rows[i]) }
   claim every i, sequence in result {
-    if sequence is some(named) { warn_of(named, berth, layout, rows[i]) }
+    if sequence is some(named) {
+      every mean_kt in 0..=rows[i].mean_kt {
+        names_the_worst(named, berth, layout, Wind { ..rows[i], mean_kt })
+      }
+    }
   }
 
   onsets = parallel.map(failing, first => onsets_from(berth, layout, first, rows))
@@ -141,8 +144,8 @@ pub fn sequences(
 fn onsets_from(berth: Berth, layout: Layout, first: Wind, rows: [Wind]) -> List<Onset> {
   claim every row in rows {
     if is_met_below(first, row) {
-      every knots in first.mean_kt..=row.mean_kt {
-        survey.warn_of(result, berth, layout, row, knots)
+      every mean_kt in first.mean_kt..=row.mean_kt {
+        names_the_worst(failures_up_to(result, mean_kt), berth, layout, Wind { ..row, mean_kt })
       }
     }
   }
@@ -193,22 +196,6 @@ pub spec fn stand_for(berth: Berth, layout: Layout, failing: [Wind], weather: Wi
           and every knots in 0..first.mean_kt { rides_out(berth, layout, weather, knots) }
       }
     }
-}
-
-// If a line parts or she leaves her berth at any of this wind's speeds, these name that. If a
-// gangway falls, they name a fall or her loss.
-pub spec fn warn_of(named: [Failure], berth: Berth, layout: Layout, weather: Wind) -> Bool {
-  every mean_kt in 0..=weather.mean_kt {
-    every seed in berth.testing.seeds {
-      every event in simulate(berth, layout, Wind { ..weather, mean_kt }, seed).events {
-        (event.failure is not :line_parts(_) or any each in named { each is :line_parts(_) })
-          and (event.failure is not :swings_out | :adrift
-            or any each in named { each is :swings_out | :adrift })
-          and (event.failure is not :gangway_falls(_)
-            or any each in named { each is :gangway_falls(_) | :swings_out | :adrift })
-      }
-    }
-  }
 }
 
 spec fn are_alike(a: Wind, b: Wind) -> Bool {
