@@ -135,8 +135,9 @@ fn compare_layouts(site: Berth) -> Text {
 fn follow_forecast(site: Berth, file: cli.File) -> Text {
   text = io.read_text(file.path())
   entries = forecast.parse(text, site.testing.gust_factor) catch e { fail in_file(file, e) }
+  winds = entries.map(entry => entry.weather)
   for_each_layout(site, layout => {
-    report.gangway_times(site, layout, entries, schedule.verdicts(site, layout, entries))
+    report.gangway_times(site, layout, entries, schedule.verdicts(site, layout, winds))
   })
 }
 

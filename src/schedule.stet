@@ -2,7 +2,6 @@
 import parallel
 import ./berth { Berth }
 import ./failure { Failure }
-import ./forecast { Entry }
 import ./layout { Layout }
 import ./limit { rides_out }
 import ./survey { names_the_worst }
@@ -10,52 +9,52 @@ import ./transition
 import ./trial { any_fails_at, any_fails_below, fails_below, is_ruled_out, is_safe }
 import ./wind { Wind }
 
-// The verdict from one entry's time until the next. Every case but the first closes the gangways.
+// The verdict from one row's time until the next. Every case but the first closes the gangways.
 pub type Verdict =
   | open
   | fails_now(List<Failure>)
   | fails_in_gentler  // Its own runs hold, but that may be luck.
-  | fails_by_next     // Nobody knows how soon the next entry's wind will arrive.
+  | fails_by_next     // Nobody knows how soon the next row's wind will arrive.
   | fails_while_turning
   | fails_while_passing  // Its speed passes through one that fails.
 
-pub fn verdicts(berth: Berth, layout: Layout, entries: [Entry]) -> List<Verdict> {
-  claim result.size == entries.size
+pub fn verdicts(berth: Berth, layout: Layout, rows: [Wind]) -> List<Verdict> {
+  claim result.size == rows.size
 
   // The gangways are never open in a wind that fails, or in the time that leads up to it.
   claim every i, verdict in result {
     if verdict is :open {
-      is_safe(berth, layout, entries[i].weather)
-        and if i + 1 < entries.size { is_safe(berth, layout, entries[i + 1].weather) }
+      is_safe(berth, layout, rows[i])
+        and if i + 1 < rows.size { is_safe(berth, layout, rows[i + 1]) }
     }
   }
 
   // Nor while the wind turns or passes through one that fails. At any other time they're open.
   claim every i, verdict in result {
-    (verdict is :open) == is_safe_until_next(berth, layout, entries, i)
+    (verdict is :open) == is_safe_until_next(berth, layout, rows, i)
   }
 
   // The wind may turn before its speed changes, or after. Neither fails while they're open.
   claim every i, verdict in result {
-    if verdict is :open and i + 1 < entries.size {
-      is_safe_through(berth, layout, entries[i].weather, entries[i + 1].weather)
+    if verdict is :open and i + 1 < rows.size {
+      is_safe_through(berth, layout, rows[i], rows[i + 1])
     }
   } by {
-    if result[i] is :open and i + 1 < entries.size { open_turn_is_safe(berth, layout, entries, i) }
+    if result[i] is :open and i + 1 < rows.size { open_turn_is_safe(berth, layout, rows, i) }
   }
 
   // Nor does it fail at any whole knot on its way from one row's mean to the next.
   claim every i, verdict in result {
-    if verdict is :open and i + 1 < entries.size {
-      is_safe_while_passing(berth, layout, entries[i].weather, entries[i + 1].weather)
+    if verdict is :open and i + 1 < rows.size {
+      is_safe_while_passing(berth, layout, rows[i], rows[i + 1])
     }
   } by {
-    if result[i] is :open and i + 1 < entries.size {
-      prove every each in transition.passing_winds(entries[i].weather, entries[i + 1].weather) {
+    if result[i] is :open and i + 1 < rows.size {
+      prove every each in transition.passing_winds(rows[i], rows[i + 1]) {
         rides_out(berth, layout, each, each.mean_kt)
       } by {
         prove each.is_gentler_than(each)
-        prove not fails_between(berth, layout, entries[i].weather, entries[i + 1].weather, each)
+        prove not fails_between(berth, layout, rows[i], rows[i + 1], each)
       }
     }
   }
@@ -63,41 +62,39 @@ pub fn verdicts(berth: Berth, layout: Layout, entries: [Entry]) -> List<Verdict>
   // No row is open by luck, when any row has failed in a gentler wind from its bearing.
   claim every i, verdict in result {
     if verdict is :open {
-      every other in entries {
-        is_safe_below(berth, layout, other.weather, entries[i].weather)
-      }
+      every other in rows { is_safe_below(berth, layout, other, rows[i]) }
     }
   } by {
-    none_gentler_fails(berth, layout, entries, entries[i].weather)
+    none_gentler_fails(berth, layout, rows, rows[i])
   }
 
   // If a line parts or she leaves her berth in a row's wind, or in a lower one, that row says so.
   // If a gangway falls, it names a fall or her loss.
   claim every i, verdict in result {
     if verdict is :fails_now(named) {
-      every mean_kt in 0..=entries[i].weather.mean_kt {
-        names_the_worst(named, berth, layout, Wind { ..entries[i].weather, mean_kt })
+      every mean_kt in 0..=rows[i].mean_kt {
+        names_the_worst(named, berth, layout, Wind { ..rows[i], mean_kt })
       }
     } else {
-      is_safe(berth, layout, entries[i].weather)
+      is_safe(berth, layout, rows[i])
     }
   }
 
-  failing = failing_winds(berth, layout, entries)
-  sequences = trial.sequences(berth, layout, entries.map(entry => entry.weather), failing)
+  failing = failing_winds(berth, layout, rows)
+  sequences = trial.sequences(berth, layout, rows, failing)
   prove every weather: Wind {
     is_safe(berth, layout, weather) or fails_below(berth, layout, weather, weather)
   } by {
     own_failure_counts(berth, layout, weather)
   }
 
-  parallel.filled_by(entries.size, i => {
+  parallel.filled_by(rows.size, i => {
     if sequences[i] is some(failures) { return Verdict.fails_now(failures) }
-    if is_ruled_out(entries[i].weather, failing) { return :fails_in_gentler }
-    if i + 1 == entries.size { return :open }
-    if is_ruled_out(entries[i + 1].weather, failing) { return :fails_by_next }
+    if is_ruled_out(rows[i], failing) { return :fails_in_gentler }
+    if i + 1 == rows.size { return :open }
+    if is_ruled_out(rows[i + 1], failing) { return :fails_by_next }
 
-    (now, next) = (entries[i].weather, entries[i + 1].weather)
+    (now, next) = (rows[i], rows[i + 1])
     turning = transition.turning_winds(now, next)
     if turning.any(each => is_ruled_out(each, failing)) { return :fails_while_turning }
 
@@ -107,20 +104,15 @@ pub fn verdicts(berth: Berth, layout: Layout, entries: [Entry]) -> List<Verdict>
 }
 
 // More failures never open a row. A load only adds failures, so nor does adding or lowering one.
-pub proof fn stricter_opens_no_row(
-  berth: Berth,
-  lenient: Layout,
-  strict: Layout,
-  entries: [Entry],
-) {
+pub proof fn stricter_opens_no_row(berth: Berth, lenient: Layout, strict: Layout, rows: [Wind]) {
   require every weather: Wind {
     every knots in 0..=wind.max_knots {
       if rides_out(berth, strict, weather, knots) { rides_out(berth, lenient, weather, knots) }
     }
   }
 
-  claim if verdicts(berth, lenient, entries) returns before
-      and verdicts(berth, strict, entries) returns after {
+  claim if verdicts(berth, lenient, rows) returns before
+      and verdicts(berth, strict, rows) returns after {
     every i, verdict in after {
       if verdict is :open { before[i] is :open }
     }
@@ -133,56 +125,52 @@ pub proof fn stricter_opens_no_row(
   }
 
   prove every weather: Wind {
-    if counts_as_failing(berth, lenient, entries, weather) {
-      counts_as_failing(berth, strict, entries, weather)
+    if counts_as_failing(berth, lenient, rows, weather) {
+      counts_as_failing(berth, strict, rows, weather)
     }
   }
 }
 
 // The winds that rule out all that count as failing.
-fn failing_winds(berth: Berth, layout: Layout, entries: [Entry]) -> List<Wind> {
+fn failing_winds(berth: Berth, layout: Layout, rows: [Wind]) -> List<Wind> {
   claim every weather: Wind {
-    is_ruled_out(weather, result) == counts_as_failing(berth, layout, entries, weather)
+    is_ruled_out(weather, result) == counts_as_failing(berth, layout, rows, weather)
   }
 
-  claim every entry in entries { trial.stand_for(berth, layout, result, entry.weather) }
+  claim every row in rows { trial.stand_for(berth, layout, result, row) }
 
   var turning = List<Wind>(), passing = List<Wind>()
-  for i in 1..entries.size {
+  for i in 1..rows.size {
     invariant every weather: Wind {
       (any_fails_below(berth, layout, turning, weather)
           or any_fails_at(berth, layout, passing, weather))
-        == any j in 1..i {
-          fails_between(berth, layout, entries[j - 1].weather, entries[j].weather, weather)
-        }
+        == any j in 1..i { fails_between(berth, layout, rows[j - 1], rows[j], weather) }
     }
 
-    turning += transition.turning_winds(entries[i - 1].weather, entries[i].weather)
-    passing += transition.passing_winds(entries[i - 1].weather, entries[i].weather)
+    turning += transition.turning_winds(rows[i - 1], rows[i])
+    passing += transition.passing_winds(rows[i - 1], rows[i])
   }
 
-  trial.failing_among(berth, layout, entries.map(entry => entry.weather) + turning, passing)
+  trial.failing_among(berth, layout, rows + turning, passing)
 }
 
-spec fn is_safe_until_next(berth: Berth, layout: Layout, entries: [Entry], i: Int) -> Bool {
-  now = entries.get(i) else return false
-  next = entries.get(i + 1) else return not counts_as_failing(berth, layout, entries, now.weather)
-  not counts_as_failing(berth, layout, entries, now.weather)
-    and not counts_as_failing(berth, layout, entries, next.weather)
-    and every turning in transition.turning_winds(now.weather, next.weather) {
-      not counts_as_failing(berth, layout, entries, turning)
+spec fn is_safe_until_next(berth: Berth, layout: Layout, rows: [Wind], i: Int) -> Bool {
+  now = rows.get(i) else return false
+  next = rows.get(i + 1) else return not counts_as_failing(berth, layout, rows, now)
+  not counts_as_failing(berth, layout, rows, now)
+    and not counts_as_failing(berth, layout, rows, next)
+    and every turning in transition.turning_winds(now, next) {
+      not counts_as_failing(berth, layout, rows, turning)
     }
-    and every passing in transition.passing_winds(now.weather, next.weather) {
-      not counts_as_failing(berth, layout, entries, passing)
+    and every passing in transition.passing_winds(now, next) {
+      not counts_as_failing(berth, layout, rows, passing)
     }
 }
 
 // A run has failed in this wind or a gentler one, in a row or between two.
-spec fn counts_as_failing(berth: Berth, layout: Layout, entries: [Entry], weather: Wind) -> Bool {
-  any entry in entries { fails_below(berth, layout, entry.weather, weather) }
-    or any i in 1..entries.size {
-      fails_between(berth, layout, entries[i - 1].weather, entries[i].weather, weather)
-    }
+spec fn counts_as_failing(berth: Berth, layout: Layout, rows: [Wind], weather: Wind) -> Bool {
+  any row in rows { fails_below(berth, layout, row, weather) }
+    or any i in 1..rows.size { fails_between(berth, layout, rows[i - 1], rows[i], weather) }
 }
 
 spec fn fails_between(berth: Berth, layout: Layout, start: Wind, end: Wind, weather: Wind) -> Bool {
@@ -227,34 +215,32 @@ proof fn own_failure_counts(berth: Berth, layout: Layout, weather: Wind) {
   claim is_safe(berth, layout, weather) or fails_below(berth, layout, weather, weather)
 }
 
-proof fn open_turn_is_safe(berth: Berth, layout: Layout, entries: [Entry], i: Int) {
-  require 0 <= i < entries.size - 1, is_safe_until_next(berth, layout, entries, i)
-  claim if transition.turning_winds(entries[i].weather, entries[i + 1].weather) returns _ {
-    is_safe_through(berth, layout, entries[i].weather, entries[i + 1].weather)
+proof fn open_turn_is_safe(berth: Berth, layout: Layout, rows: [Wind], i: Int) {
+  require 0 <= i < rows.size - 1, is_safe_until_next(berth, layout, rows, i)
+  claim if transition.turning_winds(rows[i], rows[i + 1]) returns _ {
+    is_safe_through(berth, layout, rows[i], rows[i + 1])
   }
 
-  own_failure_counts(berth, layout, entries[i].weather)
-  own_failure_counts(berth, layout, entries[i + 1].weather)
-  prove is_safe(berth, layout, entries[i].weather)
-    and is_safe(berth, layout, entries[i + 1].weather)
-  prove every each in transition.turning_winds(entries[i].weather, entries[i + 1].weather) {
+  own_failure_counts(berth, layout, rows[i])
+  own_failure_counts(berth, layout, rows[i + 1])
+  prove is_safe(berth, layout, rows[i]) and is_safe(berth, layout, rows[i + 1])
+  prove every each in transition.turning_winds(rows[i], rows[i + 1]) {
     is_safe(berth, layout, each)
   } by {
     own_failure_counts(berth, layout, each)
-    prove not fails_between(berth, layout, entries[i].weather, entries[i + 1].weather, each)
+    prove not fails_between(berth, layout, rows[i], rows[i + 1], each)
   }
 }
 
-proof fn none_gentler_fails(berth: Berth, layout: Layout, entries: [Entry], weather: Wind) {
-  claim every other in entries {
-    is_safe_below(berth, layout, other.weather, weather)
-      or fails_below(berth, layout, other.weather, weather)
+proof fn none_gentler_fails(berth: Berth, layout: Layout, rows: [Wind], weather: Wind) {
+  claim every other in rows {
+    is_safe_below(berth, layout, other, weather) or fails_below(berth, layout, other, weather)
   }
 }
 
 pub type Order = close | reopen
 
-// What staff must do at each entry's time, if anything.
+// What staff must do at each row's time, if anything.
 pub fn orders(judged: [Verdict]) -> List<Order?> {
   claim result.size == judged.size
 

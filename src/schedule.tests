@@ -1,4 +1,5 @@
 import ./failure { Failure }
+import ./forecast { wind_in }
 import ./samples { north_quay_file, small_file, turned, with_safe_load, with_working_load }
 import ./simulation
 import ./transition
@@ -7,9 +8,8 @@ import ./wind { Bearing, Knots }
 // The worn layout's limits are 41, 22, 40 and 31 knots, from north, east, south and west.
 fn worn_verdicts(winds: [(Bearing, Knots)]) -> List<Verdict> {
   sample = berth.parse(small_file)
-  entries =
-    winds.map(((from_deg, knots)) => Entry { time: "", weather: sample.wind_of(from_deg, knots) })
-  verdicts(sample, sample.layouts[1], entries)
+  rows = winds.map(((from_deg, knots)) => sample.wind_of(from_deg, knots))
+  verdicts(sample, sample.layouts[1], rows)
 }
 
 test "gangways close ahead of a wind that fails, and reopen after it" {
@@ -47,16 +47,15 @@ test "a wind that turns before it drops closes them on the real-sized ship" {
   set_time_limit(120s)
   sample = berth.parse(north_quay_file)
   winds = each([(180.0, 34), (150.0, 18)], [(14.0, 31), (28.0, 23)])
-  entries =
-    winds.map(((from_deg, knots)) => Entry { time: "", weather: sample.wind_of(from_deg, knots) })
-  expect verdicts(sample, sample.layouts[0], entries) == [:fails_while_turning, :open]
+  rows = winds.map(((from_deg, knots)) => sample.wind_of(from_deg, knots))
+  expect verdicts(sample, sample.layouts[0], rows) == [:fails_while_turning, :open]
 }
 
 test "a lucky speed above the limit doesn't open them" {
   var sample = berth.parse(north_quay_file)
   sample.testing.seeds = [3]
-  lucky = Entry { time: "", weather: sample.wind_of(120.0, 30) }
-  expect simulation.simulate(sample, sample.layouts[2], lucky.weather, 3).events.is_empty()
+  lucky = sample.wind_of(120.0, 30)
+  expect simulation.simulate(sample, sample.layouts[2], lucky, 3).events.is_empty()
   expect verdicts(sample, sample.layouts[2], [lucky])[0] is :fails_now([:gangway_closes(_), ..])
 }
 
@@ -64,10 +63,7 @@ test "a lucky speed above the limit doesn't open them" {
 // gusting 40, and by luck all hold up to 27 gusting 42. From 165°, both of those are safe.
 fn mixed_verdicts(rows: [Str], file: Str = north_quay_file) -> List<Verdict> {
   sample = berth.parse(file)
-  entries = rows.flat_map(
-    cells => forecast.parse("time,from_deg,wind_kt,gust_kt\n2027-01-09T08:00:00Z,{cells}", 1.4)
-  )
-  verdicts(sample, sample.layouts[1], entries)
+  verdicts(sample, sample.layouts[1], rows.map(wind_in))
 }
 
 test "a row's lower speeds rule out a lucky wind, and winds are compared once rounded up" {
@@ -149,7 +145,7 @@ test "the gangways are open just if no wind fails on the way from one row to the
     )
   }))
 
-  verdict = verdicts(sample, worn, rows.map(weather => Entry { time: "", weather }))[0]
+  verdict = verdicts(sample, worn, rows)[0]
   expect (verdict is :open) == not has_failure
 }
 
@@ -204,41 +200,41 @@ test "sharing runs between rows changes no verdict" (winds: [(Quarter, Breeze, G
   set_time_limit(120s)
   sample = berth.parse(small_file)
   rows = winds.map(((quarter, mean_kt, gusts)) => wind_from(quarter, mean_kt, gusts))
-  expect verdicts(sample, sample.layouts[1], rows.map(weather => Entry { time: "", weather }))
+  expect verdicts(sample, sample.layouts[1], rows)
     == plain_verdicts(sample, sample.layouts[1], rows)
 }
 
 type WholePct = Int where 10 <= it <= 99
 type WholeLoad = Int where 50 <= it <= 600
 
-fn open_rows(working_pct: Int?, safe_kn: Int?, entries: [Entry]) -> List<Bool> {
+fn open_rows(working_pct: Int?, safe_kn: Int?, rows: [Wind]) -> List<Bool> {
   var file = "{small_file}"
   if working_pct is some(pct) { file = with_working_load(file, F64(pct)) }
   if safe_kn is some(kn) { file = with_safe_load(file, F64(kn)) }
   sample = berth.parse(file)
-  verdicts(sample, sample.layouts[0], entries).map(verdict => verdict is :open)
+  verdicts(sample, sample.layouts[0], rows).map(verdict => verdict is :open)
 }
 
 test "adding or lowering a load never opens a row" (
   first: Compass,
-  rows: [(Bool, Breeze, GustTenths); 3],
+  winds: [(Bool, Breeze, GustTenths); 3],
   pcts: [WholePct; 2],
   load_kn: WholeLoad,
 ) {
   set_time_limit(120s)
-  entries = rows.map(((has_veered, mean_kt, tenths)) => {
+  rows = winds.map(((has_veered, mean_kt, tenths)) => {
     from_deg = F64(if has_veered { (first + 30) % 360 } else { first })
-    Entry { time: "", weather: Wind { from_deg, mean_kt, gust_factor: F64(tenths) / 10.0 } }
+    Wind { from_deg, mean_kt, gust_factor: F64(tenths) / 10.0 }
   })
 
   pct = pcts.sorted()
   strictest_first = [
-    open_rows(pct[0], load_kn, entries),
-    open_rows(pct[1], load_kn, entries),
-    open_rows(pct[1], none, entries),
-    open_rows(none, none, entries),
+    open_rows(pct[0], load_kn, rows),
+    open_rows(pct[1], load_kn, rows),
+    open_rows(pct[1], none, rows),
+    open_rows(none, none, rows),
   ]
-  for i in 0..entries.size {
+  for i in 0..rows.size {
     expect strictest_first.map(are_open => are_open[i]).is_sorted()
   }
 }
