@@ -1,7 +1,7 @@
 // Runs a forecast's winds, so that one that comes up again costs next to nothing.
 //
-// Winds are alike if they differ only in their mean. Those that are alike share one climb, which
-// stops at the first to fail, since that's gentler than all the rest.
+// Winds of one kind differ only in their mean, and share one climb from calm. That stops at the
+// first to fail, since it's gentler than all the rest, and so rules them out.
 import parallel
 import ./berth { Berth }
 import ./failure { Failure }
@@ -11,50 +11,34 @@ import ./sharing { kind_of }
 import ./survey { Onset, failures_up_to, names_the_worst }
 import ./wind { Knots, Wind, max_knots }
 
-// A wind that's tried at each whole knot from this one up to its own mean.
-data Span { lowest_kt: Knots, weather: Wind }
+// A wind that's tried at each whole knot from the lowest up to its own mean.
+pub data Span { lowest_kt: Knots, weather: Wind }
 
-// Of each set of these winds that are alike, the lowest that fails. A rising wind is tried at its
-// lower speeds too, and a passing one at just its own.
-pub fn failing_among(berth: Berth, layout: Layout, rising: [Wind], passing: [Wind]) -> List<Wind> {
+pub fn Span.from_calm(weather: Wind) -> Span { Span { lowest_kt: 0, weather } }
+
+pub fn Span.at_own_speed(weather: Wind) -> Span { Span { lowest_kt: weather.mean_kt, weather } }
+
+// A wind counts as failing if a gentler one fails, since its own runs may hold by luck.
+pub fn is_ruled_out(weather: Wind, failing: [Wind]) -> Bool {
+  failing.any(each => each.is_gentler_than(weather))
+}
+
+// Of each kind of wind in these spans, the lowest that fails.
+pub fn failing_among(berth: Berth, layout: Layout, spans: [Span]) -> List<Wind> {
   // They rule out just what would be if each wind were run for itself.
   claim every weather: Wind {
-    is_ruled_out(weather, result)
-      == (any_fails_below(berth, layout, rising, weather)
-        or any_fails_at(berth, layout, passing, weather))
-  }
-
-  claim every weather in rising { stand_for(berth, layout, result, weather) }
-
-  spans = rising.map(weather => Span { lowest_kt: 0, weather })
-    + passing.map(weather => Span { lowest_kt: weather.mean_kt, weather })
-  failing = lowest_of_each_kind(berth, layout, spans)
-  prove every weather in rising {
-    any span in spans { span.lowest_kt == 0 and identical(span.weather, weather) }
-  }
-
-  prove every weather in passing {
-    any span in spans {
-      span.lowest_kt == weather.mean_kt and identical(span.weather, weather)
-    }
-  }
-
-  prove every weather: Wind {
-    is_ruled_out(weather, failing) == any span in spans { span.fails_below(berth, layout, weather) }
+    is_ruled_out(weather, result) == any span in spans { span.rules_out(berth, layout, weather) }
   } by {
-    lowest_rule_out_alike(berth, layout, spans, failing, weather)
+    lowest_are_enough(berth, layout, spans, result, weather)
   }
 
-  prove every span in spans {
-    every weather: Wind {
-      if span.lowest_kt == 0 {
-        span.fails_below(berth, layout, weather)
-          == fails_below(berth, layout, span.weather, weather)
-      }
+  claim every span in spans {
+    if span.lowest_kt == 0 {
+      tell_where_it_first_fails(berth, layout, result, span.weather)
     }
   }
 
-  failing
+  lowest_of_each_kind(berth, layout, spans)
 }
 
 fn lowest_of_each_kind(berth: Berth, layout: Layout, spans: [Span]) -> List<Wind> {
@@ -122,7 +106,7 @@ pub fn sequences(
   rows: [Wind],
   failing: [Wind],
 ) -> List<List<Failure>?> {
-  proved require every row in rows { stand_for(berth, layout, failing, row) }
+  proved require every row in rows { tell_where_it_first_fails(berth, layout, failing, row) }
   claim result.size == rows.size
   claim every i, sequence in result { (sequence is none) == is_safe(berth, layout, rows[i]) }
   claim every i, sequence in result {
@@ -135,74 +119,68 @@ pub fn sequences(
 
   onsets = parallel.map(failing, first => onsets_from(berth, layout, first, rows))
   rows.map(row => {
-    at = try failing.find_where(first => is_met_below(first, row))
+    at = try failing.find_where(first => rises_through(row, first))
     onsets[at].filter(onset => onset.mean_kt <= row.mean_kt).map(onset => onset.failure)
   })
 }
 
-// What fails as the wind rises from the first to fail, up to the strongest row that's like it.
+// What fails as the wind rises from the first to fail, up to the strongest row of its kind.
 fn onsets_from(berth: Berth, layout: Layout, first: Wind, rows: [Wind]) -> List<Onset> {
   claim every row in rows {
-    if is_met_below(first, row) {
+    if rises_through(row, first) {
       every mean_kt in first.mean_kt..=row.mean_kt {
         names_the_worst(failures_up_to(result, mean_kt), berth, layout, Wind { ..row, mean_kt })
       }
     }
   }
 
-  top_kt = rows.filter(row => is_met_below(first, row)).map(row => row.mean_kt).max() else return []
+  top_kt =
+    rows.filter(row => rises_through(row, first)).map(row => row.mean_kt).max() else return []
   survey.onsets_above(berth, layout, Wind { ..first, mean_kt: top_kt }, first.mean_kt - 1)
 }
 
-// The lower wind is this one, at its own speed or a lower one.
-fn is_met_below(lower: Wind, weather: Wind) -> Bool {
+// As the first wind rises from calm, the second is one of its speeds.
+fn rises_through(weather: Wind, lower: Wind) -> Bool {
   kind_of(lower) == kind_of(weather) and lower.mean_kt <= weather.mean_kt
 }
 
-pub fn is_ruled_out(weather: Wind, failing: [Wind]) -> Bool {
-  failing.any(each => each.is_gentler_than(weather))
-}
-
-// At just its own speed, one of the tried winds fails and is gentler than this one.
-pub spec fn any_fails_at(berth: Berth, layout: Layout, tried: [Wind], weather: Wind) -> Bool {
-  any each in tried {
-    not rides_out(berth, layout, each, each.mean_kt) and each.is_gentler_than(weather)
-  }
-}
-
-pub spec fn any_fails_below(berth: Berth, layout: Layout, tried: [Wind], weather: Wind) -> Bool {
-  any each in tried { fails_below(berth, layout, each, weather) }
-}
-
-// At one of its speeds, the tried wind fails and is gentler than this one.
-pub spec fn fails_below(berth: Berth, layout: Layout, tried: Wind, weather: Wind) -> Bool {
+// At one of its speeds, the span's wind fails and is gentler than this one.
+pub spec fn Span.rules_out(self, berth: Berth, layout: Layout, weather: Wind) -> Bool {
   opaque
-  any mean_kt in 0..=tried.mean_kt {
-    not rides_out(berth, layout, tried, mean_kt)
-      and Wind { ..tried, mean_kt }.is_gentler_than(weather)
+  any mean_kt in @lowest_kt..=@weather.mean_kt {
+    not rides_out(berth, layout, @weather, mean_kt)
+      and Wind { ..@weather, mean_kt }.is_gentler_than(weather)
   }
 }
 
+// Nothing fails as the wind rises from calm to this one.
 pub spec fn is_safe(berth: Berth, layout: Layout, weather: Wind) -> Bool {
   every knots in 0..=weather.mean_kt { rides_out(berth, layout, weather, knots) }
 }
 
-// These have the first of this wind's speeds to fail, if one does, and none of its others.
-pub spec fn stand_for(berth: Berth, layout: Layout, failing: [Wind], weather: Wind) -> Bool {
-  (is_safe(berth, layout, weather) or any first in failing { is_met_below(first, weather) })
+// The failing winds include the first of this wind's speeds to fail, if one does, and none of its
+// others.
+pub spec fn tell_where_it_first_fails(
+  berth: Berth,
+  layout: Layout,
+  failing: [Wind],
+  weather: Wind,
+) -> Bool {
+  (is_safe(berth, layout, weather) or any first in failing { rises_through(weather, first) })
     and every first in failing {
-      if is_met_below(first, weather) {
+      if rises_through(weather, first) {
         not rides_out(berth, layout, weather, first.mean_kt)
           and every knots in 0..first.mean_kt { rides_out(berth, layout, weather, knots) }
       }
     }
 }
 
+// They're of one kind.
 spec fn are_alike(a: Wind, b: Wind) -> Bool {
   identical(a.from_deg, b.from_deg) and identical(a.gust_factor, b.gust_factor)
 }
 
-// This wind is in one of the spans and fails, and none that's like it does at a lower speed.
+// This wind is in one of the spans and fails, and none of its kind does at a lower speed.
 spec fn is_lowest(berth: Berth, layout: Layout, spans: [Span], first: Wind) -> Bool {
   not rides_out(berth, layout, first, first.mean_kt)
     and any span in spans {
@@ -213,6 +191,7 @@ spec fn is_lowest(berth: Berth, layout: Layout, spans: [Span], first: Wind) -> B
     }
 }
 
+// Nothing fails at any of its speeds that's under this one.
 spec fn Span.holds_below(self, berth: Berth, layout: Layout, end_kt: Int) -> Bool {
   every knots in @lowest_kt..=@weather.mean_kt {
     if knots < end_kt { rides_out(berth, layout, @weather, knots) }
@@ -227,14 +206,8 @@ spec fn are_lowest(berth: Berth, layout: Layout, spans: [Span], failing: [Wind])
   }
 }
 
-spec fn Span.fails_below(self, berth: Berth, layout: Layout, weather: Wind) -> Bool {
-  any mean_kt in @lowest_kt..=@weather.mean_kt {
-    not rides_out(berth, layout, @weather, mean_kt)
-      and Wind { ..@weather, mean_kt }.is_gentler_than(weather)
-  }
-}
-
-proof fn lowest_rule_out_alike(
+// Whatever a failing wind rules out, the lowest of its kind to fail rules out too.
+proof fn lowest_are_enough(
   berth: Berth,
   layout: Layout,
   spans: [Span],
@@ -243,7 +216,7 @@ proof fn lowest_rule_out_alike(
 ) {
   require are_lowest(berth, layout, spans, failing)
   claim is_ruled_out(weather, failing)
-    == any span in spans { span.fails_below(berth, layout, weather) }
+    == any span in spans { span.rules_out(berth, layout, weather) }
 
   prove every first in failing {
     every span in spans {
