@@ -57,7 +57,7 @@ pub fn verdicts(berth: Berth, layout: Layout, rows: [Wind]) -> List<Verdict> {
       prove every each in transition.passing_winds(rows[i], rows[i + 1]) {
         rides_out(berth, layout, each, each.mean_kt)
       } by {
-        prove each.is_gentler_than(each)
+        own_speed_counts(berth, layout, each)
         prove not transition_rules_out(berth, layout, rows[i], rows[i + 1], each)
       }
     }
@@ -116,6 +116,12 @@ fn failing_winds(berth: Berth, layout: Layout, rows: [Wind]) -> List<Wind> {
   claim every row in rows { trial.tell_where_it_first_fails(berth, layout, result, row) }
 
   var spans = rows.map(row => Span.from_calm(row))
+  prove every j, row in rows {
+    every weather: Wind {
+      spans[j].rules_out(berth, layout, weather) == rise_rules_out(berth, layout, row, weather)
+    }
+  }
+
   for i in 1..rows.size {
     invariant spans.size >= rows.size
       and every j, row in rows { identical(spans[j], Span { lowest_kt: 0, weather: row }) }
@@ -127,13 +133,31 @@ fn failing_winds(berth: Berth, layout: Layout, rows: [Wind]) -> List<Wind> {
         })
     }
 
-    spans += spans_between(rows[i - 1], rows[i])
+    between = spans_between(rows[i - 1], rows[i])
+    prove every weather: Wind {
+      (any span in between { span.rules_out(berth, layout, weather) })
+        == transition_rules_out(berth, layout, rows[i - 1], rows[i], weather)
+    } by {
+      spans_cover_transition(berth, layout, rows[i - 1], rows[i], weather)
+    }
+
+    spans += between
   }
 
   trial.failing_among(berth, layout, spans)
 }
 
 fn spans_between(start: Wind, end: Wind) -> List<Span> {
+  claim every each in transition.turning_winds(start, end) {
+    any span in result { identical(span, Span { lowest_kt: 0, weather: each }) }
+  }
+
+  claim every each in transition.passing_winds(start, end) {
+    any span in result {
+      identical(span, Span { lowest_kt: each.mean_kt, weather: each })
+    }
+  }
+
   transition.turning_winds(start, end).map(each => Span.from_calm(each))
     + transition.passing_winds(start, end).map(each => Span.at_own_speed(each))
 }
@@ -258,10 +282,18 @@ pub proof fn stricter_opens_no_row(berth: Berth, lenient: Layout, strict: Layout
     }
   }
 
-  prove every tried: Wind {
+  prove every span: Span {
     every weather: Wind {
-      if rise_rules_out(berth, lenient, tried, weather) {
-        rise_rules_out(berth, strict, tried, weather)
+      if span.rules_out(berth, lenient, weather) { span.rules_out(berth, strict, weather) }
+    }
+  } by {
+    stricter_rules_out_more(berth, lenient, strict, span)
+  }
+
+  prove every i in 1..rows.size {
+    every weather: Wind {
+      if transition_rules_out(berth, lenient, rows[i - 1], rows[i], weather) {
+        transition_rules_out(berth, strict, rows[i - 1], rows[i], weather)
       }
     }
   }
@@ -273,8 +305,40 @@ pub proof fn stricter_opens_no_row(berth: Berth, lenient: Layout, strict: Layout
   }
 }
 
+proof fn stricter_rules_out_more(berth: Berth, lenient: Layout, strict: Layout, span: Span) {
+  require every knots in 0..=wind.max_knots {
+    if rides_out(berth, strict, span.weather, knots) {
+      rides_out(berth, lenient, span.weather, knots)
+    }
+  }
+
+  claim every weather: Wind {
+    if span.rules_out(berth, lenient, weather) { span.rules_out(berth, strict, weather) }
+  }
+}
+
+proof fn spans_cover_transition(
+  berth: Berth,
+  layout: Layout,
+  start: Wind,
+  end: Wind,
+  weather: Wind,
+) {
+  claim if spans_between(start, end) returns spans {
+    (any span in spans { span.rules_out(berth, layout, weather) })
+      == transition_rules_out(berth, layout, start, end, weather)
+  }
+}
+
 proof fn own_failure_counts(berth: Berth, layout: Layout, weather: Wind) {
   claim is_safe(berth, layout, weather) or rise_rules_out(berth, layout, weather, weather)
+}
+
+proof fn own_speed_counts(berth: Berth, layout: Layout, weather: Wind) {
+  claim rides_out(berth, layout, weather, weather.mean_kt)
+    or Span { lowest_kt: weather.mean_kt, weather }.rules_out(berth, layout, weather)
+
+  prove weather.is_gentler_than(weather)
 }
 
 proof fn open_turn_is_safe(berth: Berth, layout: Layout, rows: [Wind], i: Int) {

@@ -26,23 +26,6 @@ pub fn all_round(berth: Berth, layout: Layout) -> List<Finding> {
   parallel.filled_by(count, i => in_direction(berth, layout, 360.0 * F64(i) / F64(count)))
 }
 
-// From this direction, no seed has a failure at the limit or at any whole knot below it.
-pub spec fn is_safe_up_to(berth: Berth, layout: Layout, from_deg: Bearing, stated: Limit) -> Bool {
-  every knots in 0..=stated.knots() {
-    limit.rides_out(berth, layout, berth.wind_of(from_deg, berth.testing.top_speed_kt), knots)
-  }
-}
-
-// From this direction, a seed has a failure at one knot more, unless that's past the top speed.
-spec fn fails_just_above(berth: Berth, layout: Layout, from_deg: Bearing, stated: Limit) -> Bool {
-  strongest = berth.wind_of(from_deg, berth.testing.top_speed_kt)
-  match stated {
-    :at_least(knots) => knots == strongest.mean_kt
-    else => stated.knots() < strongest.mean_kt
-      and not limit.rides_out(berth, layout, strongest, stated.knots() + 1)
-  }
-}
-
 pub fn in_direction(berth: Berth, layout: Layout, from_deg: Bearing) -> Finding {
   claim identical(result.from_deg, from_deg)
   claim result.limit
@@ -68,31 +51,6 @@ pub fn in_direction(berth: Berth, layout: Layout, from_deg: Bearing) -> Finding 
   found = limit.search(berth, layout, strongest)
   onsets = onsets_above(berth, layout, strongest, found.knots())
   Finding { from_deg, limit: found, onsets }
-}
-
-// What has failed by the time that the wind has risen to this speed.
-pub spec fn failures_up_to(onsets: [Onset], mean_kt: Int) -> [Failure] {
-  onsets.filter(onset => onset.mean_kt <= mean_kt).map(onset => onset.failure)
-}
-
-// Whatever parts, falls or is lost in this wind, with any seed, these failures warn of it.
-pub spec fn names_the_worst(named: [Failure], berth: Berth, layout: Layout, weather: Wind) -> Bool {
-  every seed in berth.testing.seeds {
-    every event in simulate(berth, layout, weather, seed).events {
-      is_warned_of(event.failure, named)
-    }
-  }
-}
-
-// The warning may name another line or gangway, and the loss of the ship warns of a fall too.
-spec fn is_warned_of(failure: Failure, named: [Failure]) -> Bool {
-  match failure {
-    :line_parts(_) => any each in named { each is :line_parts(_) }
-    :swings_out | :adrift => any each in named { each is :swings_out | :adrift }
-    :gangway_falls(_) => any each in named { each is :gangway_falls(_) | :swings_out | :adrift }
-    :gangway_closes(_) | :fender_bottoms_out(_) | :line_overloaded(_) | :bollard_overloaded(_) =>
-      true
-  }
 }
 
 // Raises the wind until a line has parted and the ship has left her berth. The failures that are
@@ -123,7 +81,20 @@ pub fn onsets_above(berth: Berth, layout: Layout, strongest: Wind, limit_kt: Int
     if has_parted and onsets.any(onset => onset.failure.is_loss()) { break }
 
     runs = ranking.simulate_each_seed(berth, layout, Wind { ..strongest, mean_kt })
+    spec before = onsets
     add_new_failures(edit onsets, runs, mean_kt)
+    prove every knots in limit_kt + 1..mean_kt {
+      every each in failures_up_to(before, knots) { failures_up_to(onsets, knots).has(each) }
+    }
+
+    prove every run in runs {
+      every event in run.events { failures_up_to(onsets, mean_kt).has(event.failure) }
+    }
+
+    prove names_the_worst(failures_up_to(onsets, mean_kt), berth, layout, Wind {
+      ..strongest,
+      mean_kt,
+    })
   }
 
   onsets
@@ -169,4 +140,67 @@ pub fn lowest_limit(findings: [Finding]) -> Limit {
   claim any finding in findings { result == finding.limit }
 
   limit.lowest(findings.map(finding => finding.limit))
+}
+
+// From this direction, no seed has a failure at the limit or at any whole knot below it.
+pub spec fn is_safe_up_to(berth: Berth, layout: Layout, from_deg: Bearing, stated: Limit) -> Bool {
+  every knots in 0..=stated.knots() {
+    limit.rides_out(berth, layout, berth.wind_of(from_deg, berth.testing.top_speed_kt), knots)
+  }
+}
+
+// From this direction, a seed has a failure at one knot more, unless that's past the top speed.
+spec fn fails_just_above(berth: Berth, layout: Layout, from_deg: Bearing, stated: Limit) -> Bool {
+  strongest = berth.wind_of(from_deg, berth.testing.top_speed_kt)
+  match stated {
+    :at_least(knots) => knots == strongest.mean_kt
+    else => stated.knots() < strongest.mean_kt
+      and not limit.rides_out(berth, layout, strongest, stated.knots() + 1)
+  }
+}
+
+// What has failed by the time that the wind has risen to this speed.
+pub spec fn failures_up_to(onsets: [Onset], mean_kt: Int) -> [Failure] {
+  claim every onset in onsets {
+    if onset.mean_kt <= mean_kt { result.has(onset.failure) }
+  }
+
+  claim every each in result {
+    any onset in onsets { onset.failure == each and onset.mean_kt <= mean_kt }
+  }
+
+  onsets.filter(onset => onset.mean_kt <= mean_kt).map(onset => onset.failure)
+}
+
+// Whatever parts, falls or is lost in this wind, with any seed, these failures warn of it.
+pub spec fn names_the_worst(named: [Failure], berth: Berth, layout: Layout, weather: Wind) -> Bool {
+  every seed in berth.testing.seeds {
+    every event in simulate(berth, layout, weather, seed).events {
+      is_warned_of(event.failure, named)
+    }
+  }
+}
+
+// The warning may name another line or gangway, and the loss of the ship warns of a fall too.
+spec fn is_warned_of(failure: Failure, named: [Failure]) -> Bool {
+  match failure {
+    :line_parts(_) => any each in named { each is :line_parts(_) }
+    :swings_out | :adrift => any each in named { each is :swings_out | :adrift }
+    :gangway_falls(_) => any each in named { each is :gangway_falls(_) | :swings_out | :adrift }
+    :gangway_closes(_) | :fender_bottoms_out(_) | :line_overloaded(_) | :bollard_overloaded(_) =>
+      true
+  }
+}
+
+pub proof fn naming_more_still_warns(
+  fewer: [Failure],
+  more: [Failure],
+  berth: Berth,
+  layout: Layout,
+  weather: Wind,
+) {
+  require every each in fewer { more.has(each) }
+  claim if names_the_worst(fewer, berth, layout, weather) {
+    names_the_worst(more, berth, layout, weather)
+  }
 }

@@ -120,8 +120,30 @@ pub fn sequences(
   onsets = parallel.map(failing, first => onsets_from(berth, layout, first, rows))
   rows.map(row => {
     at = try failing.find_where(first => rises_through(row, first))
-    onsets[at].filter(onset => onset.mean_kt <= row.mean_kt).map(onset => onset.failure)
+    named = failures_met_by(row, onsets[at])
+    prove every mean_kt in 0..=row.mean_kt {
+      names_the_worst(named, berth, layout, Wind { ..row, mean_kt })
+    } by {
+      survey.naming_more_still_warns(
+        failures_up_to(onsets[at], mean_kt),
+        named,
+        berth,
+        layout,
+        Wind { ..row, mean_kt },
+      )
+      cases mean_kt < failing[at].mean_kt
+    }
+
+    named
   })
+}
+
+fn failures_met_by(row: Wind, onsets: [Onset]) -> List<Failure> {
+  claim every mean_kt in 0..=row.mean_kt {
+    every each in failures_up_to(onsets, mean_kt) { result.has(each) }
+  }
+
+  onsets.filter(onset => onset.mean_kt <= row.mean_kt).map(onset => onset.failure)
 }
 
 // What fails as the wind rises from the first to fail, up to the strongest row of its kind.
