@@ -1,4 +1,6 @@
-import ./samples { north_quay_file, small_file, tightened, with_safe_load, with_working_load }
+import ./samples {
+  north_quay_file, small_file, tightened, with_safe_load, with_thin_fenders, with_working_load,
+}
 
 fn steady_limit(file: Str, layout_index: Int, from_deg: wind.Bearing, top_kt: Knots) -> Limit {
   sample = berth.parse(file)
@@ -21,8 +23,7 @@ test "the top speed is tried, and nothing is said of faster ones" {
 
 test "lines that haul her in leave no safe wind only if they crush the fenders" {
   expect steady_limit(tightened(900), 0, 90.0, 10) == :at_least(10)
-  expect steady_limit(tightened(900).replace("[1, 1000]", "[0.4, 400]"), 0, 90.0, 10)
-    == :fails_in_calm
+  expect steady_limit(with_thin_fenders(tightened(900)), 0, 90.0, 10) == :fails_in_calm
 }
 
 expect lowest([:at_least(60), :up_to(20), :up_to(30)]) == :up_to(20)

@@ -1,6 +1,10 @@
 // These tests run the real main on a simulated machine.
 import server/scenarios { CommandResult, run_command, write_file }
-import ./samples { north_quay_file, rated_file, small_file, tightened, turned }
+import ./edits { Edit, changed, edited, renamed }
+import ./samples {
+  north_quay_file, rated_file, small_file, tightened, turned, unrated_file, with_springs_at,
+  with_thin_fenders,
+}
 
 fn with_tool(scene: fn()) {
   scenarios.run(main, autostart: false, files: [("small.json", small_file)], scene)
@@ -27,7 +31,7 @@ test "check counts the lines on each bollard" with scenarios {
 
 test "an overfull bollard is refused" with scenarios {
   with_tool(() => {
-    write_file("full.json", small_file.replace(`"places": 2`, `"places": 1`))
+    write_file("full.json", changed(small_file, "bollards.middle.places", "1"))
     expect run_command("check full.json")
       == refused(`full.json: layouts.sound: bollard "middle" has 1 place, but gets 2 lines`)
   })
@@ -108,7 +112,7 @@ test "run shows no movement in a calm, however far her lines haul her in" with s
 
 test "fenders that her lines crush in a calm fail, though no door moves" with scenarios {
   with_tool(() => {
-    write_file("crushed.json", tightened(800).replace("[1, 1000]", "[0.4, 400]"))
+    write_file("crushed.json", with_thin_fenders(tightened(800)))
     expect run_command("run crushed.json --layout sound --from 90 --wind 0") == printed("""
       Layout sound, wind from 90° at 0 kt gusting 0
       2 of 2 seeds had a failure. The worst was seed 1.
@@ -199,7 +203,7 @@ test "run agrees with each limit that's printed" with scenarios {
 
 test "a direction in which nothing fails has an open-ended limit" with scenarios {
   with_tool(() => {
-    write_file("light.json", small_file.replace(`"top_speed_kt": 60`, `"top_speed_kt": 10`))
+    write_file("light.json", changed(small_file, "testing.top_speed_kt", "10"))
     expect run_command("limits light.json --from 0").stdout
       .ends_with("  0°  10+ kt  none           none\n")
   })
@@ -247,7 +251,7 @@ test "a layout gets the same answer alone as beside another" with scenarios {
 
 test "two layouts that are alike meet the same gusts, and tie" with scenarios {
   with_tool(() => {
-    write_file("twins.json", small_file.replace(`"rope": "worn"`, `"rope": "plain"`))
+    write_file("twins.json", changed(small_file, "layouts.worn.aft breast.rope", `"plain"`))
     expect run_command("compare twins.json").stdout.ends_with("""
       Worst  25 kt (51)  25 kt (51)
 
@@ -446,7 +450,10 @@ test "forecast leaves them open in a breeze, and names a bad file" with scenario
 test "--seed and --gust-factor do just what they would in the file" with scenarios {
   with_tool(() => {
     write_file("gale.csv", passing_gale)
-    write_file("set.json", small_file.replace(`"seeds": [1, 2]`, `"seeds": [7], "gust_factor": 2`))
+    write_file("set.json", edited(small_file, [
+      :set("testing.seeds", "[7]"),
+      :add("testing.gust_factor", "2"),
+    ]))
     (name, rest) = each(
       ("run", "--from 90 --wind 20"),
       ("limits", "--from 90"),
@@ -491,7 +498,7 @@ test "a second --seed adds to the first" with scenarios {
 
 fn quickly_tested_quay(seeds: [Int]) -> Text {
   testing = "\{\"seeds\": {seeds}, \"minutes\": 3, \"directions\": 4, \"top_speed_kt\": 50}"
-  north_quay_file.replace(`"orientation"`, "\"testing\": {testing}, \"orientation\"")
+  edited(north_quay_file, [:add("testing", testing)])
 }
 
 test "a second --layout adds to the first, and they come in the file's order" with scenarios {
@@ -528,16 +535,10 @@ test "a name that isn't a layout is refused, even beside one that is" with scena
   })
 }
 
-// The berth, with this field left out of every rope or bollard.
-fn without(file: Str, field: Str) -> Text {
-  (start, some(rest)) = file.cut_text(", \"{field}\": ") else return file
-  start + without(rest[rest.skip(0, ascii_set("0123456789"))..], field)
-}
-
 test "run shows each line's share of its working load, and each bollard's of its safe load"
     with scenarios {
   with_tool(() => {
-    write_file("berth.json", rated_file.replace("205", "246"))
+    write_file("berth.json", with_springs_at(rated_file, 246))
     expect run_command("run berth.json --layout mixed --from 90 --wind 27") == printed("""
       Layout mixed, wind from 90° at 27 kt gusting 27
       0 of 1 seed had a failure. The worst was seed 1.
@@ -567,10 +568,7 @@ test "run shows each line's share of its working load, and each bollard's of its
 
 test "--working-load finds a line that's overloaded at rest" with scenarios {
   with_tool(() => {
-    aft_spring = `"stern", "bollard": "middle", "rope": `
-    file = without(without(rated_file, "working_load_pct"), "safe_load_kn")
-      .replace("205", "212")
-      .replace(aft_spring + `"plain"`, aft_spring + `"stiff"`)
+    file = changed(with_springs_at(unrated_file(), 212), "layouts.soft.aft spring.rope", `"stiff"`)
     write_file("berth.json", file)
     result = run_command("run berth.json --layout soft --from 90 --wind 0 --working-load 50")
     expect result == printed("""
@@ -609,8 +607,9 @@ test "run says that a line parted in both of its shares" with scenarios {
 test "--working-load does just what it would on every rope in the file" with scenarios {
   with_tool(() => {
     write_file("gale.csv", passing_gale)
-    write_file("set.json", rated_file.replace(`_pct": 50`, `_pct": 60.5`).replace("45}", "60.5}"))
-    write_file("other.json", each("{rated_file}", without(rated_file, "working_load_pct")))
+    write_file("set.json", changed(rated_file, "ropes.*.working_load_pct", "60.5"))
+    with_none = edited(rated_file, [:remove("ropes.*.working_load_pct")])
+    write_file("other.json", each("{rated_file}", with_none))
     (name, rest) = each(
       ("run", "--from 90 --wind 40"),
       ("limits", "--from 90"),
@@ -634,11 +633,11 @@ test "a working load that's out of range is a bad option" with scenarios {
 test "a rope or a bollard that lacks its load is refused, even with --working-load" with scenarios {
   with_tool(() => {
     option = each("", "--working-load 50")
-    write_file("a.json", rated_file.replace(`, "safe_load_kn": 100`, ""))
+    write_file("a.json", edited(rated_file, [:remove("bollards.spare.safe_load_kn")]))
     expect run_command("check a.json {option}")
       == refused("a.json: bollards.spare: needs a safe_load_kn, as another bollard has one")
 
-    write_file("b.json", rated_file.replace(`, "working_load_pct": 45`, ""))
+    write_file("b.json", edited(rated_file, [:remove("ropes.stiff.working_load_pct")]))
     expect run_command("check b.json {option}")
       == refused("b.json: ropes.stiff: needs a working_load_pct, as another rope has one")
   })
@@ -647,10 +646,12 @@ test "a rope or a bollard that lacks its load is refused, even with --working-lo
 test "limits lists overloads among the failures, and still names the first line to part"
     with scenarios {
   with_tool(() => {
-    file = rated_file
-      .replace(`"working_load_pct": 45`, `"working_load_pct": 46`)
-      .replace(`0.5, "falls_at_m": 1.2`, `0.3, "falls_at_m": 2`)
-      .replace(`"top_speed_kt": 60`, `"top_speed_kt": 52`)
+    file = edited(rated_file, [
+      :set("ropes.stiff.working_load_pct", "46"),
+      :set("gangways.main.closes_across_m", "0.3"),
+      :set("gangways.main.falls_at_m", "2"),
+      :set("testing.top_speed_kt", "52"),
+    ])
     write_file("berth.json", file)
     expect run_command("limits berth.json --layout mixed --from 90") == printed("""
       Wind limits of layout mixed
@@ -676,9 +677,11 @@ test "limits lists overloads among the failures, and still names the first line 
 
 test "limits counts bollards, though the ropes have no working loads" with scenarios {
   with_tool(() => {
-    file = without(rated_file, "working_load_pct")
-      .replace(`300},` + "\n" + `    "middle"`, `250}, "middle"`)
-      .replace(`"top_speed_kt": 60`, `"top_speed_kt": 45`)
+    file = edited(rated_file, [
+      :remove("ropes.*.working_load_pct"),
+      :set("bollards.aft.safe_load_kn", "250"),
+      :set("testing.top_speed_kt", "45"),
+    ])
     write_file("berth.json", file)
     expect run_command("limits berth.json --layout soft --from 90") == printed("""
       Wind limits of layout soft
@@ -698,7 +701,8 @@ test "limits counts bollards, though the ropes have no working loads" with scena
 
 test "compare ranks by overloads, and its brackets still mean parting" with scenarios {
   with_tool(() => {
-    file = without(rated_file, "safe_load_kn").replace(`"top_speed_kt": 60`, `"top_speed_kt": 52`)
+    file =
+      edited(rated_file, [:remove("bollards.*.safe_load_kn"), :set("testing.top_speed_kt", "52")])
     write_file("berth.json", file)
     expect run_command("compare berth.json --working-load 50") == printed("""
       Wind limits by layout, and in brackets the wind that first parts a line
@@ -719,7 +723,7 @@ test "compare ranks by overloads, and its brackets still mean parting" with scen
 
 test "forecast closes them for an overload, in a row or in a turn" with scenarios {
   with_tool(() => {
-    file = rated_file.replace(`"closes_across_m": 0.5`, `"closes_across_m": 0.2`)
+    file = changed(rated_file, "gangways.main.closes_across_m", "0.2")
     result = run_forecast(file, "mixed", [
       "180,20,20", "180,40,40", "0,40,40", "0,20,20", "90,20,20", "90,39,39", "90,58,58",
       "90,25,25",
@@ -773,21 +777,15 @@ test "forecast says under each layout's heading that working loads apply" with s
   })
 }
 
-fn unrated_file() -> Text {
-  without(without(rated_file, "working_load_pct"), "safe_load_kn")
-}
-
 // In place of the spare, this has north and edge, both 10 m from fore, and two that are further.
 fn crowded_file() -> Text {
-  unrated_file().replace(
-    `"spare": {"x_m": 60, "setback_m": 12, "places": 2}`,
-    [
-      `"inland": {"x_m": 40, "setback_m": 30, "places": 2}`,
-      `"north": {"x_m": 48, "setback_m": 18, "places": 2}`,
-      `"edge": {"x_m": 34, "setback_m": 4, "places": 2}`,
-      `"south": {"x_m": -55, "setback_m": 12, "places": 2}`,
-    ].join(", "),
-  )
+  edited(unrated_file(), [
+    :remove("bollards.spare"),
+    :add("bollards.inland", `{"x_m": 40, "setback_m": 30, "places": 2}`),
+    :add("bollards.north", `{"x_m": 48, "setback_m": 18, "places": 2}`),
+    :add("bollards.edge", `{"x_m": 34, "setback_m": 4, "places": 2}`),
+    :add("bollards.south", `{"x_m": -55, "setback_m": 12, "places": 2}`),
+  ])
 }
 
 test "check says which lines leave a closed bollard, and counts them where they go" with scenarios {
@@ -847,7 +845,7 @@ test "run puts a moved line's load on its new bollard" with scenarios {
 
 test "limits gives every layout's moves before the first layout's limits" with scenarios {
   with_tool(() => {
-    write_file("berth.json", rated_file.replace(`"top_speed_kt": 60`, `"top_speed_kt": 26`))
+    write_file("berth.json", changed(rated_file, "testing.top_speed_kt", "26"))
     result = run_command("limits berth.json --from 90 --close-bollard fore")
     expect result == printed("""
       In layout soft, line "fore breast" moves from bollard "fore" to "spare".
@@ -1000,16 +998,6 @@ type FewSeeds = Int where 1 <= it <= 3
 type Choice = seed(FewSeeds) | layout(Named)
 type Named = sound | worn
 
-// The small berth with only this layout. Sound comes first in the file, and has no worn line.
-fn with_only(kept: Named) -> Text {
-  (start, some(rest)) = small_file.cut_text(`"sound": {`) else panic("it has this layout")
-  (sound, some(worn)) = rest.cut_text(`"worn": {`) else panic("and this one")
-  if kept is :worn { return start + `"worn": {` + worn }
-
-  (_, some(testing)) = worn.cut_text(`"testing"`) else panic("testing comes last")
-  start + `"sound": {` + sound.trim().trim_suffix(",") + `}, "testing"` + testing
-}
-
 test "any --seed and --layout options do just what a file with only those would" (
   choices: List<Choice>,
 ) with scenarios {
@@ -1027,8 +1015,9 @@ test "any --seed and --layout options do just what a file with only those would"
     }
   }
 
-  var file = if layouts.size == 1 { with_only(layouts[0]) } else { "{small_file}" }
-  if not seeds.is_empty() { file = file.replace(`"seeds": [1, 2]`, "\"seeds\": {seeds}") }
+  left_out = Named.all.filter(named => not layouts.is_empty() and not layouts.has(named))
+  var file = edited(small_file, left_out.map(named => Edit.remove("layouts.{named.name}")))
+  if not seeds.is_empty() { file = changed(file, "testing.seeds", "{seeds}") }
   with_tool(() => {
     (name, rest) = each_command()
     write_file("by-hand.json", file)
@@ -1038,19 +1027,14 @@ test "any --seed and --layout options do just what a file with only those would"
   })
 }
 
-// The edits reach layout mixed too, so its stiff lines go to the spare to make room.
 test "--close-bollard does just what moving the lines by hand would" with scenarios {
   with_tool(() => {
     (name, rest) = each_command()
     write_file("berth.json", rated_file)
-    write_file(
-      "by-hand.json",
-      rated_file
-        .replace(`"bow", "bollard": "middle"`, `"bow", "bollard": "aft"`)
-        .replace(`"stern", "bollard": "middle"`, `"stern", "bollard": "fore"`)
-        .replace(`"aft", "rope": "stiff"`, `"spare", "rope": "stiff"`)
-        .replace(`"fore", "rope": "stiff"`, `"spare", "rope": "stiff"`),
-    )
+    write_file("by-hand.json", edited(rated_file, [
+      :set("layouts.soft.fore spring.bollard", `"aft"`),
+      :set("layouts.soft.aft spring.bollard", `"fore"`),
+    ]))
     options = "{rest} --layout soft --working-load 30"
     by_hand = run_command("{name} by-hand.json {options}")
     expect by_hand.exit_code == 0
@@ -1076,7 +1060,7 @@ test "a line with nowhere to go refuses only a command that covers its layout" w
 
 test "closing a bollard mends no mistake in a file, and no moves are printed" with scenarios {
   with_tool(() => {
-    write_file("full.json", rated_file.replace(`2, "safe_load_kn": 200`, `1, "safe_load_kn": 200`))
+    write_file("full.json", changed(rated_file, "bollards.middle.places", "1"))
     expect run_command("check full.json --close-bollard middle")
       == refused(`full.json: layouts.soft: bollard "middle" has 1 place, but gets 2 lines`)
 
@@ -1089,7 +1073,7 @@ test "closing a bollard mends no mistake in a file, and no moves are printed" wi
 
 test "a name can't break a move's sentence in two" with scenarios {
   with_tool(() => {
-    write_file("berth.json", rated_file.replace("fore breast", `fore\nbreast`))
+    write_file("berth.json", renamed(rated_file, "fore breast", `fore\nbreast`))
     lines = run_command("check berth.json --layout soft --close-bollard fore").stdout.lines()
     expect lines[0].ends_with(`breast" moves from bollard "fore" to "spare".`) and lines[1] == ""
   })

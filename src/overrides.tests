@@ -1,3 +1,4 @@
+import ./edits { edited }
 import ./samples { rated_file, small_file }
 
 fn close_in(file: Str, closed: [Text]) -> List<LineMove> {
@@ -28,8 +29,8 @@ test "closing a bollard is refused if a line has nowhere to go" {
 }
 
 test "a move that makes the mooring too stiff to simulate is refused" {
-  beside_bow = `"spare": {"x_m": 40, "setback_m": 0.002, "places": 1}, "fore": {`
-  file = small_file.replace(`"fore": {`, beside_bow).replace("10000", "100")
+  beside_bow = `{"x_m": 40, "setback_m": 0.002, "places": 1}`
+  file = edited(small_file, [:add("bollards.spare", beside_bow), :set("ship.mass_t", "100")])
   expect close_in(file, []) == []
   expect close_in(file, ["fore"]) fails Mistake {
     message: "with those bollards closed, layouts.sound: the lines or fenders are too stiff to "

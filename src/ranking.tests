@@ -1,10 +1,11 @@
+import ./edits { changed }
 import ./failure { Failure }
 import ./samples { north_quay_file, small_file, with_safe_load, with_working_load }
 
 fn failures_of(run: Run) -> List<Failure> { run.events.map(event => event.failure) }
 
 test "every seed is run, and the worst comes first" {
-  sample = berth.parse(small_file.replace("[1, 2]", "[1, 2, 3, 4]"))
+  sample = berth.parse(changed(small_file, "testing.seeds", "[1, 2, 3, 4]"))
   gusty = Wind { from_deg: 90.0, mean_kt: 24, gust_factor: 1.4 }
   runs = simulate_each_seed(sample, sample.layouts[1], gusty)
   expect runs.map(run => run.seed).sorted() == [1, 2, 3, 4]

@@ -1,4 +1,5 @@
 // Samples that several modules' tests share. Their numbers are round, for answers worked by hand.
+import ./edits { changed, edited }
 import ./fender { FenderType }
 import ./gangway { GangwayPlan }
 import ./line { Rope }
@@ -28,36 +29,55 @@ pub const midship_gangway = GangwayPlan {
   falls_at_m: 1.5,
 }
 
-// The same ship and gear as a berth file. Her breast lines are 20 m long, and no line is tight.
+// The same ship and gear as a berth file, with the quay to the east. Her breast lines are 20 m
+// long, and no line is tight. Its layouts are sound, and worn, whose aft breast line is weak.
 pub const small_file: Str = embed "../examples/small.json"
-
-// That file, with this pretension on every line, and none of them worn.
-pub fn tightened(pretension_kn: Int) -> Text {
-  small_file
-    .replace(`"pretension_kn": 0`, "\"pretension_kn\": {pretension_kn}")
-    .replace(`"rope": "worn"`, `"rope": "plain"`)
-}
 
 // A real-sized ship, with the layouts standard, mixed and storm.
 pub const north_quay_file: Str = embed "../examples/north-quay.json"
 
+// The small ship with her fairleads 9 m up, so that lines lift their bollards. It has working loads
+// and safe loads, and a bollard that no layout uses. Layout mixed adds two stiff lines to soft's.
+pub const rated_file: Str = embed "../examples/working-loads.json"
+
+pub fn unrated_file() -> Text {
+  edited(rated_file, [:remove("ropes.*.working_load_pct"), :remove("bollards.*.safe_load_kn")])
+}
+
+// The small berth, with this pretension on every line, and none of them worn.
+pub fn tightened(pretension_kn: Int) -> Text {
+  edited(small_file, [
+    :set("layouts.*.*.pretension_kn", "{pretension_kn}"),
+    :set("layouts.worn.aft breast.rope", `"plain"`),
+  ])
+}
+
+pub fn with_springs_at(file: Str, pretension_kn: Int) -> Text {
+  edited(file, [
+    :set("layouts.*.fore spring.pretension_kn", "{pretension_kn}"),
+    :set("layouts.*.aft spring.pretension_kn", "{pretension_kn}"),
+  ])
+}
+
+// The small berth's fenders, cut down so that they bottom out at 0.4 m.
+pub fn with_thin_fenders(file: Str) -> Text {
+  changed(file, "fender_types.plain.compression_m_to_kn", "[[0, 0], [0.4, 400]]")
+}
+
 // The same berth, with the bow on this heading and the quay on this side.
 pub fn turned(file: Str, heading_deg: Int, quay_side: Str) -> Text {
-  original = `"heading_deg": 0, "quay_side": "starboard"`
-  if not file.contains(original) { panic("the samples lie north, with the quay to starboard") }
-  file.replace(original, "\"heading_deg\": {heading_deg}, \"quay_side\": \"{quay_side}\"")
+  edited(file, [
+    :set("orientation.heading_deg", "{heading_deg}"),
+    :set("orientation.quay_side", "\"{quay_side}\""),
+  ])
 }
 
 // The same berth, with this working load on every rope.
 pub fn with_working_load(file: Str, pct: F64) -> Text {
-  file.replace(`"stretch_pct_to_kn"`, "\"working_load_pct\": {pct}, \"stretch_pct_to_kn\"")
+  edited(file, [:add("ropes.*.working_load_pct", "{pct}")])
 }
 
 // The same berth, with this safe load on every bollard.
 pub fn with_safe_load(file: Str, kn: F64) -> Text {
-  file.replace(`"places"`, "\"safe_load_kn\": {kn}, \"places\"")
+  edited(file, [:add("bollards.*.safe_load_kn", "{kn}")])
 }
-
-// The small ship with her fairleads 9 m up, so that lines lift their bollards. It has working loads
-// and safe loads, and a bollard that no layout uses. Layout mixed adds two stiff lines to soft's.
-pub const rated_file: Str = embed "../examples/working-loads.json"

@@ -1,7 +1,9 @@
+import ./edits { Edit, changed, edited }
 import ./failure { Failure }
 import ./model
 import ./samples {
-  north_quay_file, small_file, tightened, turned, with_safe_load, with_working_load,
+  north_quay_file, small_file, tightened, turned, with_safe_load, with_springs_at,
+  with_working_load,
 }
 
 fn steady(from_deg: wind.Bearing, mean_kt: wind.Knots) -> Wind {
@@ -38,24 +40,22 @@ test "tight lines haul her into the fenders, and the gangway is landed there" {
 }
 
 test "a line that the others would part as she settles is seen to part in the run" {
-  fore = `"bow", "bollard": "middle", "rope": "plain", "pretension_kn": `
-  aft = `"stern", "bollard": "middle", "rope": `
-  tug_of_war = small_file
-    .replace("{fore}0", "{fore}900")
-    .replace(aft + `"plain", "pretension_kn": 0`, aft + `"worn", "pretension_kn": 150`)
+  tug_of_war = edited(small_file, [
+    :set("layouts.sound.fore spring.pretension_kn", "900"),
+    :set("layouts.sound.aft spring.pretension_kn", "150"),
+    :set("layouts.sound.aft spring.rope", `"worn"`),
+  ])
   first = run_of(tug_of_war, 0, steady(90.0, 0)).events[0]
   expect first.failure == :line_parts("aft spring") and 0.0 <= first.seconds < 2.0
 }
 
 // The worn layout, with its two lines forward and its worn line hauled in to these loads.
 fn calm_run_of_worn(breast_kn: Int, spring_kn: Int, worn_kn: Int) -> Run {
-  breast = `"bow", "bollard": "fore", "rope": "plain", "pretension_kn": `
-  spring = `"bow", "bollard": "middle", "rope": "plain", "pretension_kn": `
-  worn = `"worn", "pretension_kn": `
-  file = small_file
-    .replace("{breast}0", "{breast}{breast_kn}")
-    .replace("{spring}0", "{spring}{spring_kn}")
-    .replace("{worn}0", "{worn}{worn_kn}")
+  file = edited(small_file, [
+    :set("layouts.worn.fore breast.pretension_kn", "{breast_kn}"),
+    :set("layouts.worn.fore spring.pretension_kn", "{spring_kn}"),
+    :set("layouts.worn.aft breast.pretension_kn", "{worn_kn}"),
+  ])
   run_of(file, 1, steady(90.0, 0))
 }
 
@@ -74,22 +74,19 @@ test "in a calm, either a line parts or no door moves" {
 type Pretension = Int where 0 <= it <= 400  // These can't part a line of the first layouts.
 type Firmness = Int where 0 <= it <= 12
 
-// The file's first layout with these pretensions, on fenders of from 100 to 409,600 kN/m.
-fn remoored(file: Str, pretensions: [Int], firmness: Firmness) -> Text {
-  var edited = ""
-  for i, row in file.lines() {
-    if row.cut_text(`"pretension_kn": `) is (start, some(rest)) {
-      kn = if row.contains(`"worn"`) { 0 } else { pretensions[i % 12] }
-      edited += "{start}\"pretension_kn\": {kn}{rest.trim_chars(ascii_set("0123456789"))}"
-    } else if row.cut_text(`"compression_m_to_kn": `) is (start, some(rest)) {
-      ending = rest.cut_text("]]").1 else panic("a curve is on one row")
-      edited += "{start}\"compression_m_to_kn\": [[0, 0], [1, {100 << firmness}]]{ending}"
-    } else {
-      edited += row
-    }
+// Runs a layout in a calm with these pretensions, on fenders of from 100 to 409,600 kN/m.
+fn calm_run(is_large: Bool, pretensions: [Int], firmness: Firmness) -> Run {
+  (file, name) = if is_large { (north_quay_file, "standard") } else { (small_file, "sound") }
+  var changes: List<Edit> = [
+    :set("fender_types.*.compression_m_to_kn", "[[0, 0], [1, {100 << firmness}]]"),
+  ]
+  for i, tie in berth.parse(file).layouts[0].ties {
+    changes.push(:set("layouts.{name}.{tie.line.name}.pretension_kn", "{pretensions[i]}"))
   }
 
-  edited
+  var sample = berth.parse(edited(file, changes))
+  sample.testing.minutes = 2
+  simulate(sample, sample.layouts[0], steady(0.0, 0), 1)
 }
 
 // Any jolt that the start of a run gave her would be blamed on the wind.
@@ -98,10 +95,7 @@ test "however she's moored, she lies still in a calm" (
   pretensions: [Pretension; 12],
   firmness: Firmness,
 ) {
-  file = if is_large { north_quay_file } else { small_file }
-  var sample = berth.parse(remoored(file, pretensions.map(kn => Int(kn)), firmness))
-  sample.testing.minutes = 2
-  run = simulate(sample, sample.layouts[0], steady(0.0, 0), 1)
+  run = calm_run(is_large, pretensions.map(kn => Int(kn)), firmness)
 
   expect run.events.all(event => event.seconds == 0.0)
   for gangway in run.gangways {
@@ -116,10 +110,7 @@ test "however tight her lines, no door moves in a calm unless one of them parts"
   pretensions: [HardPretension; 12],
   firmness: Firmness,
 ) {
-  file = if is_large { north_quay_file } else { small_file }
-  var sample = berth.parse(remoored(file, pretensions.map(kn => Int(kn)), firmness))
-  sample.testing.minutes = 2
-  run = simulate(sample, sample.layouts[0], steady(0.0, 0), 1)
+  run = calm_run(is_large, pretensions.map(kn => Int(kn)), firmness)
   if run.first_line_parted() is not none { return }
 
   expect run.failures().all(failure => failure is :fender_bottoms_out(_))
@@ -153,15 +144,20 @@ test "a storm onto the quay bottoms out the fenders" {
     == [:gangway_closes("main"), :fender_bottoms_out("F1"), :fender_bottoms_out("F2")]
 }
 
+fn barely_worn_file() -> Text {
+  changed(small_file, "ropes.worn.stretch_pct_to_kn", "[[0, 0], [9.9999, 999.99]]")
+}
+
 test "of two lines that part in one step, the weaker is first, though it's listed last" {
-  run = run_of(small_file.replace("[2, 200]", "[9.9999, 999.99]"), 1, steady(90.0, 90))
+  run = run_of(barely_worn_file(), 1, steady(90.0, 90))
   partings = run.events.filter(event => event.failure is :line_parts(_))
   expect partings[1].seconds - partings[0].seconds < 0.01
   expect run.first_line_parted() == "aft breast"
 }
 
 test "very stiff fenders don't throw the ship off" {
-  run = run_of(small_file.replace("[1, 1000]", "[1, 5000000]"), 0, steady(270.0, 60))
+  file = changed(small_file, "fender_types.plain.compression_m_to_kn", "[[0, 0], [1, 5000000]]")
+  run = run_of(file, 0, steady(270.0, 60))
   expect run.events.is_empty() and run.gangways[0].peak_across_m < 0.001
 }
 
@@ -264,11 +260,15 @@ test "the same line parts first as in the plain model, at the same time" {
 
 // The small ship with every option set, and a fender where her bow begins to curve in.
 fn odd_file() -> Text {
-  options = `"sway_added_mass": 0.6, "surge_added_mass": 0.3, "damping_time_s": 40, `
-    + `"side_wind_coefficient": 1.2, "front_wind_coefficient": 0.6, "side_area_centre_m": 4`
-  small_file
-    .replace(`"sway_added_mass": 1`, options)
-    .replace(`"F2": {"x_m": 30`, `"F2": {"x_m": 41`)
+  edited(small_file, [
+    :set("ship.sway_added_mass", "0.6"),
+    :add("ship.surge_added_mass", "0.3"),
+    :add("ship.damping_time_s", "40"),
+    :add("ship.side_wind_coefficient", "1.2"),
+    :add("ship.front_wind_coefficient", "0.6"),
+    :add("ship.side_area_centre_m", "4"),
+    :set("fenders.F2.x_m", "41"),
+  ])
 }
 
 // Tries three berths, two of them with the quay to port, in winds off, along and onto the quay.
@@ -370,7 +370,7 @@ test "a line is overloaded before it parts, even within one step" {
 }
 
 test "of two lines that are overloaded in one step, the weaker is first, though it's listed last" {
-  file = with_working_load(small_file.replace("[2, 200]", "[9.9999, 999.99]"), 10.0)
+  file = with_working_load(barely_worn_file(), 10.0)
   events = run_of(file, 1, steady(90.0, 30)).events
   expect events[1].seconds - events[0].seconds < 0.01
   expect events[0].failure == :line_overloaded("aft breast")
@@ -378,10 +378,7 @@ test "of two lines that are overloaded in one step, the weaker is first, though 
 
 // Hauled in to 800 kN, the breast lines ease to 523 as she settles, and the springs keep 801.
 test "loads count from where she rests, and not from her marks" {
-  breasts_only = tightened(800).replace(
-    `"middle", "rope": "plain", "pretension_kn": 800`,
-    `"middle", "rope": "plain", "pretension_kn": 0`,
-  )
+  breasts_only = with_springs_at(tightened(800), 0)
   expect run_of(with_working_load(breasts_only, 60.0), 0, steady(90.0, 0)).events == []
   expect run_of(with_working_load(tightened(800), 60.0), 0, steady(90.0, 0)).events == [
     Event { seconds: 0.0, failure: :line_overloaded("fore spring") },
@@ -389,16 +386,14 @@ test "loads count from where she rests, and not from her marks" {
   ]
 }
 
-// The small berth, with only its springs hauled in. They lie along the quay, so she stays put.
-fn with_springs_at(pretension_kn: Int) -> Text {
-  spring = `"middle", "rope": "plain", "pretension_kn": `
-  small_file.replace("{spring}0", "{spring}{pretension_kn}")
-}
-
+// The springs lie along the quay, so she stays put when only they are hauled in.
 test "a line that's hauled in to just its working load isn't overloaded" {
   pct = each(1..100)
-  expect run_of(with_working_load(with_springs_at(10 * pct), F64(pct)), 0, steady(90.0, 0)).events
-    == []
+  expect run_of(
+    with_working_load(with_springs_at(small_file, 10 * pct), F64(pct)),
+    0,
+    steady(90.0, 0),
+  ).events == []
 }
 
 fn Run.bollard_peaks(self) -> List<(Text, F64)> {
@@ -407,18 +402,18 @@ fn Run.bollard_peaks(self) -> List<(Text, F64)> {
 
 // Each spring runs 40 m along the quay and 9 m up, so 9/41 of its tension lifts the bollard.
 test "opposed springs cancel at their bollard, but for their upward pull" {
-  level = with_safe_load(with_springs_at(410), 179.0)
+  level = with_safe_load(with_springs_at(small_file, 410), 179.0)
   run = run_of(level, 0, steady(90.0, 0))
   expect run.events == [] and run.bollard_peaks()[1] == ("middle", 0.0)
 
-  raised = run_of(level.replace(`"height_m": 0`, `"height_m": 9`), 0, steady(90.0, 0))
+  raised = run_of(changed(level, "fairleads.*.height_m", "9"), 0, steady(90.0, 0))
   expect raised.bollard_peaks() == [("aft", 0.0), ("middle", 180.0), ("fore", 0.0)]
   expect raised.events == [Event { seconds: 0.0, failure: :bollard_overloaded("middle") }]
 }
 
 test "a bollard that bears just its safe load isn't overloaded" {
   pretension_kn = 10 * each(1..100)
-  raised = with_springs_at(pretension_kn).replace(`"height_m": 0`, `"height_m": 9`)
+  raised = changed(with_springs_at(small_file, pretension_kn), "fairleads.*.height_m", "9")
   safe_kn = F64(pretension_kn) * 18.0 / 41.0
   expect run_of(with_safe_load(raised, safe_kn), 0, steady(90.0, 0)).events == []
 }
@@ -434,18 +429,14 @@ test "a bollard bears its line's whole breaking load, however fast the line part
 
 // The worn line parts at 200 kN, when the sound one beside it has as much.
 test "a line that has parted adds nothing to its bollard" {
-  extra = `"worn": {` + "\n" + `      "fore breast"`
-  doubled = small_file
-    .replace(`"setback_m": 20, "places": 1`, `"setback_m": 20, "places": 2`)
-    .replace(
-      extra,
-      `"worn": {"extra": {"fairlead": "stern", "bollard": "aft", "rope": "plain", `
-        + `"pretension_kn": 0}, "fore breast"`,
-    )
+  extra = `{"fairlead": "stern", "bollard": "aft", "rope": "plain", "pretension_kn": 0}`
+  doubled =
+    edited(small_file, [:set("bollards.aft.places", "2"), :add("layouts.worn.extra", extra)])
   run = run_of(with_safe_load(doubled, 5000.0), 1, steady(90.0, 60))
   expect run.lines.filter(line => line.is_broken).map(line => line.name) == ["aft breast"]
-  expect run.lines[0].peak_kn > 500.0
-  expect run.bollards[0].peak_kn.is_near(run.lines[0].peak_kn, 1e-9)
+  sound = run.lines.first_where(line => line.name == "extra") else panic("it was added")
+  expect sound.peak_kn > 500.0
+  expect run.bollards[0].peak_kn.is_near(sound.peak_kn, 1e-9)
 }
 
 type WholePct = Int where 1 <= it <= 99

@@ -1,3 +1,4 @@
+import ./edits { edited }
 import ./failure { Failure }
 import ./samples { north_quay_file, small_file }
 
@@ -42,10 +43,11 @@ test "a sequence goes on to the top speed, or until a line has parted and she ha
 
 // With no breast line aft, a breeze swings her out, and only a storm parts a line before it does.
 test "the first line to part is found even if she swings out in a lower wind" {
-  file = small_file
-    .replace("[10, 1000]", "[30, 600]")
-    .replace(`"bollard": "aft"`, `"bollard": "middle"`)
-    .replace(`"places": 2`, `"places": 3`)
+  file = edited(small_file, [
+    :set("ropes.plain.stretch_pct_to_kn", "[[0, 0], [30, 600]]"),
+    :set("layouts.sound.aft breast.bollard", `"middle"`),
+    :set("bollards.middle.places", "3"),
+  ])
   var sample = berth.parse(file)
   sample.testing.top_speed_kt = 80
   storm = simulation.simulate(sample, sample.layouts[0], sample.wind_of(30.0, 80), 2)
