@@ -1,6 +1,8 @@
 import tasks
 import ./edits { changed, edited, renamed }
-import ./samples { north_quay_file, small_file, small_ship, with_safe_load, with_working_load }
+import ./samples {
+  layout_of, north_quay_file, small_file, small_ship, with_safe_load, with_working_load,
+}
 
 fn mistake_in(file: Str) -> Text {
   _ = parse(file) catch e { return e.message }
@@ -88,7 +90,7 @@ test "a berth needs a gangway, with its door on the ship" {
 }
 
 test "working loads and safe loads are read" {
-  sound = parse(with_safe_load(with_working_load(small_file, 99.5), 0.0001)).layouts[0]
+  sound = layout_of(parse(with_safe_load(with_working_load(small_file, 99.5), 0.0001)), "sound")
   expect sound.ties.all(tie => tie.line.rope.working_load_pct == 99.5)
   expect sound.bollards.all((_, bollard) => bollard.safe_load_kn == 0.0001)
 }

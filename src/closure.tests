@@ -72,7 +72,9 @@ type Few = Int where 0 <= it <= 3
 data Post { x: Few, setback: Few, lines: Few, free_places: Few, is_closed: Bool }
 type Quay = List<Post> where it.size <= 8
 
-// The ticket's rule, in whole numbers. It gives each line's bollard, or none if one is stranded.
+// In their order, the lines on closed bollards each take the nearest free place, or on a tie the
+// earlier one. This works in whole numbers, and gives each line's bollard, or none if one is
+// stranded.
 fn plain_model(quay: [Post], lines: [Int]) -> List<Int>? {
   var free = quay.map(post => if post.is_closed { 0 } else { Int(post.free_places) })
   var moved = copy lines

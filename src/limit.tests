@@ -1,29 +1,34 @@
 import ./samples {
-  north_quay_file, small_file, tightened, with_safe_load, with_thin_fenders, with_working_load,
+  WholeLoad, WholePct, layout_of, north_quay_file, small_file, tightened, with_loads,
+  with_safe_load, with_thin_fenders, with_working_load,
 }
 
-fn steady_limit(file: Str, layout_index: Int, from_deg: wind.Bearing, top_kt: Knots) -> Limit {
+fn steady_limit(file: Str, layout_name: Str, from_deg: wind.Bearing, top_kt: Knots) -> Limit {
   sample = berth.parse(file)
-  search(sample, sample.layouts[layout_index], Wind { from_deg, mean_kt: top_kt, gust_factor: 1.0 })
+  search(sample, layout_of(sample, layout_name), Wind {
+    from_deg,
+    mean_kt: top_kt,
+    gust_factor: 1.0,
+  })
 }
 
 // By hand, the gangway's 0.5 m takes 500 kN off the quay, which is 39.3 knots, and 1,000 kN onto
 // it, which is 55.5 knots. On her lines she overshoots by 1.5% as the wind builds, so 39 just
 // fails.
 test "in a steady wind, the limit is where statics puts it" {
-  expect steady_limit(small_file, 0, 90.0, 60) == :up_to(38)
-  expect steady_limit(small_file, 0, 270.0, 60) == :up_to(55)
+  expect steady_limit(small_file, "sound", 90.0, 60) == :up_to(38)
+  expect steady_limit(small_file, "sound", 270.0, 60) == :up_to(55)
 }
 
 test "the top speed is tried, and nothing is said of faster ones" {
-  expect steady_limit(small_file, 0, 90.0, 39) == :up_to(38)
-  expect steady_limit(small_file, 0, 90.0, 38) == :at_least(38)
-  expect steady_limit(small_file, 0, 90.0, 0) == :at_least(0)
+  expect steady_limit(small_file, "sound", 90.0, 39) == :up_to(38)
+  expect steady_limit(small_file, "sound", 90.0, 38) == :at_least(38)
+  expect steady_limit(small_file, "sound", 90.0, 0) == :at_least(0)
 }
 
 test "lines that haul her in leave no safe wind only if they crush the fenders" {
-  expect steady_limit(tightened(900), 0, 90.0, 10) == :at_least(10)
-  expect steady_limit(with_thin_fenders(tightened(900)), 0, 90.0, 10) == :fails_in_calm
+  expect steady_limit(tightened(900), "sound", 90.0, 10) == :at_least(10)
+  expect steady_limit(with_thin_fenders(tightened(900)), "sound", 90.0, 10) == :fails_in_calm
 }
 
 expect lowest([:at_least(60), :up_to(20), :up_to(30)]) == :up_to(20)
@@ -32,21 +37,15 @@ expect lowest([:up_to(0), :fails_in_calm]) == :fails_in_calm
 test "a lucky speed above one that failed doesn't raise the limit" {
   var sample = berth.parse(north_quay_file)
   sample.testing.seeds = [3]
-  storm = sample.layouts[2]
+  storm = layout_of(sample, "storm")
   expect has_failure(sample, storm, sample.wind_of(120.0, 28))
   expect not has_failure(sample, storm, sample.wind_of(120.0, 30))
   expect search(sample, storm, sample.wind_of(120.0, 30)) == :up_to(27)
 }
 
-type WholePct = Int where 1 <= it <= 99
-type WholeLoad = Int where 1 <= it <= 600
-
 fn limit_with(working_pct: Int?, safe_kn: Int?, from_deg: wind.Bearing) -> Int {
-  var file = "{small_file}"
-  if working_pct is some(pct) { file = with_working_load(file, F64(pct)) }
-  if safe_kn is some(kn) { file = with_safe_load(file, F64(kn)) }
-  sample = berth.parse(file)
-  search(sample, sample.layouts[1], sample.wind_of(from_deg, 60)).knots()
+  sample = berth.parse(with_loads(small_file, working_pct, safe_kn))
+  search(sample, layout_of(sample, "worn"), sample.wind_of(from_deg, 60)).knots()
 }
 
 test "adding or lowering a load never raises a limit" (
@@ -68,6 +67,6 @@ test "adding or lowering a load never raises a limit" (
 // Each breast line takes half of the wind's force, which is 0.324 kN times the knots squared, and
 // she overshoots by 1.4% as it builds up.
 test "a limit is the last speed within the loads" {
-  expect steady_limit(with_working_load(small_file, 10.0), 0, 90.0, 60) == :up_to(24)
-  expect steady_limit(with_safe_load(small_file, 100.0), 0, 90.0, 60) == :up_to(24)
+  expect steady_limit(with_working_load(small_file, 10.0), "sound", 90.0, 60) == :up_to(24)
+  expect steady_limit(with_safe_load(small_file, 100.0), "sound", 90.0, 60) == :up_to(24)
 }

@@ -1,7 +1,7 @@
 // Staff act on the printed words, so these tests read the answers back out of the text.
 import ./failure { Failure }
 import ./ranking
-import ./samples { small_file }
+import ./samples { layout_of, small_file }
 import ./survey { Onset }
 
 // With so few speeds, layouts often tie. -1 is no safe wind, and 2 is the top speed.
@@ -88,7 +88,7 @@ test "staff who follow the printed orders have the gangways open in just the ope
   verdicts = List.filled_by(each(1..=5), _ => some_verdicts[each(0..some_verdicts.size)])
   entries =
     List.filled_by(verdicts.size, i => Entry { time: "T{i}", weather: sample.wind_of(0.0, 0) })
-  (heading, some(grid)) = gangway_times(sample, sample.layouts[0], entries, verdicts)
+  (heading, some(grid)) = gangway_times(sample, layout_of(sample, "sound"), entries, verdicts)
       .cut_text("\n\n")
     else panic("a blank line comes before the table")
 
@@ -147,7 +147,7 @@ test "a closed row names the first overloads too, each where it comes in the seq
 
 test "run prints the worst run's own peaks, and which lines parted" {
   sample = berth.parse(small_file)
-  worn = sample.layouts[1]
+  worn = layout_of(sample, "worn")
   weather = sample.wind_of(180.0, 55)
   runs = ranking.simulate_each_seed(sample, worn, weather)
   rows = worst_run(worn, weather, runs).lines().map(row => columns_of(row))

@@ -1,7 +1,9 @@
 // Samples that several modules' tests share. Their numbers are round, for answers worked by hand.
+import ./berth { Berth }
 import ./edits { changed, edited }
 import ./fender { FenderType }
 import ./gangway { GangwayPlan }
+import ./layout { Layout }
 import ./line { Rope }
 import ./ship { Ship }
 
@@ -80,4 +82,20 @@ pub fn with_working_load(file: Str, pct: F64) -> Text {
 // The same berth, with this safe load on every bollard.
 pub fn with_safe_load(file: Str, kn: F64) -> Text {
   edited(file, [:add("bollards.*.safe_load_kn", "{kn}")])
+}
+
+pub type WholePct = Int where 1 <= it <= 99
+pub type WholeLoad = Int where 1 <= it <= 600  // These straddle the small berth's bollard loads.
+
+// The same berth, with whichever of these loads are given.
+pub fn with_loads(file: Str, working_pct: Int?, safe_kn: Int?) -> Text {
+  var rated = "{file}"
+  if working_pct is some(pct) { rated = with_working_load(rated, F64(pct)) }
+  if safe_kn is some(kn) { rated = with_safe_load(rated, F64(kn)) }
+  rated
+}
+
+pub fn layout_of(sample: Berth, name: Str) -> Layout {
+  sample.layouts.first_where(layout => layout.name == name)
+    else panic("the sample lacks this layout")
 }

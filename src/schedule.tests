@@ -1,6 +1,6 @@
 import ./failure { Failure }
 import ./forecast { wind_in }
-import ./samples { north_quay_file, small_file, turned, with_safe_load, with_working_load }
+import ./samples { WholeLoad, WholePct, layout_of, north_quay_file, small_file, turned, with_loads }
 import ./simulation
 import ./transition
 import ./wind { Bearing, Knots }
@@ -9,7 +9,7 @@ import ./wind { Bearing, Knots }
 fn worn_verdicts(winds: [(Bearing, Knots)]) -> List<Verdict> {
   sample = berth.parse(small_file)
   rows = winds.map(((from_deg, knots)) => sample.wind_of(from_deg, knots))
-  verdicts(sample, sample.layouts[1], rows)
+  verdicts(sample, layout_of(sample, "worn"), rows)
 }
 
 test "gangways close ahead of a wind that fails, and reopen after it" {
@@ -48,22 +48,23 @@ test "a wind that turns before it drops closes them on the real-sized ship" {
   sample = berth.parse(north_quay_file)
   winds = each([(180.0, 34), (150.0, 18)], [(14.0, 31), (28.0, 23)])
   rows = winds.map(((from_deg, knots)) => sample.wind_of(from_deg, knots))
-  expect verdicts(sample, sample.layouts[0], rows) == [:fails_while_turning, :open]
+  expect verdicts(sample, layout_of(sample, "standard"), rows) == [:fails_while_turning, :open]
 }
 
 test "a lucky speed above the limit doesn't open them" {
   var sample = berth.parse(north_quay_file)
   sample.testing.seeds = [3]
   lucky = sample.wind_of(120.0, 30)
-  expect simulation.simulate(sample, sample.layouts[2], lucky, 3).events.is_empty()
-  expect verdicts(sample, sample.layouts[2], [lucky])[0] is :fails_now([:gangway_closes(_), ..])
+  expect simulation.simulate(sample, layout_of(sample, "storm"), lucky, 3).events.is_empty()
+  expect verdicts(sample, layout_of(sample, "storm"), [lucky])[0]
+    is :fails_now([:gangway_closes(_), ..])
 }
 
 // Each row is "from_deg,wind_kt,gust_kt". From 150°, a line of layout mixed parts at 25 knots
 // gusting 40, and by luck all hold up to 27 gusting 42. From 165°, both of those are safe.
 fn mixed_verdicts(rows: [Str], file: Str = north_quay_file) -> List<Verdict> {
   sample = berth.parse(file)
-  verdicts(sample, sample.layouts[1], rows.map(wind_in))
+  verdicts(sample, layout_of(sample, "mixed"), rows.map(wind_in))
 }
 
 test "a row's lower speeds rule out a lucky wind, and winds are compared once rounded up" {
@@ -120,7 +121,7 @@ test "the gangways are open just if no wind fails on the way from one row to the
 ) {
   set_time_limit(120s)
   sample = berth.parse(small_file)
-  worn = sample.layouts[1]
+  worn = layout_of(sample, "worn")
   steps = max(turn_deg.abs().ceil_div(15), 1)
   bearings =
     List.filled_by(steps + 1, i => (F64(first) + F64(turn_deg * i) / F64(steps)).floor_mod(360.0))
@@ -200,19 +201,13 @@ test "sharing runs between rows changes no verdict" (winds: [(Quarter, Breeze, G
   set_time_limit(120s)
   sample = berth.parse(small_file)
   rows = winds.map(((quarter, mean_kt, gusts)) => wind_from(quarter, mean_kt, gusts))
-  expect verdicts(sample, sample.layouts[1], rows)
-    == plain_verdicts(sample, sample.layouts[1], rows)
+  expect verdicts(sample, layout_of(sample, "worn"), rows)
+    == plain_verdicts(sample, layout_of(sample, "worn"), rows)
 }
 
-type WholePct = Int where 10 <= it <= 99
-type WholeLoad = Int where 50 <= it <= 600
-
 fn open_rows(working_pct: Int?, safe_kn: Int?, rows: [Wind]) -> List<Bool> {
-  var file = "{small_file}"
-  if working_pct is some(pct) { file = with_working_load(file, F64(pct)) }
-  if safe_kn is some(kn) { file = with_safe_load(file, F64(kn)) }
-  sample = berth.parse(file)
-  verdicts(sample, sample.layouts[0], rows).map(verdict => verdict is :open)
+  sample = berth.parse(with_loads(small_file, working_pct, safe_kn))
+  verdicts(sample, layout_of(sample, "sound"), rows).map(verdict => verdict is :open)
 }
 
 test "adding or lowering a load never opens a row" (

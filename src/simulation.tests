@@ -2,18 +2,17 @@ import ./edits { Edit, changed, edited }
 import ./failure { Failure }
 import ./model
 import ./samples {
-  north_quay_file, small_file, tightened, turned, with_safe_load, with_springs_at,
-  with_working_load,
+  WholePct, layout_of, north_quay_file, small_file, tightened, turned, with_loads, with_safe_load,
+  with_springs_at, with_working_load,
 }
 
 fn steady(from_deg: wind.Bearing, mean_kt: wind.Knots) -> Wind {
   Wind { from_deg, mean_kt, gust_factor: 1.0 }
 }
 
-// The sample's quay is to the east. Its layout 0 is sound, and 1 has a worn line aft.
-fn run_of(file: Str, layout_index: Int, weather: Wind, seed: Int = 1) -> Run {
+fn run_of(file: Str, layout_name: Str, weather: Wind, seed: Int = 1) -> Run {
   sample = berth.parse(file)
-  simulate(sample, sample.layouts[layout_index], weather, seed)
+  simulate(sample, layout_of(sample, layout_name), weather, seed)
 }
 
 fn Run.failures(self) -> List<Failure> { @events.map(event => event.failure) }
@@ -27,13 +26,13 @@ fn Run.first_line_parted(self) -> Text? {
 }
 
 test "in a calm, nothing moves" {
-  run = run_of(small_file, 0, steady(90.0, 0))
+  run = run_of(small_file, "sound", steady(90.0, 0))
   expect run.events.is_empty() and run.body.pose == Pose.on_marks()
 }
 
 // The breast lines haul with 900 kN, less 1,045 kN/m as she comes in, and the fenders give 2,000.
 test "tight lines haul her into the fenders, and the gangway is landed there" {
-  run = run_of(tightened(450), 0, steady(90.0, 0))
+  run = run_of(tightened(450), "sound", steady(90.0, 0))
   expect run.failures() == []
   expect run.body.pose.centre.y.is_near(-0.295, 0.005)
   expect run.gangways[0].peak_across_m < 0.001
@@ -45,7 +44,7 @@ test "a line that the others would part as she settles is seen to part in the ru
     :set("layouts.sound.aft spring.pretension_kn", "150"),
     :set("layouts.sound.aft spring.rope", `"worn"`),
   ])
-  first = run_of(tug_of_war, 0, steady(90.0, 0)).events[0]
+  first = run_of(tug_of_war, "sound", steady(90.0, 0)).events[0]
   expect first.failure == :line_parts("aft spring") and 0.0 <= first.seconds < 2.0
 }
 
@@ -56,7 +55,7 @@ fn calm_run_of_worn(breast_kn: Int, spring_kn: Int, worn_kn: Int) -> Run {
     :set("layouts.worn.fore spring.pretension_kn", "{spring_kn}"),
     :set("layouts.worn.aft breast.pretension_kn", "{worn_kn}"),
   ])
-  run_of(file, 1, steady(90.0, 0))
+  run_of(file, "worn", steady(90.0, 0))
 }
 
 test "a line that only just holds as she settles doesn't leave her short of her place" {
@@ -71,7 +70,7 @@ test "in a calm, either a line parts or no door moves" {
   expect run.first_line_parted() is not none or max(door.peak_along_m, door.peak_across_m) < 0.001
 }
 
-type Pretension = Int where 0 <= it <= 400  // These can't part a line of the first layouts.
+type Pretension = Int where 0 <= it <= 400  // These can't part a line of sound or standard.
 type Firmness = Int where 0 <= it <= 12
 
 // Runs a layout in a calm with these pretensions, on fenders of from 100 to 409,600 kN/m.
@@ -80,13 +79,13 @@ fn calm_run(is_large: Bool, pretensions: [Int], firmness: Firmness) -> Run {
   var changes: List<Edit> = [
     :set("fender_types.*.compression_m_to_kn", "[[0, 0], [1, {100 << firmness}]]"),
   ]
-  for i, tie in berth.parse(file).layouts[0].ties {
+  for i, tie in layout_of(berth.parse(file), name).ties {
     changes.push(:set("layouts.{name}.{tie.line.name}.pretension_kn", "{pretensions[i]}"))
   }
 
   var sample = berth.parse(edited(file, changes))
   sample.testing.minutes = 2
-  simulate(sample, sample.layouts[0], steady(0.0, 0), 1)
+  simulate(sample, layout_of(sample, name), steady(0.0, 0), 1)
 }
 
 // Any jolt that the start of a run gave her would be blamed on the wind.
@@ -121,26 +120,26 @@ test "however tight her lines, no door moves in a calm unless one of them parts"
 
 // On the beam, 30 knots is 291.8 kN. The two breast lines give 1,000 kN/m, and the fenders 2,000.
 test "a steady wind settles the ship where her lines or fenders balance it" {
-  off = run_of(small_file, 0, steady(90.0, 30))
+  off = run_of(small_file, "sound", steady(90.0, 30))
   expect off.events.is_empty() and off.body.pose.centre.y.is_near(0.2918, 0.003)
-  on = run_of(small_file, 0, steady(270.0, 30))
+  on = run_of(small_file, "sound", steady(270.0, 30))
   expect on.events.is_empty() and on.body.pose.centre.y.is_near(-0.1459, 0.002)
   expect on.lines[0].peak_kn == 0.0
 }
 
 test "the worn line parts first, and the gangway follows" {
-  failures = run_of(small_file, 1, steady(90.0, 37)).failures()
+  failures = run_of(small_file, "worn", steady(90.0, 37)).failures()
   expect failures[..3]
     == [:line_parts("aft breast"), :gangway_closes("main"), :gangway_falls("main")]
 }
 
 test "a run ends when the last line goes, or she swings out" {
-  expect run_of(small_file, 0, steady(90.0, 120)).failures().last() == :adrift
-  expect run_of(small_file, 1, steady(90.0, 50)).failures().last() == :swings_out
+  expect run_of(small_file, "sound", steady(90.0, 120)).failures().last() == :adrift
+  expect run_of(small_file, "worn", steady(90.0, 50)).failures().last() == :swings_out
 }
 
 test "a storm onto the quay bottoms out the fenders" {
-  expect run_of(small_file, 0, steady(270.0, 82)).failures()
+  expect run_of(small_file, "sound", steady(270.0, 82)).failures()
     == [:gangway_closes("main"), :fender_bottoms_out("F1"), :fender_bottoms_out("F2")]
 }
 
@@ -149,7 +148,7 @@ fn barely_worn_file() -> Text {
 }
 
 test "of two lines that part in one step, the weaker is first, though it's listed last" {
-  run = run_of(barely_worn_file(), 1, steady(90.0, 90))
+  run = run_of(barely_worn_file(), "worn", steady(90.0, 90))
   partings = run.events.filter(event => event.failure is :line_parts(_))
   expect partings[1].seconds - partings[0].seconds < 0.01
   expect run.first_line_parted() == "aft breast"
@@ -157,15 +156,15 @@ test "of two lines that part in one step, the weaker is first, though it's liste
 
 test "very stiff fenders don't throw the ship off" {
   file = changed(small_file, "fender_types.plain.compression_m_to_kn", "[[0, 0], [1, 5000000]]")
-  run = run_of(file, 0, steady(270.0, 60))
+  run = run_of(file, "sound", steady(270.0, 60))
   expect run.events.is_empty() and run.gangways[0].peak_across_m < 0.001
 }
 
 test "much shorter steps give the same peak loads" {
   sample = berth.parse(small_file)
   gusty = Wind { from_deg: each(20.0, 90.0, 130.0), mean_kt: 35, gust_factor: 1.4 }
-  usual = simulate(sample, sample.layouts[0], gusty, 1)
-  fine = simulate_in_steps(sample, sample.layouts[0], gusty, 1, 100)
+  usual = simulate(sample, layout_of(sample, "sound"), gusty, 1)
+  fine = simulate_in_steps(sample, layout_of(sample, "sound"), gusty, 1, 100)
   for i, line in usual.lines {
     expect line.peak_pct().is_near(fine.lines[i].peak_pct(), 0.5)
   }
@@ -178,7 +177,7 @@ test "in any wind, the events are just what broke, once each and in order" (
   is_worn: Bool,
 ) {
   weather = Wind { from_deg: F64(from_deg % 360), mean_kt, gust_factor: 1.6 }
-  run = run_of(small_file, if is_worn { 1 } else { 0 }, weather, seed)
+  run = run_of(small_file, if is_worn { "worn" } else { "sound" }, weather, seed)
   failures = run.failures()
 
   expect run.events.map(event => event.seconds).is_sorted()
@@ -198,14 +197,14 @@ test "in any wind, the events are just what broke, once each and in order" (
 // Runs the simulation and the plain model for three minutes after the build-up.
 fn run_and_model(
   file: Str,
-  layout_index: Int,
+  layout_name: Str,
   from_deg: wind.Bearing,
   mean_kt: wind.Knots,
   steps_per_second: Int? = none,
 ) -> (Run, model.Outcome) {
   var sample = berth.parse(file)
   sample.testing.minutes = 3
-  layout = sample.layouts[layout_index]
+  layout = layout_of(sample, layout_name)
   weather = model.Weather {
     from_deg,
     mean_kt: F64(mean_kt),
@@ -240,7 +239,12 @@ fn in_model_words(failure: Failure) -> Text {
 }
 
 test "each line's peak load is within 2% of the plain model's" {
-  (run, expected) = run_and_model(north_quay_file, each(0..3), each(30.0, 90.0, 170.0, 250.0), 22)
+  (run, expected) = run_and_model(
+    north_quay_file,
+    each("standard", "mixed", "storm"),
+    each(30.0, 90.0, 170.0, 250.0),
+    22,
+  )
   for line in run.lines {
     peak_kn = expected.peak_kn.get(line.name) else panic("the model has every line")
     expect line.peak_kn.is_near(peak_kn, 0.02 * peak_kn)
@@ -248,7 +252,8 @@ test "each line's peak load is within 2% of the plain model's" {
 }
 
 test "the same line parts first as in the plain model, at the same time" {
-  (run, expected) = run_and_model(north_quay_file, each(0..3), each(60.0, 90.0, 120.0), 48)
+  (run, expected) =
+    run_and_model(north_quay_file, each("standard", "mixed", "storm"), each(60.0, 90.0, 120.0), 48)
   name = run.first_line_parted() else panic("this wind parts a line")
   first = expected.failures.entry_list().first_where(entry => entry.key.ends_with(" parts"))
     else panic("it does in the model too")
@@ -273,14 +278,14 @@ fn odd_file() -> Text {
 
 // Tries three berths, two of them with the quay to port, in winds off, along and onto the quay.
 fn each_run_and_model(steps_per_second: Int?, has_loads: Bool = false) -> (Run, model.Outcome) {
-  file = each(
-    turned(north_quay_file, 215, "port"),
-    turned(small_file, 300, "starboard"),
-    turned(odd_file(), 70, "port"),
+  (file, first_layout, second_layout) = each(
+    (turned(north_quay_file, 215, "port"), "standard", "mixed"),
+    (turned(small_file, 300, "starboard"), "sound", "worn"),
+    (turned(odd_file(), 70, "port"), "sound", "worn"),
   )
   run_and_model(
-    if has_loads { with_safe_load(with_working_load(file, 55.0), 750.0) } else { file },
-    each(0, 1),
+    if has_loads { with_loads(file, 55, 750) } else { file },
+    each(first_layout, second_layout),
     each(35.0, 125.0, 195.0, 320.0),
     each(30, 55, 90),
     steps_per_second,
@@ -353,15 +358,15 @@ test "with steps as short as the plain model's, overloads come in its order" {
 
 // In 30 knots, each breast line peaks at 148 kN of the 1,000 that would break it.
 test "a line is overloaded above its working load, and goes on holding" {
-  expect run_of(with_working_load(small_file, 14.9), 0, steady(90.0, 30)).failures() == []
-  run = run_of(with_working_load(small_file, 14.7), 0, steady(90.0, 30))
+  expect run_of(with_working_load(small_file, 14.9), "sound", steady(90.0, 30)).failures() == []
+  run = run_of(with_working_load(small_file, 14.7), "sound", steady(90.0, 30))
   expect run.failures() == [:line_overloaded("fore breast"), :line_overloaded("aft breast")]
   expect run.body.pose.centre.y.is_near(0.2918, 0.003)
 }
 
 test "a line is overloaded before it parts, even within one step" {
   file = with_working_load(small_file, each(99.0, 99.999_999, 99.999_999_999_999_99))
-  run = run_of(file, each(0, 1), steady(each(45.0, 90.0), each(90, 200)))
+  run = run_of(file, each("sound", "worn"), steady(each(45.0, 90.0), each(90, 200)))
   failures = run.failures()
   expect run.first_line_parted() is not none
   for i, failure in failures {
@@ -371,7 +376,7 @@ test "a line is overloaded before it parts, even within one step" {
 
 test "of two lines that are overloaded in one step, the weaker is first, though it's listed last" {
   file = with_working_load(barely_worn_file(), 10.0)
-  events = run_of(file, 1, steady(90.0, 30)).events
+  events = run_of(file, "worn", steady(90.0, 30)).events
   expect events[1].seconds - events[0].seconds < 0.01
   expect events[0].failure == :line_overloaded("aft breast")
 }
@@ -379,8 +384,8 @@ test "of two lines that are overloaded in one step, the weaker is first, though 
 // Hauled in to 800 kN, the breast lines ease to 523 as she settles, and the springs keep 801.
 test "loads count from where she rests, and not from her marks" {
   breasts_only = with_springs_at(tightened(800), 0)
-  expect run_of(with_working_load(breasts_only, 60.0), 0, steady(90.0, 0)).events == []
-  expect run_of(with_working_load(tightened(800), 60.0), 0, steady(90.0, 0)).events == [
+  expect run_of(with_working_load(breasts_only, 60.0), "sound", steady(90.0, 0)).events == []
+  expect run_of(with_working_load(tightened(800), 60.0), "sound", steady(90.0, 0)).events == [
     Event { seconds: 0.0, failure: :line_overloaded("fore spring") },
     Event { seconds: 0.0, failure: :line_overloaded("aft spring") },
   ]
@@ -391,7 +396,7 @@ test "a line that's hauled in to just its working load isn't overloaded" {
   pct = each(1..100)
   expect run_of(
     with_working_load(with_springs_at(small_file, 10 * pct), F64(pct)),
-    0,
+    "sound",
     steady(90.0, 0),
   ).events == []
 }
@@ -403,10 +408,10 @@ fn Run.bollard_peaks(self) -> List<(Text, F64)> {
 // Each spring runs 40 m along the quay and 9 m up, so 9/41 of its tension lifts the bollard.
 test "opposed springs cancel at their bollard, but for their upward pull" {
   level = with_safe_load(with_springs_at(small_file, 410), 179.0)
-  run = run_of(level, 0, steady(90.0, 0))
+  run = run_of(level, "sound", steady(90.0, 0))
   expect run.events == [] and run.bollard_peaks()[1] == ("middle", 0.0)
 
-  raised = run_of(changed(level, "fairleads.*.height_m", "9"), 0, steady(90.0, 0))
+  raised = run_of(changed(level, "fairleads.*.height_m", "9"), "sound", steady(90.0, 0))
   expect raised.bollard_peaks() == [("aft", 0.0), ("middle", 180.0), ("fore", 0.0)]
   expect raised.events == [Event { seconds: 0.0, failure: :bollard_overloaded("middle") }]
 }
@@ -415,12 +420,12 @@ test "a bollard that bears just its safe load isn't overloaded" {
   pretension_kn = 10 * each(1..100)
   raised = changed(with_springs_at(small_file, pretension_kn), "fairleads.*.height_m", "9")
   safe_kn = F64(pretension_kn) * 18.0 / 41.0
-  expect run_of(with_safe_load(raised, safe_kn), 0, steady(90.0, 0)).events == []
+  expect run_of(with_safe_load(raised, safe_kn), "sound", steady(90.0, 0)).events == []
 }
 
 test "a bollard bears its line's whole breaking load, however fast the line parts" {
   file = with_safe_load(small_file, 199.9)
-  run = run_of(file, 1, steady(90.0, each(37, 90, 200)))
+  run = run_of(file, "worn", steady(90.0, each(37, 90, 200)))
   failures = run.failures()
   parting = failures.find(:line_parts("aft breast")) else panic("this wind parts the worn line")
   expect failures[..parting].has(:bollard_overloaded("aft"))
@@ -432,15 +437,14 @@ test "a line that has parted adds nothing to its bollard" {
   extra = `{"fairlead": "stern", "bollard": "aft", "rope": "plain", "pretension_kn": 0}`
   doubled =
     edited(small_file, [:set("bollards.aft.places", "2"), :add("layouts.worn.extra", extra)])
-  run = run_of(with_safe_load(doubled, 5000.0), 1, steady(90.0, 60))
+  run = run_of(with_safe_load(doubled, 5000.0), "worn", steady(90.0, 60))
   expect run.lines.filter(line => line.is_broken).map(line => line.name) == ["aft breast"]
   sound = run.lines.first_where(line => line.name == "extra") else panic("it was added")
   expect sound.peak_kn > 500.0
   expect run.bollards[0].peak_kn.is_near(sound.peak_kn, 1e-9)
 }
 
-type WholePct = Int where 1 <= it <= 99
-type WholeLoad = Int where 1 <= it <= 1500
+type HeavyLoad = Int where 1 <= it <= 1500  // These reach the real-sized ship's bollard loads.
 
 test "loads add their overloads to a run, and change nothing else" (
   is_large: Bool,
@@ -448,14 +452,18 @@ test "loads add their overloads to a run, and change nothing else" (
   from_deg: u16,
   mean_kt: u8,
   working_pct: WholePct,
-  safe_kn: WholeLoad,
+  safe_kn: HeavyLoad,
 ) {
-  file = if is_large { north_quay_file } else { small_file }
+  (file, names) = if is_large {
+    (north_quay_file, ["standard", "mixed"])
+  } else {
+    (small_file, ["sound", "worn"])
+  }
+
   weather = Wind { from_deg: F64(from_deg % 360), mean_kt: mean_kt % 100, gust_factor: 1.6 }
-  layout_index = if is_second_layout { 1 } else { 0 }
-  plain = run_of(file, layout_index, weather)
-  with_loads = with_safe_load(with_working_load(file, F64(working_pct)), F64(safe_kn))
-  rated = run_of(with_loads, layout_index, weather)
+  layout_name = if is_second_layout { names[1] } else { names[0] }
+  plain = run_of(file, layout_name, weather)
+  rated = run_of(with_loads(file, working_pct, safe_kn), layout_name, weather)
 
   expect rated.body == plain.body and rated.gangways == plain.gangways
   expect rated.lines.map(line => line.peak_kn) == plain.lines.map(line => line.peak_kn)

@@ -1,10 +1,10 @@
 import ./edits { edited }
 import ./failure { Failure }
-import ./samples { north_quay_file, small_file }
+import ./samples { layout_of, north_quay_file, small_file }
 
 test "each onset is the lowest speed at which any seed has that failure" {
   sample = berth.parse(small_file)
-  layout = sample.layouts[each(0, 1)]
+  layout = layout_of(sample, each("sound", "worn"))
   finding = in_direction(sample, layout, each(45.0, 90.0, 270.0))
   expect finding.onsets[0].mean_kt == finding.limit.knots() + 1
 
@@ -22,7 +22,7 @@ test "each onset is the lowest speed at which any seed has that failure" {
 test "a sequence goes on to the top speed, or until a line has parted and she has left" {
   var sample = berth.parse(north_quay_file)
   sample.testing = berth.Testing { seeds: [1, 2], minutes: 1, top_speed_kt: each(30..45) }
-  mixed = sample.layouts[1]
+  mixed = layout_of(sample, "mixed")
   from_deg = each(90.0, 150.0)
 
   var lowest = Map<Failure, Int>()
@@ -50,14 +50,15 @@ test "the first line to part is found even if she swings out in a lower wind" {
   ])
   var sample = berth.parse(file)
   sample.testing.top_speed_kt = 80
-  storm = simulation.simulate(sample, sample.layouts[0], sample.wind_of(30.0, 80), 2)
+  storm = simulation.simulate(sample, layout_of(sample, "sound"), sample.wind_of(30.0, 80), 2)
   expect storm.lines.any(line => line.is_broken)
-  expect in_direction(sample, sample.layouts[0], 30.0).first_parting() is some(("fore breast", _))
+  expect in_direction(sample, layout_of(sample, "sound"), 30.0).first_parting()
+    is some(("fore breast", _))
 }
 
 test "an onset's seed shows its failure again" {
   sample = berth.parse(small_file)
-  worn = sample.layouts[1]
+  worn = layout_of(sample, "worn")
   for onset in in_direction(sample, worn, 90.0).onsets {
     run = simulation.simulate(sample, worn, sample.wind_of(90.0, onset.mean_kt), onset.seed)
     expect run.events.any(event => event.failure == onset.failure)
@@ -66,7 +67,7 @@ test "an onset's seed shows its failure again" {
 
 test "of all directions, a wind off the quay is the worst for the worn line" {
   sample = berth.parse(small_file)
-  findings = all_round(sample, sample.layouts[1])
+  findings = all_round(sample, layout_of(sample, "worn"))
   expect findings.map(finding => finding.from_deg) == [0.0, 90.0, 180.0, 270.0]
   expect lowest_limit(findings) == findings[1].limit
   expect findings[1].first_parting() == ("aft breast", findings[1].limit.knots() + 1)
