@@ -16,6 +16,33 @@ fn refused(message: Str) -> CommandResult {
   CommandResult { exit_code: 1, stderr: "berth: {message}\n" }
 }
 
+// A forecast of hourly rows from 08:00, each written as "from_deg,wind_kt,gust_kt".
+fn hourly(winds: [Str]) -> Text {
+  var rows = "time,from_deg,wind_kt,gust_kt\n"
+  for i, cells in winds { rows += "2027-01-09T{(8 + i).zero_pad(2)}:00:00Z,{cells}\n" }
+  rows
+}
+
+const passing_gale = ["90,10,14", "90,20,", "90,30,42", "90,10,14"]
+
+fn run_forecast(file: Str, winds: [Str], options: Str = "") -> CommandResult {
+  write_file("berth.json", file)
+  write_file("winds.csv", hourly(winds))
+  run_command("forecast berth.json winds.csv {options}")
+}
+
+// Each command's name, and the arguments that follow its berth file.
+fn each_command(one_wind: Str = "--from 90 --wind 40") -> (Str, Str) {
+  write_file("gale.csv", hourly(passing_gale))
+  each(
+    ("check", ""),
+    ("run", one_wind),
+    ("limits", "--from 90"),
+    ("compare", ""),
+    ("forecast", "gale.csv"),
+  )
+}
+
 test "check counts the lines on each bollard" with scenarios {
   with_tool(() => {
     expect run_command("check small.json") == printed("""
@@ -261,18 +288,9 @@ test "two layouts that are alike meet the same gusts, and tie" with scenarios {
   })
 }
 
-const passing_gale = """
-  time,from_deg,wind_kt,gust_kt
-  2027-01-09T08:00:00Z,90,10,14
-  2027-01-09T09:00:00Z,90,20,
-  2027-01-09T10:00:00Z,90,30,42
-  2027-01-09T11:00:00Z,90,10,14
-  """
-
 test "forecast says when to close and reopen the gangways" with scenarios {
   with_tool(() => {
-    write_file("gale.csv", passing_gale)
-    result = run_command("forecast small.json gale.csv --layout worn")
+    result = run_forecast(small_file, passing_gale, "--layout worn")
     expect result == printed("""
       Forecast for layout worn
       Close the gangways at 2027-01-09T09:00:00Z.
@@ -291,10 +309,9 @@ test "forecast says when to close and reopen the gangways" with scenarios {
 test "forecast names the line that parts, even if it holds at the row's own speed" with scenarios {
   with_tool(() => {
     write_file("quay.json", north_quay_file)
-    write_file("storm.csv", "time,from_deg,wind_kt,gust_kt\n2027-01-09T08:00:00Z,180,57,")
     lucky = run_command("run quay.json --layout standard --from 180 --wind 57")
     expect lucky.exit_code == 0 and not lucky.stdout.contains("parted")
-    expect run_command("forecast quay.json storm.csv --layout standard").stdout.ends_with(
+    expect run_forecast(north_quay_file, ["180,57,"], "--layout standard").stdout.ends_with(
       `CLOSED: gangway "aft" must close, then line "aft breast 1" parts, `
         + "then gangway \"aft\" falls, then the ship swings out of her berth\n"
     )
@@ -303,7 +320,8 @@ test "forecast names the line that parts, even if it holds at the row's own spee
 
 test "forecast warns of the first gangway to fall" with scenarios {
   with_tool(() => {
-    result = run_forecast(north_quay_file, "standard", ["90,22,31", "90,30,42", "90,35,49"])
+    result =
+      run_forecast(north_quay_file, ["90,22,31", "90,30,42", "90,35,49"], "--layout standard")
     expect result == printed("""
       Forecast for layout standard
       Close the gangways at 2027-01-09T08:00:00Z.
@@ -316,19 +334,11 @@ test "forecast warns of the first gangway to fall" with scenarios {
   })
 }
 
-// Makes a forecast of hourly rows, each written as "from_deg,wind_kt,gust_kt".
-fn run_forecast(file: Str, layout: Str, winds: [Str], options: Str = "") -> CommandResult {
-  var rows = "time,from_deg,wind_kt,gust_kt\n"
-  for i, cells in winds { rows += "2027-01-09T{(8 + i).zero_pad(2)}:00:00Z,{cells}\n" }
-  write_file("berth.json", file)
-  write_file("winds.csv", rows)
-  run_command("forecast berth.json winds.csv --layout {layout} {options}")
-}
-
 test "forecast closes them if the wind may turn before it drops, or rise before it turns"
     with scenarios {
   with_tool(() => {
-    result = run_forecast(small_file, "sound", ["90,18,25", "180,34,47", "180,34,47", "90,18,25"])
+    result =
+      run_forecast(small_file, ["90,18,25", "180,34,47", "180,34,47", "90,18,25"], "--layout sound")
     expect result == printed("""
       Forecast for layout sound
       Close the gangways at 2027-01-09T08:00:00Z.
@@ -347,7 +357,8 @@ test "forecast closes them if the wind may turn before it drops, or rise before 
 
 test "forecast tries a turn of under 15° too" with scenarios {
   with_tool(() => {
-    result = run_forecast(small_file, "sound", ["46,28,39", "60,24,33", "180,23,32", "90,18,25"])
+    result =
+      run_forecast(small_file, ["46,28,39", "60,24,33", "180,23,32", "90,18,25"], "--layout sound")
     expect result == printed("""
       Forecast for layout sound
       Close the gangways at 2027-01-09T08:00:00Z.
@@ -365,7 +376,8 @@ test "forecast tries a turn of under 15° too" with scenarios {
 // By luck, mixed's lines hold in every run up to 27 knots gusting 42.
 test "forecast doesn't reopen them in a stronger wind than one that parts a line" with scenarios {
   with_tool(() => {
-    result = run_forecast(north_quay_file, "mixed", ["150,25,40", "150,27,42", "150,27,36"])
+    result =
+      run_forecast(north_quay_file, ["150,25,40", "150,27,42", "150,27,36"], "--layout mixed")
     expect result == printed("""
       Forecast for layout mixed
       Close the gangways at 2027-01-09T08:00:00Z.
@@ -381,7 +393,8 @@ test "forecast doesn't reopen them in a stronger wind than one that parts a line
 
 test "forecast counts a gentler wind that fails in a later row" with scenarios {
   with_tool(() => {
-    result = run_forecast(north_quay_file, "mixed", ["150,20,28", "150,27,42", "150,25,40"])
+    result =
+      run_forecast(north_quay_file, ["150,20,28", "150,27,42", "150,25,40"], "--layout mixed")
     expect result == printed("""
       Forecast for layout mixed
       Close the gangways at 2027-01-09T08:00:00Z.
@@ -399,7 +412,7 @@ test "forecast closes them if the wind rises or drops through a speed that fails
   set_time_limit(120s)
   with_tool(() => {
     winds = ["60,13,29", "60,21,29", "60,21,29", "60,13,29", "60,8,12", "60,18,25"]
-    expect run_forecast(north_quay_file, "standard", winds) == printed("""
+    expect run_forecast(north_quay_file, winds, "--layout standard") == printed("""
       Forecast for layout standard
       Close the gangways at 2027-01-09T08:00:00Z.
       They may reopen at 2027-01-09T09:00:00Z, if nothing is damaged.
@@ -422,7 +435,7 @@ test "forecast tries those speeds all through a turn, and gives the turn's reaso
   set_time_limit(120s)
   with_tool(() => {
     winds = ["30,13,29", "60,21,28", "45,13,29", "75,21,28"]
-    expect run_forecast(north_quay_file, "standard", winds) == printed("""
+    expect run_forecast(north_quay_file, winds, "--layout standard") == printed("""
       Forecast for layout standard
       Close the gangways at 2027-01-09T08:00:00Z.
       They may reopen at 2027-01-09T11:00:00Z, if nothing is damaged.
@@ -438,28 +451,21 @@ test "forecast tries those speeds all through a turn, and gives the turn's reaso
 
 test "forecast leaves them open in a breeze, and names a bad file" with scenarios {
   with_tool(() => {
-    write_file("breeze.csv", passing_gale.replace("30,42", "5,7"))
-    expect run_command("forecast small.json breeze.csv").stdout.count("may stay open") == 2
+    breeze = ["90,10,14", "90,20,", "90,5,7", "90,10,14"]
+    expect run_forecast(small_file, breeze).stdout.count("may stay open") == 2
 
-    write_file("bad.csv", passing_gale.replace("30,42", "42,30"))
-    expect run_command("forecast small.json bad.csv")
-      == refused(`bad.csv: the row for "2027-01-09T10:00:00Z": gust_kt is below wind_kt`)
+    expect run_forecast(small_file, ["90,10,14", "90,20,", "90,42,30", "90,10,14"])
+      == refused(`winds.csv: the row for "2027-01-09T10:00:00Z": gust_kt is below wind_kt`)
   })
 }
 
 test "--seed and --gust-factor do just what they would in the file" with scenarios {
   with_tool(() => {
-    write_file("gale.csv", passing_gale)
     write_file("set.json", edited(small_file, [
       :set("testing.seeds", "[7]"),
       :add("testing.gust_factor", "2"),
     ]))
-    (name, rest) = each(
-      ("run", "--from 90 --wind 20"),
-      ("limits", "--from 90"),
-      ("compare", ""),
-      ("forecast", "gale.csv"),
-    )
+    (name, rest) = each_command(one_wind: "--from 90 --wind 20")
     in_file = run_command("{name} set.json {rest}")
     expect in_file.exit_code == 0
     expect in_file == run_command("{name} small.json {rest} --seed 7 --gust-factor 2")
@@ -606,16 +612,10 @@ test "run says that a line parted in both of its shares" with scenarios {
 
 test "--working-load does just what it would on every rope in the file" with scenarios {
   with_tool(() => {
-    write_file("gale.csv", passing_gale)
     write_file("set.json", changed(rated_file, "ropes.*.working_load_pct", "60.5"))
     with_none = edited(rated_file, [:remove("ropes.*.working_load_pct")])
     write_file("other.json", each("{rated_file}", with_none))
-    (name, rest) = each(
-      ("run", "--from 90 --wind 40"),
-      ("limits", "--from 90"),
-      ("compare", ""),
-      ("forecast", "gale.csv"),
-    )
+    (name, rest) = each_command()
     in_file = run_command("{name} set.json {rest}")
     expect in_file.exit_code == 0
     expect in_file == run_command("{name} other.json {rest} --working-load 60.5")
@@ -724,10 +724,11 @@ test "compare ranks by overloads, and its brackets still mean parting" with scen
 test "forecast closes them for an overload, in a row or in a turn" with scenarios {
   with_tool(() => {
     file = changed(rated_file, "gangways.main.closes_across_m", "0.2")
-    result = run_forecast(file, "mixed", [
+    winds = [
       "180,20,20", "180,40,40", "0,40,40", "0,20,20", "90,20,20", "90,39,39", "90,58,58",
       "90,25,25",
-    ])
+    ]
+    result = run_forecast(file, winds, "--layout mixed")
     expect result == printed("""
       Forecast for layout mixed
       Working loads apply to lines and bollards.
@@ -754,23 +755,23 @@ test "a working load that fails one row doesn't reopen the others" with scenario
   set_time_limit(120s)
   with_tool(() => {
     winds = ["170,35,49", "60,10,14", "60,21,29"]
-    expect run_forecast(north_quay_file, "standard", winds, "--working-load 45") == printed("""
-      Forecast for layout standard
-      Working loads apply to lines.
-      Close the gangways at 2027-01-09T08:00:00Z.
+    expect run_forecast(north_quay_file, winds, "--layout standard --working-load 45")
+      == printed("""
+        Forecast for layout standard
+        Working loads apply to lines.
+        Close the gangways at 2027-01-09T08:00:00Z.
 
-      Time                  From  Wind              Gangways
-      2027-01-09T08:00:00Z  170°  35 kt gusting 49  CLOSED: line "aft breast 1" is overloaded
-      2027-01-09T09:00:00Z   60°  10 kt gusting 14  CLOSED ahead of the next row's wind
-      2027-01-09T10:00:00Z   60°  21 kt gusting 29  CLOSED since a gentler wind from this bearing fails
-      """)
+        Time                  From  Wind              Gangways
+        2027-01-09T08:00:00Z  170°  35 kt gusting 49  CLOSED: line "aft breast 1" is overloaded
+        2027-01-09T09:00:00Z   60°  10 kt gusting 14  CLOSED ahead of the next row's wind
+        2027-01-09T10:00:00Z   60°  21 kt gusting 29  CLOSED since a gentler wind from this bearing fails
+        """)
   })
 }
 
 test "forecast says under each layout's heading that working loads apply" with scenarios {
   with_tool(() => {
-    write_file("gale.csv", passing_gale)
-    output = run_command("forecast small.json gale.csv --working-load 50").stdout
+    output = run_forecast(small_file, passing_gale, "--working-load 50").stdout
     for name in ["sound", "worn"] {
       expect output.contains("Forecast for layout {name}\nWorking loads apply to lines.\n")
     }
@@ -930,18 +931,8 @@ test "compare closes several bollards, in any order and however often they're na
 
 test "forecast follows the moved lines" with scenarios {
   with_tool(() => {
-    write_file("berth.json", rated_file)
-    write_file(
-      "winds.csv",
-      """
-        time,from_deg,wind_kt,gust_kt
-        2027-01-09T08:00:00Z,90,10,10
-        2027-01-09T09:00:00Z,90,14,14
-        2027-01-09T10:00:00Z,90,28,28
-        2027-01-09T11:00:00Z,90,12,12
-        """,
-    )
-    result = run_command("forecast berth.json winds.csv --layout soft --close-bollard fore")
+    winds = ["90,10,10", "90,14,14", "90,28,28", "90,12,12"]
+    result = run_forecast(rated_file, winds, "--layout soft --close-bollard fore")
     expect result == printed("""
       In layout soft, line "fore breast" moves from bollard "fore" to "spare".
 
@@ -981,17 +972,6 @@ test "closing a bollard that isn't in the file is refused" with scenarios {
     expect run_command("check berth.json --close-bollard fore --close-bollard B9")
       == refused(`berth.json: there's no bollard named "B9"`)
   })
-}
-
-fn each_command() -> (Str, Str) {
-  write_file("gale.csv", passing_gale)
-  each(
-    ("check", ""),
-    ("run", "--from 90 --wind 40"),
-    ("limits", "--from 90"),
-    ("compare", ""),
-    ("forecast", "gale.csv"),
-  )
 }
 
 type FewSeeds = Int where 1 <= it <= 3
@@ -1064,10 +1044,9 @@ test "closing a bollard mends no mistake in a file, and no moves are printed" wi
     expect run_command("check full.json --close-bollard middle")
       == refused(`full.json: layouts.soft: bollard "middle" has 1 place, but gets 2 lines`)
 
-    write_file("berth.json", rated_file)
-    write_file("bad.csv", passing_gale.replace("30,42", "42,30"))
-    expect run_command("forecast berth.json bad.csv --close-bollard fore")
-      == refused(`bad.csv: the row for "2027-01-09T10:00:00Z": gust_kt is below wind_kt`)
+    winds = ["90,10,14", "90,20,", "90,42,30", "90,10,14"]
+    expect run_forecast(rated_file, winds, "--close-bollard fore")
+      == refused(`winds.csv: the row for "2027-01-09T10:00:00Z": gust_kt is below wind_kt`)
   })
 }
 
