@@ -1,6 +1,7 @@
 // The compare command.
+import json
 import server/scenarios { run_command, write_file }
-import /src/edits { changed }
+import /src/edits { changed, edited }
 import /src/main { printed, with_tool }
 import /src/samples { small_file, turned }
 
@@ -44,6 +45,31 @@ test "two layouts that are alike meet the same gusts, and tie" with scenarios {
 
       Highest limit in its worst direction: sound or worn
 
+      """)
+  })
+}
+
+test "compare names the layouts that tie, and not one that lies between them" with scenarios {
+  with_tool(() => {
+    sound = json.parse(small_file).at("layouts").at("sound").decode<json.Tree>()
+    file = edited(small_file, [
+      :set("orientation.quay_side", `"port"`),
+      :add("layouts.twin", sound.json()),
+      :set("testing.top_speed_kt", "42"),
+    ])
+    write_file("berth.json", file)
+    expect run_command("compare berth.json --seed 1 --gust-factor 1") == printed("""
+      Wind limits by layout, and in brackets the wind that first parts a line
+      Mean winds up to 42 kt with a gust factor of 1, 1 seed, 2 min each.
+
+       From  sound   worn        twin
+         0°  42+ kt  42+ kt      42+ kt
+        90°  42+ kt  42+ kt      42+ kt
+       180°  42+ kt  42+ kt      42+ kt
+       270°  38 kt   34 kt (35)  38 kt
+      Worst  38 kt   34 kt (35)  38 kt
+
+      Highest limit in its worst direction: sound or twin
       """)
   })
 }

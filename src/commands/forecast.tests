@@ -173,3 +173,37 @@ test "forecast leaves them open in a breeze, and names a bad file" with scenario
       == refused(`winds.csv: the row for "2027-01-09T10:00:00Z": gust_kt is below wind_kt`)
   })
 }
+
+test "forecast rounds each mean up, and raises its gust by as much" with scenarios {
+  with_tool(() => {
+    winds = ["360,0,4", "0,9.2,14.2", "90,15,", "90,22.5,32.5", "90,12,17"]
+    expect run_forecast(small_file, winds, "--layout worn") == printed("""
+      Forecast for layout worn
+      Close the gangways at 2027-01-09T10:00:00Z.
+      They may reopen at 2027-01-09T12:00:00Z, if nothing is damaged.
+
+      Time                  From  Wind              Gangways
+      2027-01-09T08:00:00Z  360°  1 kt gusting 5    open
+      2027-01-09T09:00:00Z    0°  10 kt gusting 15  open
+      2027-01-09T10:00:00Z   90°  15 kt gusting 21  CLOSED ahead of the next row's wind
+      2027-01-09T11:00:00Z   90°  23 kt gusting 33  CLOSED: line "aft breast" parts, then gangway "main" falls
+      2027-01-09T12:00:00Z   90°  12 kt gusting 17  open
+      """)
+  })
+}
+
+test "forecast refuses a row that only its time zone makes look later" with scenarios {
+  with_tool(() => {
+    write_file(
+      "winds.csv",
+      """
+        time,from_deg,wind_kt,gust_kt
+        2027-01-09T09:00:00Z,90,10,14
+        2027-01-09T09:30:00+01:00,90,10,14
+        """,
+    )
+    expect run_command("forecast small.json winds.csv") == refused(
+      `winds.csv: the row for "2027-01-09T09:30:00+01:00": it isn't later than the row above`
+    )
+  })
+}

@@ -2,7 +2,7 @@
 import server/scenarios { run_command, write_file }
 import /src/edits { changed }
 import /src/main { printed, with_tool }
-import /src/samples { small_file, tightened }
+import /src/samples { small_file, tightened, with_thin_fenders }
 
 // By hand, the worn line's half of the wind's force reaches 200 kN at 35.1 knots.
 test "limits gives the limit, and the failures beyond it" with scenarios {
@@ -63,5 +63,26 @@ test "a direction in which nothing fails has an open-ended limit" with scenarios
     write_file("light.json", changed(small_file, "testing.top_speed_kt", "10"))
     expect run_command("limits light.json --from 0").stdout
       .ends_with("  0°  10+ kt  none           none\n")
+  })
+}
+
+test "limits finds no safe wind if her lines crush the fenders" with scenarios {
+  with_tool(() => {
+    write_file(
+      "crushed.json",
+      changed(with_thin_fenders(tightened(800)), "testing.top_speed_kt", "10"),
+    )
+    result = run_command("limits crushed.json --layout sound --from 90 --seed 1 --gust-factor 1")
+    expect result == printed("""
+      Wind limits of layout sound
+      Mean winds up to 10 kt with a gust factor of 1, 1 seed, 2 min each.
+
+      From         Limit  First failure            First line to part
+       90°  no safe wind  fender "F1" bottoms out  none
+
+      From  Wind  Seed  What fails as the wind rises
+       90°  0 kt     1  fender "F1" bottoms out
+            0 kt     1  fender "F2" bottoms out
+      """)
   })
 }

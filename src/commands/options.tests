@@ -126,3 +126,35 @@ test "any --seed and --layout options do just what a file with only those would"
     expect run_command("{name} small.json {rest}{options}") == by_hand
   })
 }
+
+test "of an option that can't add up, the last counts" with scenarios {
+  with_tool(() => {
+    first = "--from 270 --wind 50 --gust-factor 2 --working-load 10"
+    last = "--from 90 --wind 30 --gust-factor 1 --working-load 40"
+    expect run_command("run small.json --layout sound --seed 1 {first} {last}") == printed("""
+      Layout sound, wind from 90° at 30 kt gusting 30
+      0 of 1 seed had a failure. The worst was seed 1.
+
+      Gangway  Most along  Most across
+      main         0.00 m       0.30 m
+
+      Line         Peak load  Of breaking  Of working
+      fore breast     148 kN          15%         37%
+      fore spring       0 kN           0%          0%
+      aft spring        0 kN           0%          0%
+      aft breast      148 kN          15%         37%
+
+      Fender  Of full compression
+      F1                       0%
+      F2                       0%
+      """)
+  })
+}
+
+test "--layout doesn't hide a mistake in another layout" with scenarios {
+  with_tool(() => {
+    write_file("full.json", changed(small_file, "bollards.middle.places", "1"))
+    expect run_command("limits full.json --layout worn")
+      == refused(`full.json: layouts.sound: bollard "middle" has 1 place, but gets 2 lines`)
+  })
+}
