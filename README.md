@@ -149,25 +149,57 @@ There are no waves, current, tide, heel or fender friction. Winch brakes never s
 never give way.
 
 ## Limits of the program
+The figures here are for layout standard of examples/north-quay.json.
+
+**Runs and wind limits**
 - Working loads and safe loads are the only safety margin, and fenders have none.
 - One failure closes every gangway, even if it's a fender's, a bollard's or another gangway's. So
   does a crushed fender or an overload in a calm, though no door moves.
-- A failure between two rows rules out stronger winds from its bearing, as a row's does. So the winds
-  between closed rows are run too, and a storm that keeps swinging round is slow to forecast.
+- `run` shows one seed, which may not have every failure or the largest movement.
+- She counts as lost only at a turn of 10° or with every line parted, however far off she is.
+- The directions of `compare` and `limits` start from north and not from her bow, so the worst limit
+  can miss a wind on her beam.
+- A failure doesn't reach across commands, seeds, lengths of run or neighbouring bearings. Slack
+  lines make her motion irregular, so more seeds or longer runs can lower a limit. From 60°, it's
+  24 kt with seed 3 alone, and 19 kt with the usual five.
+- The peak gust is that of an average ten minutes, so a short run or a single seed may miss it.
+- If different lines part at one speed with different seeds, a working load can change which is
+  named as the first to part.
+- There's no quay wall, so the hull meets only the fenders, and striking the quay isn't a failure.
+- Nothing says where she comes to rest, which may be metres from her marks or off the fenders.
+- A ship that's held at only one end may find no rest, and so close a gangway in a calm.
+
+**Forecasts**
+- A gust that equals the mean is a steady wind, so leave `gust_kt` empty if you don't know it. From
+  60°, 31 kt gusting 31 is open, though the limit is 19 kt.
+- A calm's bearing counts as a turn, so it can close the gangways.
+- A steadier wind can be open though a lower, gustier one fails. From 60°, 20 kt gusting 28 is
+  closed, and 21 kt gusting 28.5 is open.
 - These winds aren't tried between two rows, and any of them could fail while the gangways are open:
   - bearings in between those of the turn, which are up to 15° apart
-  - the longer way round, unless the rows' bearings are opposite
+  - the longer way round, even if the rows' bearings are only a degree from opposite
   - means between whole knots, and a mean or a gust that's above both rows'
   - a gust that changes out of step with the mean, as when the gusts rise first. So if the rows' means
     are equal or a knot apart, no gust between theirs is tried
   - the lower speeds of a mean that's between the rows'
-- A failure doesn't reach across commands, seeds, lengths of run or neighbouring bearings. Slack
-  lines make her motion irregular, so more seeds or longer runs can lower a limit.
-- A ship that's held at only one end may find no rest, and so close a gangway in a calm.
-- The peak gust is that of an average ten minutes, so a short run or a single seed may miss it.
+- A failure between two rows rules out stronger winds from its bearing, as a row's does. So the winds
+  between closed rows are run too, and a storm that keeps swinging round is slow to forecast.
+
+**Files and options**
+- `--working-load` can be looser than the file's and so take margin away, and the answer doesn't show
+  the figure.
+- A pretension above the working load isn't refused, and passes unseen if the line eases as she
+  settles.
 - A line from a closed bollard goes to the nearest free place, however far away or weak that is. On
   a full quay it may be at the ship's other end, so read the moves.
-- There's no quay wall, so the hull meets only the fenders, and striking the quay isn't a failure.
+- The order of a layout's lines decides where they go from closed bollards, and so can change its
+  limit.
+- Closing a bollard can raise a limit, and nothing warns of a poor lead or that she has no springs
+  left.
+- `check` passes a seed that the file repeats, which is then counted each time, and a fairlead whose
+  `inboard_m` is wider than the ship.
+- A hard stop at the end of a fender's curve needs very short steps, so a command can take minutes,
+  with no warning.
 
 ## What's proved
 A *run* is one simulation of one layout, with one wind and one seed. The proofs cover the answers
