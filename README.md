@@ -1,37 +1,38 @@
 # berth
 
-Steps a moored ship through seeded gusts, against stretchy ropes and rubber fenders. It finds the
-wind limit in each direction, what fails beyond it, and when a forecast means that the gangways must
-close.
+A tall cruise ship catches enough wind to pull her gangway off the quay. This command tells terminal
+staff when a forecast means that the gangways must close, how much wind each mooring layout can take,
+and which line would part first. It finds out by simulating the ship in gusts, against stretchy
+ropes and rubber fenders.
 
-A *failure* is a gangway that must close or falls, a line or a bollard that's overloaded, a line
-that parts, a fender that bottoms out, or the ship leaving her berth. A *limit* is the highest mean
-wind up to which no seed has one. **Without working loads and safe loads, limits include no safety
-margin:** a line then counts only when it parts, and bollards don't count at all. The model hasn't
-been checked against a real ship.
+The model hasn't been checked against a real ship. **Without working loads and safe loads, its
+answers include no safety margin,** since a line then counts only when it parts, and bollards don't
+count at all.
 
 ## Running it
-`stet build` writes the program to tmp/main.
+Run `stet build`, which writes the program to tmp/main. Every command reads a berth file, which
+describes the ship, the quay and one or more *layouts* of her lines.
 
-    tmp/main check examples/north-quay.json
-    tmp/main compare examples/north-quay.json
-    tmp/main limits examples/north-quay.json --layout standard --from 30
-    tmp/main run examples/north-quay.json --layout standard --from 30 --wind 39 --seed 1
-    tmp/main forecast examples/north-quay.json examples/forecast.csv
+To find when the gangways must close, give it a forecast too:
 
-| Command | What it prints |
-|-|-|
-| `check` | Whether the file is in order, and how many lines are on each bollard |
-| `compare` | The layouts' limits side by side, and the layout whose worst direction is best |
-| `limits` | Each direction's limit, and the sequence of failures beyond it |
-| `run` | The failures, movements and peak loads in one wind |
-| `forecast` | When to close and reopen the gangways, and what would fall or part first |
+    $ tmp/main forecast examples/north-quay.json examples/forecast.csv --layout standard
+    Forecast for layout standard
+    Close the gangways at 2027-01-09T10:00:00+01:00.
+    They may reopen at 2027-01-09T18:00:00+01:00, if nothing is damaged.
 
-Each covers every layout, unless you name some with `--layout`. `--seed`, `--gust-factor` and
-`--working-load` override the file. `--layout` and `--seed` add up, and a repeat counts once. Layouts
-come in the file's order, and seeds in the order given. If `--gust-factor`, `--working-load`, `--from`
-or `--wind` is repeated, the last one counts. The third example prints:
+    Time                       From  Wind                Gangways
+    2027-01-09T08:00:00+01:00   20°  12 kt gusting 17    open
+    2027-01-09T10:00:00+01:00   45°  17 kt gusting 24    CLOSED ahead of the next row's wind
+    2027-01-09T12:00:00+01:00   70°  23 kt gusting 32    CLOSED: gangway "forward" must close
+    2027-01-09T14:00:00+01:00   90°  34 kt gusting 48    CLOSED: gangway "aft" must close, then gangway "forward" falls, then line "aft breast 1" parts, then the ship swings out of her berth
+    2027-01-09T16:00:00+01:00  120°  24 kt gusting 33    CLOSED: gangway "aft" must close
+    2027-01-09T18:00:00+01:00  160°  20 kt gusting 28    open
+    2027-01-09T20:00:00+01:00  190°  14 kt gusting 19.6  open
 
+To find how much wind a layout can take, ask for its limits. Without `--from`, you get every
+direction's.
+
+    $ tmp/main limits examples/north-quay.json --layout standard --from 30
     Wind limits of layout standard
     Mean winds up to 80 kt with a gust factor of 1.4, 5 seeds, 10 min each.
 
@@ -51,9 +52,27 @@ or `--wind` is repeated, the last one counts. The third example prints:
           39 kt     1  line "fore spring 2" parts
           39 kt     1  the ship swings out of her berth
 
-The exit code is 0 for any answer, 1 for a mistake in a file or in a layout's or a bollard's name,
-or a line with nowhere to go, 2 for a bad option or a file that can't be read, 3 if output was lost,
-and 141 if its pipe was closed.
+A *run* is one simulation of one layout in one wind, and its *seed* chooses the pattern of gusts. A
+*failure* is a gangway that must close or falls, a line or a bollard that's overloaded, a line that
+parts, a fender that bottoms out, or the *loss* of the ship from her berth. A *limit* is the highest
+mean wind up to which no seed's run has a failure.
+
+There are three more commands. `check` says whether the file is in order, and counts the lines on
+each bollard. `compare` sets the layouts' limits side by side, and names the one whose worst
+direction is best. `run` shows the failures, movements and peak loads in one wind.
+
+    tmp/main check examples/north-quay.json
+    tmp/main compare examples/north-quay.json
+    tmp/main run examples/north-quay.json --layout standard --from 30 --wind 39 --seed 1
+
+Each command covers every layout, unless you name some with `--layout`. `--seed`, `--gust-factor`
+and `--working-load` override the file. `--layout` and `--seed` add up, and a repeat counts once.
+Layouts come in the file's order, and seeds in the order given. If `--gust-factor`,
+`--working-load`, `--from` or `--wind` is repeated, the last one counts.
+
+The exit code is 0 for any answer. It's 1 for a mistake in a file or in a layout's or a bollard's
+name, and for a line with nowhere to go. It's 2 for a bad option or a file that can't be read, 3 if
+output was lost, and 141 if its pipe was closed.
 
 ## Working loads
 A line is overloaded when its tension is above its rope's `working_load_pct` of the breaking load. A
@@ -111,7 +130,8 @@ a tie goes to the earlier in the file. Lines move in their layout's order, and t
      90°  19 kt  gangway "aft" must close  "fore breast 1" at 33 kt
 
 All that follows the moves is what you'd get by editing the file. If a line has nowhere to go, the
-command is refused. Layout storm fills every place on this quay, so it's left out with `--layout`.
+command is refused, but only if it covers that layout. Layout storm fills every place on this quay,
+so the example leaves it out with `--layout`.
 
 ## The berth file
 It's JSON: start from a copy of a berth in examples/, whose numbers are made up. Names end in their
@@ -132,10 +152,20 @@ the quay from the ship's middle, and is positive toward her bow.
 | `layouts` | For each layout, its lines: `fairlead`, `bollard`, `rope`, `pretension_kn` |
 | `testing`, optional | `seeds` (1 to 5), `minutes` (10) for each run, `gust_factor` (1.4) of peak gust to mean, `directions` (12), `top_speed_kt` (80) |
 
-A forecast is CSV with the columns `time`, `from_deg`, `wind_kt` and `gust_kt`, in order of time, as
-in examples/forecast.csv. An empty `gust_kt` takes the berth's gust factor. Between two rows, the wind
-is taken to turn the shorter way. From bearings along that turn, each row's wind is tried, and so is
-each whole-knot mean between theirs, with its gust the same share of the way between their gusts.
+## The forecast file
+A forecast is a CSV file whose rows are in order of time. examples/forecast.csv begins:
+
+    time,from_deg,wind_kt,gust_kt
+    2027-01-09T08:00:00+01:00,20,12,17
+    2027-01-09T10:00:00+01:00,45,17,24
+
+An empty `gust_kt` takes the berth's gust factor. Each row's wind is tried at its own speed, and at
+every whole knot below.
+
+Between two rows, the wind is taken to turn the shorter way, or both ways if their bearings are
+opposite. It's tried from both rows' bearings, and at least every 15° between them. From each of
+those, both rows' winds are tried with their lower speeds. So is each whole-knot mean between
+theirs, at just that speed, with its gust the same share of the way between their gusts.
 
 A wind whose own runs hold still counts as failing if the forecast found that a *gentler* one from
 its bearing fails. That's one whose mean is no higher, and whose gust is no further above its mean.
@@ -202,103 +232,72 @@ The figures here are for layout standard of examples/north-quay.json.
   with no warning.
 
 ## What's proved
-A *run* is one simulation of one layout, with one wind and one seed. The proofs cover the answers
-that are worked out from runs, and don't say that the program can't crash. These are only tested:
-reading the files, printing the answers, and that a run's gusts and motion fit the wind asked for.
+`stet prove` shows that these promises hold for every berth and wind:
 
+1. **Ropes only pull, fenders only push, and a broken rope stays broken.**
+2. **No bollard gets more lines than it has places for,** and a closed bollard gets none.
+3. **A wind limit never lies above a speed that failed.** From its direction, no seed's run has a
+   failure at the limit or at any whole knot below it.
+4. **A forecast never leaves the gangways open in a wind that it found to fail,** whether that's a
+   row's, the next row's or one that it tried between them.
+5. **A run that reports no failure had none.** At every step, each door was within its gangway's
+   range, no line was parted or overloaded, no bollard was overloaded and no fender had bottomed out.
+
+They are promises about the model, and about the answers that are worked out from its runs. That the
+model moves as a ship would, and that the files are read and the answers printed rightly, is only
+tested. The proofs don't say that the program can't crash.
+
+### In more detail
 **Ropes and fenders**
-- A taut rope pulls straight toward its bollard, with the tension that's read from its curve. It
-  turns the ship only as that force at its fairlead would. A slack or broken rope does nothing.
-- A rope breaks just when it's stretched past its curve's end, and no step of a run mends it.
-- A line is overloaded just when it passes its working load, by over a thousandth of a newton, or
-  has one and parts. Its working load changes neither its load on the ship nor where it parts.
-- A fender only pushes the hull off, at its own face, with at least the force that's read from its
-  curve. It does nothing unless the hull is against it.
-- Neither gives a force of zero when it's taut or pressed. This leaves out sizes that rounding could
-  lose, such as a curve with a force under a newton, or a span under a millimetre.
+- A taut rope pulls straight toward its bollard with its curve's tension, and breaks just when it's
+  stretched past the curve's end. A slack or broken rope does nothing.
+- A fender pushes with at least its curve's force, and does nothing unless the hull is against it.
+- A working load changes neither a line's pull nor where it parts.
 - Each step moves the ship under the sum of the wind's load, every line's and every fender's.
 
-These claims use the program's own geometry and its own reading of a curve, which are mostly only
-tested. So are the motion that a load causes, and the length that a pretension gives a line.
-
 **Berths and runs**
-- No layout has more lines on a bollard than it has places, and each line ends at the position of
-  the bollard that it's counted on. A layout is called overfull only if it is.
-- A berth has every line, fender and gangway that was decoded from its file, and they start intact.
-- A command's berth has every seed and layout that its options name.
-- A gangway closes or falls just when its door has moved too far from where the run began, and never
-  falls while it counts as open. That she's at rest as the run begins is only tested.
-- A fender bottoms out just when the hull presses it past full compression.
-- A bollard's load counts each of its own lines until that line parts, and no others. Working it out
-  changes no line, and doesn't move the ship.
-- A run that records no failure lasts the build-up and all of its minutes. At the start of every
-  step, each door is in range, no line is overstretched and no fender is past full compression. No
-  line is past its working load, and the sum of each bollard's pulls is within its safe load, to a
-  thousandth of a newton. The size and direction of one line's pull on its bollard are only tested.
-- A run records a failure only if one of those didn't hold, or she turned past 10°. Which failures
-  it lists, their order, and the peaks that it shows are only tested.
-- If any seed's run records the loss of the ship, so does the one that's ranked worst.
+- A berth has every line, fender and gangway that was decoded from its file, and every seed and
+  layout that the options name.
+- Closing a bollard drops no line and leaves those on open bollards alone. Each move is recorded.
+- A gangway closes or falls just when its door has moved too far from where the run began.
+- A run with no failure lasts its full time, and a run with a failure had a cause for one.
+- If any seed's run loses the ship, so does the one that's ranked worst.
 
-**Closed bollards**
-- In the berth that a command answers from, no line is on a closed bollard. A move never overfills
-  a bollard.
-- Closing bollards drops no line. Each keeps its name, fairlead and rope, and those on open bollards
-  don't change at all.
-- Each line that moves is recorded, with its layout and both bollards.
+**Limits**
+- One knot above a limit fails, unless the limit is the top speed.
+- If a line parts or the ship is lost at some speed up to the top, the sequence of failures has a
+  failure of that kind at that speed or a lower one.
+- A layout's worst limit holds in each direction that was tried, and no layout has a higher one than
+  those that `compare` names as the best.
 
-Choosing the nearest bollard and hauling in there are only tested. So is that the output has one
-sentence for each move, in order, and that a line is refused only if it has nowhere to go.
-
-**Limits and forecasts**
-- At a limit and at every whole knot below it, no seed's run records a failure, with that direction
-  and gust factor. One knot more does, unless the limit is the top speed.
-- If any seed's run records a parted line at some speed up to the top, the sequence of failures has
-  one at that speed or a lower one. The same goes for the loss of the ship. Which line is named as
-  the first to part is only tested, and so are `compare`'s brackets.
-- A layout's worst limit is the lowest of its directions', so it holds in each one that was tried.
-  `compare` always names a best layout, and no other has a higher worst limit.
-- A forecast's row is never open if a run fails in its wind or the next row's, at that speed or at
-  any whole knot below. Nor is it if either wind fails from a bearing that's tried in the turn
-  between them, or if a whole-knot mean between theirs fails from any of those bearings or their own.
-  Choosing the bearings, and the gust for each such mean, is only tested.
-- A row is never open if any row, at its own speed or a lower one, fails in a gentler wind from the
-  same bearing. Failures between any two rows count too.
-- More failures never open a row: if one layout fails in every wind that another does, it's closed
-  in every row that the other is. That adding or lowering a load only adds failures is only tested.
-- A row is closed only if its wind, the next row's or one that's tried between them fails, or a
-  gentler one does. Which reason it gives is only tested, and so is that rounding never makes two
-  equal winds differ.
-- If a line parts in a run at a row's speed or any whole knot below, the failures that are picked for
-  the row to name include a parted line. The same goes for the loss of the ship. If a gangway falls,
-  they include a fall or the loss of the ship. That each is the first of its kind is only tested.
-- Rounding never lowers the mean wind or the gust that a row asks for, beyond a billionth of a knot.
-  A run may still not reach that gust.
+**Forecasts**
+- A row is closed just when its wind, the next row's or one that's tried between them fails, or when
+  a gentler wind than one of those fails anywhere in the forecast.
+- More failures never open a row.
+- If a line parts or the ship is lost at a row's speed or below, the row names a failure of that
+  kind. If a gangway falls, it names a fall or the loss of the ship.
 - Following the orders to close and reopen leaves the gangways open in just the rows judged open.
 
 ## What's only tested
-- The physics: geometry, reading a curve, the wind's load, gusts and motion. They are compared with
-  sums worked by hand, with shorter steps, and with a second, plain model. That model follows whole
-  sequences of failures on three berths, with the quay on either side. In the winds that are tried,
-  the two list the same failures within a second, overloads included, and their larger peaks agree
-  to about 4%.
-- That loads add their overloads to a whole run and change nothing else, that each is listed once,
-  and that a line's comes before it parts, in generated winds.
-- A bollard's load at the moment that a line parts.
-- That adding or lowering a load never raises a limit or opens a row, on generated loads and winds.
-- That a run starts with her at rest, so that no door moves in a calm unless a line parts. This is
-  tried on the example berths, with generated fenders and pretensions up to the breaking load. It
-  can be false for a ship that's held at only one end.
-- The order of failures, which line is named as the first to part, the rest of the seeds' ranking,
-  and how a tie between layouts is broken.
-- Where the lines from closed bollards go, against a plain model on generated quays, and that the
-  layout is then the one that you'd get by hand.
-- That a turning wind is tried at least every 15°, on generated bearings, and that a gust between
-  two rows is in line with theirs, on generated speeds.
-- The reason that a closed row gives, and its whole sequence of failures, against a plain model that
-  shares no runs between rows. That a repeated wind costs next to nothing is timed by a script.
-- Decoding the files, applying the options, and printing the answers. The tests read `compare`'s
-  table and the forecast's sentences back from the text, for generated limits and for every list of
-  up to five verdicts.
-- That the same files and seeds give the same answer, and every layout meets the same gusts.
+`stet test --thorough --scripts` runs the tests.
 
-The ranges of the numbers in the files and options are checked as they're read.
+- **The physics** is compared with sums worked by hand, with shorter steps, and with a second, plain
+  model on three berths. That covers geometry, reading a curve, pretension, a line's pull on its
+  bollard, the wind's load, gusts and motion. In the winds that are tried, the two models list the
+  same failures within a second, and their larger peaks agree to about 4%.
+- **A run's start** is tried with generated fenders and pretensions, to see that she's at rest, and
+  that no door moves in a calm unless a line parts.
+- **The details of an answer** are tested: which failures a run lists and in what order, its peaks,
+  which line is named as the first to part, `compare`'s brackets, the rest of the seeds' ranking, and
+  how a tie between layouts is broken.
+- **Working loads and safe loads** are generated, to see that they only add overloads to a run, and
+  so never raise a limit or open a row.
+- **The lines from closed bollards** go where a plain model puts them on generated quays, and give
+  the layout that you'd get by hand.
+- **The winds between two rows** are checked on generated bearings and speeds, to see that a turn has
+  no gap of over 15°, and that each gust is in line with the rows'.
+- **A closed row's reason** and its sequence of failures are compared with a plain model that shares
+  no runs between rows. A script checks that a repeated wind costs next to nothing.
+- **Reading the files, applying the options and printing the answers** are tested through whole
+  commands. So is that the same files and seeds give the same answer, and that every layout meets
+  the same gusts.
