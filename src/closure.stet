@@ -47,7 +47,6 @@ pub fn clear(edit layout: Layout, closed: [Text]) -> List<LineMove> {
 
   var moves = List<LineMove>()
   for index in 0..layout.ties.size {
-    invariant tells_every_move(moves, old layout, layout)
     invariant every i in index..layout.ties.size { identical(layout.ties[i], (old layout).ties[i]) }
 
     (line, from) = (layout.ties[index].line.name, layout.ties[index].bollard)

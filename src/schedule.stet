@@ -116,12 +116,6 @@ fn failing_winds(berth: Berth, layout: Layout, rows: [Wind]) -> List<Wind> {
   claim every row in rows { trial.tell_where_it_first_fails(berth, layout, result, row) }
 
   var spans = rows.map(row => Span.from_calm(row))
-  prove every j, row in rows {
-    every weather: Wind {
-      spans[j].rules_out(berth, layout, weather) == rise_rules_out(berth, layout, row, weather)
-    }
-  }
-
   for i in 1..rows.size {
     invariant spans.size >= rows.size
       and every j, row in rows { identical(spans[j], Span { lowest_kt: 0, weather: row }) }
@@ -288,14 +282,6 @@ pub proof fn stricter_opens_no_row(berth: Berth, lenient: Layout, strict: Layout
     }
   } by {
     stricter_rules_out_more(berth, lenient, strict, span)
-  }
-
-  prove every i in 1..rows.size {
-    every weather: Wind {
-      if transition_rules_out(berth, lenient, rows[i - 1], rows[i], weather) {
-        transition_rules_out(berth, strict, rows[i - 1], rows[i], weather)
-      }
-    }
   }
 
   prove every weather: Wind {

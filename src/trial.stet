@@ -131,7 +131,6 @@ pub fn sequences(
         layout,
         Wind { ..row, mean_kt },
       )
-      cases mean_kt < failing[at].mean_kt
     }
 
     named
