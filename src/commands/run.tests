@@ -107,34 +107,32 @@ test "run refuses an unknown layout, or a wind that's out of range" with scenari
 
 test "run ends with the ship adrift once every line has parted" with scenarios {
   with_tool(() => {
-    expect run_command(
-      "run small.json --layout sound --from 90 --wind 120 --seed 1 --gust-factor 1"
-    )
-      == printed("""
-        Layout sound, wind from 90° at 120 kt gusting 120
-        1 of 1 seed had a failure. The worst was seed 1.
+    command = "run small.json --layout sound --from 90 --wind 120 --seed 1 --gust-factor 1"
+    expect run_command(command) == printed("""
+      Layout sound, wind from 90° at 120 kt gusting 120
+      1 of 1 seed had a failure. The worst was seed 1.
 
-          Time  Failure
-        47.2 s  gangway "main" must close
-        66.0 s  gangway "main" falls
-        73.0 s  line "fore breast" parts
-        73.0 s  line "aft breast" parts
-        89.8 s  line "fore spring" parts
-        89.8 s  line "aft spring" parts
-        90.0 s  the ship is adrift
+        Time  Failure
+      47.2 s  gangway "main" must close
+      66.0 s  gangway "main" falls
+      73.0 s  line "fore breast" parts
+      73.0 s  line "aft breast" parts
+      89.8 s  line "fore spring" parts
+      89.8 s  line "aft spring" parts
+      90.0 s  the ship is adrift
 
-        Gangway  Most along  Most across
-        main         0.00 m      18.64 m
+      Gangway  Most along  Most across
+      main         0.00 m      18.64 m
 
-        Line         Peak load  Of breaking
-        fore breast    1000 kN       parted
-        fore spring    1000 kN       parted
-        aft spring     1000 kN       parted
-        aft breast     1000 kN       parted
+      Line         Peak load  Of breaking
+      fore breast    1000 kN       parted
+      fore spring    1000 kN       parted
+      aft spring     1000 kN       parted
+      aft breast     1000 kN       parted
 
-        Fender  Of full compression
-        F1                       0%
-        F2                       0%
-        """)
+      Fender  Of full compression
+      F1                       0%
+      F2                       0%
+      """)
   })
 }
