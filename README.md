@@ -240,12 +240,14 @@ The figures here are for layout standard of examples/north-quay.json.
    failure at the limit or at any whole knot below it.
 4. **A forecast never leaves the gangways open in a wind that it found to fail,** whether that's a
    row's, the next row's or one that it tried between them.
-5. **A run that reports no failure had none.** At every step, each door was within its gangway's
-   range, no line was parted or overloaded, no bollard was overloaded and no fender had bottomed out.
+5. **A run that records no failure had none.** As each step began, every door was within its
+   gangway's range, no line had parted, no line or bollard was overloaded, and no fender had
+   bottomed out.
 
 They are promises about the model, and about the answers that are worked out from its runs. That the
 model moves as a ship would, and that the files are read and the answers printed rightly, is only
-tested. The proofs don't say that the program can't crash.
+tested. The proofs rely on the program's own geometry and its own reading of a curve, and they don't
+say that it can't crash.
 
 ### In more detail
 **Ropes and fenders**
